@@ -1,0 +1,51 @@
+type Usd = Decimal(2)
+
+fn exact<T: Amount>(number: T) -> Integer { number.to_integer() else panic("not an integer") }
+
+fn round_trip<T: Amount>(number: T) -> T? { T.from_integer(exact(number)) }
+
+// Whether each operation gives the unlimited answer if that fits, and none if it doesn't.
+fn is_exact<T: Factor + Divisible + Equal>(a: T, b: T) -> Bool {
+  (x, y) = (exact(a), exact(b))
+  quotient = if x.divided_by(y) is some(whole) { T.from_integer(whole) } else { none }
+
+  round_trip(a) == a
+    and exact(T.zero()).is_zero()
+    and a.plus(b) == T.from_integer(x.add(y))
+    and a.minus(b) == T.from_integer(x.sub(y))
+    and a.times(b) == T.from_integer(x.mul(y))
+    and a.divided_by(b) == quotient
+}
+
+test "unsigned arithmetic is exact or refused" (a: (u8, u16, u32, u64), b: (u8, u16, u32, u64)) {
+  expect is_exact(a.0, b.0) and is_exact(a.1, b.1) and is_exact(a.2, b.2) and is_exact(a.3, b.3)
+}
+
+test "signed arithmetic is exact or refused" (a: (i8, i16, i32, Int), b: (i8, i16, i32, Int)) {
+  expect is_exact(a.0, b.0) and is_exact(a.1, b.1) and is_exact(a.2, b.2) and is_exact(a.3, b.3)
+}
+
+test "an i128 is exact or refused at the ends of its range" {
+  lowest: i128 = -170_141_183_460_469_231_731_687_303_715_884_105_728
+  ends = [lowest, -1, 0, 2, -(lowest + 1)]
+  expect is_exact(each(ends), each(ends))
+}
+
+test "an integer quotient is rounded toward zero" {
+  expect Divisible.divided_by(-7, 2) == -3
+  expect Divisible.divided_by(7, 0) is none
+}
+
+test "floats are never refused" {
+  expect Divisible.divided_by(1.0, 0.0) == F64.infinity()
+  expect Factor.times(F32(1.5), F32(2)) == F32(3)
+  expect Amount.minus(F32(1.5), F32(2)) == F32(-0.5)
+}
+
+test "a Decimal adds and subtracts by its units" {
+  (price, discount): (Usd, Usd) = (2.50, 0.75)
+  expect Amount.plus(price, discount) == Usd.units(325)
+  expect Amount.minus(price, discount) == Usd.units(175)
+  expect round_trip(price) == price
+  expect Amount.plus(price, Usd.units(Int.max_value())) is none
+}
