@@ -2,7 +2,16 @@
 
 pub module
 
+import ./axis
+import ./layout { Point, check_distinct, entry_count, find_axis, names_of }
 import ./numbers
+import ./problem
+
+// A name, and some different labels in order, as in `Axis("region", ["north", "south"])`.
+pub type Axis = axis.Axis
+
+// Why an operation was refused.
+pub type Problem = problem.Problem
 
 // A number that can be added and subtracted: any integer, float or Decimal, or a `big.Integer`.
 pub trait Amount = numbers.Amount
@@ -12,3 +21,42 @@ pub trait Factor = numbers.Factor
 
 // An Amount that can be divided by another of its type, which a Decimal can't.
 pub trait Divisible = numbers.Divisible
+
+// A value for each combination of its axes' labels. An array never changes, and copies of it share
+// its values.
+pub type NamedArray<T: Copy + Owned> { pub readonly axes: List<Axis>, stored: Frozen<List<T>> }
+
+// Two arrays are `==` only if their axes and labels are in the same order too.
+pub NamedArray is Equal
+
+// Makes an array from its values in row-major order, where the last axis changes fastest.
+pub fn NamedArray.new(take axes: List<Axis>, take values: List<T>) -> NamedArray<T> fails Problem {
+  check_distinct(names_of(axes))
+  count = entry_count(axes)
+  if values.size != count { fail :wrong_value_count(count, values.size) }
+  NamedArray { axes, stored: Frozen.of(values) }
+}
+
+// Makes an array with no axes, whose one value is spread along every axis of any that it meets.
+pub fn NamedArray.scalar(take value: T) -> NamedArray<T> {
+  NamedArray { axes: [], stored: Frozen.of([value].list()) }
+}
+
+// The values in row-major order.
+pub fn NamedArray.values(self) -> [T] { @stored.value }
+
+// The value under one label of each axis. Each pair is an axis name and a label, in any order.
+pub fn NamedArray.at(self, labels: [(Str, Str)]) -> T fails Problem {
+  var point = Point()
+  for (name, label) in labels {
+    _ = @axis(name)
+    if point.has(name) { fail :duplicate_axis(name) }
+    point[name] = label
+  }
+
+  @stored[layout.locate(@axes, point)]
+}
+
+pub fn NamedArray.axis(self, name: Str) -> Axis fails Problem {
+  find_axis(@axes, name) else fail :unknown_axis(name)
+}

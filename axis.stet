@@ -1,0 +1,29 @@
+import ./problem { Problem }
+
+// A name, and some different labels in order. Copies of an axis share its labels.
+pub type Axis {
+  pub readonly name: Text,
+  ordered: Frozen<List<Text>>,
+  positions: Frozen<Map<Text, Size>>,
+}
+
+pub Axis is Equal
+
+// Refuses a label that's there twice, since it couldn't say which entry is meant.
+pub fn Axis.new(name: Str, take labels: List<Text>) -> Axis fails Problem {
+  var positions = Map<Text, Size>()
+  for position, label in labels {
+    if positions.has(label) { fail :duplicate_label(name, label) }
+    positions[label] = position
+  }
+
+  Axis { name, ordered: Frozen.of(labels), positions: Frozen.of(positions) }
+}
+
+pub fn Axis.labels(self) -> [Text] { @ordered.value }
+
+pub fn Axis.size(self) -> Size { @ordered.size }
+
+pub fn Axis.has(self, label: Str) -> Bool { @positions.has(label) }
+
+pub fn Axis.position(self, label: Str) -> Size? { try @positions.get(label) }

@@ -1,0 +1,24 @@
+// Why an operation was refused.
+
+pub type Problem =
+  | duplicate_axis(Text)
+  | duplicate_label(axis: Text, label: Text)
+  | unknown_axis(Text)
+  | missing_axis(Text)
+  | unknown_label(axis: Text, label: Text)
+  | wrong_value_count(expected: Int, given: Int)
+  | too_large
+
+Problem is Shown {
+  fn text(self) -> Text {
+    match self {
+      :duplicate_axis(axis) => "the axis '{axis}' is named twice"
+      :duplicate_label(axis, label) => "the axis '{axis}' has the label '{label}' twice"
+      :unknown_axis(axis) => "there's no axis named '{axis}'"
+      :missing_axis(axis) => "the axis '{axis}' was left out"
+      :unknown_label(axis, label) => "the axis '{axis}' has no label '{label}'"
+      :wrong_value_count(expected, given) => "the axes call for {expected} values, not {given}"
+      :too_large => "the array would have more entries than a list can hold"
+    }
+  }
+}
