@@ -27,3 +27,6 @@ pub fn Axis.size(self) -> Size { @ordered.size }
 pub fn Axis.has(self, label: Str) -> Bool { @positions.has(label) }
 
 pub fn Axis.position(self, label: Str) -> Size? { try @positions.get(label) }
+
+// An axis with the same labels and another name.
+pub fn Axis.renamed(self, name: Str) -> Axis { Axis { ..self, name } }

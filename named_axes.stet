@@ -60,3 +60,44 @@ pub fn NamedArray.at(self, labels: [(Str, Str)]) -> T fails Problem {
 pub fn NamedArray.axis(self, name: Str) -> Axis fails Problem {
   find_axis(@axes, name) else fail :unknown_axis(name)
 }
+
+// The same array with its axes in another order. Each has to be named once.
+pub fn NamedArray.reorder_axes(self, names: [Text]) -> NamedArray<T> fails Problem {
+  check_distinct(names)
+  axes = names.map(name => @axis(name))
+  for own in @axes {
+    if not names.has(own.name) { fail :missing_axis(own.name) }
+  }
+
+  @rearranged(axes)
+}
+
+// The same array with the labels of one axis in another order. Each has to be given once.
+pub fn NamedArray.reorder_labels(self, name: Str, labels: [Text]) -> NamedArray<T> fails Problem {
+  (before, after) = (@axis(name), Axis(name, labels))
+  for label in labels {
+    if not before.has(label) { fail :unknown_label(name, label) }
+  }
+
+  for label in before.labels() {
+    if not after.has(label) { fail :missing_label(name, label) }
+  }
+
+  @rearranged(@axes.map(own => if own.name == name { after } else { own }))
+}
+
+// The same values with one axis under another name, so that it lines up with a different axis.
+pub fn NamedArray.rename_axis(self, name: Str, new_name: Str) -> NamedArray<T> fails Problem {
+  renamed = @axis(name).renamed(new_name)
+  axes = @axes.map(own => if own.name == name { renamed } else { own })
+  check_distinct(names_of(axes))
+  NamedArray { axes, stored: @stored }
+}
+
+// Lays the values out for other axes, among which are all the names of this array's.
+fn NamedArray.rearranged(self, take axes: List<Axis>, fill: T? = none) -> NamedArray<T>
+    fails Problem {
+  if axes == @axes { return self }
+  values = layout.rearranged(@values(), @axes, axes, fill)
+  NamedArray { axes, stored: Frozen.of(values) }
+}

@@ -6,6 +6,7 @@ pub type Problem =
   | unknown_axis(Text)
   | missing_axis(Text)
   | unknown_label(axis: Text, label: Text)
+  | missing_label(axis: Text, label: Text)
   | wrong_value_count(expected: Int, given: Int)
   | too_large
 
@@ -17,6 +18,7 @@ Problem is Shown {
       :unknown_axis(axis) => "there's no axis named '{axis}'"
       :missing_axis(axis) => "the axis '{axis}' was left out"
       :unknown_label(axis, label) => "the axis '{axis}' has no label '{label}'"
+      :missing_label(axis, label) => "the label '{label}' of the axis '{axis}' was left out"
       :wrong_value_count(expected, given) => "the axes call for {expected} values, not {given}"
       :too_large => "the array would have more entries than a list can hold"
     }

@@ -1,0 +1,64 @@
+// A slow, plain model of the arrays, written from SPEC.md, and generated arrays to compare it on.
+// The model knows nothing of order: an array is a map from labels to values.
+import named_axes { Axis, NamedArray }
+import random { Rng }
+
+// Pairs of an axis name and a label, sorted by name.
+pub type Key = List<(Text, Text)>
+
+pub data Model<T: Copy + Owned> { labels: Map<Text, Set<Text>>, entries: Map<Key, T> }
+
+// Every way to choose one label from each axis.
+pub fn keys_of(labels: Map<Text, Set<Text>>) -> List<Key> {
+  var keys: List<Key> = [[]]
+  for name in labels.keys().sorted() {
+    keys = keys.flat_map(key => labels[name].map(label => key + [(name, label)]))
+  }
+
+  keys
+}
+
+// Reads an array by its labels alone.
+pub fn model_of<T: Copy + Owned>(array: NamedArray<T>) -> Model<T> {
+  labels = Map.of(array.axes, axis => (axis.name, Set.of(axis.labels())))
+  entries =
+    Map.of(keys_of(labels), key => (key, array.at(key.map(pair => (pair.0[..], pair.1[..])))))
+  Model { labels, entries }
+}
+
+pub fn shuffled(edit rng: Rng, items: [Text]) -> List<Text> {
+  var order = copy items
+  rng.shuffle(edit order)
+  order
+}
+
+// An array with up to four axes. There are few names and labels, so that arrays often share them.
+// If it may be ragged, an axis may lack some of its labels, or all of them.
+pub fn random_array<T: Copy + Owned>(
+  edit rng: Rng,
+  is_ragged: Bool,
+  value: fn(edit Rng) -> T,
+) -> NamedArray<T> {
+  var axes = List<Axis>(), count = 1
+  for name in shuffled(edit rng, ["w", "x", "y", "z"]) {
+    if rng.below(2) == 0 { continue }
+    var labels = shuffled(edit rng, if name < "y" { ["a", "b"] } else { ["a", "b", "c"] })
+    if is_ragged and rng.below(3) == 0 { labels.truncate(rng.below(labels.size)) }
+    count *= labels.size
+    axes.push(Axis(name, labels))
+  }
+
+  NamedArray(axes, List.filled_by(count, _ => value(edit rng)))
+}
+
+pub fn small_int(edit rng: Rng) -> Int { rng.below(19) - 9 }
+
+// The same array, with its axes and all of their labels in a random order.
+pub fn scrambled<T: Copy + Owned>(edit rng: Rng, array: NamedArray<T>) -> NamedArray<T> {
+  var moved = array.reorder_axes(shuffled(edit rng, array.axes.map(axis => axis.name)))
+  for axis in array.axes {
+    moved = moved.reorder_labels(axis.name, shuffled(edit rng, axis.labels()))
+  }
+
+  moved
+}
