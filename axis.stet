@@ -29,4 +29,23 @@ pub fn Axis.has(self, label: Str) -> Bool { @positions.has(label) }
 pub fn Axis.position(self, label: Str) -> Size? { try @positions.get(label) }
 
 // An axis with the same labels and another name.
-pub fn Axis.renamed(self, name: Str) -> Axis { Axis { ..self, name } }
+internal fn Axis.renamed(self, name: Str) -> Axis { Axis { ..self, name } }
+
+// The first of this axis's labels that the other lacks.
+internal fn Axis.label_not_in(self, other: Axis) -> Text? {
+  try @labels().first_where(label => not other.has(label))
+}
+
+// This axis without the labels that the other lacks.
+internal fn Axis.intersection(self, other: Axis) -> Axis {
+  Axis.of_distinct(@name, @labels().filter(label => other.has(label)))
+}
+
+// This axis, followed by the labels that only the other has.
+internal fn Axis.union(self, other: Axis) -> Axis {
+  Axis.of_distinct(@name, @labels() + other.labels().filter(label => not @has(label)))
+}
+
+fn Axis.of_distinct(name: Str, take labels: List<Text>) -> Axis {
+  Axis(name, labels) catch _ { panic("the labels of an axis are all different") }
+}

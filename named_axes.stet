@@ -2,13 +2,21 @@
 
 pub module
 
+part arithmetic
+
 import ./axis
-import ./layout { Point, check_distinct, entry_count, find_axis, names_of }
+import ./layout { Lookup, Point, check_distinct, entry_count, find_axis, names_of, tabulate }
+import ./matching { join_axes }
 import ./numbers
 import ./problem
 
 // A name, and some different labels in order, as in `Axis("region", ["north", "south"])`.
 pub type Axis = axis.Axis
+
+// What to do about a label that one array has on an axis, and another lacks on the axis of that
+// name. `:refuse` fails, `:drop` leaves the label out of the result, and `:fill(value)` keeps it
+// and uses that value for each entry that an array lacks.
+pub type Unmatched<T: Copy + Owned> = matching.Unmatched<T>
 
 // Why an operation was refused.
 pub type Problem = problem.Problem

@@ -7,8 +7,11 @@ pub type Problem =
   | missing_axis(Text)
   | unknown_label(axis: Text, label: Text)
   | missing_label(axis: Text, label: Text)
+  | unmatched_label(axis: Text, label: Text)
   | wrong_value_count(expected: Int, given: Int)
   | too_large
+  | overflow
+  | division_by_zero
 
 Problem is Shown {
   fn text(self) -> Text {
@@ -19,8 +22,12 @@ Problem is Shown {
       :missing_axis(axis) => "the axis '{axis}' was left out"
       :unknown_label(axis, label) => "the axis '{axis}' has no label '{label}'"
       :missing_label(axis, label) => "the label '{label}' of the axis '{axis}' was left out"
+      :unmatched_label(axis, label) =>
+        "only some arrays have the label '{label}' on the axis '{axis}'"
       :wrong_value_count(expected, given) => "the axes call for {expected} values, not {given}"
       :too_large => "the array would have more entries than a list can hold"
+      :overflow => "a value of the result doesn't fit its number type"
+      :division_by_zero => "a value was divided by zero"
     }
   }
 }

@@ -1,6 +1,6 @@
 // A slow, plain model of the arrays, written from SPEC.md, and generated arrays to compare it on.
 // The model knows nothing of order: an array is a map from labels to values.
-import named_axes { Axis, NamedArray }
+import named_axes { Axis, NamedArray, Unmatched }
 import random { Rng }
 
 // Pairs of an axis name and a label, sorted by name.
@@ -24,6 +24,31 @@ pub fn model_of<T: Copy + Owned>(array: NamedArray<T>) -> Model<T> {
   entries =
     Map.of(keys_of(labels), key => (key, array.at(key.map(pair => (pair.0[..], pair.1[..])))))
   Model { labels, entries }
+}
+
+// The labels that a result has on each axis, or none if the arrays are to be refused.
+pub fn matched_labels(models: [Model<Int>], unmatched: Unmatched<Int>) -> Map<Text, Set<Text>>? {
+  var matched = Map<Text, Set<Text>>()
+  for model in models {
+    for name, labels in model.labels {
+      edit kept = matched.get_or_insert(name, Set())
+      for label in labels {
+        is_matched =
+          models.all(other => not other.labels.has(name) or other.labels[name].has(label))
+        if not is_matched and unmatched is :refuse { return none }
+        if is_matched or unmatched is :fill(_) { kept.add(label) }
+      }
+    }
+  }
+
+  matched
+}
+
+// What an operand contributes under a key, which may name more axes than the operand has.
+pub fn value_under(model: Model<Int>, key: Key, unmatched: Unmatched<Int>) -> Int {
+  if model.entries.get(key.filter(pair => model.labels.has(pair.0))) is some(value) { return value }
+  :fill(value) = unmatched else panic("the key has an unmatched label")
+  value
 }
 
 pub fn shuffled(edit rng: Rng, items: [Text]) -> List<Text> {

@@ -1,0 +1,81 @@
+// Arithmetic entry by entry. A result has its left operand's axes and then the right one's others.
+part of named_axes
+
+pub fn NamedArray.add<T: Amount>(
+  self,
+  other: NamedArray<T>,
+  unmatched: Unmatched<T> = :refuse,
+) -> NamedArray<T> fails Problem {
+  @combine(other, (a, b) => a.plus(b) else fail Problem.overflow, for_both(unmatched))
+}
+
+pub fn NamedArray.subtract<T: Amount>(
+  self,
+  other: NamedArray<T>,
+  unmatched: Unmatched<T> = :refuse,
+) -> NamedArray<T> fails Problem {
+  @combine(other, (a, b) => a.minus(b) else fail Problem.overflow, for_both(unmatched))
+}
+
+pub fn NamedArray.multiply<T: Factor>(
+  self,
+  other: NamedArray<T>,
+  unmatched: Unmatched<T> = :refuse,
+) -> NamedArray<T> fails Problem {
+  @combine(other, (a, b) => a.times(b) else fail Problem.overflow, for_both(unmatched))
+}
+
+// Divides as `/` does, so an integer quotient is rounded toward zero.
+pub fn NamedArray.divide<T: Divisible + Equal>(
+  self,
+  other: NamedArray<T>,
+  unmatched: Unmatched<T> = :refuse,
+) -> NamedArray<T> fails Problem {
+  @combine(other, quotient, for_both(unmatched))
+}
+
+// Lines two arrays up and applies any operation to their values, which may be of different types.
+// `:fill` takes a value for each array.
+pub fn NamedArray.combine<T: Copy + Owned, U: Copy + Owned, R: Copy + Owned, E>(
+  self,
+  other: NamedArray<U>,
+  operation: fn(T, U) -> R fails E,
+  unmatched: Unmatched<(T, U)> = :refuse,
+) -> NamedArray<R> fails Problem | E {
+  axes = join_axes(@axes + other.axes, unmatched)
+  (left, right) = (Lookup(@axes, axes), Lookup(other.axes, axes))
+  left_fill = unmatched.filler().map(both => both.0)
+  right_fill = unmatched.filler().map(both => both.1)
+
+  values = tabulate(
+    left.rows.size,
+    left.columns.size,
+    (row, column) => operation(
+      left.value(@values(), row, column, left_fill),
+      right.value(other.values(), row, column, right_fill),
+    ),
+  )
+
+  NamedArray { axes, stored: Frozen.of(values) }
+}
+
+// Applies a function to each value, which may change its type.
+pub fn NamedArray.map<T: Copy + Owned, R: Copy + Owned, E>(
+  self,
+  change: fn(T) -> R fails E,
+) -> NamedArray<R> fails E {
+  NamedArray { axes: @axes, stored: Frozen.of(@values().map(change)) }
+}
+
+fn quotient<T: Divisible + Equal>(dividend: T, divisor: T) -> T fails Problem {
+  dividend.divided_by(divisor)
+    else fail if divisor == T.zero() { :division_by_zero } else { :overflow }
+}
+
+fn for_both<T: Copy + Owned>(unmatched: Unmatched<T>) -> Unmatched<(T, T)> {
+  match unmatched {
+    :refuse => :refuse
+    :drop => :drop
+    :fill(value) => :fill((value, value))
+  }
+}
