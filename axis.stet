@@ -49,3 +49,8 @@ internal fn Axis.union(self, other: Axis) -> Axis {
 fn Axis.of_distinct(name: Str, take labels: List<Text>) -> Axis {
   Axis(name, labels) catch _ { panic("the labels of an axis are all different") }
 }
+
+// This axis with its labels sorted, which is the same whatever order they were given in.
+internal fn Axis.sorted(self) -> Axis {
+  if @labels().is_sorted() { self } else { Axis.of_distinct(@name, @labels().sorted()) }
+}

@@ -2,8 +2,9 @@
 
 pub module
 
-part arithmetic
+part arithmetic, sums
 
+import big { Integer }
 import ./axis
 import ./layout { Lookup, Point, check_distinct, entry_count, find_axis, names_of, tabulate }
 import ./matching { join_axes }

@@ -51,6 +51,19 @@ pub fn value_under(model: Model<Int>, key: Key, unmatched: Unmatched<Int>) -> In
   value
 }
 
+pub fn sum_of(model: Model<Int>, over: [Text]) -> Model<Int> {
+  labels = model.labels.filter((name, _) => not over.has(name))
+  var entries = Map.of(keys_of(labels), key => (key, 0))
+  for key, value in model.entries { entries[key.filter(pair => labels.has(pair.0))] += value }
+  Model { labels, entries }
+}
+
+// Some of the arrays' axis names, in a random order.
+pub fn random_names<T: Copy + Owned>(edit rng: Rng, arrays: [NamedArray<T>]) -> List<Text> {
+  names = Set.of(arrays.flat_map(array => array.axes.map(axis => axis.name))).keys().sorted()
+  shuffled(edit rng, names).filter(_ => rng.below(3) > 0)
+}
+
 pub fn shuffled(edit rng: Rng, items: [Text]) -> List<Text> {
   var order = copy items
   rng.shuffle(edit order)
@@ -77,6 +90,9 @@ pub fn random_array<T: Copy + Owned>(
 }
 
 pub fn small_int(edit rng: Rng) -> Int { rng.below(19) - 9 }
+
+// Floats of such different sizes that almost any change to the order of a sum shows.
+pub fn awkward_float(edit rng: Rng) -> F64 { (rng.float() - 0.5) * F64(10).powi(rng.below(12)) }
 
 // The same array, with its axes and all of their labels in a random order.
 pub fn scrambled<T: Copy + Owned>(edit rng: Rng, array: NamedArray<T>) -> NamedArray<T> {
