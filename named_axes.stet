@@ -2,12 +2,14 @@
 
 pub module
 
-part arithmetic, sums
+part arithmetic, products, sums
 
 import big { Integer }
 import ./axis
 import ./layout { Lookup, Point, check_distinct, entry_count, find_axis, names_of, tabulate }
 import ./matching { join_axes }
+import ./matrices
+import ./network { Network }
 import ./numbers
 import ./problem
 
@@ -69,6 +71,8 @@ pub fn NamedArray.at(self, labels: [(Str, Str)]) -> T fails Problem {
 pub fn NamedArray.axis(self, name: Str) -> Axis fails Problem {
   find_axis(@axes, name) else fail :unknown_axis(name)
 }
+
+pub fn NamedArray.has_axis(self, name: Str) -> Bool { find_axis(@axes, name) is not none }
 
 // The same array with its axes in another order. Each has to be named once.
 pub fn NamedArray.reorder_axes(self, names: [Text]) -> NamedArray<T> fails Problem {

@@ -12,6 +12,8 @@ pub type Problem =
   | too_large
   | overflow
   | division_by_zero
+  | no_arrays
+  | invalid_order
 
 Problem is Shown {
   fn text(self) -> Text {
@@ -28,6 +30,8 @@ Problem is Shown {
       :too_large => "the array would have more entries than a list can hold"
       :overflow => "a value of the result doesn't fit its number type"
       :division_by_zero => "a value was divided by zero"
+      :no_arrays => "a product needs at least one array"
+      :invalid_order => "the order has to use each array and each partial product exactly once"
     }
   }
 }

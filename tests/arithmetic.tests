@@ -2,6 +2,7 @@ import named_axes { Axis, NamedArray, Unmatched }
 import random
 import ./model {
   Key, Model, keys_of, matched_labels, model_of, random_array, small_int, value_under,
+  with_int_fill,
 }
 import ./samples { numbered, sales, vector }
 
@@ -45,12 +46,7 @@ test "an entry that neither array has is filled on both sides" {
 }
 
 test "arithmetic agrees with the model" (seed: u64, policy: Unmatched<i8>) {
-  unmatched: Unmatched<Int> = match policy {
-    :refuse => :refuse
-    :drop => :drop
-    :fill(n) => :fill(n)
-  }
-
+  unmatched = with_int_fill(policy)
   var rng = random.new(seed)
   (left, right) = (random_array(edit rng, true, small_int), random_array(edit rng, true, small_int))
   (a, b) = (model_of(left), model_of(right))

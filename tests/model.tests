@@ -58,6 +58,50 @@ pub fn sum_of(model: Model<Int>, over: [Text]) -> Model<Int> {
   Model { labels, entries }
 }
 
+// Builds the whole product, and then sums it. It's none if the arrays are to be refused.
+pub fn sum_product_of(
+  models: [Model<Int>],
+  over: [Text],
+  unmatched: Unmatched<Int>,
+) -> Model<Int>? {
+  labels = try matched_labels(models, unmatched)
+  entries = Map.of(keys_of(labels), key => {
+    var product = 1
+    for model in models { product *= value_under(model, key, unmatched) }
+    (key, product)
+  })
+
+  sum_of(Model { labels, entries }, over)
+}
+
+// Every order in which some arrays can be multiplied, two at a time.
+pub fn all_orders(count: Size) -> List<List<(Int, Int)>> {
+  orders_of(List.filled_by(count, n => n), count)
+}
+
+fn orders_of(terms: [Int], next: Int) -> List<List<(Int, Int)>> {
+  if terms.size == 1 { return [[]] }
+
+  var orders = List<List<(Int, Int)>>()
+  for at, right in terms {
+    for left in terms[..at] {
+      rest = terms.filter(term => term != left and term != right) + [next]
+      for order in orders_of(rest, next + 1) { orders.push([(left, right)].list() + order) }
+    }
+  }
+
+  orders
+}
+
+// A small fill keeps the model's own arithmetic from overflowing.
+pub fn with_int_fill(unmatched: Unmatched<i8>) -> Unmatched<Int> {
+  match unmatched {
+    :refuse => :refuse
+    :drop => :drop
+    :fill(value) => :fill(value)
+  }
+}
+
 // Some of the arrays' axis names, in a random order.
 pub fn random_names<T: Copy + Owned>(edit rng: Rng, arrays: [NamedArray<T>]) -> List<Text> {
   names = Set.of(arrays.flat_map(array => array.axes.map(axis => axis.name))).keys().sorted()

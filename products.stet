@@ -1,0 +1,111 @@
+// Products of several arrays, summed over named axes.
+part of named_axes
+
+// Multiplies the arrays and sums over the named axes, without building the whole product. The
+// result has the other axes, in the order in which they first appear.
+//
+// The arrays are multiplied two at a time. An `order` gives those pairs by number, where the arrays
+// are numbered from 0 and each product takes the next number, as in `[(1, 2), (0, 3)]`. With
+// integers, every order gives the same result, which is refused only if it doesn't fit.
+pub fn sum_product<T: Factor>(
+  arrays: [NamedArray<T>],
+  over: [Text],
+  unmatched: Unmatched<T> = :refuse,
+  order: [(Int, Int)]? = none,
+) -> NamedArray<T> fails Problem {
+  schedule = Schedule(arrays, over, unmatched, order)
+  fill = unmatched.filler()
+  schedule.run(arrays, fill) catch :overflow {
+    wide_fill = if fill is some(value) {
+      some(widened(NamedArray.scalar(value)).at([]))
+    } else {
+      none
+    }
+
+    narrowed<T>(schedule.run(arrays.map(widened), wide_fill))
+  }
+}
+
+// All that's settled about a product before any value is read. The labels of all the arrays are
+// matched at once, since matching them pair by pair would make the result depend on the order.
+type Schedule { kept: List<Axis>, summed: List<Axis>, order: List<(Int, Int)>, network: Network }
+
+fn Schedule.new<T: Copy + Owned>(
+  arrays: [NamedArray<T>],
+  over: [Text],
+  unmatched: Unmatched<T>,
+  chosen: [(Int, Int)]?,
+) -> Schedule fails Problem {
+  if arrays.is_empty() { fail :no_arrays }
+
+  operands = arrays.map(array => array.axes)
+  (kept, summed) = split_axes(join_axes(operands.flatten(), unmatched), over)
+  var network = Network(operands, kept)
+  order = if chosen is some(pairs) { copy pairs } else { left_to_right(arrays.size) }
+  network.follow(order)
+  Schedule { kept, summed, order, network }
+}
+
+fn left_to_right(count: Size) -> List<(Int, Int)> {
+  List.filled_by(count - 1, step => (if step == 0 { 0 } else { count + step - 1 }, step + 1))
+}
+
+// Fails at the first partial result that overflows.
+fn Schedule.run<T: Factor>(self, arrays: [NamedArray<T>], fill: T?) -> NamedArray<T> fails Problem {
+  count = entry_count(@kept)
+  if count == 0 or @summed.any(axis => axis.size() == 0) {
+    return NamedArray(@kept, List.filled(count, T.zero()))
+  }
+
+  // A term is taken out as it's used, which frees it.
+  var terms = List.filled_by(arrays.size, term => some(@first_term(term, arrays[term], fill)))
+  for (left, right) in @order {
+    left_term = terms[left].take() else panic("the order uses each term once")
+    right_term = terms[right].take() else panic("the order uses each term once")
+    terms.push(@product_term(terms.size, left_term, right_term, fill))
+  }
+
+  last = terms[terms.size - 1].take() else panic("the order leaves the last term")
+  last.rearranged(@kept, fill)
+}
+
+// Sums an array over the axes that nothing else needs.
+fn Schedule.first_term<T: Amount>(self, term: Int, array: NamedArray<T>, fill: T?) -> NamedArray<T>
+    fails Problem {
+  needed = @axes_where(name => @network.has_axis(term, name))
+  unneeded = @axes_where(name => array.has_axis(name) and not @network.has_axis(term, name))
+  if unneeded.is_empty() { array } else { array.sum_into(needed, unneeded, fill) }
+}
+
+// Multiplies two terms, and sums over the axes that nothing else needs.
+fn Schedule.product_term<T: Factor>(
+  self,
+  term: Int,
+  left: NamedArray<T>,
+  right: NamedArray<T>,
+  fill: T?,
+) -> NamedArray<T> fails Problem {
+  shared = @axes_where(name => left.has_axis(name) and right.has_axis(name))
+  batch = shared.filter(axis => @network.has_axis(term, axis.name))
+  depth = shared.filter(axis => not @network.has_axis(term, axis.name))
+  rows = @axes_where(name => left.has_axis(name) and not right.has_axis(name))
+  columns = @axes_where(name => right.has_axis(name) and not left.has_axis(name))
+
+  axes = batch + rows + columns
+  _ = entry_count(axes)  // This refuses a product that's too large.
+  sizes = matrices.Sizes {
+    batch: entry_count(batch),
+    rows: entry_count(rows),
+    depth: entry_count(depth),
+    columns: entry_count(columns),
+  }
+
+  left_matrices = left.rearranged(batch + rows + depth, fill)
+  right_matrices = right.rearranged(batch + depth + columns, fill)
+  NamedArray(axes, matrices.multiply(left_matrices.values(), right_matrices.values(), sizes))
+}
+
+// Some of the matched axes. Those that are summed come in the order that their sums have to take.
+fn Schedule.axes_where(self, is_wanted: fn(Str) -> Bool) -> List<Axis> {
+  @kept.filter(axis => is_wanted(axis.name)) + @summed.filter(axis => is_wanted(axis.name))
+}

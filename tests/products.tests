@@ -1,0 +1,127 @@
+import big { Integer }
+import named_axes { Amount, Factor, NamedArray, Unmatched, sum_product }
+import random
+import ./model {
+  all_orders, awkward_float, model_of, random_array, random_names, scrambled, shuffled, small_int,
+  sum_product_of, with_int_fill,
+}
+import ./samples { numbered, sales, vector }
+
+test "prices times sales, summed over product, is the revenue of each region" {
+  prices = vector("product", ["cocoa", "tea", "coffee"], [100, 1, 10])
+  expect sum_product([prices, sales()], over: ["product"])
+    == vector("region", ["north", "south"], [321, 654])
+}
+
+test "the result's axes and labels are in the order in which they first appear" {
+  (x, y, z) =
+    (vector("x", ["b", "a"], [1, 2]), vector("y", ["a"], [3]), vector("z", ["d", "c"], [5, 7]))
+  expect sum_product([z, x, y], over: [], order: each(all_orders(3))) == z.multiply(x).multiply(y)
+}
+
+test "a product refuses what it can't make sense of" {
+  tea = vector("product", ["tea"], [1])
+  expect sum_product<Int>([], over: []) fails :no_arrays
+  expect sum_product([sales()], over: ["year"]) fails :unknown_axis("year")
+  expect sum_product([sales()], over: ["region", "region"]) fails :duplicate_axis("region")
+  expect sum_product([sales(), tea], over: ["product"]) fails :unmatched_label("product", "coffee")
+}
+
+test "an order has to use each term exactly once" {
+  orders: List<List<(Int, Int)>> = [
+    [],
+    [(0, 1)],
+    [(0, 0), (2, 3)],
+    [(0, 1), (1, 3)],
+    [(0, 3), (1, 2)],
+    [(-1, 1), (2, 3)],
+    [(0, 1), (2, 3), (3, 4)],
+  ]
+  expect sum_product(
+    [sales(), sales(), sales()],
+    over: [],
+    order: each(orders),
+  ) fails :invalid_order
+}
+
+test "every order agrees with the model" (seed: u64, policy: Unmatched<i8>) {
+  unmatched = with_int_fill(policy)
+  var rng = random.new(seed)
+  is_ragged = rng.below(2) == 0
+  arrays = List.filled_by(1 + rng.below(4), _ => random_array(edit rng, is_ragged, small_int))
+  over = random_names(edit rng, arrays)
+  expected = sum_product_of(arrays.map(model_of), over, unmatched) else {
+    expect sum_product(arrays, over, unmatched) fails :unmatched_label(_, _)
+    return
+  }
+
+  answer = sum_product(arrays, over, unmatched)
+  expect model_of(answer) == expected
+  expect all_orders(arrays.size).all(order => sum_product(arrays, over, unmatched, order) == answer)
+}
+
+// In an i8 many partial products overflow, whether or not the answer does.
+test "every order gives the true answer if it fits, and is refused if it doesn't" (seed: u64) {
+  var rng = random.new(seed)
+  values = [0, 0, 0, 0, 1, -1, 2, 12, -12, 127, -128]
+  arrays = List.filled_by(
+    3,
+    _ => random_array(edit rng, true, (edit from) => values[from.below(values.size)]),
+  )
+  over = random_names(edit rng, arrays)
+  expected = sum_product_of(arrays.map(model_of), over, :fill(12)) else panic("nothing is refused")
+  narrow = arrays.map(array => array.map(value => i8(value)))
+  for order in all_orders(3) {
+    if expected.entries.all((_, value) => -128 <= value <= 127) {
+      expect model_of(sum_product(narrow, over, :fill(12), order).map(value => Int(value)))
+        == expected
+    } else {
+      expect sum_product(narrow, over, :fill(12), order) fails :overflow
+    }
+  }
+}
+
+test "huge terms that cancel give the same answer in every order" {
+  huge = vector("x", ["a", "b", "c"], [Int.max_value(), Int.max_value(), 3])
+  signs = vector("x", ["a", "b", "c"], [1, -1, 1])
+  expect sum_product([huge, huge, signs], over: ["x"], order: each(all_orders(3))).values() == [9]
+}
+
+test "unlimited integers never overflow" {
+  huge = NamedArray.scalar(Integer.from_int(10).pow(30))
+  expect sum_product([huge, huge], over: []).values() == [Integer.from_int(10).pow(60)]
+}
+
+test "reordering doesn't change a product of floats, even in its last bit" (seed: u64) {
+  var rng = random.new(seed)
+  arrays = List.filled_by(1 + rng.below(5), _ => random_array(edit rng, true, awkward_float))
+  over = random_names(edit rng, arrays)
+  first = sum_product(arrays, over, :fill(0.1))
+  second = sum_product(
+    arrays.map(array => scrambled(edit rng, array)),
+    shuffled(edit rng, over),
+    :fill(0.1),
+  )
+  expect model_of(second.map(x => x.bits())) == model_of(first.map(x => x.bits()))
+}
+
+test "a result with too many entries is refused before anything is built" {
+  arrays = List.filled_by(70, n => NamedArray([numbered("bit {n}", 2)], [1, 1]))
+  expect sum_product(arrays, over: []) fails :too_large
+}
+
+// Its "sum" is the shorter of two distances, and its "product" is one after the other.
+data Distance { km: F64 }
+
+Distance is Amount, Factor {
+  fn zero() -> Distance { Distance { km: F64.infinity() } }
+  fn plus(self, other: Distance) -> Distance? { Distance { km: min(@km, other.km) } }
+  fn minus(self, _other: Distance) -> Distance? { none }
+  fn times(self, other: Distance) -> Distance? { Distance { km: @km + other.km } }
+}
+
+test "a number type of the caller's own finds the shortest route" {
+  there = vector("stop", ["mill", "ford"], [3.0, 5.0]).map(km => Distance { km })
+  onward = vector("stop", ["ford", "mill"], [1.0, 4.0]).map(km => Distance { km })
+  expect sum_product([there, onward], over: ["stop"]).at([]).km == 6.0
+}
