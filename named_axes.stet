@@ -11,6 +11,7 @@ import ./matching { join_axes }
 import ./matrices
 import ./network { Network }
 import ./numbers
+import ./planner
 import ./problem
 
 // A name, and some different labels in order, as in `Axis("region", ["north", "south"])`.

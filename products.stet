@@ -4,9 +4,10 @@ part of named_axes
 // Multiplies the arrays and sums over the named axes, without building the whole product. The
 // result has the other axes, in the order in which they first appear.
 //
-// The arrays are multiplied two at a time. An `order` gives those pairs by number, where the arrays
-// are numbered from 0 and each product takes the next number, as in `[(1, 2), (0, 3)]`. With
-// integers, every order gives the same result, which is refused only if it doesn't fit.
+// The arrays are multiplied two at a time, in an order that keeps the intermediate arrays small. To
+// choose your own, give the pairs by number, where the arrays are numbered from 0 and each product
+// takes the next number, as in `order: [(1, 2), (0, 3)]`. With integers, every order gives the same
+// result, which is refused only if it doesn't fit.
 pub fn sum_product<T: Factor>(
   arrays: [NamedArray<T>],
   over: [Text],
@@ -26,28 +27,52 @@ pub fn sum_product<T: Factor>(
   }
 }
 
+// One multiplication, of two terms that are numbered as in an `order`. Its product has these axes,
+// and `size` entries.
+pub data Step { left: Int, right: Int, axes: List<Text>, size: Size }
+
+// The multiplications that a product takes, in order. The last one gives the result.
+pub data Plan { steps: List<Step> }
+
+// Says what `sum_product` would do with the same arguments, without multiplying anything.
+pub fn plan<T: Copy + Owned>(
+  arrays: [NamedArray<T>],
+  over: [Text],
+  unmatched: Unmatched<T> = :refuse,
+  order: [(Int, Int)]? = none,
+) -> Plan fails Problem {
+  schedule = Schedule(arrays, over, unmatched, order)
+  var steps = List<Step>()
+  for at, (left, right) in schedule.network.order {
+    axes = schedule.axes_of(arrays.size + at)
+    steps.push(Step { left, right, axes: names_of(axes), size: entry_count(axes) })
+  }
+
+  Plan { steps }
+}
+
+// The number of entries in the largest product on the way to the result, or 0 if there are none.
+pub fn Plan.largest_intermediate(self) -> Size {
+  @steps.first_items(max(@steps.size - 1, 0)).map(step => step.size).max() else 0
+}
+
 // All that's settled about a product before any value is read. The labels of all the arrays are
 // matched at once, since matching them pair by pair would make the result depend on the order.
-type Schedule { kept: List<Axis>, summed: List<Axis>, order: List<(Int, Int)>, network: Network }
+type Schedule { kept: List<Axis>, summed: List<Axis>, network: Network }
 
 fn Schedule.new<T: Copy + Owned>(
   arrays: [NamedArray<T>],
   over: [Text],
   unmatched: Unmatched<T>,
-  chosen: [(Int, Int)]?,
+  order: [(Int, Int)]?,
 ) -> Schedule fails Problem {
   if arrays.is_empty() { fail :no_arrays }
 
   operands = arrays.map(array => array.axes)
   (kept, summed) = split_axes(join_axes(operands.flatten(), unmatched), over)
-  var network = Network(operands, kept)
-  order = if chosen is some(pairs) { copy pairs } else { left_to_right(arrays.size) }
-  network.follow(order)
-  Schedule { kept, summed, order, network }
-}
-
-fn left_to_right(count: Size) -> List<(Int, Int)> {
-  List.filled_by(count - 1, step => (if step == 0 { 0 } else { count + step - 1 }, step + 1))
+  var network = Network(operands, kept, summed)
+  if order is some(pairs) { network.follow(pairs) } else { planner.multiply_all(edit network) }
+  Schedule { kept, summed, network }
 }
 
 // Fails at the first partial result that overflows.
@@ -59,7 +84,7 @@ fn Schedule.run<T: Factor>(self, arrays: [NamedArray<T>], fill: T?) -> NamedArra
 
   // A term is taken out as it's used, which frees it.
   var terms = List.filled_by(arrays.size, term => some(@first_term(term, arrays[term], fill)))
-  for (left, right) in @order {
+  for (left, right) in @network.order {
     left_term = terms[left].take() else panic("the order uses each term once")
     right_term = terms[right].take() else panic("the order uses each term once")
     terms.push(@product_term(terms.size, left_term, right_term, fill))
@@ -72,9 +97,8 @@ fn Schedule.run<T: Factor>(self, arrays: [NamedArray<T>], fill: T?) -> NamedArra
 // Sums an array over the axes that nothing else needs.
 fn Schedule.first_term<T: Amount>(self, term: Int, array: NamedArray<T>, fill: T?) -> NamedArray<T>
     fails Problem {
-  needed = @axes_where(name => @network.has_axis(term, name))
   unneeded = @axes_where(name => array.has_axis(name) and not @network.has_axis(term, name))
-  if unneeded.is_empty() { array } else { array.sum_into(needed, unneeded, fill) }
+  if unneeded.is_empty() { array } else { array.sum_into(@axes_of(term), unneeded, fill) }
 }
 
 // Multiplies two terms, and sums over the axes that nothing else needs.
@@ -103,6 +127,10 @@ fn Schedule.product_term<T: Factor>(
   left_matrices = left.rearranged(batch + rows + depth, fill)
   right_matrices = right.rearranged(batch + depth + columns, fill)
   NamedArray(axes, matrices.multiply(left_matrices.values(), right_matrices.values(), sizes))
+}
+
+fn Schedule.axes_of(self, term: Int) -> List<Axis> {
+  @axes_where(name => @network.has_axis(term, name))
 }
 
 // Some of the matched axes. Those that are summed come in the order that their sums have to take.

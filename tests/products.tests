@@ -60,6 +60,17 @@ test "every order agrees with the model" (seed: u64, policy: Unmatched<i8>) {
   expect all_orders(arrays.size).all(order => sum_product(arrays, over, unmatched, order) == answer)
 }
 
+test "more arrays than are searched agree with the model" (seed: u64) {
+  var rng = random.new(seed)
+  arrays = List.filled_by(
+    11 + rng.below(6),
+    _ => random_array(edit rng, true, (edit from) => 1 + from.below(3)),
+  )
+  over = random_names(edit rng, arrays)
+  expect model_of(sum_product(arrays, over, :fill(-2)))
+    == sum_product_of(arrays.map(model_of), over, :fill(-2))
+}
+
 // In an i8 many partial products overflow, whether or not the answer does.
 test "every order gives the true answer if it fits, and is refused if it doesn't" (seed: u64) {
   var rng = random.new(seed)
@@ -94,7 +105,7 @@ test "unlimited integers never overflow" {
 
 test "reordering doesn't change a product of floats, even in its last bit" (seed: u64) {
   var rng = random.new(seed)
-  arrays = List.filled_by(1 + rng.below(5), _ => random_array(edit rng, true, awkward_float))
+  arrays = List.filled_by(1 + rng.below(14), _ => random_array(edit rng, true, awkward_float))
   over = random_names(edit rng, arrays)
   first = sum_product(arrays, over, :fill(0.1))
   second = sum_product(

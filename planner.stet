@@ -1,0 +1,81 @@
+// Picks an order of multiplication that keeps the intermediate arrays small.
+import ./network { Network }
+import ./search { Link, best_splits }
+
+// The search takes about three times as long for each further term, and a few milliseconds for ten.
+const most_terms_to_search = 10
+
+// Multiplies all of a network's terms. If there are too many to search for the best order, it first
+// takes the smallest products, one at a time, until there are few enough.
+pub fn multiply_all(edit network: Network) {
+  multiply_neighbors(edit network)
+  multiply_smallest(edit network)
+
+  terms = network.available()
+  splits = best_splits(terms.size, links_of(network, terms))
+  _ = multiply_subset(edit network, terms, splits, splits.size - 1)
+}
+
+// Pairs that share an axis go first. The product of two that don't may be small, but it only makes
+// later ones larger.
+fn multiply_neighbors(edit network: Network) {
+  if network.available_count() <= most_terms_to_search { return }
+
+  // A pair's product stays the same size as other terms are multiplied. Ties go by the terms'
+  // numbers, so that the order of their axes has no say.
+  var pairs = Heap<(Int, Int, Int)>()
+  for term in network.available() { offer_pairs(edit pairs, network, term) }
+  while network.available_count() > most_terms_to_search {
+    (_, left, right) = pairs.pop(is_less) else break
+    if network.is_available(left) and network.is_available(right) {
+      product = network.multiply(left, right)
+      offer_pairs(edit pairs, network, product)
+    }
+  }
+}
+
+// Adds a term's pairs with its earlier neighbors, each after the size of its product.
+fn offer_pairs(edit pairs: Heap<(Int, Int, Int)>, network: Network, term: Int) {
+  for other in network.neighbors(term) {
+    if other < term {
+      pairs.push((network.size_of(network.product_axes(other, term)), other, term), is_less)
+    }
+  }
+}
+
+// This is for terms that share no axes.
+fn multiply_smallest(edit network: Network) {
+  by_size = network.available().map(term => (network.size_of(network.axes_of(term)), term))
+  var terms = Heap.of(by_size, is_less)
+  while terms.size > most_terms_to_search {
+    (_, left) = terms.pop(is_less) else panic("there are several terms")
+    (_, right) = terms.pop(is_less) else panic("there are several terms")
+    product = network.multiply(left, right)
+    terms.push((network.size_of(network.axes_of(product)), product), is_less)
+  }
+}
+
+fn links_of(network: Network, terms: [Int]) -> List<Link> {
+  var holders = Map<Text, Int>()
+  for bit, term in terms {
+    for name in network.axes_of(term) { holders.get_or_insert(name, 0) |= 1 << bit }
+  }
+
+  holders.map((name, subset) => Link {
+    size: network.axis_size(name),
+    holders: subset,
+    is_kept: network.is_kept(name),
+  })
+}
+
+// Returns the number of the subset's product.
+fn multiply_subset(edit network: Network, terms: [Int], splits: [Int], subset: Int) -> Int {
+  decreases subset
+
+  if subset.count_ones() == 1 { return terms[subset.trailing_zeros()] }
+  left = multiply_subset(edit network, terms, splits, splits[subset])
+  right = multiply_subset(edit network, terms, splits, subset - splits[subset])
+  network.multiply(left, right)
+}
+
+fn is_less<T: Ordered>(a: T, b: T) -> Bool { a < b }
