@@ -2,9 +2,10 @@
 
 pub module
 
-part arithmetic, products, sums
+part arithmetic, printing, products, sums
 
 import big { Integer }
+import unicode { Align }
 import ./axis
 import ./layout { Lookup, Point, check_distinct, entry_count, find_axis, names_of, tabulate }
 import ./matching { join_axes }
