@@ -46,6 +46,15 @@ pub Integer is Amount, Factor, Divisible {
   fn divided_by(self, other: Integer) -> Integer? { @div_rem_truncated(other)?.quotient }
 }
 
+// A Decimal isn't a Factor, since the product of two would have to be rounded.
+every Decimal is Amount {
+  fn zero() -> Self { Self.units(0) }
+  fn plus(self, other: Self) -> Self? { Self.units(try @units.checked_add(other.units)) }
+  fn minus(self, other: Self) -> Self? { Self.units(try @units.checked_sub(other.units)) }
+  fn to_integer(self) -> Integer? { Integer.from_int(@units) }
+  fn from_integer(integer: Integer) -> Self? { Self.units(try integer.to_int()) }
+}
+
 pub Int is Amount, Factor, Divisible {
   fn zero() -> Int { 0 }
   fn plus(self, other: Int) -> Int? { @checked_add(other) }
@@ -56,85 +65,87 @@ pub Int is Amount, Factor, Divisible {
   fn from_integer(integer: Integer) -> Int? { integer.to_int() }
 }
 
-// A Decimal isn't a Factor, since the product of two would have to be rounded.
-every Decimal is Amount {
-  fn zero() -> Self { Self.units(0) }
-  fn plus(self, other: Self) -> Self? { Self.units(try @units.checked_add(other.units)) }
-  fn minus(self, other: Self) -> Self? { Self.units(try @units.checked_sub(other.units)) }
-  fn to_integer(self) -> Integer? { Integer.from_int(@units) }
-  fn from_integer(integer: Integer) -> Self? { Self.units(try integer.to_int()) }
+pub i8 is Amount, Factor, Divisible {
+  fn zero() -> i8 { 0 }
+  fn plus(self, other: i8) -> i8? { @checked_add(other) }
+  fn minus(self, other: i8) -> i8? { @checked_sub(other) }
+  fn times(self, other: i8) -> i8? { @checked_mul(other) }
+  fn divided_by(self, other: i8) -> i8? { @checked_div(other) }
+  fn to_integer(self) -> Integer? { Integer.from_i128(self) }
+  fn from_integer(integer: Integer) -> i8? { i8.of(try integer.to_i128()) }
 }
 
-// The other integer types share their arithmetic, which they do in an i128.
-trait FixedWidth: Plain {
-  widened(self) -> i128 uses nothing
-  narrowed(wide: i128) -> Self? uses nothing
+pub i16 is Amount, Factor, Divisible {
+  fn zero() -> i16 { 0 }
+  fn plus(self, other: i16) -> i16? { @checked_add(other) }
+  fn minus(self, other: i16) -> i16? { @checked_sub(other) }
+  fn times(self, other: i16) -> i16? { @checked_mul(other) }
+  fn divided_by(self, other: i16) -> i16? { @checked_div(other) }
+  fn to_integer(self) -> Integer? { Integer.from_i128(self) }
+  fn from_integer(integer: Integer) -> i16? { i16.of(try integer.to_i128()) }
 }
 
-every FixedWidth is Amount {
-  fn zero() -> Self { Self.narrowed(0) else panic("every integer type has a zero") }
-  fn plus(self, other: Self) -> Self? { Self.narrowed(try @widened().checked_add(other.widened())) }
-
-  fn minus(self, other: Self) -> Self? {
-    Self.narrowed(try @widened().checked_sub(other.widened()))
-  }
-
-  fn to_integer(self) -> Integer? { Integer.from_i128(@widened()) }
-  fn from_integer(integer: Integer) -> Self? { Self.narrowed(try integer.to_i128()) }
+pub i32 is Amount, Factor, Divisible {
+  fn zero() -> i32 { 0 }
+  fn plus(self, other: i32) -> i32? { @checked_add(other) }
+  fn minus(self, other: i32) -> i32? { @checked_sub(other) }
+  fn times(self, other: i32) -> i32? { @checked_mul(other) }
+  fn divided_by(self, other: i32) -> i32? { @checked_div(other) }
+  fn to_integer(self) -> Integer? { Integer.from_i128(self) }
+  fn from_integer(integer: Integer) -> i32? { i32.of(try integer.to_i128()) }
 }
 
-every FixedWidth is Factor {
-  fn times(self, other: Self) -> Self? {
-    Self.narrowed(try @widened().checked_mul(other.widened()))
-  }
-}
+pub i128 is Amount, Factor, Divisible {
+  fn zero() -> i128 { 0 }
+  fn plus(self, other: i128) -> i128? { @checked_add(other) }
+  fn minus(self, other: i128) -> i128? { @checked_sub(other) }
+  fn times(self, other: i128) -> i128? { @checked_mul(other) }
 
-every FixedWidth is Divisible {
-  fn divided_by(self, other: Self) -> Self? {
-    (dividend, divisor) = (@widened(), other.widened())
-    if divisor == 0 { return none }
-
+  fn divided_by(self, other: i128) -> i128? {
     // Dividing the lowest i128 by -1 would overflow.
-    Self.narrowed(if divisor == -1 { try dividend.checked_mul(-1) } else { dividend / divisor })
+    if other == 0 { none } else if other == -1 { @checked_mul(-1) } else { self / other }
   }
+
+  fn to_integer(self) -> Integer? { Integer.from_i128(self) }
+  fn from_integer(integer: Integer) -> i128? { integer.to_i128() }
 }
 
-pub u8 is FixedWidth {
-  fn widened(self) -> i128 { self }
-  fn narrowed(wide: i128) -> u8? { u8.of(wide) }
+pub u8 is Amount, Factor, Divisible {
+  fn zero() -> u8 { 0 }
+  fn plus(self, other: u8) -> u8? { @checked_add(other) }
+  fn minus(self, other: u8) -> u8? { @checked_sub(other) }
+  fn times(self, other: u8) -> u8? { @checked_mul(other) }
+  fn divided_by(self, other: u8) -> u8? { @checked_div(other) }
+  fn to_integer(self) -> Integer? { Integer.from_i128(self) }
+  fn from_integer(integer: Integer) -> u8? { u8.of(try integer.to_i128()) }
 }
 
-pub u16 is FixedWidth {
-  fn widened(self) -> i128 { self }
-  fn narrowed(wide: i128) -> u16? { u16.of(wide) }
+pub u16 is Amount, Factor, Divisible {
+  fn zero() -> u16 { 0 }
+  fn plus(self, other: u16) -> u16? { @checked_add(other) }
+  fn minus(self, other: u16) -> u16? { @checked_sub(other) }
+  fn times(self, other: u16) -> u16? { @checked_mul(other) }
+  fn divided_by(self, other: u16) -> u16? { @checked_div(other) }
+  fn to_integer(self) -> Integer? { Integer.from_i128(self) }
+  fn from_integer(integer: Integer) -> u16? { u16.of(try integer.to_i128()) }
 }
 
-pub u32 is FixedWidth {
-  fn widened(self) -> i128 { self }
-  fn narrowed(wide: i128) -> u32? { u32.of(wide) }
+pub u32 is Amount, Factor, Divisible {
+  fn zero() -> u32 { 0 }
+  fn plus(self, other: u32) -> u32? { @checked_add(other) }
+  fn minus(self, other: u32) -> u32? { @checked_sub(other) }
+  fn times(self, other: u32) -> u32? { @checked_mul(other) }
+  fn divided_by(self, other: u32) -> u32? { @checked_div(other) }
+  fn to_integer(self) -> Integer? { Integer.from_i128(self) }
+  fn from_integer(integer: Integer) -> u32? { u32.of(try integer.to_i128()) }
 }
 
-pub u64 is FixedWidth {
-  fn widened(self) -> i128 { self }
-  fn narrowed(wide: i128) -> u64? { u64.of(wide) }
-}
-
-pub i8 is FixedWidth {
-  fn widened(self) -> i128 { self }
-  fn narrowed(wide: i128) -> i8? { i8.of(wide) }
-}
-
-pub i16 is FixedWidth {
-  fn widened(self) -> i128 { self }
-  fn narrowed(wide: i128) -> i16? { i16.of(wide) }
-}
-
-pub i32 is FixedWidth {
-  fn widened(self) -> i128 { self }
-  fn narrowed(wide: i128) -> i32? { i32.of(wide) }
-}
-
-pub i128 is FixedWidth {
-  fn widened(self) -> i128 { self }
-  fn narrowed(wide: i128) -> i128? { wide }
+pub u64 is Amount, Factor, Divisible {
+  fn zero() -> u64 { 0 }
+  fn plus(self, other: u64) -> u64? { @checked_add(other) }
+  fn minus(self, other: u64) -> u64? { @checked_sub(other) }
+  fn times(self, other: u64) -> u64? { @checked_mul(other) }
+  fn divided_by(self, other: u64) -> u64? { @checked_div(other) }
+  fn to_integer(self) -> Integer? { Integer.from_i128(self) }
+  fn from_integer(integer: Integer) -> u64? { u64.of(try integer.to_i128()) }
 }
