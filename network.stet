@@ -79,6 +79,7 @@ pub fn Network.product_axes(self, left: Int, right: Int) -> Set<Text> {
 // Replaces two terms with their product, and returns its number.
 pub fn Network.multiply(edit self, left: Int, right: Int) -> ignorable Int {
   require left != right, @is_available(left), @is_available(right)
+  claim @available_count() == (old self).available_count() - 1
 
   axes = @product_axes(left, right)
   for term in [left, right] {

@@ -26,6 +26,8 @@ fn multiply_neighbors(edit network: Network) {
   var pairs = Heap<(Int, Int, Int)>()
   for term in network.available() { offer_pairs(edit pairs, network, term) }
   while network.available_count() > most_terms_to_search {
+    decreases (network.available_count(), pairs.size)
+
     (_, left, right) = pairs.pop(is_less) else break
     if network.is_available(left) and network.is_available(right) {
       product = network.multiply(left, right)
@@ -73,8 +75,12 @@ fn multiply_subset(edit network: Network, terms: [Int], splits: [Int], subset: I
   decreases subset
 
   if subset.count_ones() == 1 { return terms[subset.trailing_zeros()] }
-  left = multiply_subset(edit network, terms, splits, splits[subset])
-  right = multiply_subset(edit network, terms, splits, subset - splits[subset])
+  split = splits[subset]
+  if not (0 < split < subset) { panic("a split leaves terms on both sides") }
+
+  // allow(deep-input): each call has fewer terms, and the first has at most `most_terms_to_search`.
+  left = multiply_subset(edit network, terms, splits, split)
+  right = multiply_subset(edit network, terms, splits, subset - split)
   network.multiply(left, right)
 }
 
