@@ -6,13 +6,21 @@ pub type Axis {
   ordered: Frozen<List<Text>>,
   positions: Frozen<Map<Text, Size>>,
 }
+  claim every at, label in @ordered.value { @positions.get(label) == at }
+  claim every label, at in @positions.value { at < @ordered.size and @ordered[at] == label }
 
 pub Axis is Equal
 
 // Refuses a label that's there twice, since it couldn't say which entry is meant.
 pub fn Axis.new(name: Str, take labels: List<Text>) -> Axis fails Problem {
+  claim succeeds == are_distinct(old labels)
+  claim if succeeds { result.name == name and result.labels() == old labels }
+
   var positions = Map<Text, Size>()
   for position, label in labels {
+    invariant every at in 0..position { positions.get(labels[at]) == at }
+    invariant every known, at in positions { at < position and labels[at] == known }
+
     if positions.has(label) { fail :duplicate_label(name, label) }
     positions[label] = position
   }
@@ -24,33 +32,74 @@ pub fn Axis.labels(self) -> [Text] { @ordered.value }
 
 pub fn Axis.size(self) -> Size { @ordered.size }
 
-pub fn Axis.has(self, label: Str) -> Bool { @positions.has(label) }
+pub fn Axis.has(self, label: Str) -> Bool {
+  claim result == @labels().has(label)
 
-pub fn Axis.position(self, label: Str) -> Size? { try @positions.get(label) }
+  @positions.has(label)
+}
+
+pub fn Axis.position(self, label: Str) -> Size? {
+  claim if result is some(at) { at < @size() and @labels()[at] == label } else { not @has(label) }
+
+  try @positions.get(label)
+}
 
 // An axis with the same labels and another name.
 internal fn Axis.renamed(self, name: Str) -> Axis { Axis { ..self, name } }
 
 // The first of this axis's labels that the other lacks.
 internal fn Axis.label_not_in(self, other: Axis) -> Text? {
+  claim if result is some(label) {
+    @has(label) and not other.has(label)
+  } else {
+    every label: Text {
+      if @has(label) { other.has(label) }
+    }
+  }
+
   try @labels().first_where(label => not other.has(label))
 }
 
 // This axis without the labels that the other lacks.
 internal fn Axis.intersection(self, other: Axis) -> Axis {
+  claim result.name == @name
+  claim every label: Text { result.has(label) == (@has(label) and other.has(label)) }
+
   Axis.of_distinct(@name, @labels().filter(label => other.has(label)))
 }
 
 // This axis, followed by the labels that only the other has.
 internal fn Axis.union(self, other: Axis) -> Axis {
+  claim result.name == @name
+  claim every label: Text { result.has(label) == (@has(label) or other.has(label)) }
+
   Axis.of_distinct(@name, @labels() + other.labels().filter(label => not @has(label)))
+}
+
+// This axis with its labels sorted, which is the same whatever order they were given in.
+internal fn Axis.sorted(self) -> Axis {
+  if @labels().is_sorted() { self } else { Axis.of_distinct(@name, @labels().sorted()) }
 }
 
 fn Axis.of_distinct(name: Str, take labels: List<Text>) -> Axis {
   Axis(name, labels) catch _ { panic("the labels of an axis are all different") }
 }
 
-// This axis with its labels sorted, which is the same whatever order they were given in.
-internal fn Axis.sorted(self) -> Axis {
-  if @labels().is_sorted() { self } else { Axis.of_distinct(@name, @labels().sorted()) }
+pub spec fn are_distinct(texts: [Text]) -> Bool {
+  every j in 0..texts.size {
+    every i in 0..j { texts[i] != texts[j] }
+  }
+}
+
+pub spec fn has_distinct_names(axes: [Axis]) -> Bool {
+  every j in 0..axes.size {
+    every i in 0..j { axes[i].name != axes[j].name }
+  }
+}
+
+// Whether each of some axes has the name of one of the others.
+pub spec fn names_within(axes: [Axis], others: [Axis]) -> Bool {
+  every axis in axes {
+    any other in others { other.name == axis.name }
+  }
 }

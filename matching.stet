@@ -1,5 +1,5 @@
 // Decides which axes and labels a result has.
-import ./axis { Axis }
+import ./axis { Axis, has_distinct_names, names_within }
 import ./problem { Problem }
 
 // What to do about a label that one array has on an axis, and another lacks on the axis of that
@@ -14,8 +14,14 @@ pub fn Unmatched.filler(self) -> T? {
 // which they first appear.
 pub fn join_axes<T: Copy + Owned>(axes: [Axis], unmatched: Unmatched<T>) -> List<Axis>
     fails Problem {
+  claim fails == (unmatched is :refuse and not labels_agree(axes))
+  claim if succeeds { is_join(result, axes, unmatched is :fill(_)) }
+
   var joined = List<Axis>()
-  for axis in axes {
+  for done, axis in axes {
+    invariant is_join(joined, axes[..done], unmatched is :fill(_))
+    invariant if unmatched is :refuse { labels_agree(axes[..done]) }
+
     if joined.find_where(known => known.name == axis.name) is some(at) {
       joined[at] = join_labels(joined[at], axis, unmatched)
     } else {
@@ -28,6 +34,19 @@ pub fn join_axes<T: Copy + Owned>(axes: [Axis], unmatched: Unmatched<T>) -> List
 
 fn join_labels<T: Copy + Owned>(first: Axis, second: Axis, unmatched: Unmatched<T>) -> Axis
     fails Problem {
+  claim fails == (unmatched is :refuse and not same_labels(first, second))
+  claim if succeeds { result.name == first.name }
+  claim if succeeds {
+    every label: Text {
+      result.has(label)
+        == if unmatched is :fill(_) {
+          first.has(label) or second.has(label)
+        } else {
+          first.has(label) and second.has(label)
+        }
+    }
+  }
+
   if first.labels() == second.labels() { return first }
 
   match unmatched {
@@ -39,4 +58,37 @@ fn join_labels<T: Copy + Owned>(first: Axis, second: Axis, unmatched: Unmatched<
     :drop => first.intersection(second)
     :fill(_) => first.union(second)
   }
+}
+
+pub spec fn same_labels(a: Axis, b: Axis) -> Bool {
+  every label: Text { a.has(label) == b.has(label) }
+}
+
+// Whether no label is unmatched.
+pub spec fn labels_agree(axes: [Axis]) -> Bool {
+  every a in axes {
+    every b in axes {
+      if a.name == b.name { same_labels(a, b) }
+    }
+  }
+}
+
+// Whether `joined` has one axis for each name in `axes`. It has the labels that any axis of that
+// name has if they're filled, and otherwise those that they all have.
+pub spec fn is_join(joined: [Axis], axes: [Axis], is_filled: Bool) -> Bool {
+  has_distinct_names(joined)
+    and names_within(axes, joined)
+    and names_within(joined, axes)
+    and every one in joined {
+      every label: Text {
+        one.has(label)
+          == if is_filled {
+            any axis in axes { axis.name == one.name and axis.has(label) }
+          } else {
+            every axis in axes {
+              if axis.name == one.name { axis.has(label) }
+            }
+          }
+      }
+    }
 }
