@@ -6,6 +6,16 @@ pub fn NamedArray.add<T: Amount>(
   other: NamedArray<T>,
   unmatched: Unmatched<T> = :refuse,
 ) -> NamedArray<T> fails Problem {
+  claim if succeeds { is_lined_up(result.axes, @axes + other.axes, unmatched) }
+  claim if succeeds {
+    every point: Point {
+      if result.value_at(point) is some(value) {
+        operands_at(self, other, for_both(unmatched), point) is some((a, b))
+          and identical(some(value), a.plus(b))
+      }
+    }
+  }
+
   @combine(other, (a, b) => a.plus(b) else fail Problem.overflow, for_both(unmatched))
 }
 
@@ -14,6 +24,16 @@ pub fn NamedArray.subtract<T: Amount>(
   other: NamedArray<T>,
   unmatched: Unmatched<T> = :refuse,
 ) -> NamedArray<T> fails Problem {
+  claim if succeeds { is_lined_up(result.axes, @axes + other.axes, unmatched) }
+  claim if succeeds {
+    every point: Point {
+      if result.value_at(point) is some(value) {
+        operands_at(self, other, for_both(unmatched), point) is some((a, b))
+          and identical(some(value), a.minus(b))
+      }
+    }
+  }
+
   @combine(other, (a, b) => a.minus(b) else fail Problem.overflow, for_both(unmatched))
 }
 
@@ -22,6 +42,16 @@ pub fn NamedArray.multiply<T: Factor>(
   other: NamedArray<T>,
   unmatched: Unmatched<T> = :refuse,
 ) -> NamedArray<T> fails Problem {
+  claim if succeeds { is_lined_up(result.axes, @axes + other.axes, unmatched) }
+  claim if succeeds {
+    every point: Point {
+      if result.value_at(point) is some(value) {
+        operands_at(self, other, for_both(unmatched), point) is some((a, b))
+          and identical(some(value), a.times(b))
+      }
+    }
+  }
+
   @combine(other, (a, b) => a.times(b) else fail Problem.overflow, for_both(unmatched))
 }
 
@@ -31,6 +61,16 @@ pub fn NamedArray.divide<T: Divisible + Equal>(
   other: NamedArray<T>,
   unmatched: Unmatched<T> = :refuse,
 ) -> NamedArray<T> fails Problem {
+  claim if succeeds { is_lined_up(result.axes, @axes + other.axes, unmatched) }
+  claim if succeeds {
+    every point: Point {
+      if result.value_at(point) is some(value) {
+        operands_at(self, other, for_both(unmatched), point) is some((a, b))
+          and identical(some(value), a.divided_by(b))
+      }
+    }
+  }
+
   @combine(other, quotient, for_both(unmatched))
 }
 
@@ -42,6 +82,24 @@ pub fn NamedArray.combine<T: Copy + Owned, U: Copy + Owned, R: Copy + Owned, E>(
   operation: fn(T, U) -> R fails E,
   unmatched: Unmatched<(T, U)> = :refuse,
 ) -> NamedArray<R> fails Problem | E {
+  claim if succeeds {
+    matching.is_join(result.axes, @axes + other.axes, unmatched is :fill(_))
+  }
+
+  claim if succeeds {
+    unmatched is not :refuse or matching.labels_agree(@axes + other.axes)
+  }
+
+  claim if succeeds {
+    every point: Point {
+      if result.value_at(point) is some(value) {
+        operands_at(self, other, unmatched, point) is some((a, b))
+          and operation(a, b) returns answer
+          and identical(value, answer)
+      }
+    }
+  }
+
   axes = join_axes(@axes + other.axes, unmatched)
   (left, right) = (Lookup(@axes, axes), Lookup(other.axes, axes))
   left_fill = unmatched.filler().map(both => both.0)
@@ -77,5 +135,28 @@ fn for_both<T: Copy + Owned>(unmatched: Unmatched<T>) -> Unmatched<(T, T)> {
     :refuse => :refuse
     :drop => :drop
     :fill(value) => :fill((value, value))
+  }
+}
+
+// Whether a result has the axes and labels that the policy calls for, and wasn't to be refused.
+pub spec fn is_lined_up<T: Copy + Owned>(
+  joined: [Axis],
+  axes: [Axis],
+  unmatched: Unmatched<T>,
+) -> Bool {
+  matching.is_join(joined, axes, unmatched is :fill(_))
+    and (unmatched is not :refuse or matching.labels_agree(axes))
+}
+
+// The two values that meet under a point's labels.
+pub spec fn operands_at<T: Copy + Owned, U: Copy + Owned>(
+  left: NamedArray<T>,
+  right: NamedArray<U>,
+  unmatched: Unmatched<(T, U)>,
+  point: Point,
+) -> (T, U)? {
+  match unmatched {
+    :fill((a, b)) => (left.value_at(point) else a, right.value_at(point) else b)
+    :refuse | :drop => (try left.value_at(point), try right.value_at(point))
   }
 }

@@ -1,20 +1,25 @@
 // Where an array's entries are in its list of values. They're in row-major order, so the last axis
 // changes fastest.
-import ./axis { Axis }
+import ./axis { Axis, are_distinct, has_distinct_names, names_within }
+import ./positions {
+  Point, count_of, index_on, is_inside, is_on, is_stored, position_of, row_and_column,
+  share_by_stride, share_of, shares_of, split_at_last, value_in,
+}
 import ./problem { Problem }
 
 // The most items that a List can hold.
 const max_entries = 1 << 48
 
-// Picks out an entry, by giving a label for each axis name.
-pub type Point = Map<Text, Text>
-
 // The number of entries in an array with these axes.
 pub fn entry_count(axes: [Axis]) -> Size fails Problem {
+  claim if succeeds { result == count_of(axes) }
+
   if axes.any(axis => axis.size() == 0) { return 0 }
 
   var count: Size = 1
-  for axis in axes {
+  for done, axis in axes {
+    invariant count == count_of(axes[..done])
+
     if axis.size() > max_entries / count { fail :too_large }
     count *= axis.size()
   }
@@ -23,6 +28,8 @@ pub fn entry_count(axes: [Axis]) -> Size fails Problem {
 }
 
 pub fn check_distinct(names: [Text]) fails Problem {
+  claim succeeds == are_distinct(names)
+
   var seen = Set<Text>()
   for name in names {
     if not seen.add(name) { fail :duplicate_axis(name) }
@@ -37,13 +44,21 @@ pub fn find_axis(axes: [Axis], name: Str) -> read Axis? {
 
 // The position of the entry at a point.
 pub fn locate(axes: [Axis], point: Point) -> Int fails Problem {
+  claim succeeds == is_inside(axes, point)
+  claim if succeeds { result == position_of(axes, point) }
+
   indexes = axes.map(axis => {
     label = point.get(axis.name) else fail Problem.missing_axis(axis.name)
     axis.position(label) else fail Problem.unknown_label(axis.name, label)
   })
 
   var position = 0
-  for at, axis in axes { position = position * axis.size() + indexes[at] }
+  for at, axis in axes {
+    invariant position == position_of(axes[..at], point)
+
+    position = position * axis.size() + indexes[at]
+  }
+
   position
 }
 
@@ -51,6 +66,18 @@ pub fn locate(axes: [Axis], point: Point) -> Int fails Problem {
 // labels aren't all stored gets `fill`.
 pub fn rearranged<T: Copy + Owned>(values: [T], stored: [Axis], wanted: [Axis], fill: T?) -> List<T>
     fails Problem {
+  proved require has_distinct_names(stored),
+    has_distinct_names(wanted),
+    names_within(stored, wanted)
+  claim if succeeds { result.size == count_of(wanted) }
+  claim if succeeds and values.size == count_of(stored) {
+    every point: Point {
+      if is_inside(wanted, point) and (is_inside(stored, point) or fill is not none) {
+        identical(value_in(result, wanted, point), value_in(values, stored, point) else fill)
+      }
+    }
+  }
+
   lookup = Lookup(stored, wanted)
   tabulate(
     lookup.rows.size,
@@ -68,11 +95,36 @@ pub type Lookup { pub readonly rows: List<Int?>, pub readonly columns: List<Int?
 
 // Each stored axis has to be wanted. The values are spread along a wanted one that isn't stored.
 pub fn Lookup.new(stored: [Axis], wanted: [Axis]) -> Lookup fails Problem {
+  proved require has_distinct_names(stored),
+    has_distinct_names(wanted),
+    names_within(stored, wanted)
+  claim if succeeds { result.rows.size * result.columns.size == count_of(wanted) }
+  claim if succeeds and count_of(wanted) > 0 {
+    result.columns.size == count_of(wanted[max(wanted.size - 1, 0)..])
+  }
+
+  claim if succeeds {
+    every point: Point {
+      if is_inside(wanted, point) { result.finds(position_of(wanted, point), stored, point) }
+    }
+  }
+
   // With no entries to find, the other axes could still have too many combinations to list.
   if entry_count(wanted) == 0 { return Lookup { rows: [], columns: [] } }
 
   split = max(wanted.size - 1, 0)
-  Lookup { rows: offsets(stored, wanted[..split]), columns: offsets(stored, wanted[split..]) }
+  lookup = Lookup {
+    rows: offsets(stored, wanted[..split]),
+    columns: offsets(stored, wanted[split..]),
+  }
+
+  prove every point: Point {
+    if is_inside(wanted, point) { lookup.finds(position_of(wanted, point), stored, point) }
+  } by {
+    split_at_last(stored, wanted, point)
+  }
+
+  lookup
 }
 
 pub fn Lookup.value<T: Copy + Owned>(self, values: [T], row: Int, column: Int, fill: T?) -> T {
@@ -83,10 +135,30 @@ pub fn Lookup.value<T: Copy + Owned>(self, values: [T], row: Int, column: Int, f
 // Lists a table's cells, row by row.
 pub fn tabulate<T: Owned, E>(rows: Size, columns: Size, cell: fn(Int, Int) -> T fails E) -> List<T>
     fails E {
+  claim if succeeds { result.size == rows * columns }
+  claim if succeeds {
+    every at, value in result {
+      cell(at / columns, at % columns) returns made and identical(value, made)
+    }
+  }
+
   var cells = List<T>()
   cells.reserve(rows * columns)
   for row in 0..rows {
-    for column in 0..columns { cells.push(cell(row, column)) }
+    invariant cells.size == row * columns
+    invariant every at, value in cells {
+      cell(at / columns, at % columns) returns made and identical(value, made)
+    }
+
+    for column in 0..columns {
+      invariant cells.size == row * columns + column
+      invariant every at, value in cells {
+        cell(at / columns, at % columns) returns made and identical(value, made)
+      }
+
+      proof row_and_column(row, column, columns)
+      cells.push(cell(row, column))
+    }
   }
 
   cells
@@ -94,8 +166,13 @@ pub fn tabulate<T: Owned, E>(rows: Size, columns: Size, cell: fn(Int, Int) -> T 
 
 // For each combination of the wanted axes' labels, what it adds to a stored position.
 fn offsets(stored: [Axis], wanted: [Axis]) -> List<Int?> fails Problem {
+  proved require has_distinct_names(stored)
+  claim if succeeds { are_offsets(result, stored, wanted) }
+
   var combined: List<Int?> = [0]
-  for axis in wanted {
+  for done, axis in wanted {
+    invariant are_offsets(combined, stored, wanted[..done])
+
     steps = label_offsets(stored, axis)
     combined = tabulate(combined.size, steps.size, (i, j) => add_offsets(combined[i], steps[j]))
   }
@@ -105,11 +182,60 @@ fn offsets(stored: [Axis], wanted: [Axis]) -> List<Int?> fails Problem {
 
 // For each label of a wanted axis, what it adds to a stored position.
 fn label_offsets(stored: [Axis], wanted: Axis) -> List<Int?> fails Problem {
+  proved require has_distinct_names(stored)
+  claim if succeeds { result.size == wanted.size() }
+  claim if succeeds {
+    every point: Point {
+      if is_on(wanted, point) {
+        is_offset(
+          result[index_on(wanted, point)],
+          is_stored(stored, [wanted], point),
+          share_of(stored, wanted.name, point),
+        )
+      }
+    }
+  }
+
   at = stored.find_where(axis => axis.name == wanted.name)
     else return List.filled(wanted.size(), some(0))
 
   stride = entry_count(stored[at + 1..])
+  prove every point: Point {
+    share_of(stored, wanted.name, point) == index_on(stored[at], point) * stride
+  } by {
+    share_by_stride(stored, at, point)
+  }
+
   wanted.labels().map(label => stored[at].position(label).map(index => index * stride))
 }
 
 fn add_offsets(a: Int?, b: Int?) -> Int? { (try a) + (try b) }
+
+spec fn is_offset(offset: Int?, is_present: Bool, expected: Int) -> Bool {
+  if offset is some(number) { is_present and number == expected } else { not is_present }
+}
+
+spec fn are_offsets(offsets: [Int?], stored: [Axis], wanted: [Axis]) -> Bool {
+  offsets.size == count_of(wanted) and every point: Point {
+    if is_inside(wanted, point) {
+      is_offset(
+        offsets[position_of(wanted, point)],
+        is_stored(stored, wanted, point),
+        shares_of(stored, wanted, point),
+      )
+    }
+  }
+}
+
+// Whether the wanted entry at a position is found where the point is stored, or is missing if it
+// isn't.
+pub spec fn Lookup.finds(self, position: Int, stored: [Axis], point: Point) -> Bool {
+  if @columns.size == 0 { return false }
+  row = @rows.get(position / @columns.size) else return false
+  column = @columns.get(position % @columns.size) else return false
+  if row is some(a) and column is some(b) {
+    is_inside(stored, point) and a + b == position_of(stored, point)
+  } else {
+    not is_inside(stored, point)
+  }
+}

@@ -6,13 +6,14 @@ part arithmetic, printing, products, sums
 
 import big { Integer }
 import unicode { Align }
-import ./axis
-import ./layout { Lookup, Point, check_distinct, entry_count, find_axis, names_of, tabulate }
+import ./axis { has_distinct_names }
+import ./layout { Lookup, check_distinct, entry_count, find_axis, names_of, tabulate }
 import ./matching { join_axes }
 import ./matrices
 import ./network { Network }
 import ./numbers
 import ./planner
+import ./positions { Point, count_of, is_inside, value_in }
 import ./problem
 
 // A name, and some different labels in order, as in `Axis("region", ["north", "south"])`.
@@ -38,12 +39,17 @@ pub trait Divisible = numbers.Divisible
 // A value for each combination of its axes' labels. An array never changes, and copies of it share
 // its values.
 pub type NamedArray<T: Copy + Owned> { pub readonly axes: List<Axis>, stored: Frozen<List<T>> }
+  claim has_distinct_names(@axes) and @stored.size == count_of(@axes)
 
 // Two arrays are `==` only if their axes and labels are in the same order too.
 pub NamedArray is Equal
 
 // Makes an array from its values in row-major order, where the last axis changes fastest.
 pub fn NamedArray.new(take axes: List<Axis>, take values: List<T>) -> NamedArray<T> fails Problem {
+  claim if succeeds {
+    result.axes == old axes and identical(result.values(), old values)
+  }
+
   check_distinct(names_of(axes))
   count = entry_count(axes)
   if values.size != count { fail :wrong_value_count(count, values.size) }
@@ -60,14 +66,35 @@ pub fn NamedArray.values(self) -> [T] { @stored.value }
 
 // The value under one label of each axis. Each pair is an axis name and a label, in any order.
 pub fn NamedArray.at(self, labels: [(Str, Str)]) -> T fails Problem {
-  var point = Point()
-  for (name, label) in labels {
-    _ = @axis(name)
-    if point.has(name) { fail :duplicate_axis(name) }
-    point[name] = label
+  claim if succeeds {
+    every point: Point {
+      if every (name, label) in labels { point.get(name) == label } {
+        identical(@value_at(point), some(result))
+      }
+    }
   }
 
-  @stored[layout.locate(@axes, point)]
+  var given = Point()
+  for (name, label) in labels {
+    invariant every known, its_label in given {
+      any pair in labels { pair.0 == known and pair.1 == its_label }
+    }
+
+    _ = @axis(name)
+    if given.has(name) { fail :duplicate_axis(name) }
+    given[name] = label
+  }
+
+  position = layout.locate(@axes, given)
+  prove every point: Point {
+    if every (name, label) in labels { point.get(name) == label } {
+      is_inside(@axes, point) and positions.position_of(@axes, point) == position
+    }
+  } by {
+    positions.same_labels_same_position(@axes, given, point)
+  }
+
+  @stored[position]
 }
 
 pub fn NamedArray.axis(self, name: Str) -> Axis fails Problem {
@@ -78,6 +105,10 @@ pub fn NamedArray.has_axis(self, name: Str) -> Bool { find_axis(@axes, name) is 
 
 // The same array with its axes in another order. Each has to be named once.
 pub fn NamedArray.reorder_axes(self, names: [Text]) -> NamedArray<T> fails Problem {
+  claim if succeeds {
+    every point: Point { identical(result.value_at(point), @value_at(point)) }
+  }
+
   check_distinct(names)
   axes = names.map(name => @axis(name))
   for own in @axes {
@@ -89,6 +120,10 @@ pub fn NamedArray.reorder_axes(self, names: [Text]) -> NamedArray<T> fails Probl
 
 // The same array with the labels of one axis in another order. Each has to be given once.
 pub fn NamedArray.reorder_labels(self, name: Str, labels: [Text]) -> NamedArray<T> fails Problem {
+  claim if succeeds {
+    every point: Point { identical(result.value_at(point), @value_at(point)) }
+  }
+
   (before, after) = (@axis(name), Axis(name, labels))
   for label in labels {
     if not before.has(label) { fail :unknown_label(name, label) }
@@ -112,7 +147,25 @@ pub fn NamedArray.rename_axis(self, name: Str, new_name: Str) -> NamedArray<T> f
 // Lays the values out for other axes, among which are all the names of this array's.
 fn NamedArray.rearranged(self, take axes: List<Axis>, fill: T? = none) -> NamedArray<T>
     fails Problem {
+  require every j in 0..axes.size {
+    every i in 0..j { axes[i].name != axes[j].name }
+  }
+
+  require @axes.all(own => axes.any(wanted => wanted.name == own.name))
+  claim if succeeds { result.axes == old axes }
+  claim if succeeds {
+    every point: Point {
+      if is_inside(old axes, point) and is_inside(@axes, point) {
+        identical(result.value_at(point), @value_at(point))
+      }
+    }
+  }
+
   if axes == @axes { return self }
   values = layout.rearranged(@values(), @axes, axes, fill)
   NamedArray { axes, stored: Frozen.of(values) }
 }
+
+// The value under the labels that a point gives, or none if the array has no such entry. It ignores
+// the labels of any axes that the array doesn't have. The claims are written in terms of this.
+pub spec fn NamedArray.value_at(self, point: Point) -> T? { value_in(@values(), @axes, point) }
