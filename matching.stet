@@ -73,22 +73,25 @@ pub spec fn labels_agree(axes: [Axis]) -> Bool {
   }
 }
 
-// Whether `joined` has one axis for each name in `axes`. It has the labels that any axis of that
-// name has if they're filled, and otherwise those that they all have.
+// Whether `joined` has one axis for each name in `axes`, with the labels that it should.
 pub spec fn is_join(joined: [Axis], axes: [Axis], is_filled: Bool) -> Bool {
   has_distinct_names(joined)
     and names_within(axes, joined)
     and names_within(joined, axes)
-    and every one in joined {
-      every label: Text {
-        one.has(label)
-          == if is_filled {
-            any axis in axes { axis.name == one.name and axis.has(label) }
-          } else {
-            every axis in axes {
-              if axis.name == one.name { axis.has(label) }
-            }
-          }
+    and every one in joined { has_joined_labels(one, axes, is_filled) }
+}
+
+// A joined axis has the labels that any axis of its name has if they're filled, and otherwise those
+// that they all have.
+pub spec fn has_joined_labels(joined: Axis, axes: [Axis], is_filled: Bool) -> Bool {
+  every label: Text {
+    joined.has(label)
+      == if is_filled {
+        any axis in axes { axis.name == joined.name and axis.has(label) }
+      } else {
+        every axis in axes {
+          if axis.name == joined.name { axis.has(label) }
+        }
       }
-    }
+  }
 }

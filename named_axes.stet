@@ -6,7 +6,7 @@ part arithmetic, printing, products, sums
 
 import big { Integer }
 import unicode { Align }
-import ./axis { has_distinct_names }
+import ./axis { has_distinct_names, names_within }
 import ./layout { Lookup, check_distinct, entry_count, find_axis, names_of, tabulate }
 import ./matching { join_axes }
 import ./matrices

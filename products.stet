@@ -14,6 +14,10 @@ pub fn sum_product<T: Factor>(
   unmatched: Unmatched<T> = :refuse,
   order: [(Int, Int)]? = none,
 ) -> NamedArray<T> fails Problem {
+  claim if succeeds {
+    are_product_axes(result.axes, all_axes(arrays), over, unmatched)
+  }
+
   schedule = Schedule(arrays, over, unmatched, order)
   fill = unmatched.filler()
   schedule.run(arrays, fill) catch :overflow {
@@ -66,6 +70,10 @@ fn Schedule.new<T: Copy + Owned>(
   unmatched: Unmatched<T>,
   order: [(Int, Int)]?,
 ) -> Schedule fails Problem {
+  claim if succeeds {
+    are_product_axes(result.kept, all_axes(arrays), over, unmatched)
+  }
+
   if arrays.is_empty() { fail :no_arrays }
 
   operands = arrays.map(array => array.axes)
@@ -77,6 +85,8 @@ fn Schedule.new<T: Copy + Owned>(
 
 // Fails at the first partial result that overflows.
 fn Schedule.run<T: Factor>(self, arrays: [NamedArray<T>], fill: T?) -> NamedArray<T> fails Problem {
+  claim if succeeds { result.axes == @kept }
+
   count = entry_count(@kept)
   if count == 0 or @summed.any(axis => axis.size() == 0) {
     return NamedArray(@kept, List.filled(count, T.zero()))
@@ -136,4 +146,24 @@ fn Schedule.axes_of(self, term: Int) -> List<Axis> {
 // Some of the matched axes. Those that are summed come in the order that their sums have to take.
 fn Schedule.axes_where(self, is_wanted: fn(Str) -> Bool) -> List<Axis> {
   @kept.filter(axis => is_wanted(axis.name)) + @summed.filter(axis => is_wanted(axis.name))
+}
+
+pub spec fn all_axes<T: Copy + Owned>(arrays: [NamedArray<T>]) -> [Axis] {
+  arrays.map(array => array.axes).flatten()
+}
+
+// Whether a product has just the axes that aren't summed, with the labels that the policy calls
+// for, and wasn't to be refused.
+pub spec fn are_product_axes<T: Copy + Owned>(
+  kept: [Axis],
+  axes: [Axis],
+  over: [Text],
+  unmatched: Unmatched<T>,
+) -> Bool {
+  (unmatched is not :refuse or matching.labels_agree(axes))
+    and names_within(kept, axes)
+    and (every axis in axes {
+      over.has(axis.name) != any one in kept { one.name == axis.name }
+    })
+    and every one in kept { matching.has_joined_labels(one, axes, unmatched is :fill(_)) }
 }

@@ -13,6 +13,8 @@ pub fn NamedArray.sum_over<T: Amount>(self, names: [Text]) -> NamedArray<T> fail
 // A sum of floats depends on the order of its terms. So the named axes and their labels are sorted,
 // and the order that they came in can't change a result.
 fn split_axes(axes: [Axis], names: [Text]) -> (List<Axis>, List<Axis>) fails Problem {
+  claim if succeeds { result.0 == axes.filter(axis => not names.has(axis.name)) }
+
   check_distinct(names)
   summed = names.sorted()
     .map(name => (find_axis(axes, name) else fail Problem.unknown_axis(name)).sorted())
