@@ -18,7 +18,6 @@ pub fn Axis.new(name: Str, take labels: List<Text>) -> Axis fails Problem {
 
   var positions = Map<Text, Size>()
   for position, label in labels {
-    invariant every at in 0..position { positions.get(labels[at]) == at }
     invariant every known, at in positions { at < position and labels[at] == known }
 
     if positions.has(label) { fail :duplicate_label(name, label) }

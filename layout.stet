@@ -53,11 +53,7 @@ pub fn locate(axes: [Axis], point: Point) -> Int fails Problem {
   })
 
   var position = 0
-  for at, axis in axes {
-    invariant position == position_of(axes[..at], point)
-
-    position = position * axis.size() + indexes[at]
-  }
+  for at, axis in axes { position = position * axis.size() + indexes[at] }
 
   position
 }
@@ -152,11 +148,7 @@ pub fn tabulate<T: Owned, E>(rows: Size, columns: Size, cell: fn(Int, Int) -> T 
 
     for column in 0..columns {
       invariant cells.size == row * columns + column
-      invariant every at, value in cells {
-        cell(at / columns, at % columns) returns made and identical(value, made)
-      }
 
-      proof row_and_column(row, column, columns)
       cells.push(cell(row, column))
     }
   }

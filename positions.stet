@@ -70,10 +70,7 @@ pub proof fn share_by_stride(axes: [Axis], at: Int, point: Point) {
   require 0 <= at < axes.size, has_distinct_names(axes)
   claim share_of(axes, axes[at].name, point) == index_on(axes[at], point) * count_of(axes[at + 1..])
 
-  if at < axes.size - 1 {
-    share_by_stride(axes[..axes.size - 1], at, point)
-    prove axes[at + 1..][..axes.size - at - 2] == axes[..axes.size - 1][at + 1..]
-  }
+  if at < axes.size - 1 { share_by_stride(axes[..axes.size - 1], at, point) }
 }
 
 proof fn shares_of_last(stored: [Axis], wanted: [Axis], point: Point) {
@@ -87,11 +84,6 @@ proof fn shares_of_last(stored: [Axis], wanted: [Axis], point: Point) {
   if wanted.size > 0 { shares_of_last(stored, wanted[..wanted.size - 1], point) }
 }
 
-proof fn no_shares(stored: [Axis], wanted: [Axis], point: Point) {
-  require stored.size == 0
-  claim shares_of(stored, wanted, point) == 0
-}
-
 // The order of the wanted axes doesn't matter: their shares add up to the stored position.
 proof fn shares_add_up(stored: [Axis], wanted: [Axis], point: Point) {
   require has_distinct_names(wanted), names_within(stored, wanted)
@@ -100,8 +92,6 @@ proof fn shares_add_up(stored: [Axis], wanted: [Axis], point: Point) {
   if stored.size > 0 {
     shares_add_up(stored[..stored.size - 1], wanted, point)
     shares_of_last(stored, wanted, point)
-  } else {
-    no_shares(stored, wanted, point)
   }
 }
 
