@@ -65,8 +65,9 @@ pub fn rearranged<T: Copy + Owned>(values: [T], stored: [Axis], wanted: [Axis], 
   proved require has_distinct_names(stored),
     has_distinct_names(wanted),
     names_within(stored, wanted)
+  proved require values.size == count_of(stored)
   claim if succeeds { result.size == count_of(wanted) }
-  claim if succeeds and values.size == count_of(stored) {
+  claim if succeeds {
     every point: Point {
       if is_inside(wanted, point) and (is_inside(stored, point) or fill is not none) {
         identical(value_in(result, wanted, point), value_in(values, stored, point) else fill)

@@ -6,7 +6,7 @@ import ./problem { Problem }
 // name.
 pub type Unmatched<T: Copy + Owned> = refuse | drop | fill(T)
 
-pub fn Unmatched.filler(self) -> T? {
+internal fn Unmatched.filler(self) -> T? {
   if self is :fill(value) { value } else { none }
 }
 

@@ -36,10 +36,21 @@ test "an integer quotient is rounded toward zero" {
   expect Divisible.divided_by(7, 0) is none
 }
 
+// Zero, and then the sum, difference, product and quotient.
+fn answers<T: Factor + Divisible>(a: T, b: T) -> List<T?> {
+  [T.zero(), a.plus(b), a.minus(b), a.times(b), a.divided_by(b)]
+}
+
+test "floats and unlimited integers have their usual arithmetic" {
+  expect answers(6.0, 1.5) == [0.0, 7.5, 4.5, 9.0, 4.0]
+  expect answers(F32(6), F32(1.5)) == [F32(0), F32(7.5), F32(4.5), F32(9), F32(4)]
+  expect answers(Integer.from_int(-7), Integer.from_int(2))
+    == [0, -5, -9, -14, -3].map(n => some(Integer.from_int(n)))
+}
+
 test "floats are never refused" {
   expect Divisible.divided_by(1.0, 0.0) == F64.infinity()
-  expect Factor.times(F32(1.5), F32(2)) == F32(3)
-  expect Amount.minus(F32(1.5), F32(2)) == F32(-0.5)
+  expect Factor.times(F64.max_value(), 2.0) == F64.infinity()
 }
 
 test "a Decimal adds and subtracts by its units" {
