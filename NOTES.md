@@ -8,6 +8,9 @@
   bit. Only a different order of multiplication, or of the arrays in a product, may round differently.
 - **Whose labels count in a product of three or more arrays?** All of them, at once. Matching them
   pair by pair would let a filled value depend on the order of multiplication.
+- **Is a Decimal among "any number type"?** It can be added and summed, and multiplied by a count
+  through `combine`. It can't be given to `multiply`, `divide` or `sum_product`, since they'd have to
+  round, and the result would then depend on the order.
 
 ## Rules that must always hold
 1. Values meet only under the same axis names and labels, and a value is spread along each axis that
@@ -16,5 +19,20 @@
    in anything worked out from it.
 3. A label that one array has and another lacks is refused, unless I chose to drop or fill it.
 4. With integers, every order of multiplication gives exactly the same result.
-5. An integer result is never wrapped or rounded to fit. It's the true answer, or it's refused.
-6. A product of several arrays doesn't build a large array on the way when another order avoids it.
+5. An integer result is never wrapped or clamped to fit. It's the true answer, or it's refused.
+6. A product of up to ten arrays doesn't build a large array on the way if another order avoids it.
+
+## Other rules
+- Names and labels are text, and are compared exactly, so "Tea" isn't "tea".
+- A result's axes, and each axis's labels, are in the order in which they first appear in the operands.
+- `==` on arrays also compares the order of their axes and labels.
+- An axis may have no labels, as when `:drop` leaves none. A sum over it is zero.
+- Under `:fill`, an entry that neither array has is worked out from the fill on both sides.
+- Summing over an axis that no array has, or naming one twice, is refused. So is a product of no arrays.
+- An integer divided by zero is refused. Floats follow IEEE 754, and give an infinity or a NaN.
+- A caller's own number type is refused at the first partial result that doesn't fit, unless it gives
+  `to_integer` and `from_integer`. Rule 4 only covers it if it does.
+- An array of more than 2^48 entries is refused, since a list can't hold it. Memory runs out well before
+  that, so a poor `order:` can fail where a good one gives the answer.
+- A plan lists only products. Each operand may also be copied once with its labels matched, and summed
+  first over the axes that only it has.

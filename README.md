@@ -1,3 +1,92 @@
 # named_axes
 
-Numeric arrays whose arithmetic lines up axes by name and entries by label. SPEC.md has the brief.
+Numeric arrays for Stet whose arithmetic lines up axes by name and entries by label, so you needn't
+remember which axis comes first. Add it to a program with `stet add PATH local/named_axes`.
+
+```stet
+import local/named_axes { Axis, NamedArray, sum_product }
+
+fn main() {
+  region = Axis("region", ["north", "south"])
+
+  // The last axis changes fastest, so north sold 10 teas and 20 coffees.
+  sales = NamedArray([region, Axis("product", ["tea", "coffee"])], [10, 20, 40, 0])
+  prices = NamedArray([Axis("product", ["coffee", "tea"])], [3, 2])
+
+  revenue = sales.multiply(prices)
+  Console.print("{revenue.at([("product", "coffee"), ("region", "north")])}")  // 60
+
+  // There's no coffee here, so this would be refused without the `:fill`.
+  returns = NamedArray([Axis("product", ["tea"]), region], [1, 4])
+  net_sales = sales.subtract(returns, :fill(0))
+
+  Console.print("{sum_product([net_sales, prices], over: ["product"])}")  // north 78, south 72
+}
+```
+
+demo/main.stet is a longer example. `stet build demo/main.stet -o tmp/demo` builds it.
+
+## Calls
+| Call | What it does |
+|-|-|
+| `NamedArray(axes, values)`, `NamedArray.scalar(value)` | Make an array. It never changes, and copies share its values. |
+| `at(labels)`, `values()`, `axes`, `axis(name)`, `has_axis(name)` | Read it. `"{array}"` prints it as a table. |
+| `add`, `subtract`, `multiply`, `divide` | Work entry by entry, and spread each array along the axes that it lacks. |
+| `combine(other, operation)`, `map(change)` | Apply your own function, which may mix types or fail. |
+| `reorder_axes(names)`, `reorder_labels(name, labels)`, `rename_axis(name, new_name)` | Rearrange it. |
+| `sum_over(names)` | Adds up the values along some axes. |
+| `sum_product(arrays, over: names)` | Multiplies several arrays and sums over some axes, without building the whole product. |
+| `plan(arrays, over: names)` | Lists the multiplications that `sum_product` would do, and their sizes. |
+
+A call that can't be done fails with a `Problem`, such as `:unmatched_label(axis, label)`.
+
+## Unmatched labels
+A label is unmatched if one array has it and another lacks it on the axis of the same name. Each call
+on several arrays takes a policy, as its `unmatched` argument.
+
+| Policy | What happens |
+|-|-|
+| `:refuse` | The call fails. This is the default. |
+| `:drop` | The result has only the labels that all of those arrays have. |
+| `:fill(value)` | The result has every label, and the value stands in for each entry that an array lacks. `combine` takes a pair, with a value for each side. |
+
+## Numbers
+Every integer and float type works, and so does `big.Integer`. An integer sum or product is the true
+answer, or fails with `:overflow` if that doesn't fit. An overflow on the way only costs time, since
+the work is then done again on unlimited integers. An integer quotient is rounded toward zero.
+
+A Decimal can be added, subtracted and summed. The product of two would have to be rounded, so for
+money times a count, write `prices.combine(sales, (price, count) => price * count)`. For a number type
+of your own, give it the traits `Amount`, `Factor` or `Divisible`, which numbers.stet describes.
+
+## The order of multiplication
+`sum_product` multiplies two arrays at a time. For up to ten arrays, it finds the order whose largest
+intermediate product is smallest, and among those, the one with the fewest multiplications. With more,
+it first takes small products greedily until ten are left, which may miss the best order. To choose
+your own, pass `order:`. Integers give the same result in every order, and floats may round differently.
+
+Arrays are dense and held in memory. bench/main.stet times large ones: on one core, adding two arrays
+of 10 million Ints took about 0.1 s, and multiplying 1000 by 1000 matrices of F64 about 0.3 s.
+
+## What's proved
+These hold for each call that returns a result, and for `combine`, if your function has no side effects.
+- Reordering an array's axes or labels leaves the same value under every set of labels, and `at`
+  returns that value.
+- In `add`, `subtract`, `multiply`, `divide` and `combine`, each value of the result comes from the two
+  that are under its labels, or from the fill where an array has none. So the order of the operands'
+  axes and labels has no say in it.
+- Those calls and `sum_product` give no result for an unmatched label unless you chose to drop or fill
+  it. The result has exactly the axes that it should, with the labels that the policy calls for.
+- No axis has a label twice, no array has an axis twice, and an array has one value for each entry.
+
+## What's only tested
+- That valid input isn't refused, which `Problem` other input gets, and the order of a result's axes
+  and labels.
+- Each number type's own arithmetic. The integers' is compared with unlimited integers.
+- The values of `sum_over` and `sum_product`. Generated arrays are compared with a plain model, in
+  every order of multiplication for up to four arrays, and with partial results that overflow.
+- That reordering doesn't change a sum or a product of floats, even in its last bit.
+- That the chosen order is the best one, by comparing it with every order of up to five arrays.
+- `map`, `rename_axis` and printing.
+
+When values are laid out for other axes, it's checked on every call that no axis is lost or repeated.
