@@ -19,6 +19,8 @@ pub fn multiply_all(edit network: Network) {
 // Pairs that share an axis go first. The product of two that don't may be small, but it only makes
 // later ones larger.
 fn multiply_neighbors(edit network: Network) {
+  claim terminates
+
   if network.available_count() <= most_terms_to_search { return }
 
   // A pair's product stays the same size as other terms are multiplied. Ties go by the terms'
