@@ -71,6 +71,14 @@ test "more arrays than are searched agree with the model" (seed: u64) {
     == sum_product_of(arrays.map(model_of), over, :fill(-2))
 }
 
+test "a 3 by 70 array times a 70 by 500 one has the right sum under every label" {
+  (x, y, z) = (numbered("x", 3), numbered("y", 70), numbered("z", 500))
+  var rng = random.new(1)
+  left = NamedArray([x, y], List.filled_by(3 * 70, _ => small_int(edit rng)))
+  right = NamedArray([z, y], List.filled_by(500 * 70, _ => small_int(edit rng)))
+  expect sum_product([left, right], over: ["y"]) == left.multiply(right).sum_over(["y"])
+}
+
 // In an i8 many partial products overflow, whether or not the answer does.
 test "every order gives the true answer if it fits, and is refused if it doesn't" (seed: u64) {
   var rng = random.new(seed)
