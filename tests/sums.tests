@@ -1,4 +1,4 @@
-import named_axes { NamedArray }
+import named_axes { Amount, NamedArray }
 import random
 import ./model {
   awkward_float, model_of, random_array, random_names, scrambled, shuffled, small_int, sum_of,
@@ -55,4 +55,33 @@ test "a sum may overflow on the way to an answer that fits" {
 
   money = vector("x", ["a", "b", "c"], [Usd.units(most), Usd.units(5), Usd.units(-7)])
   expect money.sum_over(["x"]).values() == [Usd.units(most - 2)]
+}
+
+// Whether a sum can reach the end of a type's range, and is refused one step past it.
+fn stops_at<T: Amount + Equal>(end: T, step: T) -> Bool {
+  reached = vector("x", ["a", "b"], [end, T.zero()]).sum_over(["x"])
+  _ = vector("x", ["a", "b"], [end, step]).sum_over(["x"]) catch :overflow {
+    return reached.values() == [end]
+  }
+
+  false
+}
+
+test "a sum of Decimals that doesn't fit is refused, and not clamped" {
+  (highest, lowest) = (Usd.units(Int.max_value()), Usd.units(Int.min_value()))
+  expect stops_at(highest, Usd.units(1)) and stops_at(lowest, Usd.units(-1))
+  expect NamedArray.scalar(highest).add(NamedArray.scalar(Usd.units(1))) fails :overflow
+  expect NamedArray.scalar(lowest).subtract(NamedArray.scalar(Usd.units(1))) fails :overflow
+}
+
+test "a sum of any integer type is refused one step past either end of its range" {
+  expect stops_at(i8.max_value(), 1) and stops_at(i8.min_value(), -1)
+  expect stops_at(i16.max_value(), 1) and stops_at(i16.min_value(), -1)
+  expect stops_at(i32.max_value(), 1) and stops_at(i32.min_value(), -1)
+  expect stops_at(Int.max_value(), 1) and stops_at(Int.min_value(), -1)
+  expect stops_at(u8.max_value(), 1) and stops_at(u16.max_value(), 1)
+  expect stops_at(u32.max_value(), 1) and stops_at(u64.max_value(), 1)
+
+  lowest: i128 = -170_141_183_460_469_231_731_687_303_715_884_105_728
+  expect stops_at(-(lowest + 1), 1) and stops_at(lowest, -1)
 }
