@@ -82,7 +82,67 @@ test "no order has smaller intermediates, or as small ones with less work" (seed
   planned = plan(arrays, over)
   cost = cost_of(arrays, over, planned.steps.map(step => (step.left, step.right)))
   expect cost == all_orders(arrays.size).map(order => cost_of(arrays, over, order)).min()
+  expect cost == least_cost(arrays, over)
   expect planned.largest_intermediate() == cost.0
+}
+
+// The best cost of any order, for more arrays than `all_orders` can list. It finds the least room
+// that any order fits in, and then the least work in that room.
+fn least_cost(arrays: [NamedArray<Int>], over: [Text]) -> (Int, Int) {
+  sizes = Map.of(arrays.flat_map(array => array.axes), axis => (axis.name, axis.size()))
+
+  // A group's number has a bit for each of its arrays.
+  members = List.filled_by(arrays.size, at => at)
+  axes = List.filled_by(
+    1 << arrays.size,
+    group => axes_left(arrays, over, members.filter(at => (group >> at) % 2 == 1)),
+  )
+
+  entries = axes.map(names => size_of(sizes, names))
+  rooms = Set.of([0].list() + entries).keys().sorted()
+  room = rooms[rooms.partition_point(tried => least_work(entries, tried, (_, _) => 0) is none)]
+  work = least_work(entries, room, (left, right) => size_of(sizes, axes[left].union(axes[right])))
+  (room, work else panic("some order fits"))
+}
+
+// The least work that multiplies all the arrays, or none if no order keeps each intermediate array
+// within `room`. `entries` has the size of each group's product.
+fn least_work(entries: [Int], room: Int, work_of: fn(Int, Int) -> Int) -> Int? {
+  everything = entries.size - 1
+  var least: List<Int?> =
+    List.filled_by(entries.size, group => if group.count_ones() == 1 { 0 } else { none })
+  var made = List<Int>()
+  for group in 1..=everything {
+    if least[group] is none and group < everything and entries[group] > room { continue }
+    for left in made {
+      if (left & group) != left { continue }
+      if least[left] is some(a) and least[group - left] is some(b) {
+        work = a + b + work_of(left, group - left)
+        least[group] = min(work, least[group] else work)
+      }
+    }
+
+    if least[group] is not none { made.push(group) }
+  }
+
+  least[everything]
+}
+
+fn planned_cost(arrays: [NamedArray<Int>], over: [Text]) -> (Int, Int) {
+  cost_of(arrays, over, plan(arrays, over).steps.map(step => (step.left, step.right)))
+}
+
+test "the order is the best one for six to ten arrays too" (seed: u64) {
+  var rng = random.new(seed)
+  (arrays, over) = random_product(edit rng, 6 + rng.below(5))
+  expect planned_cost(arrays, over) == least_cost(arrays, over)
+}
+
+// Even one greedy step misses the best order of some of these.
+test "the order is the best one for exactly ten arrays" {
+  var rng = random.new(u64(each(0..20)))
+  (arrays, over) = random_product(edit rng, 10)
+  expect planned_cost(arrays, over) == least_cost(arrays, over)
 }
 
 test "a product follows its plan" {
