@@ -93,6 +93,19 @@ fn orders_of(terms: [Int], next: Int) -> List<List<(Int, Int)>> {
   orders
 }
 
+// Any one order, with either term of each pair on the left.
+pub fn random_order(edit rng: Rng, count: Size) -> List<(Int, Int)> {
+  var terms = List.filled_by(count, n => n), order = List<(Int, Int)>()
+  while terms.size > 1 {
+    left = terms.swap_remove(rng.below(terms.size))
+    right = terms.swap_remove(rng.below(terms.size))
+    terms.push(count + order.size)
+    order.push((left, right))
+  }
+
+  order
+}
+
 // A small fill keeps the model's own arithmetic from overflowing.
 pub fn with_int_fill(unmatched: Unmatched<i8>) -> Unmatched<Int> {
   match unmatched {

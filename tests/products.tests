@@ -2,8 +2,8 @@ import big { Integer }
 import named_axes { Amount, Factor, NamedArray, Unmatched, sum_product }
 import random
 import ./model {
-  all_orders, awkward_float, model_of, random_array, random_names, scrambled, shuffled, small_int,
-  sum_product_of, with_int_fill,
+  all_orders, awkward_float, model_of, random_array, random_names, random_order, scrambled,
+  shuffled, small_int, sum_product_of, with_int_fill,
 }
 import ./samples { numbered, sales, vector }
 
@@ -69,6 +69,18 @@ test "more arrays than are searched agree with the model" (seed: u64) {
   over = random_names(edit rng, arrays)
   expect model_of(sum_product(arrays, over, :fill(-2)))
     == sum_product_of(arrays.map(model_of), over, :fill(-2))
+}
+
+test "any order of five to sixteen arrays agrees with the model" (seed: u64, is_filled: Bool) {
+  unmatched: Unmatched<Int> = if is_filled { :fill(-2) } else { :refuse }
+  var rng = random.new(seed)
+  arrays = List.filled_by(
+    5 + rng.below(12),
+    _ => random_array(edit rng, is_filled, (edit from) => 1 + from.below(3)),
+  )
+  (over, order) = (random_names(edit rng, arrays), random_order(edit rng, arrays.size))
+  expect model_of(sum_product(arrays, over, unmatched, order))
+    == sum_product_of(arrays.map(model_of), over, unmatched)
 }
 
 test "a 3 by 70 array times a 70 by 500 one has the right sum under every label" {
