@@ -1,6 +1,6 @@
-import named_axes { Axis, NamedArray, Step, plan, sum_product }
+import named_axes { Axis, NamedArray, Step, Unmatched, plan, sum_product }
 import random { Rng }
-import ./model { all_orders }
+import ./model { all_orders, random_array, random_names, random_order, small_int, with_int_fill }
 import ./samples { numbered }
 
 fn ones(axes: [Axis]) -> NamedArray<Int> {
@@ -29,6 +29,35 @@ test "sizes are those of the matched axes" {
   arrays = [ones([numbered("x", 2)]), ones([numbered("x", 5)])]
   expect plan(arrays, over: [], :drop).steps[0].size == 2
   expect plan(arrays, over: [], :fill(0)).steps[0].size == 5
+}
+
+test "a plan refuses an unmatched label unless it's to be dropped or filled" {
+  arrays = [ones([numbered("x", 2)]), ones([numbered("x", 3)])]
+  expect plan(arrays, over: []) fails :unmatched_label("x", "2")
+  expect plan(arrays.reversed(), over: ["x"], :refuse, [(0, 1)]) fails :unmatched_label("x", "2")
+}
+
+test "a plan is refused just when its product is, and for the same reason" (
+  seed: u64,
+  policy: Unmatched<i8>,
+) {
+  unmatched = with_int_fill(policy)
+  var rng = random.new(seed)
+  arrays = List.filled_by(rng.below(5), _ => random_array(edit rng, true, small_int))
+
+  // Now and then an axis is unknown or named twice, or the order is for too many arrays.
+  var over = random_names(edit rng, arrays)
+  if rng.below(6) == 0 { over.push("x") }
+  order = if rng.below(2) == 0 { none } else { random_order(edit rng, arrays.size + rng.below(2)) }
+
+  product = sum_product(arrays, over, unmatched, order) catch problem {
+    expect plan(arrays, over, unmatched, order) fails same and same == problem
+    return
+  }
+
+  if plan(arrays, over, unmatched, order).steps.last() is some(last) {
+    expect last.axes == product.axes.map(axis => axis.name) and last.size == product.values().size
+  }
 }
 
 // The size of an order's largest intermediate array, and its number of multiplications.
