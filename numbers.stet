@@ -8,18 +8,69 @@ import big { Integer }
 // doesn't fit.
 pub trait Amount: Copy + Owned {
   zero() -> Self uses nothing
+    claim if Self.range().is_exact() { result.whole() == 0 }
+
   plus(self, other: Self) -> Self? uses nothing
+    claim is_exactly(result, @whole() + other.whole())
+
   minus(self, other: Self) -> Self? uses nothing
-  to_integer(self) -> Integer? uses nothing { none }
-  from_integer(_integer: Integer) -> Self? uses nothing { none }
+    claim is_exactly(result, @whole() - other.whole())
+
+  to_integer(self) -> Integer? uses nothing {
+    claim if Self.range().is_exact() { result is some(integer) and integer.value() == @whole() }
+
+    none
+  }
+
+  from_integer(_integer: Integer) -> Self? uses nothing {
+    claim is_exactly(result, _integer.value())
+
+    none
+  }
+
+  // These two are only for claims. They say which whole numbers the type holds, and which of them a
+  // value is. The claims ask nothing of a type that leaves them out.
+  spec range() -> Range { :inexact }
+  spec whole(self) -> Int {
+    claim if Self.range().is_exact() { Self.range().has(result) }
+
+    0
+  }
 }
 
 // An Amount that can be multiplied by another of its type. Products get regrouped and their factors
 // swapped, so `times` has to be associative and commutative, and distribute over `plus`.
-pub trait Factor: Amount { times(self, other: Self) -> Self? uses nothing }
+pub trait Factor: Amount {
+  times(self, other: Self) -> Self? uses nothing
+    claim is_exactly(result, @whole() * other.whole())
+}
 
 // An Amount that can be divided by another of its type. It returns none if there's no quotient.
-pub trait Divisible: Amount { divided_by(self, other: Self) -> Self? uses nothing }
+pub trait Divisible: Amount {
+  divided_by(self, other: Self) -> Self? uses nothing
+    claim if Self.range().is_exact() {
+      if other.whole() == 0 { result is none } else { is_exactly(result, @whole() / other.whole()) }
+    }
+}
+
+// The whole numbers that a type holds. A Decimal counts as its units, and a float is `:inexact`.
+pub spec type Range = inexact | unlimited | between(Int, Int)
+
+pub spec fn Range.is_exact(self) -> Bool { self is not :inexact }
+
+pub spec fn Range.has(self, number: Int) -> Bool {
+  if self is :between(lowest, highest) { lowest <= number <= highest } else { true }
+}
+
+// Whether an exact type gave the true answer, or none because that doesn't fit.
+pub spec fn is_exactly<T: Amount>(given: T?, answer: Int) -> Bool {
+  if not T.range().is_exact() { return true }
+  if given is some(number) { number.whole() == answer } else { not T.range().has(answer) }
+}
+
+spec fn signed(bits: Size) -> Range { :between(-(1 << bits) / 2, (1 << bits) / 2 - 1) }
+
+spec fn unsigned(bits: Size) -> Range { :between(0, (1 << bits) - 1) }
 
 // Floats follow IEEE 754, so they give an infinity or a NaN and are never refused.
 pub F64 is Amount, Factor, Divisible {
@@ -44,6 +95,10 @@ pub Integer is Amount, Factor, Divisible {
   fn minus(self, other: Integer) -> Integer? { @sub(other) }
   fn times(self, other: Integer) -> Integer? { @mul(other) }
   fn divided_by(self, other: Integer) -> Integer? { @div_rem_truncated(other)?.quotient }
+  fn to_integer(self) -> Integer? { self }
+  fn from_integer(integer: Integer) -> Integer? { integer }
+  spec fn range() -> Range { :unlimited }
+  spec fn whole(self) -> Int { @value() }
 }
 
 // A Decimal isn't a Factor, since the product of two would have to be rounded.
@@ -53,6 +108,8 @@ every Decimal is Amount {
   fn minus(self, other: Self) -> Self? { Self.units(try @units.checked_sub(other.units)) }
   fn to_integer(self) -> Integer? { Integer.from_int(@units) }
   fn from_integer(integer: Integer) -> Self? { Self.units(try integer.to_int()) }
+  spec fn range() -> Range { signed(64) }
+  spec fn whole(self) -> Int { @units }
 }
 
 pub Int is Amount, Factor, Divisible {
@@ -63,6 +120,8 @@ pub Int is Amount, Factor, Divisible {
   fn divided_by(self, other: Int) -> Int? { @checked_div(other) }
   fn to_integer(self) -> Integer? { Integer.from_int(self) }
   fn from_integer(integer: Integer) -> Int? { integer.to_int() }
+  spec fn range() -> Range { signed(64) }
+  spec fn whole(self) -> Int { self }
 }
 
 pub i8 is Amount, Factor, Divisible {
@@ -73,6 +132,8 @@ pub i8 is Amount, Factor, Divisible {
   fn divided_by(self, other: i8) -> i8? { @checked_div(other) }
   fn to_integer(self) -> Integer? { Integer.from_i128(self) }
   fn from_integer(integer: Integer) -> i8? { i8.of(try integer.to_i128()) }
+  spec fn range() -> Range { signed(8) }
+  spec fn whole(self) -> Int { self }
 }
 
 pub i16 is Amount, Factor, Divisible {
@@ -83,6 +144,8 @@ pub i16 is Amount, Factor, Divisible {
   fn divided_by(self, other: i16) -> i16? { @checked_div(other) }
   fn to_integer(self) -> Integer? { Integer.from_i128(self) }
   fn from_integer(integer: Integer) -> i16? { i16.of(try integer.to_i128()) }
+  spec fn range() -> Range { signed(16) }
+  spec fn whole(self) -> Int { self }
 }
 
 pub i32 is Amount, Factor, Divisible {
@@ -93,6 +156,8 @@ pub i32 is Amount, Factor, Divisible {
   fn divided_by(self, other: i32) -> i32? { @checked_div(other) }
   fn to_integer(self) -> Integer? { Integer.from_i128(self) }
   fn from_integer(integer: Integer) -> i32? { i32.of(try integer.to_i128()) }
+  spec fn range() -> Range { signed(32) }
+  spec fn whole(self) -> Int { self }
 }
 
 pub i128 is Amount, Factor, Divisible {
@@ -108,6 +173,8 @@ pub i128 is Amount, Factor, Divisible {
 
   fn to_integer(self) -> Integer? { Integer.from_i128(self) }
   fn from_integer(integer: Integer) -> i128? { integer.to_i128() }
+  spec fn range() -> Range { signed(128) }
+  spec fn whole(self) -> Int { Int(self) }
 }
 
 pub u8 is Amount, Factor, Divisible {
@@ -118,6 +185,8 @@ pub u8 is Amount, Factor, Divisible {
   fn divided_by(self, other: u8) -> u8? { @checked_div(other) }
   fn to_integer(self) -> Integer? { Integer.from_i128(self) }
   fn from_integer(integer: Integer) -> u8? { u8.of(try integer.to_i128()) }
+  spec fn range() -> Range { unsigned(8) }
+  spec fn whole(self) -> Int { self }
 }
 
 pub u16 is Amount, Factor, Divisible {
@@ -128,6 +197,8 @@ pub u16 is Amount, Factor, Divisible {
   fn divided_by(self, other: u16) -> u16? { @checked_div(other) }
   fn to_integer(self) -> Integer? { Integer.from_i128(self) }
   fn from_integer(integer: Integer) -> u16? { u16.of(try integer.to_i128()) }
+  spec fn range() -> Range { unsigned(16) }
+  spec fn whole(self) -> Int { self }
 }
 
 pub u32 is Amount, Factor, Divisible {
@@ -138,6 +209,8 @@ pub u32 is Amount, Factor, Divisible {
   fn divided_by(self, other: u32) -> u32? { @checked_div(other) }
   fn to_integer(self) -> Integer? { Integer.from_i128(self) }
   fn from_integer(integer: Integer) -> u32? { u32.of(try integer.to_i128()) }
+  spec fn range() -> Range { unsigned(32) }
+  spec fn whole(self) -> Int { self }
 }
 
 pub u64 is Amount, Factor, Divisible {
@@ -148,4 +221,6 @@ pub u64 is Amount, Factor, Divisible {
   fn divided_by(self, other: u64) -> u64? { @checked_div(other) }
   fn to_integer(self) -> Integer? { Integer.from_i128(self) }
   fn from_integer(integer: Integer) -> u64? { u64.of(try integer.to_i128()) }
+  spec fn range() -> Range { unsigned(64) }
+  spec fn whole(self) -> Int { Int(self) }
 }
