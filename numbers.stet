@@ -68,6 +68,10 @@ pub spec fn is_exactly<T: Amount>(given: T?, answer: Int) -> Bool {
   if given is some(number) { number.whole() == answer } else { not T.range().has(answer) }
 }
 
+pub spec fn whole_at<T: Amount>(numbers: [T], at: Int) -> Int {
+  if 0 <= at < numbers.size { numbers[at].whole() } else { 0 }
+}
+
 spec fn signed(bits: Size) -> Range { :between(-(1 << bits) / 2, (1 << bits) / 2 - 1) }
 
 spec fn unsigned(bits: Size) -> Range { :between(0, (1 << bits) - 1) }
