@@ -102,3 +102,26 @@ pub spec fn names_within(axes: [Axis], others: [Axis]) -> Bool {
     any other in others { other.name == axis.name }
   }
 }
+
+// Whether the other axis has this one's name and all of its labels.
+pub spec fn Axis.is_within(self, other: Axis) -> Bool {
+  @name == other.name and every label: Text {
+    if @has(label) { other.has(label) }
+  }
+}
+
+// Whether each of some axes is within one of the others.
+pub spec fn labels_within(axes: [Axis], others: [Axis]) -> Bool {
+  every axis in axes {
+    any other in others { axis.is_within(other) }
+  }
+}
+
+pub proof fn Axis.size_within(self, other: Axis) {
+  require @is_within(other)
+  claim @size() <= other.size()
+
+  prove every label in @labels() { @has(label) and other.has(label) }
+
+  pigeonhole(@labels(), label => label, other.labels())
+}

@@ -2,24 +2,29 @@
 // changes fastest.
 import ./axis { Axis, are_distinct, has_distinct_names, names_within }
 import ./positions {
-  Point, count_of, index_on, is_inside, is_on, is_stored, position_of, row_and_column,
-  share_by_stride, share_of, shares_of, split_at_last, value_in,
+  Point, count_of, count_of_parts, index_on, is_inside, is_on, is_stored, position_of,
+  row_and_column, share_by_stride, share_of, shares_of, split_at_last, value_in,
 }
 import ./problem { Problem }
 
 // The most items that a List can hold.
-const max_entries = 1 << 48
+pub const max_entries = 1 << 48
 
 // The number of entries in an array with these axes.
 pub fn entry_count(axes: [Axis]) -> Size fails Problem {
-  claim if succeeds { result == count_of(axes) }
+  claim if count_of(axes) > max_entries {
+    fails :too_large
+  } else {
+    succeeds and result == count_of(axes)
+  }
 
   if axes.any(axis => axis.size() == 0) { return 0 }
 
   var count: Size = 1
   for done, axis in axes {
-    invariant count == count_of(axes[..done])
+    invariant count == count_of(axes[..done]) and count <= max_entries
 
+    proof count_of_parts(axes, done + 1)
     if axis.size() > max_entries / count { fail :too_large }
     count *= axis.size()
   }
@@ -43,9 +48,9 @@ pub fn find_axis(axes: [Axis], name: Str) -> read Axis? {
 }
 
 // The position of the entry at a point.
-pub fn locate(axes: [Axis], point: Point) -> Int fails Problem {
-  claim succeeds == is_inside(axes, point)
-  claim if succeeds { result == position_of(axes, point) }
+pub fn locate(axes: [Axis], point: Map<Text, Text>) -> Int fails Problem {
+  claim succeeds == is_inside(axes, Point.of(point))
+  claim if succeeds { result == position_of(axes, Point.of(point)) }
 
   indexes = axes.map(axis => {
     label = point.get(axis.name) else fail Problem.missing_axis(axis.name)
@@ -66,6 +71,7 @@ pub fn rearranged<T: Copy + Owned>(values: [T], stored: [Axis], wanted: [Axis], 
     has_distinct_names(wanted),
     names_within(stored, wanted)
   proved require values.size == count_of(stored)
+  claim if count_of(wanted) > max_entries { fails :too_large } else { succeeds }
   claim if succeeds { result.size == count_of(wanted) }
   claim if succeeds {
     every point: Point {
@@ -95,6 +101,8 @@ pub fn Lookup.new(stored: [Axis], wanted: [Axis]) -> Lookup fails Problem {
   proved require has_distinct_names(stored),
     has_distinct_names(wanted),
     names_within(stored, wanted)
+  proved require count_of(stored) <= max_entries
+  claim if count_of(wanted) > max_entries { fails :too_large } else { succeeds }
   claim if succeeds { result.rows.size * result.columns.size == count_of(wanted) }
   claim if succeeds and count_of(wanted) > 0 {
     result.columns.size == count_of(wanted[max(wanted.size - 1, 0)..])
@@ -110,6 +118,16 @@ pub fn Lookup.new(stored: [Axis], wanted: [Axis]) -> Lookup fails Problem {
   if entry_count(wanted) == 0 { return Lookup { rows: [], columns: [] } }
 
   split = max(wanted.size - 1, 0)
+  proof count_of_parts(wanted, split)
+
+  // So could those of a stored array that has no entries. Every wanted one is then missing.
+  if entry_count(stored) == 0 {
+    return Lookup {
+      rows: List.filled(entry_count(wanted[..split]), none),
+      columns: List.filled(entry_count(wanted[split..]), none),
+    }
+  }
+
   lookup = Lookup {
     rows: offsets(stored, wanted[..split]),
     columns: offsets(stored, wanted[split..]),
@@ -159,8 +177,8 @@ pub fn tabulate<T: Owned, E>(rows: Size, columns: Size, cell: fn(Int, Int) -> T 
 
 // For each combination of the wanted axes' labels, what it adds to a stored position.
 fn offsets(stored: [Axis], wanted: [Axis]) -> List<Int?> fails Problem {
-  proved require has_distinct_names(stored)
-  claim if succeeds { are_offsets(result, stored, wanted) }
+  proved require has_distinct_names(stored), 0 < count_of(stored) <= max_entries
+  claim succeeds and are_offsets(result, stored, wanted)
 
   var combined: List<Int?> = [0]
   for done, axis in wanted {
@@ -175,8 +193,8 @@ fn offsets(stored: [Axis], wanted: [Axis]) -> List<Int?> fails Problem {
 
 // For each label of a wanted axis, what it adds to a stored position.
 fn label_offsets(stored: [Axis], wanted: Axis) -> List<Int?> fails Problem {
-  proved require has_distinct_names(stored)
-  claim if succeeds { result.size == wanted.size() }
+  proved require has_distinct_names(stored), 0 < count_of(stored) <= max_entries
+  claim succeeds and result.size == wanted.size()
   claim if succeeds {
     every point: Point {
       if is_on(wanted, point) {
@@ -192,6 +210,7 @@ fn label_offsets(stored: [Axis], wanted: Axis) -> List<Int?> fails Problem {
   at = stored.find_where(axis => axis.name == wanted.name)
     else return List.filled(wanted.size(), some(0))
 
+  proof count_of_parts(stored, at + 1)
   stride = entry_count(stored[at + 1..])
   prove every point: Point {
     share_of(stored, wanted.name, point) == index_on(stored[at], point) * stride

@@ -6,8 +6,8 @@ part arithmetic, printing, products, sums
 
 import big { Integer }
 import unicode { Align }
-import ./axis { has_distinct_names, names_within }
-import ./layout { Lookup, check_distinct, entry_count, find_axis, names_of, tabulate }
+import ./axis { are_distinct, has_distinct_names, names_within }
+import ./layout { Lookup, check_distinct, entry_count, find_axis, max_entries, names_of, tabulate }
 import ./matching { join_axes }
 import ./matrices
 import ./network { Network }
@@ -46,6 +46,7 @@ pub NamedArray is Equal
 
 // Makes an array from its values in row-major order, where the last axis changes fastest.
 pub fn NamedArray.new(take axes: List<Axis>, take values: List<T>) -> NamedArray<T> fails Problem {
+  claim succeeds == (has_distinct_names(old axes) and (old values).size == count_of(old axes))
   claim if succeeds {
     result.axes == old axes and identical(result.values(), old values)
   }
@@ -66,6 +67,7 @@ pub fn NamedArray.values(self) -> [T] { @stored.value }
 
 // The value under one label of each axis. Each pair is an axis name and a label, in any order.
 pub fn NamedArray.at(self, labels: [(Str, Str)]) -> T fails Problem {
+  claim succeeds == picks_one_entry(labels, @axes)
   claim if succeeds {
     every point: Point {
       if every (name, label) in labels { point.get(name) == label } {
@@ -74,11 +76,14 @@ pub fn NamedArray.at(self, labels: [(Str, Str)]) -> T fails Problem {
     }
   }
 
-  var given = Point()
-  for (name, label) in labels {
+  var given = Map<Text, Text>()
+  for done, (name, label) in labels {
     invariant every known, its_label in given {
-      any pair in labels { pair.0 == known and pair.1 == its_label }
+      any pair in labels[..done] { pair.0 == known and pair.1 == its_label }
     }
+
+    invariant every pair in labels[..done] { given.get(pair.0) == pair.1 and @has_axis(pair.0) }
+    invariant labels[..done].all_distinct(pair => pair.0)
 
     _ = @axis(name)
     if given.has(name) { fail :duplicate_axis(name) }
@@ -91,7 +96,7 @@ pub fn NamedArray.at(self, labels: [(Str, Str)]) -> T fails Problem {
       is_inside(@axes, point) and positions.position_of(@axes, point) == position
     }
   } by {
-    positions.same_labels_same_position(@axes, given, point)
+    positions.same_labels_same_position(@axes, Point.of(given), point)
   }
 
   @stored[position]
@@ -105,6 +110,11 @@ pub fn NamedArray.has_axis(self, name: Str) -> Bool { find_axis(@axes, name) is 
 
 // The same array with its axes in another order. Each has to be named once.
 pub fn NamedArray.reorder_axes(self, names: [Text]) -> NamedArray<T> fails Problem {
+  claim succeeds == is_reordering(names, names_of(@axes))
+  claim if succeeds {
+    names_of(result.axes) == names and every one in result.axes { @axes.has(one) }
+  }
+
   claim if succeeds {
     every point: Point { identical(result.value_at(point), @value_at(point)) }
   }
@@ -115,11 +125,20 @@ pub fn NamedArray.reorder_axes(self, names: [Text]) -> NamedArray<T> fails Probl
     if not names.has(own.name) { fail :missing_axis(own.name) }
   }
 
+  proof if count_of(@axes) > 0 { positions.count_within(axes, @axes) }
   @rearranged(axes)
 }
 
 // The same array with the labels of one axis in another order. Each has to be given once.
 pub fn NamedArray.reorder_labels(self, name: Str, labels: [Text]) -> NamedArray<T> fails Problem {
+  claim succeeds == any own in @axes { own.name == name and is_reordering(labels, own.labels()) }
+  claim if succeeds {
+    result.axes.size == @axes.size and every at, own in @axes {
+      result.axes[at].name == own.name
+        and result.axes[at].labels() == if own.name == name { labels } else { own.labels() }
+    }
+  }
+
   claim if succeeds {
     every point: Point { identical(result.value_at(point), @value_at(point)) }
   }
@@ -133,7 +152,11 @@ pub fn NamedArray.reorder_labels(self, name: Str, labels: [Text]) -> NamedArray<
     if not after.has(label) { fail :missing_label(name, label) }
   }
 
-  @rearranged(@axes.map(own => if own.name == name { after } else { own }))
+  axes = @axes.map(own => if own.name == name { after } else { own })
+  prove after.is_within(before)
+  prove every at, one in axes { one.is_within(@axes[at]) }
+  proof if count_of(@axes) > 0 { positions.count_within(axes, @axes) }
+  @rearranged(axes)
 }
 
 // The same values with one axis under another name, so that it lines up with a different axis.
@@ -152,11 +175,12 @@ fn NamedArray.rearranged(self, take axes: List<Axis>, fill: T? = none) -> NamedA
   }
 
   require @axes.all(own => axes.any(wanted => wanted.name == own.name))
+  claim if count_of(old axes) > max_entries { fails :too_large } else { succeeds }
   claim if succeeds { result.axes == old axes }
   claim if succeeds {
     every point: Point {
-      if is_inside(old axes, point) and is_inside(@axes, point) {
-        identical(result.value_at(point), @value_at(point))
+      if is_inside(old axes, point) and (is_inside(@axes, point) or fill is not none) {
+        identical(result.value_at(point), @value_at(point) else fill)
       }
     }
   }
@@ -169,3 +193,21 @@ fn NamedArray.rearranged(self, take axes: List<Axis>, fill: T? = none) -> NamedA
 // The value under the labels that a point gives, or none if the array has no such entry. It ignores
 // the labels of any axes that the array doesn't have. The claims are written in terms of this.
 pub spec fn NamedArray.value_at(self, point: Point) -> T? { value_in(@values(), @axes, point) }
+
+// Whether `texts` has each of the originals once, and nothing else.
+pub spec fn is_reordering(texts: [Text], originals: [Text]) -> Bool {
+  are_distinct(texts)
+    and (every text in texts { originals.has(text) })
+    and every original in originals { texts.has(original) }
+}
+
+// Whether the pairs give each axis one of its labels, and name nothing else.
+pub spec fn picks_one_entry(labels: [(Str, Str)], axes: [Axis]) -> Bool {
+  labels.all_distinct(pair => pair.0)
+    and (every pair in labels {
+      any axis in axes { axis.name == pair.0 }
+    })
+    and every axis in axes {
+      any pair in labels { pair.0 == axis.name and axis.has(pair.1) }
+    }
+}

@@ -1,8 +1,8 @@
 // What it means for a value to be under some labels. These definitions are only for claims.
-import ./axis { Axis, has_distinct_names, names_within }
+import ./axis { Axis, has_distinct_names, labels_within, names_within }
 
 // Picks out an entry, by giving a label for each axis name. It may name other axes too.
-pub type Point = Map<Text, Text>
+pub type Point = SpecMap<Text, Text>
 
 // Whether the point gives one of this axis's labels.
 pub spec fn is_on(axis: Axis, point: Point) -> Bool {
@@ -122,5 +122,44 @@ pub proof fn split_at_last(stored: [Axis], wanted: [Axis], point: Point) {
 pub proof fn same_labels_same_position(axes: [Axis], a: Point, b: Point) {
   claim if every axis in axes { a.get(axis.name) == b.get(axis.name) } {
     position_of(axes, a) == position_of(axes, b)
+  }
+}
+
+pub proof fn count_of_both(a: [Axis], b: [Axis]) {
+  claim count_of(a + b) == count_of(a) * count_of(b)
+
+  if b.size > 0 { count_of_both(a, b[..b.size - 1]) }
+}
+
+// Unless there are no entries at all, leaving axes out can only leave fewer.
+pub proof fn count_of_parts(axes: [Axis], split: Int) {
+  require 0 <= split <= axes.size
+  claim count_of(axes) == count_of(axes[..split]) * count_of(axes[split..])
+  claim if count_of(axes) > 0 {
+    count_of(axes[..split]) <= count_of(axes) and count_of(axes[split..]) <= count_of(axes)
+  }
+
+  count_of_both(axes[..split], axes[split..])
+}
+
+proof fn count_without(axes: [Axis], at: Int) {
+  require 0 <= at < axes.size
+  claim count_of(axes) == count_of(axes.without(at)) * axes[at].size()
+
+  count_of_parts(axes, at + 1)
+  count_of_both(axes[..at], axes[at + 1..])
+}
+
+// Nor can leaving labels out, or reordering anything, make more entries.
+pub proof fn count_within(axes: [Axis], others: [Axis]) {
+  require has_distinct_names(axes), labels_within(axes, others), count_of(others) > 0
+  decreases axes.size
+  claim count_of(axes) <= count_of(others)
+
+  if axes.last() is some(last) and others.find_where(other => last.is_within(other)) is some(at) {
+    count_without(others, at)
+    last.size_within(others[at])
+    prove labels_within(axes[..axes.size - 1], others.without(at))
+    count_within(axes[..axes.size - 1], others.without(at))
   }
 }

@@ -45,6 +45,11 @@ test "an entry that neither array has is filled on both sides" {
   expect left.add(right, :fill(10)).values() == [11, 20, 20, 12]
 }
 
+test "an array with no entries is all fill" {
+  empty = NamedArray<Int>.new([Axis("x", []), Axis("y", ["a", "b"])], [])
+  expect empty.add(vector("x", ["c", "d"], [1, 2]), :fill(10)).values() == [11, 11, 12, 12]
+}
+
 test "arithmetic agrees with the model" (seed: u64, policy: Unmatched<i8>) {
   unmatched = with_int_fill(policy)
   var rng = random.new(seed)
