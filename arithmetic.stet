@@ -16,6 +16,12 @@ pub fn NamedArray.add<T: Amount>(
     }
   }
 
+  claim if fails {
+    cannot_line_up(@axes + other.axes, unmatched) or any point: Point {
+      pair_at(self, other, for_both(unmatched), point) is some((a, b)) and a.plus(b) is none
+    }
+  }
+
   @combine(other, (a, b) => a.plus(b) else fail Problem.overflow, for_both(unmatched))
 }
 
@@ -31,6 +37,12 @@ pub fn NamedArray.subtract<T: Amount>(
         operands_at(self, other, for_both(unmatched), point) is some((a, b))
           and identical(some(value), a.minus(b))
       }
+    }
+  }
+
+  claim if fails {
+    cannot_line_up(@axes + other.axes, unmatched) or any point: Point {
+      pair_at(self, other, for_both(unmatched), point) is some((a, b)) and a.minus(b) is none
     }
   }
 
@@ -52,6 +64,12 @@ pub fn NamedArray.multiply<T: Factor>(
     }
   }
 
+  claim if fails {
+    cannot_line_up(@axes + other.axes, unmatched) or any point: Point {
+      pair_at(self, other, for_both(unmatched), point) is some((a, b)) and a.times(b) is none
+    }
+  }
+
   @combine(other, (a, b) => a.times(b) else fail Problem.overflow, for_both(unmatched))
 }
 
@@ -68,6 +86,12 @@ pub fn NamedArray.divide<T: Divisible + Equal>(
         operands_at(self, other, for_both(unmatched), point) is some((a, b))
           and identical(some(value), a.divided_by(b))
       }
+    }
+  }
+
+  claim if fails {
+    cannot_line_up(@axes + other.axes, unmatched) or any point: Point {
+      pair_at(self, other, for_both(unmatched), point) is some((a, b)) and a.divided_by(b) is none
     }
   }
 
@@ -100,10 +124,32 @@ pub fn NamedArray.combine<T: Copy + Owned, U: Copy + Owned, R: Copy + Owned, E>(
     }
   }
 
+  claim if fails {
+    cannot_line_up(@axes + other.axes, unmatched) or any point: Point {
+      pair_at(self, other, unmatched, point) is some((a, b)) and operation(a, b) fails
+    }
+  }
+
   axes = join_axes(@axes + other.axes, unmatched)
   (left, right) = (Lookup(@axes, axes), Lookup(other.axes, axes))
   left_fill = unmatched.filler().map(both => both.0)
   right_fill = unmatched.filler().map(both => both.1)
+
+  prove every at in 0..count_of(axes) {
+    is_inside(axes, point_at(axes, at))
+      and position_of(axes, point_at(axes, at)) == at
+      and pair_at(self, other, unmatched, point_at(axes, at)) is some((a, b))
+      and identical(
+        a,
+        left.value(@values(), at / left.columns.size, at % left.columns.size, left_fill),
+      )
+      and identical(
+        b,
+        right.value(other.values(), at / left.columns.size, at % left.columns.size, right_fill),
+      )
+  } by {
+    positions.point_at_is_there(axes, at)
+  }
 
   values = tabulate(
     left.rows.size,
@@ -131,6 +177,11 @@ fn quotient<T: Divisible + Equal>(dividend: T, divisor: T) -> T fails Problem {
 }
 
 fn for_both<T: Copy + Owned>(unmatched: Unmatched<T>) -> Unmatched<(T, T)> {
+  claim (result is :refuse) == (unmatched is :refuse), (result is :drop) == (unmatched is :drop)
+  claim if unmatched is :fill(value) {
+    result is :fill((a, b)) and identical(a, value) and identical(b, value)
+  }
+
   match unmatched {
     :refuse => :refuse
     :drop => :drop
@@ -159,4 +210,26 @@ pub spec fn operands_at<T: Copy + Owned, U: Copy + Owned>(
     :fill((a, b)) => (left.value_at(point) else a, right.value_at(point) else b)
     :refuse | :drop => (try left.value_at(point), try right.value_at(point))
   }
+}
+
+// Whether a label is to be refused, or the result would have more entries than a list can hold.
+pub spec fn cannot_line_up<T: Copy + Owned>(axes: [Axis], unmatched: Unmatched<T>) -> Bool {
+  (unmatched is :refuse and not matching.labels_agree(axes)) or any joined: List<Axis> {
+    matching.is_join(joined, axes, unmatched is :fill(_)) and count_of(joined) > max_entries
+  }
+}
+
+// The same two values as `operands_at`, but none if the result has no entry at the point.
+pub spec fn pair_at<T: Copy + Owned, U: Copy + Owned>(
+  left: NamedArray<T>,
+  right: NamedArray<U>,
+  unmatched: Unmatched<(T, U)>,
+  point: Point,
+) -> (T, U)? {
+  axes = left.axes + right.axes
+  is_entry = every axis in axes {
+    any other in axes { other.name == axis.name and is_on(other, point) }
+  }
+
+  if is_entry { operands_at(left, right, unmatched, point) } else { none }
 }

@@ -150,6 +150,10 @@ pub fn Lookup.value<T: Copy + Owned>(self, values: [T], row: Int, column: Int, f
 // Lists a table's cells, row by row.
 pub fn tabulate<T: Owned, E>(rows: Size, columns: Size, cell: fn(Int, Int) -> T fails E) -> List<T>
     fails E {
+  claim if fails {
+    any at in 0..rows * columns { cell(at / columns, at % columns) fails }
+  }
+
   claim if succeeds { result.size == rows * columns }
   claim if succeeds {
     every at, value in result {
@@ -168,6 +172,7 @@ pub fn tabulate<T: Owned, E>(rows: Size, columns: Size, cell: fn(Int, Int) -> T 
     for column in 0..columns {
       invariant cells.size == row * columns + column
 
+      proof row_and_column(row, column, columns)
       cells.push(cell(row, column))
     }
   }

@@ -13,7 +13,7 @@ import ./matrices
 import ./network { Network }
 import ./numbers
 import ./planner
-import ./positions { Point, count_of, is_inside, value_in }
+import ./positions { Point, count_of, is_inside, is_on, point_at, position_of, value_in }
 import ./problem
 
 // A name, and some different labels in order, as in `Axis("region", ["north", "south"])`.

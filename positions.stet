@@ -37,6 +37,14 @@ pub spec fn position_of(axes: [Axis], point: Point) -> Int {
   position_of(axes[..axes.size - 1], point) * last.size() + index_on(last, point)
 }
 
+// The point whose entry comes at a position. So a claim about every point covers every value.
+pub spec fn point_at(axes: [Axis], position: Int) -> Point {
+  last = axes.last() else return Point()
+  if position < 0 or last.size() == 0 { return Point() }
+  point_at(axes[..axes.size - 1], position / last.size())
+    .with_entry(last.name, last.labels()[position % last.size()])
+}
+
 // The value at a point, or none if the axes have no entry there.
 pub spec fn value_in<T: Copy + Owned>(values: [T], axes: [Axis], point: Point) -> T? {
   if is_inside(axes, point) { try values.get(position_of(axes, point)) } else { none }
@@ -161,5 +169,21 @@ pub proof fn count_within(axes: [Axis], others: [Axis]) {
     last.size_within(others[at])
     prove labels_within(axes[..axes.size - 1], others.without(at))
     count_within(axes[..axes.size - 1], others.without(at))
+  }
+}
+
+pub proof fn point_at_is_there(axes: [Axis], position: Int) {
+  require has_distinct_names(axes), 0 <= position < count_of(axes)
+  claim is_inside(axes, point_at(axes, position))
+  claim position_of(axes, point_at(axes, position)) == position
+
+  if axes.last() is some(last) {
+    spec rest = axes[..axes.size - 1]
+    point_at_is_there(rest, position / last.size())
+    same_labels_same_position(
+      rest,
+      point_at(rest, position / last.size()),
+      point_at(axes, position),
+    )
   }
 }
