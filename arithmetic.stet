@@ -168,6 +168,16 @@ pub fn NamedArray.map<T: Copy + Owned, R: Copy + Owned, E>(
   self,
   change: fn(T) -> R fails E,
 ) -> NamedArray<R> fails E {
+  claim if fails {
+    any value in @values() { change(value) fails }
+  }
+
+  claim if succeeds {
+    identical(result.axes, @axes) and every at, value in result.values() {
+      change(@values()[at]) returns changed and identical(value, changed)
+    }
+  }
+
   NamedArray { axes: @axes, stored: Frozen.of(@values().map(change)) }
 }
 

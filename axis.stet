@@ -77,6 +77,8 @@ internal fn Axis.union(self, other: Axis) -> Axis {
 
 // This axis with its labels sorted, which is the same whatever order they were given in.
 internal fn Axis.sorted(self) -> Axis {
+  claim result.is_within(self) and @is_within(result)
+
   if @labels().is_sorted() { self } else { Axis.of_distinct(@name, @labels().sorted()) }
 }
 
@@ -117,6 +119,11 @@ pub spec fn labels_within(axes: [Axis], others: [Axis]) -> Bool {
   }
 }
 
+// Whether two lists have the same axes and labels, in any order.
+pub spec fn are_same_axes(a: [Axis], b: [Axis]) -> Bool {
+  has_distinct_names(a) and has_distinct_names(b) and labels_within(a, b) and labels_within(b, a)
+}
+
 pub proof fn Axis.size_within(self, other: Axis) {
   require @is_within(other)
   claim @size() <= other.size()
@@ -124,4 +131,17 @@ pub proof fn Axis.size_within(self, other: Axis) {
   prove every label in @labels() { @has(label) and other.has(label) }
 
   pigeonhole(@labels(), label => label, other.labels())
+}
+
+pub proof fn Axis.labels_reordered(self, other: Axis) {
+  require @is_within(other), other.is_within(self)
+  claim is_permutation(@labels(), other.labels())
+
+  prove every label: Text {
+    @labels().count_of(label) == if @has(label) { 1 } else { 0 }
+  }
+
+  prove every label: Text {
+    other.labels().count_of(label) == if other.has(label) { 1 } else { 0 }
+  }
 }

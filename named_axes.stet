@@ -6,7 +6,7 @@ part arithmetic, printing, products, sums
 
 import big { Integer }
 import unicode { Align }
-import ./axis { are_distinct, has_distinct_names, names_within }
+import ./axis { are_distinct, are_same_axes, has_distinct_names, names_within }
 import ./layout { Lookup, check_distinct, entry_count, find_axis, max_entries, names_of, tabulate }
 import ./matching { join_axes }
 import ./matrices
@@ -15,6 +15,7 @@ import ./numbers
 import ./planner
 import ./positions { Point, count_of, is_inside, is_on, point_at, position_of, value_in }
 import ./problem
+import ./totals { Table, names_axis, total_at }
 
 // A name, and some different labels in order, as in `Axis("region", ["north", "south"])`.
 pub type Axis = axis.Axis
@@ -48,7 +49,7 @@ pub NamedArray is Equal
 pub fn NamedArray.new(take axes: List<Axis>, take values: List<T>) -> NamedArray<T> fails Problem {
   claim succeeds == (has_distinct_names(old axes) and (old values).size == count_of(old axes))
   claim if succeeds {
-    result.axes == old axes and identical(result.values(), old values)
+    identical(result.axes, old axes) and identical(result.values(), old values)
   }
 
   check_distinct(names_of(axes))
@@ -176,7 +177,7 @@ fn NamedArray.rearranged(self, take axes: List<Axis>, fill: T? = none) -> NamedA
 
   require @axes.all(own => axes.any(wanted => wanted.name == own.name))
   claim if count_of(old axes) > max_entries { fails :too_large } else { succeeds }
-  claim if succeeds { result.axes == old axes }
+  claim if succeeds { identical(result.axes, old axes) }
   claim if succeeds {
     every point: Point {
       if is_inside(old axes, point) and (is_inside(@axes, point) or fill is not none) {
@@ -185,7 +186,7 @@ fn NamedArray.rearranged(self, take axes: List<Axis>, fill: T? = none) -> NamedA
     }
   }
 
-  if axes == @axes { return self }
+  if axes == @axes { return NamedArray { axes, stored: @stored } }
   values = layout.rearranged(@values(), @axes, axes, fill)
   NamedArray { axes, stored: Frozen.of(values) }
 }
@@ -210,4 +211,37 @@ pub spec fn picks_one_entry(labels: [(Str, Str)], axes: [Axis]) -> Bool {
     and every axis in axes {
       any pair in labels { pair.0 == axis.name and axis.has(pair.1) }
     }
+}
+
+// The array's values and its fill as whole numbers, which is what the claims on sums are about.
+internal spec fn NamedArray.table<T: Amount>(self, fill: T?) -> Table {
+  Table {
+    axes: @axes,
+    values: @values().map(value => value.whole()),
+    fill: if fill is some(value) { value.whole() } else { 0 },
+  }
+}
+
+// Whether there's a value for each entry of the wanted axes, either stored or filled in.
+spec fn NamedArray.covers(self, wanted: [Axis], fill: T?) -> Bool {
+  fill is not none or every own in @axes {
+    every one in wanted {
+      if one.name == own.name { one.is_within(own) }
+    }
+  }
+}
+
+proof fn same_values_same_table<T: Amount>(
+  laid_out: NamedArray<T>,
+  source: NamedArray<T>,
+  fill: T?,
+) {
+  require source.covers(laid_out.axes, fill), names_within(source.axes, laid_out.axes)
+  require every point: Point {
+    if is_inside(laid_out.axes, point) and (is_inside(source.axes, point) or fill is not none) {
+      identical(laid_out.value_at(point), source.value_at(point) else fill)
+    }
+  }
+
+  claim laid_out.table(none).is_layout_of(source.table(fill))
 }

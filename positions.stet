@@ -1,5 +1,5 @@
 // What it means for a value to be under some labels. These definitions are only for claims.
-import ./axis { Axis, has_distinct_names, labels_within, names_within }
+import ./axis { Axis, are_same_axes, has_distinct_names, labels_within, names_within }
 
 // Picks out an entry, by giving a label for each axis name. It may name other axes too.
 pub type Point = SpecMap<Text, Text>
@@ -169,6 +169,33 @@ pub proof fn count_within(axes: [Axis], others: [Axis]) {
     last.size_within(others[at])
     prove labels_within(axes[..axes.size - 1], others.without(at))
     count_within(axes[..axes.size - 1], others.without(at))
+  }
+}
+
+pub proof fn same_axes_same_count(a: [Axis], b: [Axis]) {
+  require are_same_axes(a, b)
+  claim count_of(a) == count_of(b)
+
+  prove every one in a {
+    any other in b { one.size() <= other.size() and other.size() <= one.size() }
+  } by {
+    if b.first_where(other => one.is_within(other)) is some(other) {
+      prove other.is_within(one)
+      one.size_within(other)
+      other.size_within(one)
+    }
+  }
+
+  if count_of(a) > 0 { count_within(b, a) }
+  if count_of(b) > 0 { count_within(a, b) }
+  prove every one in b {
+    any other in a { one.size() <= other.size() and other.size() <= one.size() }
+  } by {
+    if a.first_where(other => one.is_within(other)) is some(other) {
+      prove other.is_within(one)
+      one.size_within(other)
+      other.size_within(one)
+    }
   }
 }
 

@@ -4,7 +4,31 @@ part of named_axes
 // Adds up the values along the named axes, and keeps the other axes in their order. An integer sum
 // is refused only if its answer doesn't fit.
 pub fn NamedArray.sum_over<T: Amount>(self, names: [Text]) -> NamedArray<T> fails Problem {
+  spec others = @axes.filter(axis => not names.has(axis.name))
+  spec named = @axes.filter(axis => names.has(axis.name))
+  claim if succeeds {
+    are_axis_names(names, @axes) and identical(result.axes, others)
+  }
+
+  claim if succeeds and T.range().is_exact() {
+    result.table(none).has_totals([@table(none)], named)
+  }
+
+  claim if fails {
+    not are_axis_names(names, @axes)
+      or (fails :too_large and count_of(others) > max_entries)
+      or (fails :overflow and may_overflow<T>([@table(none)], others, named))
+  }
+
   (kept, summed) = split_axes(@axes, names)
+  proof positions.same_axes_same_count(kept + summed, @axes)
+  prove @covers(kept + summed, none)
+  prove every point: Point {
+    total_at([@table(none)], summed, point) == total_at([@table(none)], named, point)
+  } by {
+    totals.total_in_any_order([@table(none)], summed, named, point)
+  }
+
   @sum_into(kept, summed) catch :overflow { narrowed<T>(widened(self).sum_into(kept, summed)) }
 }
 
@@ -13,12 +37,35 @@ pub fn NamedArray.sum_over<T: Amount>(self, names: [Text]) -> NamedArray<T> fail
 // A sum of floats depends on the order of its terms. So the named axes and their labels are sorted,
 // and the order that they came in can't change a result.
 fn split_axes(axes: [Axis], names: [Text]) -> (List<Axis>, List<Axis>) fails Problem {
-  claim if succeeds { result.0 == axes.filter(axis => not names.has(axis.name)) }
+  proved require has_distinct_names(axes)
+  claim succeeds == are_axis_names(names, axes)
+  claim if succeeds {
+    identical(result.0, axes.filter(axis => not names.has(axis.name)))
+  }
+
+  claim if succeeds {
+    are_same_axes(result.1, axes.filter(axis => names.has(axis.name)))
+  }
+
+  claim if succeeds { are_same_axes(result.0 + result.1, axes) }
 
   check_distinct(names)
-  summed = names.sorted()
-    .map(name => (find_axis(axes, name) else fail Problem.unknown_axis(name)).sorted())
-  (axes.filter(axis => not names.has(axis.name)), summed)
+  in_order = names.sorted()
+  summed =
+    in_order.map(name => (find_axis(axes, name) else fail Problem.unknown_axis(name)).sorted())
+  kept = axes.filter(axis => not names.has(axis.name))
+
+  spec named = axes.filter(axis => names.has(axis.name))
+  prove are_distinct(in_order)
+  prove every at, one in summed { one.name == in_order[at] and names.has(one.name) }
+  prove every one in summed {
+    any axis in axes { axis.is_within(one) and one.is_within(axis) }
+  }
+
+  prove every name in names { names_axis(summed, name) }
+  prove has_distinct_names(summed), has_distinct_names(named), has_distinct_names(kept)
+  proof totals.split_keeps_axes(axes, names, summed)
+  (kept, summed)
 }
 
 // Adds the terms in the order of `summed`, and fails at the first partial sum that overflows.
@@ -28,13 +75,62 @@ fn NamedArray.sum_into<T: Amount>(
   summed: [Axis],
   fill: T? = none,
 ) -> NamedArray<T> fails Problem {
+  claim if fails {
+    (fails :too_large and max(count_of(kept), count_of(kept + summed)) > max_entries)
+      or (fails :overflow and T.range() is not :unlimited)
+  }
+
+  claim if succeeds { identical(result.axes, kept) }
+  claim if succeeds and T.range().is_exact() and @covers(kept + summed, fill) {
+    result.table(none).has_totals([@table(fill)], summed)
+  }
+
   terms = @rearranged(kept + summed, fill)
-  count = entry_count(kept)
-  totals = List.filled_by(count, at => total(terms.values().chunk(at, terms.values().size / count)))
-  NamedArray { axes: kept, stored: Frozen.of(totals) }
+  proof positions.count_of_both(kept, summed)
+  sums = NamedArray { axes: kept, stored: Frozen.of(row_totals(terms.values(), entry_count(kept))) }
+  proof if T.range().is_exact() and @covers(kept + summed, fill) {
+    same_values_same_table(terms, self, fill)
+    prove if count_of(kept) > 0 { terms.values().size / count_of(kept) == count_of(summed) }
+    totals.rows_are_totals(@table(fill), terms.table(none), sums.table(none), summed)
+  }
+
+  sums
+}
+
+// Splits the terms into rows of the same size, and adds up each.
+fn row_totals<T: Amount>(terms: [T], rows: Size) -> List<T> fails Problem {
+  spec wholes = terms.map(term => term.whole())
+  claim if fails { fails :overflow and T.range() is not :unlimited }
+  claim if succeeds { result.size == rows }
+  claim if succeeds and T.range().is_exact() {
+    every row in 0..rows {
+      result[row].whole() == totals.row_sum(wholes, row, terms.size / rows)
+    }
+  }
+
+  var sums = List<T>()
+  sums.reserve(rows)
+  for row in 0..rows {
+    invariant sums.size == row
+    invariant every done in 0..row {
+      if T.range().is_exact() {
+        sums[done].whole() == totals.row_sum(wholes, done, terms.size / rows)
+      }
+    }
+
+    row_terms = terms.chunk(row, terms.size / rows)
+    prove row_terms.map(term => term.whole())
+      == wholes[row * (terms.size / rows)..row * (terms.size / rows) + terms.size / rows]
+    sums.push(total(row_terms))
+  }
+
+  sums
 }
 
 fn total<T: Amount>(terms: [T]) -> T fails Problem {
+  claim if fails { fails :overflow and T.range() is not :unlimited }
+  claim if succeeds and T.range().is_exact() { result.whole() == terms.sum(term => term.whole()) }
+
   var sum = T.zero()
   for term in terms { sum = sum.plus(term) else fail :overflow }
   sum
@@ -43,9 +139,42 @@ fn total<T: Amount>(terms: [T]) -> T fails Problem {
 // Whether a partial result overflows depends on the order of the work, and the answer mustn't. So
 // after an overflow the work is done again on unlimited integers, by way of these two.
 fn widened<T: Amount>(array: NamedArray<T>) -> NamedArray<Integer> fails Problem {
+  claim if fails { fails :overflow and not T.range().is_exact() }
+  claim if succeeds { identical(result.axes, array.axes) }
+  claim if succeeds and T.range().is_exact() { identical(result.table(none), array.table(none)) }
+
   array.map(value => value.to_integer() else fail Problem.overflow)
 }
 
 fn narrowed<T: Amount>(array: NamedArray<Integer>) -> NamedArray<T> fails Problem {
+  claim if fails { fails :overflow }
+  claim if fails and T.range().is_exact() {
+    any point: Point {
+      is_inside(array.axes, point) and not T.range().has(array.table(none).at(point))
+    }
+  }
+
+  claim if succeeds { identical(result.axes, array.axes) }
+  claim if succeeds and T.range().is_exact() { identical(result.table(none), array.table(none)) }
+
+  prove every at, integer in array.values() {
+    is_inside(array.axes, point_at(array.axes, at))
+      and array.table(none).at(point_at(array.axes, at)) == integer.value()
+  } by {
+    positions.point_at_is_there(array.axes, at)
+  }
+
   array.map(integer => T.from_integer(integer) else fail Problem.overflow)
+}
+
+// Whether each name is that of an axis, and is given once.
+pub spec fn are_axis_names(names: [Text], axes: [Axis]) -> Bool {
+  are_distinct(names) and every name in names { names_axis(axes, name) }
+}
+
+// An exact type may only overflow if one of the result's true totals doesn't fit.
+internal spec fn may_overflow<T: Amount>(tables: [Table], kept: [Axis], summed: [Axis]) -> Bool {
+  not T.range().is_exact() or any point: Point {
+    is_inside(kept, point) and not T.range().has(total_at(tables, summed, point))
+  }
 }
