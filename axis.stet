@@ -98,6 +98,10 @@ pub spec fn has_distinct_names(axes: [Axis]) -> Bool {
   }
 }
 
+pub spec fn names_axis(axes: [Axis], name: Str) -> Bool {
+  any axis in axes { axis.name == name }
+}
+
 // Whether each of some axes has the name of one of the others.
 pub spec fn names_within(axes: [Axis], others: [Axis]) -> Bool {
   every axis in axes {

@@ -6,16 +6,16 @@ part arithmetic, printing, products, sums
 
 import big { Integer }
 import unicode { Align }
-import ./axis { are_distinct, are_same_axes, has_distinct_names, names_within }
+import ./axis { are_distinct, are_same_axes, has_distinct_names, names_axis, names_within }
 import ./layout { Lookup, check_distinct, entry_count, find_axis, max_entries, names_of, tabulate }
 import ./matching { join_axes }
 import ./matrices
-import ./network { Network }
+import ./network { Network, is_valid_order }
 import ./numbers
 import ./planner
 import ./positions { Point, count_of, is_inside, is_on, point_at, position_of, value_in }
 import ./problem
-import ./totals { Table, names_axis, total_at }
+import ./totals { Table, total_at }
 
 // A name, and some different labels in order, as in `Axis("region", ["north", "south"])`.
 pub type Axis = axis.Axis

@@ -45,9 +45,20 @@ pub fn plan<T: Copy + Owned>(
   unmatched: Unmatched<T> = :refuse,
   order: [(Int, Int)]? = none,
 ) -> Plan fails Problem {
+  claim if is_valid_product(arrays, over, unmatched, order) {
+    succeeds or fails :too_large
+  } else {
+    fails
+  }
+
+  claim if succeeds { is_valid_order(result.order(), arrays.size) }
+  claim if succeeds and order is some(pairs) { result.order() == pairs }
+
   schedule = Schedule(arrays, over, unmatched, order)
   var steps = List<Step>()
   for at, (left, right) in schedule.network.order {
+    invariant steps.map(step => (step.left, step.right)) == schedule.network.order[..at]
+
     axes = schedule.axes_of(arrays.size + at)
     steps.push(Step { left, right, axes: names_of(axes), size: entry_count(axes) })
   }
@@ -59,6 +70,8 @@ pub fn plan<T: Copy + Owned>(
 pub fn Plan.largest_intermediate(self) -> Size {
   @steps.first_items(max(@steps.size - 1, 0)).map(step => step.size).max() else 0
 }
+
+pub spec fn Plan.order(self) -> [(Int, Int)] { @steps.map(step => (step.left, step.right)) }
 
 // All that's settled about a product before any value is read. The labels of all the arrays are
 // matched at once, since matching them pair by pair would make the result depend on the order.
@@ -74,12 +87,19 @@ fn Schedule.new<T: Copy + Owned>(
     are_product_axes(result.kept, all_axes(arrays), over, unmatched)
   }
 
+  claim succeeds == is_valid_product(arrays, over, unmatched, order)
+  claim if succeeds { is_valid_order(result.network.order, arrays.size) }
+  claim if succeeds and order is some(pairs) { result.network.order == pairs }
+
   if arrays.is_empty() { fail :no_arrays }
 
   operands = arrays.map(array => array.axes)
   (kept, summed) = split_axes(join_axes(operands.flatten(), unmatched), over)
   var network = Network(operands, kept, summed)
   if order is some(pairs) { network.follow(pairs) } else { planner.multiply_all(edit network) }
+
+  // The planner only proposes an order. The network and this check see to it that it's a valid one.
+  if network.available_count() != 1 { panic("an order leaves just one term") }
   Schedule { kept, summed, network }
 }
 
@@ -150,6 +170,19 @@ fn Schedule.axes_where(self, is_wanted: fn(Str) -> Bool) -> List<Axis> {
 
 pub spec fn all_axes<T: Copy + Owned>(arrays: [NamedArray<T>]) -> [Axis] {
   arrays.map(array => array.axes).flatten()
+}
+
+// Whether a product's arguments make sense, and have no label that's to be refused.
+pub spec fn is_valid_product<T: Copy + Owned>(
+  arrays: [NamedArray<T>],
+  over: [Text],
+  unmatched: Unmatched<T>,
+  order: [(Int, Int)]?,
+) -> Bool {
+  not arrays.is_empty()
+    and (unmatched is not :refuse or matching.labels_agree(all_axes(arrays)))
+    and are_axis_names(over, all_axes(arrays))
+    and (order is not some(pairs) or is_valid_order(pairs, arrays.size))
 }
 
 // Whether a product has just the axes that aren't summed, with the labels that the policy calls

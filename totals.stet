@@ -1,6 +1,6 @@
 // What a sum of products is, in whole numbers of any size, and why the order of its axes and labels
 // has no say. These definitions are only for claims.
-import ./axis { Axis, are_same_axes, has_distinct_names, labels_within }
+import ./axis { Axis, are_same_axes, has_distinct_names, labels_within, names_axis }
 import ./positions {
   Point, count_of, count_of_both, index_on, is_inside, position_of, same_labels_same_position,
 }
@@ -38,10 +38,6 @@ pub spec fn Table.is_layout_of(self, source: Table) -> Bool {
   @values.size == count_of(@axes) and every point: Point {
     if is_inside(@axes, point) { @at(point) == source.at(point) }
   }
-}
-
-pub spec fn names_axis(axes: [Axis], name: Str) -> Bool {
-  any axis in axes { axis.name == name }
 }
 
 // A product only depends on the labels of its tables' own axes.
