@@ -7,6 +7,8 @@ import ./problem { Problem }
 pub type Unmatched<T: Copy + Owned> = refuse | drop | fill(T)
 
 internal fn Unmatched.filler(self) -> T? {
+  claim if self is :fill(value) { identical(result, some(value)) } else { result is none }
+
   if self is :fill(value) { value } else { none }
 }
 

@@ -2,7 +2,7 @@
 
 pub module
 
-part arithmetic, printing, products, sums
+part arithmetic, printing, products, sums, proofs/products
 
 import big { Integer }
 import unicode { Align }
@@ -10,7 +10,8 @@ import ./axis { are_distinct, are_same_axes, has_distinct_names, names_axis, nam
 import ./layout { Lookup, check_distinct, entry_count, find_axis, max_entries, names_of, tabulate }
 import ./matching { join_axes }
 import ./matrices
-import ./network { Network, is_valid_order }
+import ./merging { is_held, is_merge, is_selection, stand_for }
+import ./network { Network, is_left, is_valid_order }
 import ./numbers
 import ./planner
 import ./positions { Point, count_of, is_inside, is_on, point_at, position_of, value_in }
@@ -107,7 +108,11 @@ pub fn NamedArray.axis(self, name: Str) -> Axis fails Problem {
   find_axis(@axes, name) else fail :unknown_axis(name)
 }
 
-pub fn NamedArray.has_axis(self, name: Str) -> Bool { find_axis(@axes, name) is not none }
+pub fn NamedArray.has_axis(self, name: Str) -> Bool {
+  claim result == names_axis(@axes, name)
+
+  find_axis(@axes, name) is not none
+}
 
 // The same array with its axes in another order. Each has to be named once.
 pub fn NamedArray.reorder_axes(self, names: [Text]) -> NamedArray<T> fails Problem {

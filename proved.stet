@@ -20,3 +20,7 @@ pub fn total_of_difference(
 ) -> NamedArray<Money> {
   a.subtract(b).sum_over(over)
 }
+
+pub fn product_of_ints(arrays: [NamedArray<Int>], over: [Text]) -> NamedArray<Int> {
+  named_axes.sum_product(arrays, over)
+}

@@ -4,8 +4,8 @@ part of named_axes
 // Adds up the values along the named axes, and keeps the other axes in their order. An integer sum
 // is refused only if its answer doesn't fit.
 pub fn NamedArray.sum_over<T: Amount>(self, names: [Text]) -> NamedArray<T> fails Problem {
-  spec others = @axes.filter(axis => not names.has(axis.name))
-  spec named = @axes.filter(axis => names.has(axis.name))
+  spec others = others_than(names, @axes)
+  spec named = named_in(names, @axes)
   claim if succeeds {
     are_axis_names(names, @axes) and identical(result.axes, others)
   }
@@ -39,13 +39,9 @@ pub fn NamedArray.sum_over<T: Amount>(self, names: [Text]) -> NamedArray<T> fail
 fn split_axes(axes: [Axis], names: [Text]) -> (List<Axis>, List<Axis>) fails Problem {
   proved require has_distinct_names(axes)
   claim succeeds == are_axis_names(names, axes)
-  claim if succeeds {
-    identical(result.0, axes.filter(axis => not names.has(axis.name)))
-  }
+  claim if succeeds { identical(result.0, others_than(names, axes)) }
 
-  claim if succeeds {
-    are_same_axes(result.1, axes.filter(axis => names.has(axis.name)))
-  }
+  claim if succeeds { are_same_axes(result.1, named_in(names, axes)) }
 
   claim if succeeds { are_same_axes(result.0 + result.1, axes) }
 
@@ -82,7 +78,7 @@ fn NamedArray.sum_into<T: Amount>(
 
   claim if succeeds { identical(result.axes, kept) }
   claim if succeeds and T.range().is_exact() and @covers(kept + summed, fill) {
-    result.table(none).has_totals([@table(fill)], summed)
+    result.table(fill).has_totals([@table(fill)], summed)
   }
 
   terms = @rearranged(kept + summed, fill)
@@ -91,7 +87,7 @@ fn NamedArray.sum_into<T: Amount>(
   proof if T.range().is_exact() and @covers(kept + summed, fill) {
     same_values_same_table(terms, self, fill)
     prove if count_of(kept) > 0 { terms.values().size / count_of(kept) == count_of(summed) }
-    totals.rows_are_totals(@table(fill), terms.table(none), sums.table(none), summed)
+    totals.rows_are_totals(@table(fill), terms.table(none), sums.table(fill), summed)
   }
 
   sums
@@ -170,6 +166,14 @@ fn narrowed<T: Amount>(array: NamedArray<Integer>) -> NamedArray<T> fails Proble
 // Whether each name is that of an axis, and is given once.
 pub spec fn are_axis_names(names: [Text], axes: [Axis]) -> Bool {
   are_distinct(names) and every name in names { names_axis(axes, name) }
+}
+
+pub spec fn named_in(names: [Text], axes: [Axis]) -> [Axis] {
+  axes.filter(axis => names.has(axis.name))
+}
+
+pub spec fn others_than(names: [Text], axes: [Axis]) -> [Axis] {
+  axes.filter(axis => not names.has(axis.name))
 }
 
 // An exact type may only overflow if one of the result's true totals doesn't fit.

@@ -40,6 +40,13 @@ pub spec fn Table.is_layout_of(self, source: Table) -> Bool {
   }
 }
 
+pub proof fn product_of_two(tables: [Table], point: Point) {
+  require tables.size == 2
+  claim product_at(tables, point) == tables[0].at(point) * tables[1].at(point)
+
+  unfold product_at(tables, point) 3
+}
+
 // A product only depends on the labels of its tables' own axes.
 pub proof fn same_labels_same_product(tables: [Table], a: Point, b: Point) {
   require every table in tables {

@@ -1,0 +1,287 @@
+// The lemmas that tie a product's steps to the totals that it claims.
+part of named_axes
+
+// Where a point's entry is in a batch of matrices.
+proof fn place_in_matrices(batch: [Axis], rows: [Axis], columns: [Axis], point: Point) {
+  spec axes = batch + rows + columns
+  claim is_inside(axes, point)
+    == (is_inside(batch, point) and is_inside(rows, point) and is_inside(columns, point))
+  claim position_of(axes, point)
+    == (position_of(batch, point) * count_of(rows) + position_of(rows, point)) * count_of(columns)
+      + position_of(columns, point)
+
+  totals.position_of_both(batch, rows, point)
+  totals.position_of_both(batch + rows, columns, point)
+}
+
+proof fn stored_whole<T: Amount>(array: NamedArray<T>, fill: T?, point: Point) {
+  require is_inside(array.axes, point)
+  claim array.table(fill).at(point)
+    == numbers.whole_at(array.values(), position_of(array.axes, point))
+}
+
+// Laid out as matrices, two tables have their totals over the depth in the matrices' product.
+proof fn matrix_product_has_totals<T: Factor>(
+  group: [Table],
+  left: NamedArray<T>,
+  right: NamedArray<T>,
+  product: NamedArray<T>,
+  fill: T?,
+  batch: [Axis],
+  rows: [Axis],
+  depth: [Axis],
+  columns: [Axis],
+  sizes: matrices.Sizes,
+) {
+  require T.range().is_exact(), has_distinct_names(depth)
+  require sizes.rows == count_of(rows),
+    sizes.depth == count_of(depth),
+    sizes.columns == count_of(columns)
+  require identical(left.axes, batch + rows + depth), identical(right.axes, batch + depth + columns)
+  require identical(product.axes, batch + rows + columns)
+  require every axis in product.axes { not names_axis(depth, axis.name) }
+  require group.size == 2,
+    left.table(none).is_layout_of(group[0]),
+    right.table(none).is_layout_of(group[1])
+  require matrices.has_sums(
+    product.values(),
+    0,
+    product.values().size,
+    left.values(),
+    right.values(),
+    sizes,
+    sizes.depth,
+  )
+  claim product.table(fill).has_totals(group, depth)
+
+  prove every point: Point {
+    if is_inside(product.axes, point) {
+      product.table(fill).at(point) == total_at(group, depth, point)
+    }
+  } by {
+    place_in_matrices(batch, rows, columns, point)
+    stored_whole(product, fill, point)
+    spec (matrix, row, column) =
+      (position_of(batch, point), position_of(rows, point), position_of(columns, point))
+    spec terms = matrices.terms_of(left.values(), right.values(), sizes, matrix, row, column)
+    matrices.sum_of_terms(left.values(), right.values(), sizes, matrix, row, column)
+    prove product.table(fill).at(point) == terms.sum()
+    prove every filled: Point {
+      if totals.extends(filled, point, depth) {
+        terms[position_of(depth, filled)] == totals.product_at(group, filled)
+      }
+    } by {
+      totals.stays_in_place(filled, point, depth, batch)
+      totals.stays_in_place(filled, point, depth, rows)
+      totals.stays_in_place(filled, point, depth, columns)
+      place_in_matrices(batch, rows, depth, filled)
+      place_in_matrices(batch, depth, columns, filled)
+      stored_whole(left, none, filled)
+      stored_whole(right, none, filled)
+      spec k = position_of(depth, filled)
+      prove 0 <= k < sizes.depth
+      prove is_inside(left.axes, filled) and is_inside(right.axes, filled)
+      prove group[0].at(filled) == left.table(none).at(filled)
+        and group[1].at(filled) == right.table(none).at(filled)
+      prove position_of(left.axes, filled) == (matrix * sizes.rows + row) * sizes.depth + k
+      prove position_of(right.axes, filled) == (matrix * sizes.depth + k) * sizes.columns + column
+      prove group[0].at(filled)
+        == numbers.whole_at(left.values(), (matrix * sizes.rows + row) * sizes.depth + k)
+      prove group[1].at(filled)
+        == numbers.whole_at(right.values(), (matrix * sizes.depth + k) * sizes.columns + column)
+      totals.product_of_two(group, filled)
+    }
+
+    totals.total_of_terms(group, depth, point, terms)
+  }
+}
+
+// Three sets of the matched axes, with no name in common, make a layout that's no larger than all.
+proof fn three_selections(a: [Axis], b: [Axis], c: [Axis], matched: [Axis]) {
+  require is_selection(a, matched),
+    is_selection(b, matched),
+    is_selection(c, matched),
+    count_of(matched) > 0
+  require every name: Text {
+    not (names_axis(a, name) and names_axis(b, name))
+      and not (names_axis(a, name) and names_axis(c, name))
+      and not (names_axis(b, name) and names_axis(c, name))
+  }
+
+  claim is_selection(a + b + c, matched)
+  claim every name: Text {
+    names_axis(a + b + c, name)
+      == (names_axis(a, name) or names_axis(b, name) or names_axis(c, name))
+  }
+
+  claim 0 < count_of(a + b + c) <= count_of(matched)
+
+  merging.both_selections(a, b, matched)
+  merging.both_selections(a + b, c, matched)
+  merging.selection_fits(a + b + c, matched)
+}
+
+proof fn count_of_three(a: [Axis], b: [Axis], c: [Axis]) {
+  claim count_of(a + b + c) == count_of(a) * count_of(b) * count_of(c)
+  claim if count_of(a + b + c) > 0 {
+    max(count_of(a), max(count_of(b), count_of(c))) <= count_of(a + b + c)
+  }
+
+  positions.count_of_both(a, b)
+  positions.count_of_both(a + b, c)
+}
+
+proof fn Schedule.take_first_step(self, terms: [Table], merged: Table, originals: [Table]) {
+  spec term = terms.size
+
+  require @is_for(originals.map(table => table.axes)),
+    @has_begun(terms, originals),
+    term < originals.size,
+    @has_axes_of(term, merged)
+  require identical(merged, originals[term]) or is_merge(merged, [originals[term]], @matched())
+
+  claim @has_begun(terms + [merged], originals)
+
+  spec before = terms + originals[term..]
+  spec after = (terms + [merged]) + originals[term + 1..]
+  spec rest = before.with_item_at(term, merging.one())
+  if identical(merged, originals[term]) {
+    prove identical(after, before)
+  } else {
+    merging.take_out(before, term)
+    merging.take_out(after, term)
+    prove identical(after.with_item_at(term, merging.one()), rest)
+    prove every other in 0..originals.size {
+      every name: Text {
+        if names_axis(rest[other].axes, name) {
+          other != term and names_axis(@network.operands[other], name)
+        }
+      }
+    }
+
+    prove every name: Text {
+      if is_held([originals[term]], name) and not names_axis(merged.axes, name) {
+        not names_axis(@kept, name) and not is_held(rest, name)
+      }
+    }
+
+    merging.merging_keeps_totals(
+      before,
+      after,
+      rest,
+      [originals[term]],
+      merged,
+      originals,
+      @kept,
+      @summed,
+    )
+  }
+}
+
+proof fn Schedule.take_step(self, step: Int, terms: [Table], merged: Table, originals: [Table]) {
+  require @is_for(originals.map(table => table.axes)),
+    0 <= step < @network.order.size,
+    @has_reached(step, terms, originals)
+
+  spec (left, right) = (@network.order[step].0, @network.order[step].1)
+  spec group = [terms[left], terms[right]]
+  spec rest = terms.with_item_at(left, merging.one()).with_item_at(right, merging.one())
+
+  require is_merge(merged, group, @matched())
+  require every name: Text {
+    names_axis(merged.axes, name)
+      == if names_axis(terms[left].axes, name) and names_axis(terms[right].axes, name) {
+        @network.carries(terms.size, name)
+      } else {
+        names_axis(terms[left].axes, name) or names_axis(terms[right].axes, name)
+      }
+  }
+
+  claim @has_reached(step + 1, rest + [merged], originals)
+
+  @network.step_is_sound(step)
+  prove @has_axes_of(left, terms[left]) and @has_axes_of(right, terms[right])
+  prove @has_axes_of(terms.size, merged)
+  merging.take_out_two(terms, left, right)
+  merging.put_last(rest, merged)
+  prove every other in 0..terms.size {
+    every name: Text {
+      if names_axis(rest[other].axes, name) {
+        other != left
+          and other != right
+          and is_left(@network.order, originals.size, step, other)
+          and @network.carries(other, name)
+      }
+    }
+  }
+
+  prove every name: Text {
+    if is_held(group, name) and not names_axis(merged.axes, name) {
+      not names_axis(@kept, name) and not is_held(rest, name)
+    }
+  }
+
+  merging.merging_keeps_totals(
+    terms,
+    rest + [merged],
+    rest,
+    group,
+    merged,
+    originals,
+    @kept,
+    @summed,
+  )
+  prove every term in 0..terms.size + 1 {
+    is_left(@network.order, originals.size, step + 1, term)
+      == (term == terms.size
+        or (term != left and term != right and is_left(@network.order, originals.size, step, term)))
+  }
+}
+
+proof fn Schedule.finish(self, terms: [Table], originals: [Table]) {
+  require @is_for(originals.map(table => table.axes)),
+    @has_reached(@network.order.size, terms, originals)
+  claim every term in 0..terms.size - 1 { identical(terms[term], merging.one()) }
+  claim names_within(terms[terms.size - 1].axes, @kept)
+  claim every axis in @summed { not names_axis(terms[terms.size - 1].axes, axis.name) }
+
+  @network.leaves_last_term()
+  totals.apart(@kept, @summed)
+  prove @has_axes_of(terms.size - 1, terms[terms.size - 1])
+  prove every axis in terms[terms.size - 1].axes { names_axis(@kept, axis.name) }
+}
+
+// The matched axes have every array's names, and unless labels are filled, none that it lacks.
+proof fn matched_axes_fit(
+  operands: [List<Axis>],
+  joined: [Axis],
+  matched: [Axis],
+  is_filled: Bool,
+) {
+  spec all = operands.flat_map(axes => axes)
+
+  require matching.is_join(joined, all, is_filled), are_same_axes(matched, joined)
+
+  claim every axes in operands { names_within(axes, matched) }
+  claim every one in matched {
+    any axes in operands { names_axis(axes, one.name) }
+  }
+
+  claim is_filled or every axes in operands {
+    every own in axes {
+      every one in matched {
+        if one.name == own.name { one.is_within(own) }
+      }
+    }
+  }
+
+  prove every axes in operands {
+    every own in axes {
+      any other in all { identical(other, own) }
+    }
+  }
+
+  prove every axis in all {
+    any axes in operands { names_axis(axes, axis.name) }
+  }
+}
