@@ -220,6 +220,10 @@ pub spec fn picks_one_entry(labels: [(Str, Str)], axes: [Axis]) -> Bool {
 
 // The array's values and its fill as whole numbers, which is what the claims on sums are about.
 internal spec fn NamedArray.table<T: Amount>(self, fill: T?) -> Table {
+  claim every point: Point {
+    if (@value_at(point) else fill) is some(value) { result.at(point) == value.whole() }
+  }
+
   Table {
     axes: @axes,
     values: @values().map(value => value.whole()),

@@ -1,8 +1,12 @@
 // This file is only here for its proofs, and the package's users can't import it. Generic code is
 // proved for the types that it's given, so this gives it some.
 import big { Integer }
-import ./named_axes { NamedArray }
-import ./numbers { Amount }
+import ./axis { has_distinct_names }
+import ./named_axes { NamedArray, Unmatched, sum_product }
+import ./network { is_valid_order }
+import ./numbers { Amount, Factor }
+import ./positions { Point, count_of, is_inside, point_at_is_there }
+import ./totals { Table }
 
 pub type Money = Decimal(2)
 
@@ -22,5 +26,54 @@ pub fn total_of_difference(
 }
 
 pub fn product_of_ints(arrays: [NamedArray<Int>], over: [Text]) -> NamedArray<Int> {
-  named_axes.sum_product(arrays, over)
+  sum_product(arrays, over)
+}
+
+// With integers, every order of multiplication gives exactly the same result. If one order has an
+// answer, then another has the same one, unless it needs an array that no list could hold.
+pub proof fn every_order_agrees<T: Factor>(
+  arrays: [NamedArray<T>],
+  over: [Text],
+  unmatched: Unmatched<T>,
+  first: [(Int, Int)]?,
+  second: [(Int, Int)]?,
+) {
+  require T.range().is_exact(), second is not some(pairs) or is_valid_order(pairs, arrays.size)
+  claim if sum_product(arrays, over, unmatched, first) returns a
+      and sum_product(arrays, over, unmatched, second) returns b {
+    identical(a.table(none), b.table(none))
+  }
+
+  claim if sum_product(arrays, over, unmatched, first) returns _
+      and sum_product(arrays, over, unmatched, second) fails problem {
+    problem is :too_large
+  }
+
+  if sum_product(arrays, over, unmatched, first) returns a {
+    all_values_fit(a)
+    if sum_product(arrays, over, unmatched, second) returns b {
+      same_entries_same_values(a.table(none), b.table(none))
+    }
+  }
+}
+
+proof fn all_values_fit<T: Amount>(array: NamedArray<T>) {
+  require T.range().is_exact()
+  claim every point: Point {
+    if is_inside(array.axes, point) { T.range().has(array.table(none).at(point)) }
+  }
+}
+
+proof fn same_entries_same_values(a: Table, b: Table) {
+  require identical(a.axes, b.axes), has_distinct_names(a.axes)
+  require a.values.size == count_of(a.axes), b.values.size == count_of(a.axes)
+  require every point: Point {
+    if is_inside(a.axes, point) { a.at(point) == b.at(point) }
+  }
+
+  claim a.values == b.values
+
+  prove every at in 0..a.values.size { a.values[at] == b.values[at] } by {
+    point_at_is_there(a.axes, at)
+  }
 }
