@@ -132,8 +132,6 @@ pub proof fn Axis.size_within(self, other: Axis) {
   require @is_within(other)
   claim @size() <= other.size()
 
-  prove every label in @labels() { @has(label) and other.has(label) }
-
   pigeonhole(@labels(), label => label, other.labels())
 }
 
@@ -143,9 +141,5 @@ pub proof fn Axis.labels_reordered(self, other: Axis) {
 
   prove every label: Text {
     @labels().count_of(label) == if @has(label) { 1 } else { 0 }
-  }
-
-  prove every label: Text {
-    other.labels().count_of(label) == if other.has(label) { 1 } else { 0 }
   }
 }

@@ -170,8 +170,6 @@ pub fn tabulate<T: Owned, E>(rows: Size, columns: Size, cell: fn(Int, Int) -> T 
     }
 
     for column in 0..columns {
-      invariant cells.size == row * columns + column
-
       proof row_and_column(row, column, columns)
       cells.push(cell(row, column))
     }

@@ -26,20 +26,18 @@ pub simd fn multiply<T: Factor>(left: [T], right: [T], sizes: Sizes) -> List<T> 
   for matrix in 0..batch {
     spec first = matrix * rows * columns
 
-    invariant products.size == batch * rows * columns
+    // The earlier matrices are finished, and the rest haven't been begun.
     invariant has_sums(products, 0, first, left, right, sizes, depth)
     invariant has_sums(products, first, products.size, left, right, sizes, 0)
 
     spec end = (matrix + 1) * rows * columns
     for start in 0..depth by band {
-      invariant products.size == batch * rows * columns
       invariant has_sums(products, 0, first, left, right, sizes, depth)
       invariant has_sums(products, first, end, left, right, sizes, min(start, depth))
       invariant has_sums(products, end, products.size, left, right, sizes, 0)
 
       spec stop = min(start + band, depth)
       for row in matrix * rows..(matrix + 1) * rows {
-        invariant products.size == batch * rows * columns
         invariant has_sums(products, 0, first, left, right, sizes, depth)
         invariant has_sums(products, first, row * columns, left, right, sizes, stop)
         invariant has_sums(products, row * columns, end, left, right, sizes, start)
@@ -47,7 +45,6 @@ pub simd fn multiply<T: Factor>(left: [T], right: [T], sizes: Sizes) -> List<T> 
 
         spec before = products
         for k in start..min(start + band, depth) {
-          invariant products.size == before.size
           invariant every at in 0..products.size {
             if at < row * columns or at >= row * columns + columns {
               identical(products[at], before[at])
@@ -96,8 +93,6 @@ inline fn add_multiple<T: Factor>(edit sums: [T], factor: T, terms: [T]) fails P
         sums[done].whole() == (old sums)[done].whole() + factor.whole() * terms[done].whole()
       }
     }
-
-    invariant every later in at..sums.size { identical(sums[later], (old sums)[later]) }
 
     product = factor.times(terms[at]) else fail :overflow
     sums[at] = sums[at].plus(product) else fail :overflow
@@ -160,9 +155,7 @@ pub proof fn next_term<T: Factor>(
         (matrix * sizes.depth + k) * sizes.columns + column,
       )
 
-  row_and_column(row, column, sizes.columns)
   row_and_column(matrix, row - matrix * sizes.rows, sizes.rows)
-  unfold term_of(left, right, sizes, row * sizes.columns + column, k)
 }
 
 // The terms of one entry of one matrix of the product.
@@ -198,9 +191,5 @@ pub proof fn sum_of_terms<T: Factor>(
     partial_sum(left, right, sizes, at, k + 1) == partial_sum(left, right, sizes, at, k) + terms[k]
   } by {
     next_term(left, right, sizes, matrix, matrix * sizes.rows + row, column, k)
-  }
-
-  prove every count in 0..sizes.depth + 1 {
-    partial_sum(left, right, sizes, at, count) == terms[..count].sum()
   }
 }

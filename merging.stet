@@ -149,23 +149,12 @@ proof fn inner_sums_first(
   claim total_at(after, outer, point) == total_at(before, outer + inner, point)
 
   if outer.first() is some(first) {
-    prove (outer + inner)[1..] == outer[1..] + inner
     prove every label in first.labels() {
       total_at(after, outer[1..], point.with_entry(first.name, label))
         == total_at(before, outer[1..] + inner, point.with_entry(first.name, label))
     } by {
-      prove every filled: Point {
-        if extends(filled, point.with_entry(first.name, label), outer[1..]) {
-          extends(filled, point, outer)
-        }
-      } by {
-        prove filled.get(first.name) == label
-      }
-
       inner_sums_first(before, after, outer[1..], inner, point.with_entry(first.name, label))
     }
-  } else {
-    prove extends(point, point, outer)
   }
 }
 
@@ -189,10 +178,6 @@ pub proof fn take_out(tables: [Table], at: Int) {
   } by {
     product_without(tables, at, point)
   }
-
-  prove every other in 0..tables.size {
-    other == at or identical(tables.with_item_at(at, one())[other], tables[other])
-  }
 }
 
 proof fn product_without(tables: [Table], at: Int, point: Point) {
@@ -200,17 +185,7 @@ proof fn product_without(tables: [Table], at: Int, point: Point) {
   claim product_at(tables, point)
     == product_at(tables.with_item_at(at, one()), point) * tables[at].at(point)
 
-  prove one().at(point) == 1
-
-  if at < tables.size - 1 {
-    product_without(tables[..tables.size - 1], at, point)
-    prove identical(
-      tables.with_item_at(at, one())[..tables.size - 1],
-      tables[..tables.size - 1].with_item_at(at, one()),
-    )
-  } else {
-    prove identical(tables.with_item_at(at, one())[..at], tables[..at])
-  }
+  if at < tables.size - 1 { product_without(tables[..tables.size - 1], at, point) }
 }
 
 pub proof fn take_out_two(tables: [Table], left: Int, right: Int) {
@@ -263,21 +238,7 @@ pub proof fn merging_keeps_totals(
     names_axis(outer, name) == (names_axis(summed, name) and is_held(after, name))
   }
 
-  prove every name: Text {
-    names_axis(still_to_sum(before, summed), name)
-      == (names_axis(summed, name) and is_held(before, name))
-  }
-
-  prove every name: Text {
-    names_axis(inner, name)
-      == (names_axis(summed, name) and is_held(group, name) and not names_axis(merged.axes, name))
-  }
-
-  both_selections(outer, inner, summed)
   same_selection(outer + inner, still_to_sum(before, summed), summed)
-  prove every axis in merged.axes {
-    any other in kept + outer { identical(other, axis) }
-  }
 
   prove every point: Point {
     if is_inside(kept, point) {
@@ -289,34 +250,22 @@ pub proof fn merging_keeps_totals(
         product_at(after, filled) == total_at(before, inner, filled)
       }
     } by {
-      totals.stays_in_place(filled, point, outer, kept)
-      prove is_inside(merged.axes, filled)
-      prove product_at([merged], filled) == total_at(group, inner, filled)
       factor_out(before, rest, group, inner, filled)
     }
 
     inner_sums_first(before, after, outer, inner, point)
     total_in_any_order(before, outer + inner, still_to_sum(before, summed), point)
   }
-
-  unfold stand_for(before, originals, kept, summed)
-  unfold stand_for(after, originals, kept, summed)
 }
 
 pub proof fn originals_stand(originals: [Table], kept: [Axis], summed: [Axis]) {
   require every axis in summed { is_held(originals, axis.name) }
   claim stand_for(originals, originals, kept, summed)
-
-  prove identical(still_to_sum(originals, summed), summed)
-
-  unfold stand_for(originals, originals, kept, summed)
 }
 
 proof fn product_of_ones(tables: [Table], point: Point) {
   require every table in tables { identical(table, one()) }
   claim product_at(tables, point) == 1
-
-  prove one().at(point) == 1
 
   if tables.size > 0 { product_of_ones(tables[..tables.size - 1], point) }
 }
@@ -329,15 +278,11 @@ pub proof fn last_has_totals(tables: [Table], answer: Table, originals: [Table],
   require answer.is_layout_of(tables[tables.size - 1])
   claim answer.has_totals(originals, summed)
 
-  prove every axis in summed { not is_held(tables, axis.name) }
-  prove still_to_sum(tables, summed).is_empty()
   prove every point: Point {
     product_at(tables, point) == tables[tables.size - 1].at(point)
   } by {
     product_of_ones(tables[..tables.size - 1], point)
   }
-
-  unfold stand_for(tables, originals, answer.axes, summed)
 }
 
 // With no entries, or nothing to add up, the answer is all zeros.
@@ -349,7 +294,6 @@ pub proof fn zeros_are_totals(answer: Table, originals: [Table], summed: [Axis])
   prove every point: Point {
     if is_inside(answer.axes, point) { total_at(originals, summed, point) == 0 }
   } by {
-    prove position_of(answer.axes, point) < count_of(answer.axes)
     total_of_terms(originals, summed, point, [])
   }
 }

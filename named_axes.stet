@@ -160,7 +160,6 @@ pub fn NamedArray.reorder_labels(self, name: Str, labels: [Text]) -> NamedArray<
 
   axes = @axes.map(own => if own.name == name { after } else { own })
   prove after.is_within(before)
-  prove every at, one in axes { one.is_within(@axes[at]) }
   proof if count_of(@axes) > 0 { positions.count_within(axes, @axes) }
   @rearranged(axes)
 }

@@ -142,17 +142,6 @@ pub fn Network.product_axes(self, left: Int, right: Int) -> Set<Text> {
       == (both.has(name) and (@kept.has(name) or has_other(@holders, name, left, right)))
   }
 
-  prove every name: Text {
-    every other in 0..@terms.size {
-      if other != left
-          and other != right
-          and @terms[other].is_available
-          and has(@terms, other, name) {
-        holds(@holders, name, other) and has_other(@holders, name, left, right)
-      }
-    }
-  }
-
   axes
 }
 
@@ -279,8 +268,6 @@ pub proof fn Network.step_is_sound(self, step: Int) {
         }
     }
   }
-
-  prove is_sound_step(@terms, @kept, @order, step)
 }
 
 // A whole order leaves only its last term, which has nothing left to sum.
@@ -297,8 +284,6 @@ pub proof fn Network.leaves_last_term(self) {
   }
 
   prove @terms[last].is_available
-  prove @terms[..last].count(term => term.is_available) == 0
-  prove every term in 0..last { not @terms[..last][term].is_available }
 }
 
 // Whether an order multiplies `count` arrays down to one term.

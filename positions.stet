@@ -123,7 +123,6 @@ pub proof fn split_at_last(stored: [Axis], wanted: [Axis], point: Point) {
     == (is_stored(stored, rows, point) and is_stored(stored, columns, point))
 
   shares_add_up(stored, wanted, point)
-  row_and_column(position_of(rows, point), position_of(columns, point), count_of(columns))
 }
 
 // Only the labels on an array's own axes matter.
@@ -146,8 +145,6 @@ pub proof fn count_of_parts(axes: [Axis], split: Int) {
   claim if count_of(axes) > 0 {
     count_of(axes[..split]) <= count_of(axes) and count_of(axes[split..]) <= count_of(axes)
   }
-
-  count_of_both(axes[..split], axes[split..])
 }
 
 proof fn count_without(axes: [Axis], at: Int) {
@@ -167,7 +164,6 @@ pub proof fn count_within(axes: [Axis], others: [Axis]) {
   if axes.last() is some(last) and others.find_where(other => last.is_within(other)) is some(at) {
     count_without(others, at)
     last.size_within(others[at])
-    prove labels_within(axes[..axes.size - 1], others.without(at))
     count_within(axes[..axes.size - 1], others.without(at))
   }
 }
@@ -180,19 +176,16 @@ pub proof fn same_axes_same_count(a: [Axis], b: [Axis]) {
     any other in b { one.size() <= other.size() and other.size() <= one.size() }
   } by {
     if b.first_where(other => one.is_within(other)) is some(other) {
-      prove other.is_within(one)
       one.size_within(other)
       other.size_within(one)
     }
   }
 
   if count_of(a) > 0 { count_within(b, a) }
-  if count_of(b) > 0 { count_within(a, b) }
   prove every one in b {
     any other in a { one.size() <= other.size() and other.size() <= one.size() }
   } by {
     if a.first_where(other => one.is_within(other)) is some(other) {
-      prove other.is_within(one)
       one.size_within(other)
       other.size_within(one)
     }

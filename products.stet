@@ -164,11 +164,7 @@ fn Schedule.answer<T: Factor>(self, arrays: [NamedArray<T>], fill: T?) -> NamedA
     }
 
     wide = arrays.map(widened)
-    prove every at, array in wide {
-      identical(array.axes, arrays[at].axes) and @can_use(array, wide_fill)
-    }
 
-    prove identical(wide.map(array => array.axes), arrays.map(array => array.axes))
     prove if T.range().is_exact() {
       every at, array in wide { identical(array.table(wide_fill), originals[at]) }
     }
@@ -260,11 +256,10 @@ fn Schedule.first_terms<T: Amount>(self, arrays: [NamedArray<T>], fill: T?) -> L
   proof merging.originals_stand(originals, @kept, @summed)
   var terms = List<NamedArray<T>?>()
   for term, array in arrays {
-    invariant terms.size == term and @can_use_all(terms, fill)
+    // The terms so far, with the arrays that are left, still give the same totals.
     invariant if T.range().is_exact() { @has_begun(tables_left(terms, fill), originals) }
 
     spec before = tables_left(terms, fill)
-    prove identical(originals[term], array.table(fill))
     first = @first_term(term, array, fill)
     spec merged = first.table(fill)
     terms.push(first)
@@ -302,10 +297,6 @@ fn Schedule.first_term<T: Amount>(self, term: Int, array: NamedArray<T>, fill: T
   }
 
   unneeded = @axes_where(name => array.has_axis(name) and not @network.has_axis(term, name))
-  prove every name: Text {
-    names_axis(unneeded, name)
-      == (names_axis(array.axes, name) and not @network.carries(term, name))
-  }
 
   if unneeded.is_empty() { return array }
 
@@ -313,8 +304,6 @@ fn Schedule.first_term<T: Amount>(self, term: Int, array: NamedArray<T>, fill: T
   proof {
     merging.both_selections(needed, unneeded, @matched())
     merging.selection_fits(needed, @matched())
-    merging.selection_fits(needed + unneeded, @matched())
-    prove array.covers(needed + unneeded, fill)
   }
 
   sums = array.sum_into(needed, unneeded, fill)
@@ -428,10 +417,7 @@ fn matrix_product<T: Factor>(
   claim if succeeds { identical(result.axes, layouts[2]) }
   claim if succeeds and T.range().is_exact() { result.table(fill).has_totals(group, depth) }
 
-  proof {
-    count_of_three(batch, rows, columns)
-    count_of_three(batch, rows, depth)
-  }
+  proof { count_of_three(batch, rows, columns) }
 
   axes = batch + rows + columns
   _ = entry_count(axes)  // This refuses a product that's too large.

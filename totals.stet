@@ -43,8 +43,6 @@ pub spec fn Table.is_layout_of(self, source: Table) -> Bool {
 pub proof fn product_of_two(tables: [Table], point: Point) {
   require tables.size == 2
   claim product_at(tables, point) == tables[0].at(point) * tables[1].at(point)
-
-  unfold product_at(tables, point) 3
 }
 
 // A product only depends on the labels of its tables' own axes.
@@ -126,10 +124,7 @@ proof fn move_to_front(tables: [Table], summed: [Axis], at: Int, point: Point) {
       move_to_front(tables, summed[1..], at - 1, point.with_entry(first.name, label))
     }
 
-    prove total_at(tables, summed, point)
-      == total_at(tables, [first] + ([summed[at]] + rest), point)
     swap_first_two(tables, first, summed[at], rest, point)
-    prove summed.without(at) == [first] + rest
   }
 }
 
@@ -140,8 +135,6 @@ pub proof fn total_in_any_order(tables: [Table], a: [Axis], b: [Axis], point: Po
   claim total_at(tables, a, point) == total_at(tables, b, point)
 
   if a.first() is some(first) and b.find_where(other => other.name == first.name) is some(at) {
-    prove first.is_within(b[at]) and b[at].is_within(first)
-    prove are_same_axes(a[1..], b.without(at))
     move_to_front(tables, b, at, point)
     prove every label in first.labels() {
       total_at(tables, a[1..], point.with_entry(first.name, label))
@@ -225,20 +218,12 @@ pub proof fn stays_in_place(filled: Point, point: Point, summed: [Axis], others:
   require extends(filled, point, summed), is_inside(others, point)
   require every axis in others { not names_axis(summed, axis.name) }
   claim is_inside(others, filled) and position_of(others, filled) == position_of(others, point)
-
-  same_labels_same_position(others, filled, point)
 }
 
 pub proof fn apart(a: [Axis], b: [Axis]) {
   require has_distinct_names(a + b)
   claim has_distinct_names(a) and has_distinct_names(b)
   claim every axis in a { not names_axis(b, axis.name) }
-
-  prove every i in 0..a.size {
-    every j in 0..b.size { (a + b)[i].name != (a + b)[a.size + j].name }
-  }
-
-  prove every j in 0..b.size { b[j] == (a + b)[a.size + j] }
 }
 
 pub spec fn row_sum(values: [Int], row: Int, size: Int) -> Int {
@@ -258,13 +243,11 @@ pub proof fn rows_are_totals(source: Table, terms: Table, sums: Table, summed: [
   require every row, sum in sums.values { sum == row_sum(terms.values, row, count_of(summed)) }
   claim sums.has_totals([source], summed)
 
-  apart(sums.axes, summed)
   count_of_both(sums.axes, summed)
   prove every point: Point {
     if is_inside(sums.axes, point) { sums.at(point) == total_at([source], summed, point) }
   } by {
     spec start = position_of(sums.axes, point) * count_of(summed)
-    prove 0 <= start and start + count_of(summed) <= terms.values.size
     spec row = terms.values[start..start + count_of(summed)]
     prove every filled: Point {
       if extends(filled, point, summed) {
@@ -273,8 +256,6 @@ pub proof fn rows_are_totals(source: Table, terms: Table, sums: Table, summed: [
     } by {
       stays_in_place(filled, point, summed, sums.axes)
       position_of_both(sums.axes, summed, filled)
-      prove is_inside(terms.axes, filled)
-      prove product_at([source], filled) == source.at(filled)
     }
 
     total_of_terms([source], summed, point, row)
@@ -296,21 +277,4 @@ pub proof fn split_keeps_axes(axes: [Axis], names: [Text], summed: [Axis]) {
   claim are_same_axes(kept + summed, axes)
 
   prove has_distinct_names(named), has_distinct_names(kept)
-  prove every axis in axes {
-    if names.has(axis.name) {
-      any one in summed { axis.is_within(one) }
-    }
-  }
-
-  prove labels_within(named, summed)
-  prove labels_within(summed, named)
-  prove has_distinct_names(kept + summed)
-  prove labels_within(kept + summed, axes)
-  prove every axis in axes {
-    if not names.has(axis.name) {
-      any one in kept { axis.is_within(one) }
-    }
-  }
-
-  prove labels_within(axes, kept + summed)
 }

@@ -9,9 +9,6 @@ proof fn place_in_matrices(batch: [Axis], rows: [Axis], columns: [Axis], point: 
   claim position_of(axes, point)
     == (position_of(batch, point) * count_of(rows) + position_of(rows, point)) * count_of(columns)
       + position_of(columns, point)
-
-  totals.position_of_both(batch, rows, point)
-  totals.position_of_both(batch + rows, columns, point)
 }
 
 proof fn stored_whole<T: Amount>(array: NamedArray<T>, fill: T?, point: Point) {
@@ -79,8 +76,6 @@ proof fn matrix_product_has_totals<T: Factor>(
       stored_whole(left, none, filled)
       stored_whole(right, none, filled)
       spec k = position_of(depth, filled)
-      prove 0 <= k < sizes.depth
-      prove is_inside(left.axes, filled) and is_inside(right.axes, filled)
       prove group[0].at(filled) == left.table(none).at(filled)
         and group[1].at(filled) == right.table(none).at(filled)
       prove position_of(left.axes, filled) == (matrix * sizes.rows + row) * sizes.depth + k
@@ -128,7 +123,6 @@ proof fn count_of_three(a: [Axis], b: [Axis], c: [Axis]) {
   }
 
   positions.count_of_both(a, b)
-  positions.count_of_both(a + b, c)
 }
 
 proof fn Schedule.take_first_step(self, terms: [Table], merged: Table, originals: [Table]) {
@@ -145,10 +139,7 @@ proof fn Schedule.take_first_step(self, terms: [Table], merged: Table, originals
   spec before = terms + originals[term..]
   spec after = (terms + [merged]) + originals[term + 1..]
   spec rest = before.with_item_at(term, merging.one())
-  if identical(merged, originals[term]) {
-    prove identical(after, before)
-  } else {
-    merging.take_out(before, term)
+  if identical(merged, originals[term]) {} else {
     merging.take_out(after, term)
     prove identical(after.with_item_at(term, merging.one()), rest)
     prove every other in 0..originals.size {
@@ -199,27 +190,7 @@ proof fn Schedule.take_step(self, step: Int, terms: [Table], merged: Table, orig
 
   claim @has_reached(step + 1, rest + [merged], originals)
 
-  @network.step_is_sound(step)
-  prove @has_axes_of(left, terms[left]) and @has_axes_of(right, terms[right])
-  prove @has_axes_of(terms.size, merged)
   merging.take_out_two(terms, left, right)
-  merging.put_last(rest, merged)
-  prove every other in 0..terms.size {
-    every name: Text {
-      if names_axis(rest[other].axes, name) {
-        other != left
-          and other != right
-          and is_left(@network.order, originals.size, step, other)
-          and @network.carries(other, name)
-      }
-    }
-  }
-
-  prove every name: Text {
-    if is_held(group, name) and not names_axis(merged.axes, name) {
-      not names_axis(@kept, name) and not is_held(rest, name)
-    }
-  }
 
   merging.merging_keeps_totals(
     terms,
@@ -231,11 +202,6 @@ proof fn Schedule.take_step(self, step: Int, terms: [Table], merged: Table, orig
     @kept,
     @summed,
   )
-  prove every term in 0..terms.size + 1 {
-    is_left(@network.order, originals.size, step + 1, term)
-      == (term == terms.size
-        or (term != left and term != right and is_left(@network.order, originals.size, step, term)))
-  }
 }
 
 proof fn Schedule.finish(self, terms: [Table], originals: [Table]) {
@@ -245,9 +211,6 @@ proof fn Schedule.finish(self, terms: [Table], originals: [Table]) {
   claim names_within(terms[terms.size - 1].axes, @kept)
   claim every axis in @summed { not names_axis(terms[terms.size - 1].axes, axis.name) }
 
-  @network.leaves_last_term()
-  totals.apart(@kept, @summed)
-  prove @has_axes_of(terms.size - 1, terms[terms.size - 1])
   prove every axis in terms[terms.size - 1].axes { names_axis(@kept, axis.name) }
 }
 
@@ -279,9 +242,5 @@ proof fn matched_axes_fit(
     every own in axes {
       any other in all { identical(other, own) }
     }
-  }
-
-  prove every axis in all {
-    any axes in operands { names_axis(axes, axis.name) }
   }
 }
