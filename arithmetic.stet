@@ -135,6 +135,7 @@ pub fn NamedArray.combine<T: Copy + Owned, U: Copy + Owned, R: Copy + Owned, E>(
   left_fill = unmatched.filler().map(both => both.0)
   right_fill = unmatched.filler().map(both => both.1)
 
+  // Each cell is the entry at some point, so an operation that fails does so under some labels.
   prove every at in 0..count_of(axes) {
     is_inside(axes, point_at(axes, at))
       and position_of(axes, point_at(axes, at)) == at

@@ -10,6 +10,7 @@ import ./totals {
 // What's left in the place of a table that has been merged.
 pub spec fn one() -> Table { Table { axes: [], values: [1], fill: 0 } }
 
+// Whether any of the tables has an axis.
 pub spec fn is_held(tables: [Table], name: Str) -> Bool {
   any table in tables { names_axis(table.axes, name) }
 }
@@ -48,6 +49,7 @@ pub spec fn stand_for(tables: [Table], originals: [Table], kept: [Axis], summed:
   }
 }
 
+// Selections with the same names only differ in their order.
 pub proof fn same_selection(a: [Axis], b: [Axis], matched: [Axis]) {
   require has_distinct_names(matched), is_selection(a, matched), is_selection(b, matched)
   require every name: Text { names_axis(a, name) == names_axis(b, name) }

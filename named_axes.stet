@@ -2,7 +2,7 @@
 
 pub module
 
-part arithmetic, printing, products, sums, proofs/products
+part arithmetic, printing, products, schedule, sums, proofs/schedule
 
 import big { Integer }
 import unicode { Align }

@@ -13,7 +13,7 @@ pub type Network {
   sizes: Map<Text, Size>,
   kept: Set<Text>,
   pub readonly order: List<(Int, Int)> = [],
-  pub readonly operands: ProofOnly<List<List<Axis>>>,
+  pub readonly operands: ProofOnly<List<List<Axis>>>,  // Each array's axes.
 }
   claim @terms.size == @operands.size + @order.size and uses_terms_once(@order, @operands.size)
   claim every term, known in @terms {
@@ -23,6 +23,8 @@ pub type Network {
   claim @terms.count(term => term.is_available) == @terms.size - 2 * @order.size
   claim are_holders(@holders, @terms)
   claim all_are_needed(@terms, @kept)
+
+  // No axis is summed while the result or another term needs it, in an array or in a product.
   claim every term in 0..@operands.size {
     every name: Text {
       has(@terms, term, name)
@@ -194,6 +196,7 @@ fn names_of(axes: [Axis]) -> Set<Text> {
   Set.of(axes.map(axis => axis.name))
 }
 
+// Whether some term besides these two has an axis.
 fn has_other(holders: Holders, name: Str, left: Int, right: Int) -> Bool {
   claim result == any term: Int {
     term != left and term != right and holds(holders, name, term)
@@ -242,48 +245,6 @@ fn remove_holder(edit holders: Holders, term: Int, names: Set<Text>) {
 
     holders[name].swap_remove(term)
   }
-}
-
-pub proof fn Network.step_is_sound(self, step: Int) {
-  require 0 <= step < @order.size
-
-  spec (left, right) = (@order[step].0, @order[step].1)
-  spec product = @operands.size + step
-  claim left != right,
-    is_left(@order, @operands.size, step, left),
-    is_left(@order, @operands.size, step, right)
-  claim every name: Text {
-    if @carries(product, name) { @carries(left, name) or @carries(right, name) }
-  }
-
-  claim every name: Text {
-    if not @carries(product, name) and (@carries(left, name) or @carries(right, name)) {
-      @carries(left, name)
-        and @carries(right, name)
-        and not @is_kept(name)
-        and every other in 0..product {
-          if is_left(@order, @operands.size, step, other) and @carries(other, name) {
-            other == left or other == right
-          }
-        }
-    }
-  }
-}
-
-// A whole order leaves only its last term, which has nothing left to sum.
-pub proof fn Network.leaves_last_term(self) {
-  require @order.size == @operands.size - 1
-
-  spec last = @operands.size + @order.size - 1
-  claim every term in 0..last + 1 {
-    is_left(@order, @operands.size, @order.size, term) == (term == last)
-  }
-
-  claim every name: Text {
-    if @carries(last, name) { @is_kept(name) }
-  }
-
-  prove @terms[last].is_available
 }
 
 // Whether an order multiplies `count` arrays down to one term.
@@ -361,4 +322,47 @@ spec fn is_sound_step(terms: [Term], kept: Set<Text>, order: [(Int, Int)], step:
       true
     }
   }
+}
+
+// This says what `is_sound_step` does, in terms that other modules can use.
+pub proof fn Network.step_is_sound(self, step: Int) {
+  require 0 <= step < @order.size
+
+  spec (left, right) = (@order[step].0, @order[step].1)
+  spec product = @operands.size + step
+  claim left != right,
+    is_left(@order, @operands.size, step, left),
+    is_left(@order, @operands.size, step, right)
+  claim every name: Text {
+    if @carries(product, name) { @carries(left, name) or @carries(right, name) }
+  }
+
+  claim every name: Text {
+    if not @carries(product, name) and (@carries(left, name) or @carries(right, name)) {
+      @carries(left, name)
+        and @carries(right, name)
+        and not @is_kept(name)
+        and every other in 0..product {
+          if is_left(@order, @operands.size, step, other) and @carries(other, name) {
+            other == left or other == right
+          }
+        }
+    }
+  }
+}
+
+// A whole order leaves only its last term, which has nothing left to sum.
+pub proof fn Network.leaves_last_term(self) {
+  require @order.size == @operands.size - 1
+
+  spec last = @operands.size + @order.size - 1
+  claim every term in 0..last + 1 {
+    is_left(@order, @operands.size, @order.size, term) == (term == last)
+  }
+
+  claim every name: Text {
+    if @carries(last, name) { @is_kept(name) }
+  }
+
+  prove @terms[last].is_available
 }

@@ -40,9 +40,7 @@ fn split_axes(axes: [Axis], names: [Text]) -> (List<Axis>, List<Axis>) fails Pro
   proved require has_distinct_names(axes)
   claim succeeds == are_axis_names(names, axes)
   claim if succeeds { identical(result.0, others_than(names, axes)) }
-
   claim if succeeds { are_same_axes(result.1, named_in(names, axes)) }
-
   claim if succeeds { are_same_axes(result.0 + result.1, axes) }
 
   check_distinct(names)
@@ -51,7 +49,7 @@ fn split_axes(axes: [Axis], names: [Text]) -> (List<Axis>, List<Axis>) fails Pro
     in_order.map(name => (find_axis(axes, name) else fail Problem.unknown_axis(name)).sorted())
   kept = axes.filter(axis => not names.has(axis.name))
 
-  spec named = axes.filter(axis => names.has(axis.name))
+  spec named = named_in(names, axes)
   prove every at, one in summed { one.name == in_order[at] and names.has(one.name) }
   prove every one in summed {
     any axis in axes { axis.is_within(one) and one.is_within(axis) }

@@ -81,6 +81,7 @@ proof fn same_labels_same_total(tables: [Table], summed: [Axis], a: Point, b: Po
   }
 }
 
+// Two nested sums can be swapped.
 proof fn swap_first_two(tables: [Table], x: Axis, y: Axis, rest: [Axis], point: Point) {
   require x.name != y.name
   claim total_at(tables, [x] + ([y] + rest), point) == total_at(tables, [y] + ([x] + rest), point)
@@ -220,6 +221,7 @@ pub proof fn stays_in_place(filled: Point, point: Point, summed: [Axis], others:
   claim is_inside(others, filled) and position_of(others, filled) == position_of(others, point)
 }
 
+// Two lists that have no name twice between them have none in common.
 pub proof fn apart(a: [Axis], b: [Axis]) {
   require has_distinct_names(a + b)
   claim has_distinct_names(a) and has_distinct_names(b)

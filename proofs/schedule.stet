@@ -1,5 +1,56 @@
-// The lemmas that tie a product's steps to the totals that it claims.
+// Why a schedule gives the true totals. Each step merges some terms, and what's left to do on the
+// terms always gives the totals of the original arrays.
 part of named_axes
+
+spec fn Schedule.matched(self) -> [Axis] { @kept + @summed }
+
+// Whether an array can be laid out for the matched axes.
+spec fn Schedule.can_use<T: Copy + Owned>(self, array: NamedArray<T>, fill: T?) -> Bool {
+  names_within(array.axes, @matched()) and array.covers(@matched(), fill)
+}
+
+spec fn Schedule.can_use_all<T: Copy + Owned>(self, terms: [NamedArray<T>?], fill: T?) -> Bool {
+  every term in terms { term is not some(array) or @can_use(array, fill) }
+}
+
+// Whether this is a whole schedule for arrays with these axes.
+spec fn Schedule.is_for(self, operands: [List<Axis>]) -> Bool {
+  identical(@network.operands, operands)
+    and @network.order.size == operands.size - 1
+    and (every name: Text { @network.is_kept(name) == names_axis(@kept, name) })
+    and every axis in @summed {
+      any axes in operands { names_axis(axes, axis.name) }
+    }
+}
+
+// Whether the first few arrays have been made into terms, and the totals are as they were.
+spec fn Schedule.has_begun(self, terms: [Table], originals: [Table]) -> Bool {
+  terms.size <= originals.size
+    and (every term, table in terms { @has_axes_of(term, table) })
+    and stand_for(terms + originals[terms.size..], originals, @kept, @summed)
+}
+
+// Whether these are the terms after some steps, and the totals are as they were.
+spec fn Schedule.has_reached(self, steps: Int, terms: [Table], originals: [Table]) -> Bool {
+  terms.size == originals.size + steps
+    and (every term, table in terms {
+      if is_left(@network.order, originals.size, steps, term) {
+        @has_axes_of(term, table)
+      } else {
+        identical(table, merging.one())
+      }
+    })
+    and stand_for(terms, originals, @kept, @summed)
+}
+
+spec fn Schedule.has_axes_of(self, term: Int, table: Table) -> Bool {
+  every name: Text { names_axis(table.axes, name) == @network.carries(term, name) }
+}
+
+// A term that has been used counts as a factor of one.
+spec fn tables_left<T: Amount>(terms: [NamedArray<T>?], fill: T?) -> [Table] {
+  terms.map(term => if term is some(array) { array.table(fill) } else { merging.one() })
+}
 
 // Where a point's entry is in a batch of matrices.
 proof fn place_in_matrices(batch: [Axis], rows: [Axis], columns: [Axis], point: Point) {
@@ -125,6 +176,7 @@ proof fn count_of_three(a: [Axis], b: [Axis], c: [Axis]) {
   positions.count_of_both(a, b)
 }
 
+// An array may be summed first over the axes that only it has.
 proof fn Schedule.take_first_step(self, terms: [Table], merged: Table, originals: [Table]) {
   spec term = terms.size
 
@@ -169,6 +221,7 @@ proof fn Schedule.take_first_step(self, terms: [Table], merged: Table, originals
   }
 }
 
+// Two terms may be replaced by their product, since it only loses axes that nothing else needs.
 proof fn Schedule.take_step(self, step: Int, terms: [Table], merged: Table, originals: [Table]) {
   require @is_for(originals.map(table => table.axes)),
     0 <= step < @network.order.size,
@@ -204,6 +257,7 @@ proof fn Schedule.take_step(self, step: Int, terms: [Table], merged: Table, orig
   )
 }
 
+// After the last step there's one term, with nothing left to sum.
 proof fn Schedule.finish(self, terms: [Table], originals: [Table]) {
   require @is_for(originals.map(table => table.axes)),
     @has_reached(@network.order.size, terms, originals)

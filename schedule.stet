@@ -1,0 +1,365 @@
+// Settles how a product is to be worked out, and then runs it.
+part of named_axes
+
+// All that's settled about a product before any value is read. The labels of all the arrays are
+// matched at once, since matching them pair by pair would make the result depend on the order.
+type Schedule { kept: List<Axis>, summed: List<Axis>, network: Network }
+  claim has_distinct_names(@kept + @summed)
+
+fn Schedule.new<T: Copy + Owned>(
+  arrays: [NamedArray<T>],
+  over: [Text],
+  unmatched: Unmatched<T>,
+  order: [(Int, Int)]?,
+) -> Schedule fails Problem {
+  claim if succeeds {
+    are_product_axes(result.kept, all_axes(arrays), over, unmatched)
+  }
+
+  claim succeeds == is_valid_product(arrays, over, unmatched, order)
+  claim if succeeds { is_valid_order(result.network.order, arrays.size) }
+  claim if succeeds and order is some(pairs) { result.network.order == pairs }
+
+  claim if succeeds {
+    matched_axes(arrays, unmatched) returns axes
+      and identical(result.kept, others_than(over, axes))
+      and are_same_axes(result.summed, named_in(over, axes))
+      and are_same_axes(result.matched(), axes)
+  }
+
+  claim if succeeds { result.is_for(arrays.map(array => array.axes)) }
+  claim if succeeds {
+    every array in arrays { result.can_use(array, unmatched.filler()) }
+  }
+
+  if arrays.is_empty() { fail :no_arrays }
+
+  axes = matched_axes(arrays, unmatched)
+  (kept, summed) = split_axes(axes, over)
+  operands = arrays.map(array => array.axes)
+  proof matched_axes_fit(operands, axes, kept + summed, unmatched is :fill(_))
+  var network = Network(operands, kept, summed)
+  if order is some(pairs) { network.follow(pairs) } else { planner.multiply_all(edit network) }
+
+  // The planner only proposes an order. The network and this check see to it that it's a valid one.
+  if network.available_count() != 1 { panic("an order leaves just one term") }
+  Schedule { kept, summed, network }
+}
+
+// Runs the product, and if it overflows on the way, runs it again on unlimited integers.
+fn Schedule.answer<T: Factor>(self, arrays: [NamedArray<T>], fill: T?) -> NamedArray<T>
+    fails Problem {
+  spec originals = tables_of(arrays, fill)
+  proved require @is_for(arrays.map(array => array.axes)),
+    every array in arrays { @can_use(array, fill) }
+  claim if fails {
+    (fails :too_large and max(count_of(@kept), count_of(@matched())) > max_entries)
+      or (fails :overflow and may_overflow<T>(originals, @kept, @summed))
+  }
+
+  claim if succeeds { identical(result.axes, @kept) }
+  claim if succeeds and T.range().is_exact() { result.table(none).has_totals(originals, @summed) }
+
+  @run(arrays, fill) catch :overflow {
+    wide_fill = if fill is some(value) {
+      some(value.to_integer() else fail :overflow)
+    } else {
+      none
+    }
+
+    wide = arrays.map(widened)
+
+    prove if T.range().is_exact() {
+      every at, array in wide { identical(array.table(wide_fill), originals[at]) }
+    }
+
+    prove if T.range().is_exact() { identical(tables_of(wide, wide_fill), originals) }
+    narrowed<T>(@run(wide, wide_fill))
+  }
+}
+
+// Fails at the first partial result that overflows.
+fn Schedule.run<T: Factor>(self, arrays: [NamedArray<T>], fill: T?) -> NamedArray<T> fails Problem {
+  spec originals = tables_of(arrays, fill)
+  proved require @is_for(arrays.map(array => array.axes)),
+    every array in arrays { @can_use(array, fill) }
+  claim if fails {
+    (fails :too_large and max(count_of(@kept), count_of(@matched())) > max_entries)
+      or (fails :overflow and T.range() is not :unlimited)
+  }
+
+  claim if succeeds { identical(result.axes, @kept) }
+  claim if succeeds and T.range().is_exact() { result.table(none).has_totals(originals, @summed) }
+
+  prove identical(originals.map(table => table.axes), arrays.map(array => array.axes))
+  proof totals.apart(@kept, @summed)
+  proof positions.count_of_both(@kept, @summed)
+  count = entry_count(@kept)
+  if count == 0 or @summed.any(axis => axis.size() == 0) {
+    zeros = NamedArray(@kept, List.filled(count, T.zero()))
+    proof if T.range().is_exact() {
+      merging.zeros_are_totals(zeros.table(none), originals, @summed)
+    }
+
+    return zeros
+  }
+
+  // A term is taken out as it's used, which frees it.
+  var terms = @first_terms(arrays, fill)
+  for step, (left, right) in @network.order {
+    invariant terms.size == arrays.size + step and @can_use_all(terms, fill)
+    invariant if T.range().is_exact() { @has_reached(step, tables_left(terms, fill), originals) }
+
+    spec before = tables_left(terms, fill)
+    left_term = terms[left].take() else panic("the order uses each term once")
+    right_term = terms[right].take() else panic("the order uses each term once")
+    product = @product_term(terms.size, left_term, right_term, fill)
+    spec merged = product.table(fill)
+    terms.push(product)
+    proof if T.range().is_exact() {
+      prove identical(before[left], left_term.table(fill))
+        and identical(before[right], right_term.table(fill))
+      @take_step(step, before, merged, originals)
+      prove identical(
+        tables_left(terms, fill),
+        before.with_item_at(left, merging.one()).with_item_at(right, merging.one()) + [merged],
+      )
+    }
+  }
+
+  spec finished = tables_left(terms, fill)
+  last = terms[terms.size - 1].take() else panic("the order leaves the last term")
+  answer = last.rearranged(@kept, fill)
+  proof if T.range().is_exact() {
+    prove identical(finished[finished.size - 1], last.table(fill))
+    @finish(finished, originals)
+    same_values_same_table(answer, last, fill)
+    merging.last_has_totals(finished, answer.table(none), originals, @summed)
+  }
+
+  answer
+}
+
+// Makes a term of each array.
+fn Schedule.first_terms<T: Amount>(self, arrays: [NamedArray<T>], fill: T?) -> List<NamedArray<T>?>
+    fails Problem {
+  spec originals = tables_of(arrays, fill)
+  proved require count_of(@matched()) > 0,
+    @is_for(arrays.map(array => array.axes)),
+    every array in arrays { @can_use(array, fill) }
+  claim if fails {
+    (fails :too_large and count_of(@matched()) > max_entries)
+      or (fails :overflow and T.range() is not :unlimited)
+  }
+
+  claim if succeeds { result.size == arrays.size and @can_use_all(result, fill) }
+  claim if succeeds and T.range().is_exact() {
+    @has_reached(0, tables_left(result, fill), originals)
+  }
+
+  prove identical(originals.map(table => table.axes), arrays.map(array => array.axes))
+  proof merging.originals_stand(originals, @kept, @summed)
+  var terms = List<NamedArray<T>?>()
+  for term, array in arrays {
+    // The terms so far, with the arrays that are left, still give the same totals.
+    invariant if T.range().is_exact() { @has_begun(tables_left(terms, fill), originals) }
+
+    spec before = tables_left(terms, fill)
+    first = @first_term(term, array, fill)
+    spec merged = first.table(fill)
+    terms.push(first)
+    proof if T.range().is_exact() {
+      @take_first_step(before, merged, originals)
+      prove identical(tables_left(terms, fill), before + [merged])
+    }
+  }
+
+  terms
+}
+
+// Sums an array over the axes that nothing else needs.
+fn Schedule.first_term<T: Amount>(self, term: Int, array: NamedArray<T>, fill: T?) -> NamedArray<T>
+    fails Problem {
+  proved require count_of(@matched()) > 0, @can_use(array, fill)
+  proved require every name: Text {
+    if @network.carries(term, name) { names_axis(array.axes, name) }
+  }
+
+  claim if fails {
+    (fails :too_large and count_of(@matched()) > max_entries)
+      or (fails :overflow and T.range() is not :unlimited)
+  }
+
+  claim if succeeds { @can_use(result, fill) }
+  claim if succeeds {
+    every name: Text {
+      names_axis(result.axes, name) == @network.carries(term, name)
+    }
+  }
+
+  claim if succeeds and T.range().is_exact() {
+    identical(result, array) or is_merge(result.table(fill), [array.table(fill)], @matched())
+  }
+
+  unneeded = @axes_where(name => array.has_axis(name) and not @network.has_axis(term, name))
+
+  if unneeded.is_empty() { return array }
+
+  needed = @axes_of(term)
+  proof {
+    merging.both_selections(needed, unneeded, @matched())
+    merging.selection_fits(needed, @matched())
+  }
+
+  sums = array.sum_into(needed, unneeded, fill)
+  proof if T.range().is_exact() {
+    merging.totals_are_merge(sums.table(fill), [array.table(fill)], unneeded, @matched())
+  }
+
+  sums
+}
+
+// Multiplies two terms, and sums over the axes that nothing else needs.
+fn Schedule.product_term<T: Factor>(
+  self,
+  term: Int,
+  left: NamedArray<T>,
+  right: NamedArray<T>,
+  fill: T?,
+) -> NamedArray<T> fails Problem {
+  spec group = [left.table(fill), right.table(fill)]
+  proved require count_of(@matched()) > 0, @can_use(left, fill), @can_use(right, fill)
+  claim if fails {
+    (fails :too_large and count_of(@matched()) > max_entries)
+      or (fails :overflow and T.range() is not :unlimited)
+  }
+
+  claim if succeeds { @can_use(result, fill) }
+  claim if succeeds {
+    every name: Text {
+      names_axis(result.axes, name)
+        == if names_axis(left.axes, name) and names_axis(right.axes, name) {
+          @network.carries(term, name)
+        } else {
+          names_axis(left.axes, name) or names_axis(right.axes, name)
+        }
+    }
+  }
+
+  claim if succeeds and T.range().is_exact() { is_merge(result.table(fill), group, @matched()) }
+
+  shared = @axes_where(name => left.has_axis(name) and right.has_axis(name))
+  batch = shared.filter(axis => @network.has_axis(term, axis.name))
+  depth = shared.filter(axis => not @network.has_axis(term, axis.name))
+  rows = @axes_where(name => left.has_axis(name) and not right.has_axis(name))
+  columns = @axes_where(name => right.has_axis(name) and not left.has_axis(name))
+
+  proof {
+    prove every name: Text {
+      names_axis(shared, name) == (names_axis(left.axes, name) and names_axis(right.axes, name))
+    }
+
+    prove every name: Text {
+      names_axis(batch, name) == (names_axis(shared, name) and @network.carries(term, name))
+    }
+
+    prove every name: Text {
+      names_axis(depth, name) == (names_axis(shared, name) and not @network.carries(term, name))
+    }
+
+    prove every name: Text {
+      names_axis(rows, name) == (names_axis(left.axes, name) and not names_axis(right.axes, name))
+    }
+
+    prove every name: Text {
+      names_axis(columns, name)
+        == (names_axis(right.axes, name) and not names_axis(left.axes, name))
+    }
+
+    prove is_selection(batch, @matched()) and is_selection(depth, @matched())
+    three_selections(batch, rows, columns, @matched())
+    three_selections(batch, rows, depth, @matched())
+    three_selections(batch, depth, columns, @matched())
+    prove left.covers(batch + rows + depth, fill) and right.covers(batch + depth + columns, fill)
+  }
+
+  product = matrix_product(left, right, fill, batch, rows, depth, columns)
+  proof if T.range().is_exact() {
+    merging.totals_are_merge(product.table(fill), group, depth, @matched())
+  }
+
+  product
+}
+
+// Lays two arrays out as matrices and multiplies those, which sums over the `depth` axes.
+fn matrix_product<T: Factor>(
+  left: NamedArray<T>,
+  right: NamedArray<T>,
+  fill: T?,
+  batch: [Axis],
+  rows: [Axis],
+  depth: [Axis],
+  columns: [Axis],
+) -> NamedArray<T> fails Problem {
+  spec group = [left.table(fill), right.table(fill)]
+  spec layouts = [batch + rows + depth, batch + depth + columns, batch + rows + columns]
+  proved require has_distinct_names(layouts[2]),
+    has_distinct_names(depth),
+    count_of(layouts[2]) > 0,
+    count_of(depth) > 0
+  proved require every axis in layouts[2] { not names_axis(depth, axis.name) }
+  proved require left.covers(layouts[0], fill), right.covers(layouts[1], fill)
+  claim if fails {
+    (fails :too_large
+        and max(count_of(layouts[0]), max(count_of(layouts[1]), count_of(layouts[2])))
+          > max_entries)
+      or (fails :overflow and T.range() is not :unlimited)
+  }
+
+  claim if succeeds { identical(result.axes, layouts[2]) }
+  claim if succeeds and T.range().is_exact() { result.table(fill).has_totals(group, depth) }
+
+  proof { count_of_three(batch, rows, columns) }
+
+  axes = batch + rows + columns
+  _ = entry_count(axes)  // This refuses a product that's too large.
+  sizes = matrices.Sizes {
+    batch: entry_count(batch),
+    rows: entry_count(rows),
+    depth: entry_count(depth),
+    columns: entry_count(columns),
+  }
+
+  left_matrices = left.rearranged(batch + rows + depth, fill)
+  right_matrices = right.rearranged(batch + depth + columns, fill)
+  product =
+    NamedArray(axes, matrices.multiply(left_matrices.values(), right_matrices.values(), sizes))
+  proof if T.range().is_exact() {
+    same_values_same_table(left_matrices, left, fill)
+    same_values_same_table(right_matrices, right, fill)
+    matrix_product_has_totals(
+      group, left_matrices, right_matrices, product, fill, batch, rows, depth, columns, sizes,
+    )
+  }
+
+  product
+}
+
+fn Schedule.axes_of(self, term: Int) -> List<Axis> {
+  claim is_selection(result, @matched())
+  claim every name: Text {
+    names_axis(result, name) == (names_axis(@matched(), name) and @network.carries(term, name))
+  }
+
+  @axes_where(name => @network.has_axis(term, name))
+}
+
+// Some of the matched axes. Those that are summed come in the order that their sums have to take.
+fn Schedule.axes_where(self, is_wanted: fn(Str) -> Bool) -> List<Axis> {
+  claim is_selection(result, @matched())
+  claim every name: Text {
+    names_axis(result, name) == (names_axis(@matched(), name) and is_wanted(name))
+  }
+
+  @kept.filter(axis => is_wanted(axis.name)) + @summed.filter(axis => is_wanted(axis.name))
+}
