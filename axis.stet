@@ -29,7 +29,11 @@ pub fn Axis.new(name: Str, take labels: List<Text>) -> Axis fails Problem {
 
 pub fn Axis.labels(self) -> [Text] { @ordered.value }
 
-pub fn Axis.size(self) -> Size { @ordered.size }
+pub fn Axis.size(self) -> Size {
+  claim result == @labels().size
+
+  @ordered.size
+}
 
 pub fn Axis.has(self, label: Str) -> Bool {
   claim result == @labels().has(label)
@@ -78,6 +82,7 @@ internal fn Axis.union(self, other: Axis) -> Axis {
 // This axis with its labels sorted, which is the same whatever order they were given in.
 internal fn Axis.sorted(self) -> Axis {
   claim result.is_within(self) and @is_within(result)
+  claim result.labels().is_sorted()
 
   if @labels().is_sorted() { self } else { Axis.of_distinct(@name, @labels().sorted()) }
 }

@@ -166,6 +166,15 @@ pub fn NamedArray.reorder_labels(self, name: Str, labels: [Text]) -> NamedArray<
 
 // The same values with one axis under another name, so that it lines up with a different axis.
 pub fn NamedArray.rename_axis(self, name: Str, new_name: Str) -> NamedArray<T> fails Problem {
+  claim succeeds == (@has_axis(name) and (new_name == name or not @has_axis(new_name)))
+  claim if succeeds { identical(result.values(), @values()) }
+  claim if succeeds {
+    result.axes.size == @axes.size and every at, own in @axes {
+      result.axes[at].labels() == own.labels()
+        and result.axes[at].name == if own.name == name { new_name } else { own.name }
+    }
+  }
+
   renamed = @axis(name).renamed(new_name)
   axes = @axes.map(own => if own.name == name { renamed } else { own })
   check_distinct(names_of(axes))
@@ -190,7 +199,11 @@ fn NamedArray.rearranged(self, take axes: List<Axis>, fill: T? = none) -> NamedA
     }
   }
 
-  if axes == @axes { return NamedArray { axes, stored: @stored } }
+  if axes == @axes {
+    proof positions.equal_axes_same_places(axes, @axes)
+    return NamedArray { axes, stored: @stored }
+  }
+
   values = layout.rearranged(@values(), @axes, axes, fill)
   NamedArray { axes, stored: Frozen.of(values) }
 }

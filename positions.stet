@@ -207,3 +207,13 @@ pub proof fn point_at_is_there(axes: [Axis], position: Int) {
     )
   }
 }
+
+pub proof fn equal_axes_same_places(a: [Axis], b: [Axis]) {
+  require a == b
+  claim count_of(a) == count_of(b)
+  claim every point: Point {
+    is_inside(a, point) == is_inside(b, point) and position_of(a, point) == position_of(b, point)
+  }
+
+  if a.size > 0 { equal_axes_same_places(a[..a.size - 1], b[..b.size - 1]) }
+}

@@ -67,15 +67,25 @@ pub fn plan<T: Copy + Owned>(
     fails
   }
 
+  // A step can only be too large if the whole product is, or if that has an axis with no labels.
+  claim if fails and is_valid_product(arrays, over, unmatched, order) {
+    matched_axes(arrays, unmatched) returns axes and not (0 < count_of(axes) <= max_entries)
+  }
+
   claim if succeeds { is_valid_order(result.order(), arrays.size) }
   claim if succeeds and order is some(pairs) { result.order() == pairs }
 
   schedule = Schedule(arrays, over, unmatched, order)
+  proof positions.same_axes_same_count(schedule.matched(), matched_axes(arrays, unmatched) catch _ {
+    []
+  })
+
   var steps = List<Step>()
   for at, (left, right) in schedule.network.order {
     invariant steps.map(step => (step.left, step.right)) == schedule.network.order[..at]
 
     axes = schedule.axes_of(arrays.size + at)
+    proof if count_of(schedule.matched()) > 0 { merging.selection_fits(axes, schedule.matched()) }
     steps.push(Step { left, right, axes: names_of(axes), size: entry_count(axes) })
   }
 
