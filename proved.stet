@@ -2,9 +2,9 @@
 // proved for the types that it's given, so this gives it some.
 import big { Integer }
 import ./axis { has_distinct_names }
-import ./named_axes { NamedArray, Unmatched, sum_product }
+import ./named_axes { Axis, NamedArray, Unmatched, plan, sum_product }
 import ./network { is_valid_order }
-import ./numbers { Amount, Factor }
+import ./numbers { Amount, Divisible, Factor }
 import ./positions { Point, count_of, is_inside, point_at_is_there }
 import ./totals { Table }
 
@@ -25,8 +25,17 @@ pub fn total_of_difference(
   a.subtract(b).sum_over(over)
 }
 
-pub fn product_of_ints(arrays: [NamedArray<Int>], over: [Text]) -> NamedArray<Int> {
-  sum_product(arrays, over)
+// This has each call proved for any number type that keeps the claims in numbers.stet.
+pub fn use_every_call<T: Factor + Divisible + Equal>(
+  axes: [Axis],
+  values: [T],
+  names: [Text],
+  unmatched: Unmatched<T>,
+) -> T {
+  a = NamedArray(axes, values).reorder_axes(names).reorder_labels("x", names).rename_axis("x", "y")
+  b = a.add(a, unmatched).subtract(a, unmatched).multiply(a, unmatched).divide(a, unmatched)
+  _ = plan([a, b], names, unmatched)
+  sum_product([a, b], names, unmatched).sum_over(names).at([])
 }
 
 // With integers, every order of multiplication gives exactly the same result. If one order has an

@@ -60,6 +60,14 @@ test "a plan is refused just when its product is, and for the same reason" (
   }
 }
 
+test "a plan can't list a step that's too large, even if an empty axis means it's never taken" {
+  bits = List.filled_by(70, n => numbered("bit {n}", 2))
+  arrays = List.filled_by(3, n => NamedArray<Int>.new(bits + [numbered("empty {n}", 0)], []))
+  over = bits.map(axis => axis.name) + List.filled_by(3, n => "empty {n}")
+  expect sum_product(arrays, over).values() == [0]
+  expect plan(arrays, over) fails :too_large
+}
+
 // The size of an order's largest intermediate array, and its number of multiplications.
 fn cost_of(arrays: [NamedArray<Int>], over: [Text], order: [(Int, Int)]) -> (Int, Int) {
   sizes = Map.of(arrays.flat_map(array => array.axes), axis => (axis.name, axis.size()))
