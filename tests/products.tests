@@ -123,6 +123,24 @@ test "unlimited integers never overflow" {
   expect sum_product([huge, huge], over: []).values() == [Integer.from_int(10).pow(60)]
 }
 
+// The proofs only cover exact types. These floats are small whole numbers, so nothing is rounded.
+test "sums and products of floats agree with those of integers" (seed: u64) {
+  var rng = random.new(seed)
+  arrays = List.filled_by(1 + rng.below(4), _ => random_array(edit rng, true, small_int))
+  floats = arrays.map(array => array.map(value => F64(value)))
+  (over, own) = (random_names(edit rng, arrays), random_names(edit rng, arrays[..1]))
+  expect sum_product(floats, over, :fill(2.0)).values()
+    == sum_product(arrays, over, :fill(2)).values().map(value => F64(value))
+  expect floats[0].sum_over(own).values()
+    == arrays[0].sum_over(own).values().map(value => F64(value))
+}
+
+test "a sum or product of floats is infinite, and not refused, if it's too large" {
+  most = vector("x", ["a", "b"], [F64.max_value(), F64.max_value()])
+  expect most.sum_over(["x"]).values() == [F64.infinity()]
+  expect sum_product([most, most], over: ["x"]).values() == [F64.infinity()]
+}
+
 test "reordering doesn't change a product of floats, even in its last bit" (seed: u64) {
   var rng = random.new(seed)
   arrays = List.filled_by(1 + rng.below(14), _ => random_array(edit rng, true, awkward_float))
