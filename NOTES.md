@@ -36,3 +36,5 @@
   that, so a poor `order:` can fail where a good one gives the answer.
 - A plan lists only products. Each operand may also be copied once with its labels matched, and summed
   first over the axes that only it has.
+- A plan lists its steps even if an axis with no labels leaves nothing to multiply. So it's refused if
+  one of them would be too large, although the product itself isn't.

@@ -69,24 +69,62 @@ Arrays are dense and held in memory. bench/main.stet times large ones: on one co
 of 10 million Ints took about 0.1 s, and multiplying 1000 by 1000 matrices of F64 about 0.3 s.
 
 ## What's proved
-These hold for each call that returns a result, and for `combine`, if your function has no side effects.
-- Reordering an array's axes or labels leaves the same value under every set of labels, and `at`
-  returns that value.
+The proofs cover each call that returns or is refused. They don't rule out a panic, a call that never
+ends, or running out of memory. For `combine` and `map`, they assume that your function has no side
+effects. An *exact* type is any integer type, `big.Integer` or a Decimal.
+
+**Arrays**
+- No axis has a label twice, no array has an axis twice, and an array has one value for each entry.
+- Reordering an array's axes or labels gives the order that you asked for, with the same value under
+  every set of labels, and `at` returns that value. `rename_axis` changes only the name, and `map`
+  only the values.
+- Making an axis or an array, `at`, reordering and renaming are refused only for invalid input.
+
+**Arithmetic**
 - In `add`, `subtract`, `multiply`, `divide` and `combine`, each value of the result comes from the two
   that are under its labels, or from the fill where an array has none. So the order of the operands'
   axes and labels has no say in it.
-- Those calls and `sum_product` give no result for an unmatched label unless you chose to drop or fill
-  it. The result has exactly the axes that it should, with the labels that the policy calls for.
-- No axis has a label twice, no array has an axis twice, and an array has one value for each entry.
+- They're refused only for an unmatched label under `:refuse`, a result of more than 2^48 entries, or
+  an entry that has no answer.
+- An exact type's arithmetic gives the true answer. It has none only if that doesn't fit, or for a
+  division by zero, so nothing is wrapped or clamped.
+
+**Labels**
+- The arithmetic, `sum_product` and `plan` give no result for an unmatched label, unless you chose to
+  drop or fill it.
+- The result of the arithmetic, `sum_over` or `sum_product` has exactly the axes that it should, with
+  the labels that the policy calls for.
+
+**Sums and products**
+- For an exact type, each value of `sum_over` and `sum_product` is the true total under its labels, for
+  any number of arrays of any size. totals.stet defines that total, and shows that the order of the
+  summed axes and labels has no say in it.
+- With valid input, an exact type is refused for `:overflow` only if one of those totals doesn't fit.
+  The only other refusal is `:too_large`, and only if the result, or the whole product before any sum,
+  would have more than 2^48 entries. That `sum_product` often manages even then is only tested.
+- So with integers, every order of multiplication gives exactly the same result. If one order has an
+  answer, no other can have a different one, or be refused except as `:too_large`.
+- `plan` and `sum_product` agree on which input is invalid. A plan uses each array and each partial
+  product exactly once, in your order if you gave one.
+
+The calls are proved for any number type, and the arithmetic of Decimals for `Decimal(2)`. Nothing is
+claimed of the arithmetic, sums or products of floats or of your own types, beyond which values meet
+in the entry-by-entry calls.
 
 ## What's only tested
-- That valid input isn't refused, which `Problem` other input gets, and the order of a result's axes
-  and labels.
-- Each number type's own arithmetic. The integers' is compared with unlimited integers.
-- The values of `sum_over` and `sum_product`. Generated arrays are compared with a plain model, in
-  every order of multiplication for up to four arrays, and with partial results that overflow.
-- That reordering doesn't change a sum or a product of floats, even in its last bit.
-- That the chosen order is the best one, by comparing it with every order of up to five arrays.
-- `map`, `rename_axis` and printing.
+- That the chosen order is the best one. It's compared with every order of up to five arrays, and with
+  a separate search for up to ten. Beyond ten there are only examples.
+- That `sum_product` really multiplies in the order that you gave, or else in its plan's. A number type
+  that records its multiplications shows that. The axes and sizes in a plan are only tested too.
+- The arithmetic, sums and products of floats: their values, that they're never refused for their size,
+  and that reordering doesn't change even their last bit. Matrices of several bands are compared with
+  a plain loop.
+- Which `Problem` invalid input gets, the order of the axes and labels that come from several arrays,
+  and printing.
 
-When values are laid out for other axes, it's checked on every call that no axis is lost or repeated.
+Generated arrays are also compared with a plain model, which doesn't share the claims' definitions.
+
+## What's checked on every call
+These could only fail by a bug in the package, and would then panic.
+- The order that the planner proposes uses each term once, and leaves just one.
+- When values are laid out for other axes, no axis is lost or repeated.
