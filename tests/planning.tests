@@ -202,3 +202,13 @@ test "many arrays that share no axes are multiplied from the smallest up" {
   expect plan(arrays, over: []).largest_intermediate() == 1
   expect sum_product(arrays, over: []).values() == List.filled(100, 1 << 30)
 }
+
+test "an axis that every array has doesn't make a long chain too large" {
+  scenario = numbered("scenario", 3)
+  states = List.filled_by(101, week => numbered("state {week}", 10))
+  var weights = states.map(state => ones([scenario, state]))
+  var rng = random.new(1)
+  rng.shuffle(edit weights)
+  arrays = weights + List.filled_by(100, week => ones([scenario, states[week], states[week + 1]]))
+  expect plan(arrays, over: states[1..100].map(axis => axis.name)).largest_intermediate() == 300
+}
