@@ -212,3 +212,36 @@ test "an axis that every array has doesn't make a long chain too large" {
   arrays = weights + List.filled_by(100, week => ones([scenario, states[week], states[week + 1]]))
   expect plan(arrays, over: states[1..100].map(axis => axis.name)).largest_intermediate() == 300
 }
+
+// Matrices that link some axes into a tree or a ring, with vectors on those axes, and some more
+// axes that every array has. Up to two of the linked axes are kept. The matrices can always be
+// folded into one another, so some order builds nothing that's larger than one of them.
+fn foldable_product(edit rng: Rng) -> (List<NamedArray<Int>>, List<Text>) {
+  (count, size) = (12 + rng.below(30), 2 + rng.below(3))
+  linked = List.filled_by(count, n => numbered("linked {n}", size))
+  common = List.filled_by(rng.below(3), n => numbered("common {n}", 1 + rng.below(3)))
+  is_ring = rng.below(2) == 0
+  var layouts = List<List<Axis>>()
+  for at, axis in linked {
+    if is_ring {
+      layouts.push([axis, linked[(at + 1) % count]])
+    } else if at > 0 {
+      layouts.push([axis, linked[max(at - 1 - rng.below(3), 0)]])
+    }
+
+    vectors = if rng.below(10) == 0 { 12 } else { rng.below(3) }
+    layouts.grow_by(vectors, [axis])
+  }
+
+  rng.shuffle(edit layouts)
+  kept = List.filled_by(rng.below(3), _ => rng.below(count)).map(at => linked[at].name)
+  summed = linked.filter(axis => not kept.has(axis.name)) + common.filter(_ => rng.below(2) == 0)
+  (layouts.map(axes => ones(common + axes)), summed.map(axis => axis.name))
+}
+
+test "a tree or a ring of any number of arrays needs nothing larger than one of them" (seed: u64) {
+  var rng = random.new(seed)
+  (arrays, over) = foldable_product(edit rng)
+  largest = arrays.map(array => array.values().size).max() else panic("there are arrays")
+  expect plan(arrays, over).largest_intermediate() <= largest
+}
