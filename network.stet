@@ -113,12 +113,10 @@ pub fn Network.size_of(self, axes: Set<Text>) -> Int {
   size
 }
 
-// The available terms that have any of this one's axes.
-pub fn Network.neighbors(self, term: Int) -> Set<Int> {
-  var found = Set<Int>()
-  for name in @terms[term].axes { found.add_all(@holders[name]) }
-  found
-}
+pub fn Network.term_size(self, term: Int) -> Int { @size_of(@terms[term].axes) }
+
+// The available terms that have an axis.
+pub fn Network.holders_of(self, name: Str) -> read Set<Int> { @holders[name] }
 
 // A product keeps the axes that another term or the result still needs, and sums the rest.
 pub fn Network.product_axes(self, left: Int, right: Int) -> Set<Text> {

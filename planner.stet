@@ -5,6 +5,12 @@ import ./search { Link, best_splits }
 // The search takes about three times as long for each further term, and a few milliseconds for ten.
 const most_terms_to_search = 10
 
+// Two terms that share an axis. The pair whose fields are least, in this order, is multiplied
+// first. Ties go by the terms' numbers, so that the order of their axes has no say.
+data Pair { crowding: Int, size: Int, left: Int, right: Int }
+
+Pair is Ordered
+
 // Multiplies all of a network's terms. If there are too many to search for the best order, it first
 // takes the smallest products, one at a time, until there are few enough.
 pub fn multiply_all(edit network: Network) {
@@ -23,14 +29,13 @@ fn multiply_neighbors(edit network: Network) {
 
   if network.available_count() <= most_terms_to_search { return }
 
-  // A pair's product stays the same size as other terms are multiplied. Ties go by the terms'
-  // numbers, so that the order of their axes has no say.
-  var pairs = Heap<(Int, Int, Int)>()
+  // A pair's product stays the same size as other terms are multiplied.
+  var pairs = Heap<Pair>()
   for term in network.available() { offer_pairs(edit pairs, network, term) }
   while network.available_count() > most_terms_to_search {
     decreases (network.available_count(), pairs.size)
 
-    (_, left, right) = pairs.pop(is_less) else break
+    Pair { left, right, .. } = pairs.pop(is_less) else break
     if network.is_available(left) and network.is_available(right) {
       product = network.multiply(left, right)
       offer_pairs(edit pairs, network, product)
@@ -38,24 +43,34 @@ fn multiply_neighbors(edit network: Network) {
   }
 }
 
-// Adds a term's pairs with its earlier neighbors, each after the size of its product.
-fn offer_pairs(edit pairs: Heap<(Int, Int, Int)>, network: Network, term: Int) {
-  for other in network.neighbors(term) {
-    if other < term {
-      pairs.push((network.size_of(network.product_axes(other, term)), other, term), is_less)
+// Adds a term's pairs with its earlier neighbors.
+fn offer_pairs(edit pairs: Heap<Pair>, network: Network, term: Int) {
+  for name in network.axes_of(term) {
+    for other in network.holders_of(name) {
+      if other < term { pairs.push(pair_along(network, name, other, term), is_less) }
     }
   }
 }
 
+// A product that's no larger than one of its factors goes first. The others wait for longer the
+// more terms have their axis. Two terms that only share a crowded one, such as the scenario that
+// every array has, are no better a pair than two that share nothing.
+fn pair_along(network: Network, name: Str, left: Int, right: Int) -> Pair {
+  size = network.size_of(network.product_axes(left, right))
+  grows = size > max(network.term_size(left), network.term_size(right))
+  crowding = if grows { max(network.holders_of(name).size, most_terms_to_search) } else { 0 }
+  Pair { crowding, size, left, right }
+}
+
 // This is for terms that share no axes.
 fn multiply_smallest(edit network: Network) {
-  by_size = network.available().map(term => (network.size_of(network.axes_of(term)), term))
+  by_size = network.available().map(term => (network.term_size(term), term))
   var terms = Heap.of(by_size, is_less)
   while terms.size > most_terms_to_search {
     (_, left) = terms.pop(is_less) else panic("there are several terms")
     (_, right) = terms.pop(is_less) else panic("there are several terms")
     product = network.multiply(left, right)
-    terms.push((network.size_of(network.axes_of(product)), product), is_less)
+    terms.push((network.term_size(product), product), is_less)
   }
 }
 
