@@ -245,3 +245,8 @@ test "a tree or a ring of any number of arrays needs nothing larger than one of 
   largest = arrays.map(array => array.values().size).max() else panic("there are arrays")
   expect plan(arrays, over).largest_intermediate() <= largest
 }
+
+test "thousands of arrays on one axis are multiplied in good time" {
+  arrays = List.filled(10_000, ones([numbered("x", 3)]))
+  expect sum_product(arrays, over: ["x"]).values() == [3]
+}
