@@ -115,8 +115,8 @@ pub fn Network.size_of(self, axes: Set<Text>) -> Int {
 
 pub fn Network.term_size(self, term: Int) -> Int { @size_of(@terms[term].axes) }
 
-// The available terms that have an axis.
-pub fn Network.holders_of(self, name: Str) -> read Set<Int> { @holders[name] }
+// How many available terms have an axis.
+pub fn Network.holder_count(self, name: Str) -> Size { @holders[name].size }
 
 // A product keeps the axes that another term or the result still needs, and sums the rest.
 pub fn Network.product_axes(self, left: Int, right: Int) -> Set<Text> {

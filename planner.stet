@@ -11,6 +11,11 @@ data Pair { crowding: Int, size: Int, left: Int, right: Int }
 
 Pair is Ordered
 
+// The pairs to choose from, and for each axis, the size and the number of each term that has it. A
+// term that's been multiplied is skipped when it comes up. The others' sizes don't change, and nor
+// do their products'.
+data Candidates { pairs: Heap<Pair> = Heap(), holders: Map<Text, Heap<(Int, Int)>> = Map() }
+
 // Multiplies all of a network's terms. If there are too many to search for the best order, it first
 // takes the smallest products, one at a time, until there are few enough.
 pub fn multiply_all(edit network: Network) {
@@ -29,27 +34,44 @@ fn multiply_neighbors(edit network: Network) {
 
   if network.available_count() <= most_terms_to_search { return }
 
-  // A pair's product stays the same size as other terms are multiplied.
-  var pairs = Heap<Pair>()
-  for term in network.available() { offer_pairs(edit pairs, network, term) }
+  var candidates = Candidates {}
+  for term in network.available() { candidates.add(network, term) }
   while network.available_count() > most_terms_to_search {
-    decreases (network.available_count(), pairs.size)
+    decreases (network.available_count(), candidates.pairs.size)
 
-    Pair { left, right, .. } = pairs.pop(is_less) else break
+    Pair { left, right, .. } = candidates.pairs.pop(is_less) else break
     if network.is_available(left) and network.is_available(right) {
       product = network.multiply(left, right)
-      offer_pairs(edit pairs, network, product)
+      candidates.add(network, product)
     }
   }
 }
 
-// Adds a term's pairs with its earlier neighbors.
-fn offer_pairs(edit pairs: Heap<Pair>, network: Network, term: Int) {
+// Adds a term, and a new pair for each of its axes. Only the two smallest terms that have an axis
+// are tried, since a thousand on one axis would make half a million pairs.
+fn Candidates.add(edit self, network: Network, term: Int) {
+  size = network.term_size(term)
   for name in network.axes_of(term) {
-    for other in network.holders_of(name) {
-      if other < term { pairs.push(pair_along(network, name, other, term), is_less) }
+    edit holders = @holders.get_or_insert(name, Heap())
+    holders.push((size, term), is_less)
+    if smallest_two(edit holders, network) is some((a, b)) {
+      @pairs.push(pair_along(network, name, min(a, b), max(a, b)), is_less)
     }
   }
+}
+
+// The two smallest terms that are still available, which stay in the heap.
+fn smallest_two(edit terms: Heap<(Int, Int)>, network: Network) -> (Int, Int)? {
+  var found = List<(Int, Int)>()
+  while found.size < 2 {
+    decreases terms.size
+
+    (size, term) = terms.pop(is_less) else break
+    if network.is_available(term) { found.push((size, term)) }
+  }
+
+  for one in found { terms.push(one, is_less) }
+  if found is [(_, a), (_, b)] { (a, b) } else { none }
 }
 
 // A product that's no larger than one of its factors goes first. The others wait for longer the
@@ -58,7 +80,7 @@ fn offer_pairs(edit pairs: Heap<Pair>, network: Network, term: Int) {
 fn pair_along(network: Network, name: Str, left: Int, right: Int) -> Pair {
   size = network.size_of(network.product_axes(left, right))
   grows = size > max(network.term_size(left), network.term_size(right))
-  crowding = if grows { max(network.holders_of(name).size, most_terms_to_search) } else { 0 }
+  crowding = if grows { max(network.holder_count(name), most_terms_to_search) } else { 0 }
   Pair { crowding, size, left, right }
 }
 
