@@ -91,6 +91,26 @@ fn Axis.of_distinct(name: Str, take labels: List<Text>) -> Axis {
   Axis(name, labels) catch _ { panic("the labels of an axis are all different") }
 }
 
+// Where each of some axes is, by its name. A product may have too many to search through.
+pub fn places_of(axes: [Axis]) -> Map<Text, Size> {
+  proved require has_distinct_names(axes)
+  claim are_places(result, axes)
+
+  var places = Map<Text, Size>()
+  for at, axis in axes {
+    invariant are_places(places, axes[..at])
+
+    places[axis.name] = at
+  }
+
+  places
+}
+
+pub spec fn are_places(places: Map<Text, Size>, axes: [Axis]) -> Bool {
+  (every at, axis in axes { places.get(axis.name) == at })
+    and every name, at in places { at < axes.size and axes[at].name == name }
+}
+
 pub spec fn are_distinct(texts: [Text]) -> Bool {
   every j in 0..texts.size {
     every i in 0..j { texts[i] != texts[j] }

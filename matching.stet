@@ -1,5 +1,5 @@
 // Decides which axes and labels a result has.
-import ./axis { Axis, has_distinct_names, names_within }
+import ./axis { Axis, are_places, has_distinct_names, names_within }
 import ./problem { Problem }
 
 // What to do about a label that one array has on an axis, and another lacks on the axis of that
@@ -19,14 +19,16 @@ pub fn join_axes<T: Copy + Owned>(axes: [Axis], unmatched: Unmatched<T>) -> List
   claim fails == (unmatched is :refuse and not labels_agree(axes))
   claim if succeeds { is_join(result, axes, unmatched is :fill(_)) }
 
-  var joined = List<Axis>()
+  var joined = List<Axis>(), places = Map<Text, Size>()
   for done, axis in axes {
+    invariant are_places(places, joined)
     invariant is_join(joined, axes[..done], unmatched is :fill(_))
     invariant if unmatched is :refuse { labels_agree(axes[..done]) }
 
-    if joined.find_where(known => known.name == axis.name) is some(at) {
+    if places.get(axis.name) is some(at) {
       joined[at] = join_labels(joined[at], axis, unmatched)
     } else {
+      places[axis.name] = joined.size
       joined.push(axis)
     }
   }

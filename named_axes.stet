@@ -6,7 +6,9 @@ part arithmetic, printing, products, schedule, sums, proofs/schedule
 
 import big { Integer }
 import unicode { Align }
-import ./axis { are_distinct, are_same_axes, has_distinct_names, names_axis, names_within }
+import ./axis {
+  are_distinct, are_places, are_same_axes, has_distinct_names, names_axis, names_within, places_of,
+}
 import ./layout { Lookup, check_distinct, entry_count, find_axis, max_entries, names_of, tabulate }
 import ./matching { join_axes }
 import ./matrices

@@ -3,8 +3,8 @@ part of named_axes
 
 // All that's settled about a product before any value is read. The labels of all the arrays are
 // matched at once, since matching them pair by pair would make the result depend on the order.
-type Schedule { kept: List<Axis>, summed: List<Axis>, network: Network }
-  claim has_distinct_names(@kept + @summed)
+type Schedule { kept: List<Axis>, summed: List<Axis>, places: Map<Text, Size>, network: Network }
+  claim has_distinct_names(@kept + @summed) and are_places(@places, @kept + @summed)
 
 fn Schedule.new<T: Copy + Owned>(
   arrays: [NamedArray<T>],
@@ -43,7 +43,7 @@ fn Schedule.new<T: Copy + Owned>(
 
   // The planner only proposes an order. The network and this check see to it that it's a valid one.
   if network.available_count() != 1 { panic("an order leaves just one term") }
-  Schedule { kept, summed, network }
+  Schedule { kept, summed, places: places_of(kept + summed), network }
 }
 
 // Runs the product, and if it overflows on the way, runs it again on unlimited integers.
@@ -201,7 +201,7 @@ fn Schedule.first_term<T: Amount>(self, term: Int, array: NamedArray<T>, fill: T
     identical(result, array) or is_merge(result.table(fill), [array.table(fill)], @matched())
   }
 
-  unneeded = @axes_where(name => array.has_axis(name) and not @network.has_axis(term, name))
+  unneeded = @axes_where(array, name => not @network.has_axis(term, name))
 
   if unneeded.is_empty() { return array }
 
@@ -248,11 +248,11 @@ fn Schedule.product_term<T: Factor>(
 
   claim if succeeds and T.range().is_exact() { is_merge(result.table(fill), group, @matched()) }
 
-  shared = @axes_where(name => left.has_axis(name) and right.has_axis(name))
+  shared = @axes_where(left, name => right.has_axis(name))
   batch = shared.filter(axis => @network.has_axis(term, axis.name))
   depth = shared.filter(axis => not @network.has_axis(term, axis.name))
-  rows = @axes_where(name => left.has_axis(name) and not right.has_axis(name))
-  columns = @axes_where(name => right.has_axis(name) and not left.has_axis(name))
+  rows = @axes_where(left, name => not right.has_axis(name))
+  columns = @axes_where(right, name => not left.has_axis(name))
 
   proof {
     prove every name: Text {
@@ -351,15 +351,31 @@ fn Schedule.axes_of(self, term: Int) -> List<Axis> {
     names_axis(result, name) == (names_axis(@matched(), name) and @network.carries(term, name))
   }
 
-  @axes_where(name => @network.has_axis(term, name))
+  @axes_named(@network.axes_of(term))
+}
+
+// Some of an array's axes, with their matched labels.
+fn Schedule.axes_where<T: Copy + Owned>(
+  self,
+  array: NamedArray<T>,
+  is_wanted: fn(Str) -> Bool,
+) -> List<Axis> {
+  claim is_selection(result, @matched())
+  claim every name: Text {
+    names_axis(result, name)
+      == (names_axis(@matched(), name) and names_axis(array.axes, name) and is_wanted(name))
+  }
+
+  @axes_named(Set.of(names_of(array.axes)).filter(name => is_wanted(name)))
 }
 
 // Some of the matched axes. Those that are summed come in the order that their sums have to take.
-fn Schedule.axes_where(self, is_wanted: fn(Str) -> Bool) -> List<Axis> {
+fn Schedule.axes_named(self, names: Set<Text>) -> List<Axis> {
   claim is_selection(result, @matched())
   claim every name: Text {
-    names_axis(result, name) == (names_axis(@matched(), name) and is_wanted(name))
+    names_axis(result, name) == (names_axis(@matched(), name) and names.has(name))
   }
 
-  @kept.filter(axis => is_wanted(axis.name)) + @summed.filter(axis => is_wanted(axis.name))
+  places = names.keys().map(name => @places[name]).sorted()
+  places.map(at => if at < @kept.size { @kept[at] } else { @summed[at - @kept.size] })
 }

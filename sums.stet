@@ -44,10 +44,10 @@ fn split_axes(axes: [Axis], names: [Text]) -> (List<Axis>, List<Axis>) fails Pro
   claim if succeeds { are_same_axes(result.0 + result.1, axes) }
 
   check_distinct(names)
-  in_order = names.sorted()
+  (in_order, places, to_sum) = (names.sorted(), places_of(axes), Set.of(names))
   summed =
-    in_order.map(name => (find_axis(axes, name) else fail Problem.unknown_axis(name)).sorted())
-  kept = axes.filter(axis => not names.has(axis.name))
+    in_order.map(name => axes[places.get(name) else fail Problem.unknown_axis(name)].sorted())
+  kept = axes.filter(axis => not to_sum.has(axis.name))
 
   spec named = named_in(names, axes)
   prove every at, one in summed { one.name == in_order[at] and names.has(one.name) }
