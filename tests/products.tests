@@ -174,3 +174,10 @@ test "a number type of the caller's own finds the shortest route" {
   onward = vector("stop", ["ford", "mill"], [1.0, 4.0]).map(km => Distance { km })
   expect sum_product([there, onward], over: ["stop"]).at([]).km == 6.0
 }
+
+test "an array is summed over its own axes before its missing labels are filled in" {
+  sales =
+    NamedArray([numbered("product", 2), numbered("receipt", 300_000)], List.filled(600_000, 1))
+  prices = NamedArray([numbered("product", 300_000)], List.filled(300_000, 2))
+  expect sum_product([sales, prices], over: ["product", "receipt"], :fill(0)).at([]) == 1_200_000
+}
