@@ -1,6 +1,7 @@
 import big { Integer }
 import named_axes { Amount, Factor, NamedArray, Unmatched, sum_product }
 import random
+import tasks
 import ./model {
   all_orders, awkward_float, model_of, random_array, random_names, random_order, scrambled,
   shuffled, small_int, sum_product_of, with_int_fill,
@@ -180,4 +181,30 @@ test "an array is summed over its own axes before its missing labels are filled 
     NamedArray([numbered("product", 2), numbered("receipt", 300_000)], List.filled(600_000, 1))
   prices = NamedArray([numbered("product", 300_000)], List.filled(300_000, 2))
   expect sum_product([sales, prices], over: ["product", "receipt"], :fill(0)).at([]) == 1_200_000
+}
+
+// No array here, and no partial product, has more than 10,000 entries. Either array would have
+// millions if it were filled while it still had its own axes.
+test "filling takes no more room than the arrays and their partial products" (seed: u64, fill: i8) {
+  var rng = random.new(seed)
+  (known, wanted) = (rng.below(4), 3000)
+  own = if rng.below(2) == 0 {
+    [numbered("u", 3000)].list()
+  } else {
+    [numbered("u", 50), numbered("v", 60)]
+  }
+
+  few = NamedArray([numbered("x", known)].list() + own, List.filled(known * 3000, 1))
+  many = NamedArray([numbered("x", wanted)], List.filled(wanted, 2))
+  arrays = if rng.below(2) == 0 { [few, many] } else { [many, few] }
+  is_kept = rng.below(2) == 0
+  over = own.map(axis => axis.name) + if is_kept { [] } else { ["x"] }
+
+  product = tasks.isolated(
+    limits: tasks.Limits { memory: 8 << 20 },
+    () => sum_product(arrays, over, :fill(Int(fill))),
+  )
+
+  totals = List.filled_by(wanted, x => 2 * 3000 * if x < known { 1 } else { Int(fill) })
+  expect product.values() == if is_kept { totals } else { [totals.sum()] }
 }
