@@ -208,10 +208,10 @@ fn Schedule.first_term<T: Amount>(self, term: Int, array: NamedArray<T>, fill: T
   needed = @axes_of(term)
   proof {
     merging.both_selections(needed, unneeded, @matched())
-    merging.selection_fits(needed, @matched())
+    merging.selection_fits(needed + unneeded, @matched())
   }
 
-  sums = array.sum_into(needed, unneeded, fill)
+  sums = array.sum_then_fill(needed, unneeded, fill)
   proof if T.range().is_exact() {
     merging.totals_are_merge(sums.table(fill), [array.table(fill)], unneeded, @matched())
   }

@@ -90,6 +90,71 @@ fn NamedArray.sum_into<T: Amount>(
   sums
 }
 
+// Gives what `sum_into` does, but only fills in the kept labels after the sum. Filling them in
+// first would build a term for each of them under every summed label.
+fn NamedArray.sum_then_fill<T: Amount>(
+  self,
+  kept: [Axis],
+  summed: [Axis],
+  fill: T?,
+) -> NamedArray<T> fails Problem {
+  proved require has_distinct_names(kept + summed), count_of(kept + summed) > 0
+  proved require @covers(kept + summed, fill)
+  claim if fails {
+    (fails :too_large and count_of(kept + summed) > max_entries)
+      or (fails :overflow and T.range() is not :unlimited)
+  }
+
+  claim if succeeds { identical(result.axes, kept) }
+  claim if succeeds and T.range().is_exact() {
+    result.table(fill).has_totals([@table(fill)], summed)
+  }
+
+  proof totals.apart(kept, summed)
+  proof positions.count_of_both(kept, summed)
+  value = fill else return @sum_into(kept, summed)
+  present = @without_missing_labels(kept)
+  if present == kept { return @sum_into(kept, summed, fill) }
+
+  proof positions.count_within(present, kept)
+  proof positions.count_of_both(present, summed)
+  sums = @sum_into(present, summed, fill)
+  missing_terms = List.filled(entry_count(summed), value)
+  filled = sums.rearranged(kept, total(missing_terms))
+  proof if T.range().is_exact() {
+    prove every point: Point {
+      if is_inside(kept, point) {
+        filled.table(fill).at(point) == total_at([@table(fill)], summed, point)
+      }
+    } by {
+      if is_inside(present, point) {
+        prove identical(filled.value_at(point), sums.value_at(point))
+        prove filled.table(fill).at(point) == sums.table(fill).at(point)
+      } else {
+        totals.total_of_fills(@table(fill), summed, point, missing_terms.map(term => term.whole()))
+      }
+    }
+  }
+
+  filled
+}
+
+// Some axes, without the labels that this array lacks on them.
+fn NamedArray.without_missing_labels(self, axes: [Axis]) -> List<Axis> {
+  claim result.size == axes.size and every at, axis in axes { result[at].is_within(axis) }
+  claim every point: Point {
+    if is_inside(axes, point) and not is_inside(result, point) {
+      any own in @axes { names_axis(axes, own.name) and not is_on(own, point) }
+    }
+  }
+
+  axes.map(axis => if find_axis(@axes, axis.name) is some(own) {
+    axis.intersection(own)
+  } else {
+    axis
+  })
+}
+
 // Splits the terms into rows of the same size, and adds up each.
 fn row_totals<T: Amount>(terms: [T], rows: Size) -> List<T> fails Problem {
   spec wholes = terms.map(term => term.whole())

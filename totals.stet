@@ -2,7 +2,8 @@
 // has no say. These definitions are only for claims.
 import ./axis { Axis, are_same_axes, has_distinct_names, labels_within, names_axis }
 import ./positions {
-  Point, count_of, count_of_both, index_on, is_inside, position_of, same_labels_same_position,
+  Point, count_of, count_of_both, index_on, is_inside, is_on, position_of,
+  same_labels_same_position,
 }
 
 // An array's values as whole numbers, and the number that stands in for an entry that it lacks.
@@ -212,6 +213,16 @@ pub proof fn total_of_terms(tables: [Table], summed: [Axis], point: Point, terms
   } else {
     prove extends(point, point, summed)
   }
+}
+
+// Under a label that a table lacks, every term of a total is the fill.
+pub proof fn total_of_fills(table: Table, summed: [Axis], point: Point, terms: [Int]) {
+  require has_distinct_names(summed), terms.size == count_of(summed)
+  require every term in terms { term == table.fill }
+  require any axis in table.axes { not names_axis(summed, axis.name) and not is_on(axis, point) }
+  claim total_at([table], summed, point) == terms.sum()
+
+  total_of_terms([table], summed, point, terms)
 }
 
 // Filling in the summed axes doesn't move a point along any others.
