@@ -172,15 +172,6 @@ pub proof fn same_axes_same_count(a: [Axis], b: [Axis]) {
   require are_same_axes(a, b)
   claim count_of(a) == count_of(b)
 
-  prove every one in a {
-    any other in b { one.size() <= other.size() and other.size() <= one.size() }
-  } by {
-    if b.first_where(other => one.is_within(other)) is some(other) {
-      one.size_within(other)
-      other.size_within(one)
-    }
-  }
-
   if count_of(a) > 0 { count_within(b, a) }
   prove every one in b {
     any other in a { one.size() <= other.size() and other.size() <= one.size() }

@@ -59,6 +59,7 @@ pub proof fn every_order_agrees<T: Factor>(
   }
 
   if sum_product(arrays, over, unmatched, first) returns a {
+    // Every true total fits, so no other order can be refused for an overflow.
     all_values_fit(a)
     if sum_product(arrays, over, unmatched, second) returns b {
       same_entries_same_values(a.table(none), b.table(none))

@@ -49,14 +49,11 @@ fn split_axes(axes: [Axis], names: [Text]) -> (List<Axis>, List<Axis>) fails Pro
     in_order.map(name => axes[places.get(name) else fail Problem.unknown_axis(name)].sorted())
   kept = axes.filter(axis => not to_sum.has(axis.name))
 
-  spec named = named_in(names, axes)
   prove every at, one in summed { one.name == in_order[at] and names.has(one.name) }
   prove every one in summed {
     any axis in axes { axis.is_within(one) and one.is_within(axis) }
   }
 
-  prove every name in names { names_axis(summed, name) }
-  prove has_distinct_names(summed), has_distinct_names(named), has_distinct_names(kept)
   proof totals.split_keeps_axes(axes, names, summed)
   (kept, summed)
 }
@@ -117,7 +114,6 @@ fn NamedArray.sum_then_fill<T: Amount>(
   if present == kept { return @sum_into(kept, summed, fill) }
 
   proof positions.count_within(present, kept)
-  proof positions.count_of_both(present, summed)
   sums = @sum_into(present, summed, fill)
   missing_terms = List.filled(entry_count(summed), value)
   filled = sums.rearranged(kept, total(missing_terms))
@@ -127,10 +123,7 @@ fn NamedArray.sum_then_fill<T: Amount>(
         filled.table(fill).at(point) == total_at([@table(fill)], summed, point)
       }
     } by {
-      if is_inside(present, point) {
-        prove identical(filled.value_at(point), sums.value_at(point))
-        prove filled.table(fill).at(point) == sums.table(fill).at(point)
-      } else {
+      if not is_inside(present, point) {
         totals.total_of_fills(@table(fill), summed, point, missing_terms.map(term => term.whole()))
       }
     }
