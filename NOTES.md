@@ -11,6 +11,20 @@
 - **Is a Decimal among "any number type"?** It can be added and summed, and multiplied by a count
   through `combine`. It can't be given to `multiply`, `divide` or `sum_product`, since they'd have to
   round, and the result would then depend on the order.
+- **Should a long sum of F32s be more accurate?** Terms are added one at a time, so 36 million ones come
+  to 16,777,216, with no warning. Adding them in pairs or as F64s would mend that, and change the last
+  bits of today's answers.
+- **May `:fill` make an operand of a product much larger?** It's filled out along the axes that it
+  shares. So 20,000 receipts for 10 products, times 20,000 prices, take 3 GB if the receipts are kept,
+  though the plan shows nothing large. Avoiding that needs sparse arrays, or a special case for zero.
+- **Is an integer overflow allowed to be slow?** Refusing a product of two 1000 by 1000 matrices of i32
+  takes 50 s, where one that fits takes 0.7 s, and refusing a sum of 25 million u8s takes 2.3 GB. Trying
+  i128 before unlimited integers should be much cheaper, for a third pass to maintain and prove.
+- **Should a smaller intermediate array win at any cost in time?** It does, as the spec asks. For
+  matrices of 300 by 1, 1 by 300 and 300 by 90,001, saving one entry takes 8 s in place of 0.2 s. The
+  alternative is to allow any intermediate that's no larger than an operand or the result.
+- **Should `plan` succeed whenever `sum_product` does?** See the last rule below. It would have to list
+  no steps for a product that has nothing to multiply.
 
 ## Rules that must always hold
 1. Values meet only under the same axis names and labels, and a value is spread along each axis that
@@ -21,6 +35,7 @@
 4. With integers, every order of multiplication gives exactly the same result.
 5. An integer result is never wrapped or clamped to fit. It's the true answer, or it's refused.
 6. A product of up to ten arrays doesn't build a large array on the way if another order avoids it.
+7. The time that a product of many small arrays takes grows with their number, and not with its square.
 
 ## Other rules
 - Names and labels are text, and are compared exactly, so "Tea" isn't "tea".
@@ -34,7 +49,7 @@
   `to_integer` and `from_integer`. Rule 4 only covers it if it does.
 - An array of more than 2^48 entries is refused, since a list can't hold it. Memory runs out well before
   that, so a poor `order:` can fail where a good one gives the answer.
-- A plan lists only products. Each operand may also be copied once with its labels matched, and summed
-  first over the axes that only it has.
+- A plan lists only products. Each operand is first summed over the axes that only it has, and may then
+  be copied with its labels matched.
 - A plan lists its steps even if an axis with no labels leaves nothing to multiply. So it's refused if
   one of them would be too large, although the product itself isn't.

@@ -50,10 +50,19 @@ on several arrays takes a policy, as its `unmatched` argument.
 | `:drop` | The result has only the labels that all of those arrays have. |
 | `:fill(value)` | The result has every label, and the value stands in for each entry that an array lacks. `combine` takes a pair, with a value for each side. |
 
+In a product, each array is filled out in memory along the axes that it shares, so a small one can
+become large. If the unmatched labels are on a summed axis, `:drop` avoids that, and gives the same
+integers as `:fill(0)`.
+
 ## Numbers
-Every integer and float type works, and so does `big.Integer`. An integer sum or product is the true
-answer, or fails with `:overflow` if that doesn't fit. An overflow on the way only costs time, since
-the work is then done again on unlimited integers. An integer quotient is rounded toward zero.
+Every built-in integer and float type works, and so does `big.Integer`. For a type with a range, such as
+`Size`, `map` the array to a plain one first. An integer sum or product is the true answer, or fails
+with `:overflow` if that doesn't fit. After an overflow on the way, the work is done again on unlimited
+integers, which can take 70 times as long, and 90 bytes for each value. An integer quotient is rounded
+toward zero.
+
+Floats are added one at a time, in their own type, so a long sum of F32s can be far off: 36 million
+ones add up to 16,777,216. `map` them to F64 first.
 
 A Decimal can be added, subtracted and summed. The product of two would have to be rounded, so for
 money times a count, write `prices.combine(sales, (price, count) => price * count)`. For a number type
@@ -62,16 +71,18 @@ of your own, give it the traits `Amount`, `Factor` or `Divisible`, which numbers
 ## The order of multiplication
 `sum_product` multiplies two arrays at a time. For up to ten arrays, it finds the order whose largest
 intermediate product is smallest, and among those, the one with the fewest multiplications. With more,
-it first takes small products greedily until ten are left, which may miss the best order. To choose
-your own, pass `order:`. Integers give the same result in every order, and floats may round differently.
+it first takes small products greedily until ten are left, which may miss the best order by far where
+the arrays are linked in many loops, as in a grid. To choose your own, pass `order:`. Integers give the
+same result in every order. Floats may round differently, or become infinite or NaN in only some.
 
 Arrays are dense and held in memory. bench/main.stet times large ones: on one core, adding two arrays
 of 10 million Ints took about 0.1 s, and multiplying 1000 by 1000 matrices of F64 about 0.3 s.
 
 ## What's proved
 The proofs cover each call that returns or is refused. They don't rule out a panic, a call that never
-ends, or running out of memory. For `combine` and `map`, they assume that your function has no side
-effects. An *exact* type is any integer type, `big.Integer` or a Decimal.
+ends, or running out of memory. `combine` and `map` are only proved for the functions that this package
+passes them, such as those behind `add`, and are tested with others. An *exact* type is any integer type,
+`big.Integer` or a Decimal.
 
 **Arrays**
 - No axis has a label twice, no array has an axis twice, and an array has one value for each entry.
@@ -113,7 +124,9 @@ in the entry-by-entry calls.
 
 ## What's only tested
 - That the chosen order is the best one. It's compared with every order of up to five arrays, and with
-  a separate search for up to ten. Beyond ten there are only examples.
+  a separate search for up to ten. Beyond ten, arrays that are linked in a tree or a ring of equal axes
+  need nothing larger than one of them, even with further axes that they all have.
+- Time and memory. test/many_arrays.stet multiplies 50,000 small arrays within limits on both.
 - That `sum_product` really multiplies in the order that you gave, or else in its plan's. A number type
   that records its multiplications shows that. The axes and sizes in a plan are only tested too.
 - The arithmetic, sums and products of floats: their values, that they're never refused for their size,

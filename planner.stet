@@ -17,7 +17,7 @@ Pair is Ordered
 data Candidates { pairs: Heap<Pair> = Heap(), holders: Map<Text, Heap<(Int, Int)>> = Map() }
 
 // Multiplies all of a network's terms. If there are too many to search for the best order, it first
-// takes the smallest products, one at a time, until there are few enough.
+// takes small products, one at a time, until there are few enough.
 pub fn multiply_all(edit network: Network) {
   multiply_neighbors(edit network)
   multiply_smallest(edit network)
