@@ -11,9 +11,6 @@
 - **Is a Decimal among "any number type"?** It can be added and summed, and multiplied by a count
   through `combine`. It can't be given to `multiply`, `divide` or `sum_product`, since they'd have to
   round, and the result would then depend on the order.
-- **Should a long sum of F32s be more accurate?** Terms are added one at a time, so 36 million ones come
-  to 16,777,216, with no warning. Adding them in pairs or as F64s would mend that, and change the last
-  bits of today's answers.
 - **May `:fill` make an operand of a product much larger?** It's filled out along the axes that it
   shares. So 20,000 receipts for 10 products, times 20,000 prices, take 3 GB if the receipts are kept,
   though the plan shows nothing large. Avoiding that needs sparse arrays, or a special case for zero.
@@ -36,6 +33,9 @@
 5. An integer result is never wrapped or clamped to fit. It's the true answer, or it's refused.
 6. A product of up to ten arrays doesn't build a large array on the way if another order avoids it.
 7. The time that a product of many small arrays takes grows with their number, and not with its square.
+8. An F32 total of `sum_over`, or of a product of up to ten arrays, is off by at most one part in
+   100,000 of the sum of its terms' absolute values, however many they are. That takes finite values,
+   and partial results that stay in the range of normal F32s.
 
 ## Other rules
 - Names and labels are text, and are compared exactly, so "Tea" isn't "tea".
@@ -45,6 +45,7 @@
 - Under `:fill`, an entry that neither array has is worked out from the fill on both sides.
 - Summing over an axis that no array has, or naming one twice, is refused. So is a product of no arrays.
 - An integer divided by zero is refused. Floats follow IEEE 754, and give an infinity or a NaN.
+- If an F32 sum leaves its range on the way and comes back, it may be either infinite or finite.
 - A caller's own number type is refused at the first partial result that doesn't fit, unless it gives
   `to_integer` and `from_integer`. Rule 4 only covers it if it does.
 - An array of more than 2^48 entries is refused, since a list can't hold it. Memory runs out well before

@@ -61,8 +61,10 @@ with `:overflow` if that doesn't fit. After an overflow on the way, the work is 
 integers, which can take 70 times as long, and 90 bytes for each value. An integer quotient is rounded
 toward zero.
 
-Floats are added one at a time, in their own type, so a long sum of F32s can be far off: 36 million
-ones add up to 16,777,216. `map` them to F64 first.
+Sums of F32s are kept in F64s, so a long one doesn't drift. Each F32 value of `sum_over`, or of a
+`sum_product` of up to ten arrays, is off by at most one part in 100,000 of the sum of its terms'
+absolute values. That takes finite values, and partial results that stay in the range of normal F32s.
+F64s are added one at a time. An infinity or a NaN spreads to each total that it's a term of.
 
 A Decimal can be added, subtracted and summed. The product of two would have to be rounded, so for
 money times a count, write `prices.combine(sales, (price, count) => price * count)`. For a number type
@@ -132,6 +134,8 @@ in the entry-by-entry calls.
 - The arithmetic, sums and products of floats: their values, that they're never refused for their size,
   and that reordering doesn't change even their last bit. Matrices of several bands are compared with
   a plain loop.
+- The bound on an F32 total. Generated products are compared with the same in F64s, and
+  test/large_arrays.stet sums 52 million terms.
 - Which `Problem` invalid input gets, the order of the axes and labels that come from several arrays,
   and printing.
 

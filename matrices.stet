@@ -2,7 +2,7 @@
 // products.
 part proofs/matrices
 
-import ./numbers { Factor, whole_at }
+import ./numbers { Factor, is_narrow_float, whole_at }
 import ./positions { row_and_column }
 import ./problem { Problem }
 
@@ -10,12 +10,81 @@ import ./problem { Problem }
 // while every left row passes over them.
 const band_entries = 16_384
 
+// F32s are added up in runs of this many terms, and the runs in an F64, since converting each term
+// would take over twice as long. An entry is then rounded 13 times as an F32, and a total of ten
+// arrays 127 times. It takes 168 such roundings to be off by one part in 100,000.
+const run_terms = 12
+
+// The F64s are only kept for this many rows at a time.
+const block_rows = 16
+
 // Each left matrix is `rows` by `depth`, and each right one is `depth` by `columns`.
 pub data Sizes { batch: Size, rows: Size, depth: Size, columns: Size }
 
 // Multiplies matrices that are stored one after another, each row by row. Every entry adds its
 // terms in order of depth, so how a float is rounded doesn't depend on its row or its column.
-pub simd fn multiply<T: Factor>(left: [T], right: [T], sizes: Sizes) -> List<T> fails Problem {
+pub fn multiply<T: Factor>(left: [T], right: [T], sizes: Sizes) -> List<T> fails Problem {
+  claim if fails { fails :overflow and T.range() is not :unlimited }
+  claim if succeeds { result.size == sizes.batch * sizes.rows * sizes.columns }
+  claim if succeeds {
+    has_sums(result, 0, result.size, left, right, sizes, sizes.depth)
+  }
+
+  if is_narrow_float<T>() and sizes.depth > run_terms {
+    multiply_in_runs(left, right, sizes)
+  } else {
+    multiply_in_bands(left, right, sizes)
+  }
+}
+
+simd fn multiply_in_runs<T: Factor>(left: [T], right: [T], sizes: Sizes) -> List<T> fails Problem {
+  claim if fails { fails :overflow }
+  claim if succeeds { result.size == sizes.batch * sizes.rows * sizes.columns }
+
+  Sizes { batch, rows, depth, columns } = sizes
+  var products = List.filled(batch * rows * columns, T.zero())
+  var sums = List.filled(min(rows, block_rows) * columns, 0.0), run = List.filled(columns, T.zero())
+  for matrix in 0..batch {
+    for first in matrix * rows..(matrix + 1) * rows by block_rows {
+      end = min(first + block_rows, (matrix + 1) * rows)
+      for start in 0..depth by run_terms {
+        for row in first..end {
+          for k in start..min(start + run_terms, depth) {
+            add_multiple(edit run, left[row * depth + k], right.chunk(matrix * depth + k, columns))
+          }
+
+          end_run(edit run, edit sums.chunk(row - first, columns))
+        }
+      }
+
+      end_block(edit sums[..(end - first) * columns], edit products[first * columns..end * columns])
+    }
+  }
+
+  products
+}
+
+// Adds a run to its sums, and clears it for the next.
+inline fn end_run<T: Factor>(edit run: [T], edit sums: [F64]) fails Problem {
+  require run.size == sums.size
+
+  for at in 0..run.size {
+    sums[at] += run[at].to_wide_float() else fail :overflow
+    run[at] = T.zero()
+  }
+}
+
+// Rounds the sums into their products, and clears them for the next block.
+inline fn end_block<T: Factor>(edit sums: [F64], edit products: [T]) fails Problem {
+  require sums.size == products.size
+
+  for at in 0..sums.size {
+    products[at] = T.from_wide_float(sums[at]) else fail :overflow
+    sums[at] = 0.0
+  }
+}
+
+simd fn multiply_in_bands<T: Factor>(left: [T], right: [T], sizes: Sizes) -> List<T> fails Problem {
   claim if fails { fails :overflow and T.range() is not :unlimited }
   claim if succeeds { result.size == sizes.batch * sizes.rows * sizes.columns }
   claim if succeeds {

@@ -42,6 +42,17 @@ test "matrices of several bands have the plain product, even in a float's last b
   expect multiply(thirds, sevenths, sizes) == plain_multiply(thirds, sevenths, sizes)
 }
 
+// These are small whole numbers, so nothing is rounded and no term can hide in the error.
+test "F32 matrices have the plain product, however their runs and blocks end" {
+  rows = each(1, block_rows, 2 * block_rows + 1)
+  depth = each(run_terms, run_terms + 1, 2 * run_terms, 4 * run_terms - 1)
+  sizes = Sizes { batch: 2, rows, depth, columns: each(1, 37) }
+  var rng = random.new(1)
+  left = List.filled_by(2 * rows * depth, _ => F32(rng.below(199) - 99))
+  right = List.filled_by(2 * depth * sizes.columns, _ => F32(rng.below(199) - 99))
+  expect multiply(left, right, sizes) == plain_multiply(left, right, sizes)
+}
+
 test "an overflow in the last band is refused" {
   sizes = Sizes { batch: 1, rows: 1, depth: 3, columns: band_entries }
   var right = List.filled(3 * band_entries, i8(42))

@@ -28,6 +28,16 @@ pub trait Amount: Copy + Owned {
     none
   }
 
+  // An F32 gives these two, so that its sums are kept in an F64. In its own type, a long sum would
+  // lose most of each later term.
+  to_wide_float(self) -> F64? uses nothing {
+    claim if Self.range().is_exact() { result is none }
+
+    none
+  }
+
+  from_wide_float(_wide: F64) -> Self? uses nothing { none }
+
   // These two are only for claims. They say which whole numbers the type holds, and which of them a
   // value is. The claims ask nothing of a type that leaves them out.
   spec range() -> Range { :inexact }
@@ -51,6 +61,12 @@ pub trait Divisible: Amount {
     claim if Self.range().is_exact() {
       if other.whole() == 0 { result is none } else { is_exactly(result, @whole() / other.whole()) }
     }
+}
+
+pub fn is_narrow_float<T: Amount>() -> Bool {
+  claim if result { not T.range().is_exact() }
+
+  T.zero().to_wide_float() is not none
 }
 
 // The whole numbers that a type holds. A Decimal counts as its units, and a float is `:inexact`.
@@ -91,6 +107,8 @@ pub F32 is Amount, Factor, Divisible {
   fn minus(self, other: F32) -> F32? { self - other }
   fn times(self, other: F32) -> F32? { self * other }
   fn divided_by(self, other: F32) -> F32? { self / other }
+  fn to_wide_float(self) -> F64? { F64(self) }
+  fn from_wide_float(wide: F64) -> F32? { F32(wide) }
 }
 
 pub Integer is Amount, Factor, Divisible {

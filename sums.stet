@@ -173,6 +173,12 @@ fn total<T: Amount>(terms: [T]) -> T fails Problem {
   claim if fails { fails :overflow and T.range() is not :unlimited }
   claim if succeeds and T.range().is_exact() { result.whole() == terms.sum(term => term.whole()) }
 
+  if numbers.is_narrow_float<T>() {
+    var wide = 0.0
+    for term in terms { wide += term.to_wide_float() else fail :overflow }
+    return T.from_wide_float(wide) else fail :overflow
+  }
+
   var sum = T.zero()
   for term in terms { sum = sum.plus(term) else fail :overflow }
   sum
