@@ -1,5 +1,6 @@
 // Checks what only large arrays in an optimized build can show.
-import named_axes { Axis, NamedArray, sum_product }
+import named_axes { Axis, NamedArray, Problem, sum_product }
+import tasks
 
 fn numbered(name: Str, size: Size) -> Axis { Axis(name, List.filled_by(size, n => "{n}")) }
 
@@ -35,4 +36,57 @@ fn check_long_sums() {
   expect_near("the product", sum_product([sales, prices], sales_names), 389_999_985.0, 3900.0)
 }
 
-fn main() { check_long_sums() }
+// The values that a call gives, or none if it's refused for an overflow.
+fn values_of<T: Copy + Owned>(call: fn() -> NamedArray<T> fails Problem) -> List<T>? {
+  array = call() catch :overflow { return none }
+  copy array.values()
+}
+
+fn time_of<T: Copy + Owned>(call: fn() -> NamedArray<T> fails Problem) -> Duration {
+  start = Clock.monotonic()
+  _ = call() catch :overflow { return Clock.monotonic() - start }
+  Clock.monotonic() - start
+}
+
+// Other work on the machine can slow any one call, so this goes by the best of a few.
+fn expect_in_time<T: Copy + Owned>(
+  title: Str,
+  fitting: fn() -> NamedArray<Int> fails Problem,
+  overflowing: fn() -> NamedArray<T> fails Problem,
+) {
+  var usual = time_of(fitting), slow = time_of(overflowing)
+  for _ in 0..5 {
+    if slow <= usual * 10 { return }
+    usual = min(usual, time_of(fitting))
+    slow = min(slow, time_of(overflowing))
+  }
+
+  require_that(slow <= usual * 10, "{title} took {slow}, against {usual} for Ints that fit")
+}
+
+fn check_overflowing_matrices() {
+  (x, y, z) = (numbered("x", 1000), numbered("y", 1000), numbered("z", 1000))
+  ints = [filled([x, y], 2000), filled([y, z], 2000)]
+  narrow = [filled([x, y], i32(2000)), filled([y, z], i32(2000))]
+  require_that(sum_product(ints, ["y"]) == filled([x, z], 4_000_000_000), "the Ints are wrong")
+  require_that(values_of(() => sum_product(narrow, ["y"])) is none, "the i32s weren't refused")
+  expect_in_time("the i32s", () => sum_product(ints, ["y"]), () => sum_product(narrow, ["y"]))
+}
+
+// A sum that fits needs the array and a copy in sorted order, which take 208 MB each.
+fn check_overflowing_sum() {
+  totals = [i32(40), i32(50)].map(
+    value => tasks.isolated(
+      limits: tasks.Limits { memory: 2 * 416_000_000 },
+      () => values_of(() => filled(sales_axes(), value).sum_over(sales_names)),
+    )
+  )
+
+  require_that(totals[0] is some([2_080_000_000]) and totals[1] is none, "a sum of i32s is wrong")
+}
+
+fn main() {
+  check_long_sums()
+  check_overflowing_sum()
+  check_overflowing_matrices()
+}

@@ -119,6 +119,12 @@ test "huge terms that cancel give the same answer in every order" {
   expect sum_product([huge, huge, signs], over: ["x"], order: each(all_orders(3))).values() == [9]
 }
 
+test "terms that cancel give their answer even if they're too large for an i128" {
+  h = 1 << 62
+  (same, opposite) = (vector("x", ["a", "b"], [h, h]), vector("x", ["a", "b"], [h, -h]))
+  expect sum_product([same, same, opposite], ["x"], order: each(all_orders(3))).values() == [0]
+}
+
 test "unlimited integers never overflow" {
   huge = NamedArray.scalar(Integer.from_int(10).pow(30))
   expect sum_product([huge, huge], over: []).values() == [Integer.from_int(10).pow(60)]

@@ -53,6 +53,9 @@ test "a sum may overflow on the way to an answer that fits" {
   most = Int.max_value()
   expect vector("x", ["a", "b", "c"], [most, 5, -7]).sum_over(["x"]).values() == [most - 2]
 
+  billions: List<i32> = [2_000_000_000, 2_000_000_000, -2_000_000_000]
+  expect vector("x", ["a", "b", "c"], billions).sum_over(["x"]).values() == [2_000_000_000]
+
   money = vector("x", ["a", "b", "c"], [Usd.units(most), Usd.units(5), Usd.units(-7)])
   expect money.sum_over(["x"]).values() == [Usd.units(most - 2)]
 }
