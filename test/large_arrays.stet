@@ -1,6 +1,8 @@
 // Checks what only large arrays in an optimized build can show.
-import named_axes { Axis, NamedArray, Problem, sum_product }
+import named_axes { Amount, Axis, Factor, NamedArray, Problem, sum_product }
 import tasks
+
+type Usd = Decimal(2)
 
 fn numbered(name: Str, size: Size) -> Axis { Axis(name, List.filled_by(size, n => "{n}")) }
 
@@ -85,8 +87,82 @@ fn check_overflowing_sum() {
   require_that(totals[0] is some([2_080_000_000]) and totals[1] is none, "a sum of i32s is wrong")
 }
 
+// The labels of these are sorted, so that a call that fits has nothing to copy and is at its
+// fastest.
+fn sorted_axis(name: Str, size: Size) -> Axis {
+  Axis(name, List.filled_by(size, n => n.zero_pad(4)))
+}
+
+// A matrix of zeros that ends with two other values, so that an overflow comes as late as it can.
+fn ending_with<T: Amount>(rows: Size, columns: Size, last: T) -> NamedArray<T> {
+  values = List.filled(rows * columns - 2, T.zero()) + [last, last]
+  NamedArray([sorted_axis("x", rows), sorted_axis("y", columns)], values)
+}
+
+type Shape =
+  | one_array
+  | own_axis
+  | vector_by_matrix
+  | matrix_by_vector
+  | matrices
+  | outer
+  | mostly_dropped
+  | large_partial_product
+  | large_partial_vector
+
+// The arrays of a product, and the names to sum over. It overflows if `most` ends its type's range.
+fn product_of<T: Factor>(shape: Shape, most: T, two: T) -> (List<NamedArray<T>>, List<Text>) {
+  (x, y, z) = (sorted_axis("x", 2000), sorted_axis("y", 2000), sorted_axis("z", 2000))
+  large = ending_with(2000, 2000, most)
+  match shape {
+    :one_array => ([large], ["x", "y"])
+    :own_axis => ([large, filled([x], T.zero())], ["x", "y"])
+    :vector_by_matrix => ([filled([x], two), large], ["x"])
+    :matrix_by_vector => ([large, filled([y], two)], ["y"])
+    :matrices => ([ending_with(200, 8, most), filled([sorted_axis("y", 8), z], two)], ["y"])
+    :outer => ([ending_with(2000, 1, most), filled([z], two)], [])
+    :mostly_dropped => ([large, filled([Axis("x", ["1999"])], two)], ["x"])
+    :large_partial_product => {
+      (u, v) = (sorted_axis("u", 100), sorted_axis("v", 100))
+      ([NamedArray.scalar(two), filled([u, v], most), filled([v, z], two)], ["v"])
+    }
+    :large_partial_vector => ([filled([x], most), filled([x], two), filled([x, y], two)], ["x"])
+  }
+}
+
+fn check_overflowing_sums<T: Amount>(type_name: Str, most: T) {
+  (ints, array) = (ending_with(2000, 2000, 1), ending_with(2000, 2000, most))
+  choices: List<List<Text>> = [["y"], ["x", "y"]]
+  for over in choices {
+    title = "a sum of {type_name} over {over}"
+    require_that(values_of(() => array.sum_over(over)) is none, "{title} wasn't refused")
+    expect_in_time(title, () => ints.sum_over(over), () => array.sum_over(over))
+  }
+}
+
+fn check_overflowing_products<T: Factor>(type_name: Str, most: T, two: T) {
+  check_overflowing_sums(type_name, most)
+  for shape in Shape.all {
+    ((ints, over), (arrays, _)) = (product_of(shape, 1, 2), product_of(shape, most, two))
+    order = if arrays.size == 3 { some([(0, 1), (3, 2)].list()) } else { none }
+    title = "{shape.name} of {type_name}"
+    is_refused = values_of(() => sum_product(arrays, over, :drop, order)) is none
+    require_that(is_refused == (shape != :own_axis), "{title} has the wrong outcome")
+    expect_in_time(
+      title,
+      () => sum_product(ints, over, :drop, order),
+      () => sum_product(arrays, over, :drop, order),
+    )
+  }
+}
+
 fn main() {
   check_long_sums()
   check_overflowing_sum()
   check_overflowing_matrices()
+  check_overflowing_sums("Decimal", Usd.units(Int.max_value()))
+  check_overflowing_products("u8", u8.max_value(), 2)
+  check_overflowing_products("i32", i32.min_value(), 2)
+  check_overflowing_products("Int", Int.min_value(), 2)
+  check_overflowing_products("u64", u64.max_value(), 2)
 }

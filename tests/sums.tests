@@ -1,5 +1,7 @@
 import named_axes { Amount, NamedArray }
 import random
+import sim
+import tasks
 import ./model {
   awkward_float, model_of, random_array, random_names, scrambled, shuffled, small_int, sum_of,
 }
@@ -87,4 +89,36 @@ test "a sum of any integer type is refused one step past either end of its range
 
   lowest: i128 = -170_141_183_460_469_231_731_687_303_715_884_105_728
   expect stops_at(-(lowest + 1), 1) and stops_at(lowest, -1)
+}
+
+// Whether an array of these values can be made and summed, or refused, in that much memory.
+fn sums_within<T: Amount>(memory: Int, over: [Text], value: T) -> Bool {
+  tasks.isolated(limits: tasks.Limits { memory }, () => {
+    axes = [numbered("x", 200), numbered("y", 200), numbered("z", 2)]
+    _ = NamedArray(axes, List.filled(80_000, value)).sum_over(over) catch :overflow { return }
+  }) catch tasks.StopReport(_) {
+    return false
+  }
+
+  true
+}
+
+fn overflows_in_twice_the_memory<T: Amount>(over: [Text], most: T) -> Bool {
+  var enough = 80_000
+  while not sums_within(enough, over, T.zero()) { enough += enough / 4 }
+  sums_within(2 * enough, over, most)
+}
+
+test "a sum that overflows needs at most twice the memory of one that fits" {
+  sim.allow_panics(1000)  // The search for enough memory is stopped at each limit that's too low.
+  over = each<List<Text>>(["z"], ["x"], ["x", "y", "z"])
+  expect overflows_in_twice_the_memory(over, i8.max_value())
+  expect overflows_in_twice_the_memory(over, i16.min_value())
+  expect overflows_in_twice_the_memory(over, i32.max_value())
+  expect overflows_in_twice_the_memory(over, Int.min_value())
+  expect overflows_in_twice_the_memory(over, u8.max_value())
+  expect overflows_in_twice_the_memory(over, u16.max_value())
+  expect overflows_in_twice_the_memory(over, u32.max_value())
+  expect overflows_in_twice_the_memory(over, u64.max_value())
+  expect overflows_in_twice_the_memory(over, Usd.units(Int.max_value()))
 }
