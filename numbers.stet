@@ -28,15 +28,29 @@ pub trait Amount: Copy + Owned {
     none
   }
 
+  // The built-in types of limited range give this too, since an i128 is far cheaper than an
+  // Integer.
+  internal to_wide_integer(self) -> i128? uses nothing {
+    claim if result is some(wide) { wide == @whole() }
+
+    none
+  }
+
+  internal from_wide_integer(wide: i128) -> Self? uses nothing {
+    claim is_exactly(result, wide)
+
+    Self.from_integer(Integer.from_i128(wide))
+  }
+
   // An F32 gives these two, so that its sums are kept in an F64. In its own type, a long sum would
   // lose most of each later term.
-  to_wide_float(self) -> F64? uses nothing {
+  internal to_wide_float(self) -> F64? uses nothing {
     claim if Self.range().is_exact() { result is none }
 
     none
   }
 
-  from_wide_float(_wide: F64) -> Self? uses nothing { none }
+  internal from_wide_float(_wide: F64) -> Self? uses nothing { none }
 
   // These two are only for claims. They say which whole numbers the type holds, and which of them a
   // value is. The claims ask nothing of a type that leaves them out.
@@ -130,6 +144,8 @@ every Decimal is Amount {
   fn minus(self, other: Self) -> Self? { Self.units(try @units.checked_sub(other.units)) }
   fn to_integer(self) -> Integer? { Integer.from_int(@units) }
   fn from_integer(integer: Integer) -> Self? { Self.units(try integer.to_int()) }
+  fn to_wide_integer(self) -> i128? { i128(@units) }
+  fn from_wide_integer(wide: i128) -> Self? { Self.units(try Int.of(wide)) }
   spec fn range() -> Range { signed(64) }
   spec fn whole(self) -> Int { @units }
 }
@@ -142,6 +158,8 @@ pub Int is Amount, Factor, Divisible {
   fn divided_by(self, other: Int) -> Int? { @checked_div(other) }
   fn to_integer(self) -> Integer? { Integer.from_int(self) }
   fn from_integer(integer: Integer) -> Int? { integer.to_int() }
+  fn to_wide_integer(self) -> i128? { i128(self) }
+  fn from_wide_integer(wide: i128) -> Int? { Int.of(wide) }
   spec fn range() -> Range { signed(64) }
   spec fn whole(self) -> Int { self }
 }
@@ -154,6 +172,8 @@ pub i8 is Amount, Factor, Divisible {
   fn divided_by(self, other: i8) -> i8? { @checked_div(other) }
   fn to_integer(self) -> Integer? { Integer.from_i128(self) }
   fn from_integer(integer: Integer) -> i8? { i8.of(try integer.to_i128()) }
+  fn to_wide_integer(self) -> i128? { i128(self) }
+  fn from_wide_integer(wide: i128) -> i8? { i8.of(wide) }
   spec fn range() -> Range { signed(8) }
   spec fn whole(self) -> Int { self }
 }
@@ -166,6 +186,8 @@ pub i16 is Amount, Factor, Divisible {
   fn divided_by(self, other: i16) -> i16? { @checked_div(other) }
   fn to_integer(self) -> Integer? { Integer.from_i128(self) }
   fn from_integer(integer: Integer) -> i16? { i16.of(try integer.to_i128()) }
+  fn to_wide_integer(self) -> i128? { i128(self) }
+  fn from_wide_integer(wide: i128) -> i16? { i16.of(wide) }
   spec fn range() -> Range { signed(16) }
   spec fn whole(self) -> Int { self }
 }
@@ -178,6 +200,8 @@ pub i32 is Amount, Factor, Divisible {
   fn divided_by(self, other: i32) -> i32? { @checked_div(other) }
   fn to_integer(self) -> Integer? { Integer.from_i128(self) }
   fn from_integer(integer: Integer) -> i32? { i32.of(try integer.to_i128()) }
+  fn to_wide_integer(self) -> i128? { i128(self) }
+  fn from_wide_integer(wide: i128) -> i32? { i32.of(wide) }
   spec fn range() -> Range { signed(32) }
   spec fn whole(self) -> Int { self }
 }
@@ -195,6 +219,8 @@ pub i128 is Amount, Factor, Divisible {
 
   fn to_integer(self) -> Integer? { Integer.from_i128(self) }
   fn from_integer(integer: Integer) -> i128? { integer.to_i128() }
+  fn to_wide_integer(self) -> i128? { self }
+  fn from_wide_integer(wide: i128) -> i128? { wide }
   spec fn range() -> Range { signed(128) }
   spec fn whole(self) -> Int { Int(self) }
 }
@@ -207,6 +233,8 @@ pub u8 is Amount, Factor, Divisible {
   fn divided_by(self, other: u8) -> u8? { @checked_div(other) }
   fn to_integer(self) -> Integer? { Integer.from_i128(self) }
   fn from_integer(integer: Integer) -> u8? { u8.of(try integer.to_i128()) }
+  fn to_wide_integer(self) -> i128? { i128(self) }
+  fn from_wide_integer(wide: i128) -> u8? { u8.of(wide) }
   spec fn range() -> Range { unsigned(8) }
   spec fn whole(self) -> Int { self }
 }
@@ -219,6 +247,8 @@ pub u16 is Amount, Factor, Divisible {
   fn divided_by(self, other: u16) -> u16? { @checked_div(other) }
   fn to_integer(self) -> Integer? { Integer.from_i128(self) }
   fn from_integer(integer: Integer) -> u16? { u16.of(try integer.to_i128()) }
+  fn to_wide_integer(self) -> i128? { i128(self) }
+  fn from_wide_integer(wide: i128) -> u16? { u16.of(wide) }
   spec fn range() -> Range { unsigned(16) }
   spec fn whole(self) -> Int { self }
 }
@@ -231,6 +261,8 @@ pub u32 is Amount, Factor, Divisible {
   fn divided_by(self, other: u32) -> u32? { @checked_div(other) }
   fn to_integer(self) -> Integer? { Integer.from_i128(self) }
   fn from_integer(integer: Integer) -> u32? { u32.of(try integer.to_i128()) }
+  fn to_wide_integer(self) -> i128? { i128(self) }
+  fn from_wide_integer(wide: i128) -> u32? { u32.of(wide) }
   spec fn range() -> Range { unsigned(32) }
   spec fn whole(self) -> Int { self }
 }
@@ -243,6 +275,8 @@ pub u64 is Amount, Factor, Divisible {
   fn divided_by(self, other: u64) -> u64? { @checked_div(other) }
   fn to_integer(self) -> Integer? { Integer.from_i128(self) }
   fn from_integer(integer: Integer) -> u64? { u64.of(try integer.to_i128()) }
+  fn to_wide_integer(self) -> i128? { i128(self) }
+  fn from_wide_integer(wide: i128) -> u64? { u64.of(wide) }
   spec fn range() -> Range { unsigned(64) }
   spec fn whole(self) -> Int { Int(self) }
 }

@@ -211,7 +211,7 @@ fn Schedule.first_term<T: Amount>(self, term: Int, array: NamedArray<T>, fill: T
     merging.selection_fits(needed + unneeded, @matched())
   }
 
-  sums = array.sum_then_fill(needed, unneeded, fill)
+  sums = array.sum_then_fill(needed, unneeded, fill, total)
   proof if T.range().is_exact() {
     merging.totals_are_merge(sums.table(fill), [array.table(fill)], unneeded, @matched())
   }

@@ -29,7 +29,7 @@ pub fn NamedArray.sum_over<T: Amount>(self, names: [Text]) -> NamedArray<T> fail
     totals.total_in_any_order([@table(none)], summed, named, point)
   }
 
-  @sum_into(kept, summed) catch :overflow { narrowed<T>(widened(self).sum_into(kept, summed)) }
+  @sum_into(kept, summed, none, total)
 }
 
 // Returns the axes that aren't named, and those that are.
@@ -58,69 +58,85 @@ fn split_axes(axes: [Axis], names: [Text]) -> (List<Axis>, List<Axis>) fails Pro
   (kept, summed)
 }
 
-// Adds the terms in the order of `summed`, and fails at the first partial sum that overflows.
-fn NamedArray.sum_into<T: Amount>(
-  self,
-  kept: [Axis],
-  summed: [Axis],
-  fill: T? = none,
-) -> NamedArray<T> fails Problem {
-  claim if fails {
-    (fails :too_large and max(count_of(kept), count_of(kept + summed)) > max_entries)
-      or (fails :overflow and T.range() is not :unlimited)
-  }
-
-  claim if succeeds { identical(result.axes, kept) }
-  claim if succeeds and T.range().is_exact() and @covers(kept + summed, fill) {
-    result.table(fill).has_totals([@table(fill)], summed)
-  }
-
-  terms = @rearranged(kept + summed, fill)
-  proof positions.count_of_both(kept, summed)
-  sums = NamedArray { axes: kept, stored: Frozen.of(row_totals(terms.values(), entry_count(kept))) }
-  proof if T.range().is_exact() and @covers(kept + summed, fill) {
-    same_values_same_table(terms, self, fill)
-    prove if count_of(kept) > 0 { terms.values().size / count_of(kept) == count_of(summed) }
-    totals.rows_are_totals(@table(fill), terms.table(none), sums.table(fill), summed)
-  }
-
-  sums
-}
-
-// Gives what `sum_into` does, but only fills in the kept labels after the sum. Filling them in
-// first would build a term for each of them under every summed label.
-fn NamedArray.sum_then_fill<T: Amount>(
+// Gives `add_up` the terms of each sum, in the order of `summed`. It's `total` or `total_as`.
+fn NamedArray.sum_into<T: Amount, S: Amount>(
   self,
   kept: [Axis],
   summed: [Axis],
   fill: T?,
-) -> NamedArray<T> fails Problem {
+  add_up: fn([T]) -> S?,
+) -> NamedArray<S> fails Problem {
+  claim if fails {
+    (fails :too_large and max(count_of(kept), count_of(kept + summed)) > max_entries)
+      or (fails :overflow and S.range() is not :unlimited)
+  }
+
+  claim if fails :overflow and T.range().is_exact() and @covers(kept + summed, fill) {
+    may_overflow<S>([@table(fill)], kept, summed)
+  }
+
+  claim if succeeds { identical(result.axes, kept) }
+  claim if succeeds and T.range().is_exact() and @covers(kept + summed, fill) {
+    result.table(none).has_totals([@table(fill)], summed)
+  }
+
+  terms = @rearranged(kept + summed, fill)
+  proof positions.count_of_both(kept, summed)
+  proof if T.range().is_exact() and @covers(kept + summed, fill) {
+    same_values_same_table(terms, self, fill)
+    prove if count_of(kept) > 0 { terms.values().size / count_of(kept) == count_of(summed) }
+    totals.rows_are_totals(@table(fill), terms.table(none), kept, summed)
+
+    // Each row is the sum at some point, so one that doesn't fit is a total that doesn't.
+    prove every row in 0..count_of(kept) {
+      is_inside(kept, point_at(kept, row)) and position_of(kept, point_at(kept, row)) == row
+    } by {
+      positions.point_at_is_there(kept, row)
+    }
+  }
+
+  NamedArray {
+    axes: kept,
+    stored: Frozen.of(row_totals(terms.values(), entry_count(kept), add_up)),
+  }
+}
+
+// Gives what `sum_into` does, but only fills in the kept labels after the sum. Filling them in
+// first would build a term for each of them under every summed label.
+fn NamedArray.sum_then_fill<T: Amount, S: Amount>(
+  self,
+  kept: [Axis],
+  summed: [Axis],
+  fill: T?,
+  add_up: fn([T]) -> S?,
+) -> NamedArray<S> fails Problem {
   proved require has_distinct_names(kept + summed), count_of(kept + summed) > 0
   proved require @covers(kept + summed, fill)
   claim if fails {
     (fails :too_large and count_of(kept + summed) > max_entries)
-      or (fails :overflow and T.range() is not :unlimited)
+      or (fails :overflow and S.range() is not :unlimited)
   }
 
   claim if succeeds { identical(result.axes, kept) }
   claim if succeeds and T.range().is_exact() {
-    result.table(fill).has_totals([@table(fill)], summed)
+    result.table(none).has_totals([@table(fill)], summed)
   }
 
   proof totals.apart(kept, summed)
   proof positions.count_of_both(kept, summed)
-  value = fill else return @sum_into(kept, summed)
+  value = fill else return @sum_into(kept, summed, fill, add_up)
   present = @without_missing_labels(kept)
-  if present == kept { return @sum_into(kept, summed, fill) }
+  if present == kept { return @sum_into(kept, summed, fill, add_up) }
 
   proof positions.count_within(present, kept)
-  sums = @sum_into(present, summed, fill)
+  sums = @sum_into(present, summed, fill, add_up)
   missing_terms = List.filled(entry_count(summed), value)
-  filled = sums.rearranged(kept, total(missing_terms))
+  missing_sum = add_up(missing_terms) else fail :overflow
+  filled = sums.rearranged(kept, missing_sum)
   proof if T.range().is_exact() {
     prove every point: Point {
       if is_inside(kept, point) {
-        filled.table(fill).at(point) == total_at([@table(fill)], summed, point)
+        filled.table(none).at(point) == total_at([@table(fill)], summed, point)
       }
     } by {
       if not is_inside(present, point) {
@@ -149,9 +165,16 @@ fn NamedArray.without_missing_labels(self, axes: [Axis]) -> List<Axis> {
 }
 
 // Splits the terms into rows of the same size, and adds up each.
-fn row_totals<T: Amount>(terms: [T], rows: Size) -> List<T> fails Problem {
+fn row_totals<T: Amount, S: Amount>(terms: [T], rows: Size, add_up: fn([T]) -> S?) -> List<S>
+    fails Problem {
   spec wholes = terms.map(term => term.whole())
-  claim if fails { fails :overflow and T.range() is not :unlimited }
+  claim if fails { fails :overflow and S.range() is not :unlimited }
+  claim if fails and T.range().is_exact() {
+    any row in 0..rows {
+      not S.range().has(totals.row_sum(wholes, row, terms.size / rows))
+    }
+  }
+
   claim if succeeds { result.size == rows }
   claim if succeeds and T.range().is_exact() {
     every row in 0..rows {
@@ -159,33 +182,53 @@ fn row_totals<T: Amount>(terms: [T], rows: Size) -> List<T> fails Problem {
     }
   }
 
-  var sums = List<T>()
+  var sums = List<S>()
   sums.reserve(rows)
   for row in 0..rows {
     row_terms = terms.chunk(row, terms.size / rows)
-    sums.push(total(row_terms))
+    prove row_terms.sum(term => term.whole()) == totals.row_sum(wholes, row, terms.size / rows)
+    sums.push(add_up(row_terms) else fail :overflow)
   }
 
   sums
 }
 
-fn total<T: Amount>(terms: [T]) -> T fails Problem {
-  claim if fails { fails :overflow and T.range() is not :unlimited }
-  claim if succeeds and T.range().is_exact() { result.whole() == terms.sum(term => term.whole()) }
+// The sum of some terms, or none if it doesn't fit. It may overflow on the way.
+fn total<T: Amount>(terms: [T]) -> T? {
+  claim numbers.is_exactly(result, terms.sum(term => term.whole()))
 
   if numbers.is_narrow_float<T>() {
     var wide = 0.0
-    for term in terms { wide += term.to_wide_float() else fail :overflow }
-    return T.from_wide_float(wide) else fail :overflow
+    for term in terms { wide += try term.to_wide_float() }
+    return T.from_wide_float(wide)
   }
 
   var sum = T.zero()
-  for term in terms { sum = sum.plus(term) else fail :overflow }
+  for term in terms { sum = sum.plus(term) else return total_as<T, T>(terms) }
+  sum
+}
+
+// The sum of some integers, or none if it doesn't fit the type `S`. It takes no room for the terms.
+fn total_as<T: Amount, S: Amount>(terms: [T]) -> S? {
+  claim if T.range().is_exact() { numbers.is_exactly(result, terms.sum(term => term.whole())) }
+
+  if wide_total(terms) is some(wide) { return S.from_wide_integer(wide) }
+
+  var sum = Integer.from_int(0)
+  for term in terms { sum = sum.add(try term.to_integer()) }
+  S.from_integer(sum)
+}
+
+fn wide_total<T: Amount>(terms: [T]) -> i128? {
+  claim if result is some(sum) { sum == terms.sum(term => term.whole()) }
+
+  var sum: i128 = 0
+  for term in terms { sum = try sum.checked_add(try term.to_wide_integer()) }
   sum
 }
 
 // Whether a partial result overflows depends on the order of the work, and the answer mustn't. So
-// after an overflow the work is done again on unlimited integers, by way of these two.
+// a product that outgrows an i128 is done again on unlimited integers, by way of these two.
 fn widened<T: Amount>(array: NamedArray<T>) -> NamedArray<Integer> fails Problem {
   claim if fails { fails :overflow and not T.range().is_exact() }
   claim if succeeds { identical(result.axes, array.axes) }

@@ -248,27 +248,26 @@ pub spec fn row_sum(values: [Int], row: Int, size: Int) -> Int {
 }
 
 // If the summed axes are laid out last, each total is the sum of a row.
-pub proof fn rows_are_totals(source: Table, terms: Table, sums: Table, summed: [Axis]) {
-  require identical(terms.axes, sums.axes + summed),
+pub proof fn rows_are_totals(source: Table, terms: Table, kept: [Axis], summed: [Axis]) {
+  require identical(terms.axes, kept + summed),
     has_distinct_names(terms.axes),
     terms.is_layout_of(source)
-  require sums.values.size == count_of(sums.axes)
-  require every row, sum in sums.values { sum == row_sum(terms.values, row, count_of(summed)) }
-  claim sums.has_totals([source], summed)
-
-  count_of_both(sums.axes, summed)
-  prove every point: Point {
-    if is_inside(sums.axes, point) { sums.at(point) == total_at([source], summed, point) }
+  claim every point: Point {
+    if is_inside(kept, point) {
+      row_sum(terms.values, position_of(kept, point), count_of(summed))
+        == total_at([source], summed, point)
+    }
   } by {
-    spec start = position_of(sums.axes, point) * count_of(summed)
+    count_of_both(kept, summed)
+    spec start = position_of(kept, point) * count_of(summed)
     spec row = terms.values[start..start + count_of(summed)]
     prove every filled: Point {
       if extends(filled, point, summed) {
         row[position_of(summed, filled)] == product_at([source], filled)
       }
     } by {
-      stays_in_place(filled, point, summed, sums.axes)
-      position_of_both(sums.axes, summed, filled)
+      stays_in_place(filled, point, summed, kept)
+      position_of_both(kept, summed, filled)
     }
 
     total_of_terms([source], summed, point, row)
