@@ -14,9 +14,6 @@
 - **May `:fill` make an operand of a product much larger?** It's filled out along the axes that it
   shares. So 20,000 receipts for 10 products, times 20,000 prices, take 3 GB if the receipts are kept,
   though the plan shows nothing large. Avoiding that needs sparse arrays, or a special case for zero.
-- **Is an integer overflow allowed to be slow?** Refusing a product of two 1000 by 1000 matrices of i32
-  takes 50 s, where one that fits takes 0.7 s, and refusing a sum of 25 million u8s takes 2.3 GB. Trying
-  i128 before unlimited integers should be much cheaper, for a third pass to maintain and prove.
 - **Should a smaller intermediate array win at any cost in time?** It does, as the spec asks. For
   matrices of 300 by 1, 1 by 300 and 300 by 90,001, saving one entry takes 8 s in place of 0.2 s. The
   alternative is to allow any intermediate that's no larger than an operand or the result.
@@ -36,6 +33,9 @@
 8. An F32 total of `sum_over`, or of a product of up to ten arrays, is off by at most one part in
    100,000 of the sum of its terms' absolute values, however many they are. That takes finite values,
    and partial results that stay in the range of normal F32s.
+9. For a Decimal or an integer type of up to 64 bits, a call that overflows on the way takes at most ten
+   times as long as the same on Ints that fit, so long as its partial results fit in an i128. Such a
+   `sum_over` needs at most twice the memory of one that fits.
 
 ## Other rules
 - Names and labels are text, and are compared exactly, so "Tea" isn't "tea".

@@ -57,9 +57,12 @@ integers as `:fill(0)`.
 ## Numbers
 Every built-in integer and float type works, and so does `big.Integer`. For a type with a range, such as
 `Size`, `map` the array to a plain one first. An integer sum or product is the true answer, or fails
-with `:overflow` if that doesn't fit. After an overflow on the way, the work is done again on unlimited
-integers, which can take 70 times as long, and 90 bytes for each value. An integer quotient is rounded
-toward zero.
+with `:overflow` if that doesn't fit. An integer quotient is rounded toward zero.
+
+A step that overflows on the way is done again in i128s. For a Decimal or a type of up to 64 bits, the
+call then takes at most ten times as long as the same on Ints that fit, and `sum_over` needs no more
+memory. If a partial product outgrows an i128 too, the whole product is done again on unlimited
+integers, which can take over 100 times as long, and 90 bytes for each value.
 
 Sums of F32s are kept in F64s, so a long one doesn't drift. Each F32 value of `sum_over`, or of a
 `sum_product` of up to ten arrays, is off by at most one part in 100,000 of the sum of its terms'
@@ -129,6 +132,7 @@ in the entry-by-entry calls.
   a separate search for up to ten. Beyond ten, arrays that are linked in a tree or a ring of equal axes
   need nothing larger than one of them, even with further axes that they all have.
 - Time and memory. test/many_arrays.stet multiplies 50,000 small arrays within limits on both.
+  test/large_arrays.stet times overflows against Ints that fit, and a test compares the memory of sums.
 - That `sum_product` really multiplies in the order that you gave, or else in its plan's. A number type
   that records its multiplications shows that. The axes and sizes in a plan are only tested too.
 - The arithmetic, sums and products of floats: their values, that they're never refused for their size,

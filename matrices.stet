@@ -2,7 +2,7 @@
 // products.
 part proofs/matrices
 
-import ./numbers { Factor, is_narrow_float, whole_at }
+import ./numbers { Amount, Factor, is_narrow_float, whole_at, wholes_of, wide_product }
 import ./positions { row_and_column }
 import ./problem { Problem }
 
@@ -26,15 +26,32 @@ pub data Sizes { batch: Size, rows: Size, depth: Size, columns: Size }
 pub fn multiply<T: Factor>(left: [T], right: [T], sizes: Sizes) -> List<T> fails Problem {
   claim if fails { fails :overflow and T.range() is not :unlimited }
   claim if succeeds { result.size == sizes.batch * sizes.rows * sizes.columns }
-  claim if succeeds {
-    has_sums(result, 0, result.size, left, right, sizes, sizes.depth)
+  claim if succeeds and T.range().is_exact() {
+    are_products(wholes_of(result), wholes_of(left), wholes_of(right), sizes)
   }
 
   if is_narrow_float<T>() and sizes.depth > run_terms {
     multiply_in_runs(left, right, sizes)
   } else {
-    multiply_in_bands(left, right, sizes)
+    multiply_in_bands(left, right, sizes, (a, b) => a.times(b))
   }
+}
+
+// Multiplies matrices of any integer types as i128s, converting each value only as it's read.
+pub fn multiply_wide<L: Amount, R: Amount>(left: [L], right: [R], sizes: Sizes) -> List<i128>
+    fails Problem {
+  claim if fails { fails :overflow }
+  claim if succeeds { result.size == sizes.batch * sizes.rows * sizes.columns }
+  claim if succeeds {
+    are_products(wholes_of(result), wholes_of(left), wholes_of(right), sizes)
+  }
+
+  multiply_in_bands(
+    left,
+    right,
+    sizes,
+    (a, b) => wide_product(try a.to_wide_integer(), try b.to_wide_integer()),
+  )
 }
 
 simd fn multiply_in_runs<T: Factor>(left: [T], right: [T], sizes: Sizes) -> List<T> fails Problem {
@@ -50,7 +67,12 @@ simd fn multiply_in_runs<T: Factor>(left: [T], right: [T], sizes: Sizes) -> List
       for start in 0..depth by run_terms {
         for row in first..end {
           for k in start..min(start + run_terms, depth) {
-            add_multiple(edit run, left[row * depth + k], right.chunk(matrix * depth + k, columns))
+            add_multiple(
+              edit run,
+              left[row * depth + k],
+              right.chunk(matrix * depth + k, columns),
+              (a, b) => a.times(b),
+            )
           }
 
           end_run(edit run, edit sums.chunk(row - first, columns))
@@ -84,11 +106,18 @@ inline fn end_block<T: Factor>(edit sums: [F64], edit products: [T]) fails Probl
   }
 }
 
-simd fn multiply_in_bands<T: Factor>(left: [T], right: [T], sizes: Sizes) -> List<T> fails Problem {
+simd fn multiply_in_bands<L: Amount, R: Amount, T: Amount>(
+  left: [L],
+  right: [R],
+  sizes: Sizes,
+  times: fn(L, R) -> T?,
+) -> List<T> fails Problem {
+  spec lefts = wholes_of(left)
+  spec rights = wholes_of(right)
   claim if fails { fails :overflow and T.range() is not :unlimited }
   claim if succeeds { result.size == sizes.batch * sizes.rows * sizes.columns }
   claim if succeeds {
-    has_sums(result, 0, result.size, left, right, sizes, sizes.depth)
+    has_sums(result, 0, result.size, lefts, rights, sizes, sizes.depth)
   }
 
   Sizes { batch, rows, depth, columns } = sizes
@@ -98,21 +127,21 @@ simd fn multiply_in_bands<T: Factor>(left: [T], right: [T], sizes: Sizes) -> Lis
     spec first = matrix * rows * columns
 
     // The earlier matrices are finished, and the rest haven't been begun.
-    invariant has_sums(products, 0, first, left, right, sizes, depth)
-    invariant has_sums(products, first, products.size, left, right, sizes, 0)
+    invariant has_sums(products, 0, first, lefts, rights, sizes, depth)
+    invariant has_sums(products, first, products.size, lefts, rights, sizes, 0)
 
     spec end = (matrix + 1) * rows * columns
     for start in 0..depth by band {
-      invariant has_sums(products, 0, first, left, right, sizes, depth)
-      invariant has_sums(products, first, end, left, right, sizes, min(start, depth))
-      invariant has_sums(products, end, products.size, left, right, sizes, 0)
+      invariant has_sums(products, 0, first, lefts, rights, sizes, depth)
+      invariant has_sums(products, first, end, lefts, rights, sizes, min(start, depth))
+      invariant has_sums(products, end, products.size, lefts, rights, sizes, 0)
 
       spec stop = min(start + band, depth)
       for row in matrix * rows..(matrix + 1) * rows {
-        invariant has_sums(products, 0, first, left, right, sizes, depth)
-        invariant has_sums(products, first, row * columns, left, right, sizes, stop)
-        invariant has_sums(products, row * columns, end, left, right, sizes, start)
-        invariant has_sums(products, end, products.size, left, right, sizes, 0)
+        invariant has_sums(products, 0, first, lefts, rights, sizes, depth)
+        invariant has_sums(products, first, row * columns, lefts, rights, sizes, stop)
+        invariant has_sums(products, row * columns, end, lefts, rights, sizes, start)
+        invariant has_sums(products, end, products.size, lefts, rights, sizes, 0)
 
         spec before = products
         for k in start..min(start + band, depth) {
@@ -126,20 +155,20 @@ simd fn multiply_in_bands<T: Factor>(left: [T], right: [T], sizes: Sizes) -> Lis
             products,
             row * columns,
             row * columns + columns,
-            left,
-            right,
+            lefts,
+            rights,
             sizes,
             k,
           )
 
           terms = right.chunk(matrix * depth + k, columns)
-          add_multiple(edit products.chunk(row, columns), left[row * depth + k], terms)
+          add_multiple(edit products.chunk(row, columns), left[row * depth + k], terms, times)
           prove every at in row * columns..row * columns + columns {
             if T.range().is_exact() {
-              whole_at(products, at) == partial_sum(left, right, sizes, at, k + 1)
+              whole_at(products, at) == partial_sum(lefts, rights, sizes, at, k + 1)
             }
           } by {
-            next_term(left, right, sizes, matrix, row, at - row * columns, k)
+            next_term(lefts, rights, sizes, matrix, row, at - row * columns, k)
           }
         }
       }
@@ -149,7 +178,12 @@ simd fn multiply_in_bands<T: Factor>(left: [T], right: [T], sizes: Sizes) -> Lis
   products
 }
 
-inline fn add_multiple<T: Factor>(edit sums: [T], factor: T, terms: [T]) fails Problem {
+inline fn add_multiple<L: Amount, R: Amount, T: Amount>(
+  edit sums: [T],
+  factor: L,
+  terms: [R],
+  times: fn(L, R) -> T?,
+) fails Problem {
   require sums.size == terms.size
   claim if fails { fails :overflow and T.range() is not :unlimited }
   claim if succeeds and T.range().is_exact() {
@@ -165,18 +199,22 @@ inline fn add_multiple<T: Factor>(edit sums: [T], factor: T, terms: [T]) fails P
       }
     }
 
-    product = factor.times(terms[at]) else fail :overflow
+    product = times(factor, terms[at]) else fail :overflow
     sums[at] = sums[at].plus(product) else fail :overflow
   }
 }
 
+pub spec fn are_products(products: [Int], left: [Int], right: [Int], sizes: Sizes) -> Bool {
+  every at, product in products { product == partial_sum(left, right, sizes, at, sizes.depth) }
+}
+
 // Whether each product in `from..to` is the sum of its first `count` terms.
-pub spec fn has_sums<T: Factor>(
+spec fn has_sums<T: Amount>(
   products: [T],
   from: Int,
   to: Int,
-  left: [T],
-  right: [T],
+  left: [Int],
+  right: [Int],
   sizes: Sizes,
   count: Int,
 ) -> Bool {
@@ -188,22 +226,18 @@ pub spec fn has_sums<T: Factor>(
 }
 
 // The sum of the first `count` terms of the product that's stored at a position.
-pub spec fn partial_sum<T: Factor>(
-  left: [T],
-  right: [T],
-  sizes: Sizes,
-  at: Int,
-  count: Int,
-) -> Int {
+pub spec fn partial_sum(left: [Int], right: [Int], sizes: Sizes, at: Int, count: Int) -> Int {
   if count <= 0 { return 0 }
   partial_sum(left, right, sizes, at, count - 1) + term_of(left, right, sizes, at, count - 1)
 }
 
-pub spec fn term_of<T: Factor>(left: [T], right: [T], sizes: Sizes, at: Int, k: Int) -> Int {
+pub spec fn term_of(left: [Int], right: [Int], sizes: Sizes, at: Int, k: Int) -> Int {
   opaque
 
   if sizes.rows == 0 or sizes.columns == 0 { return 0 }
   (row, column) = (at / sizes.columns, at % sizes.columns)
-  whole_at(left, row * sizes.depth + k)
-    * whole_at(right, (row / sizes.rows * sizes.depth + k) * sizes.columns + column)
+  number_at(left, row * sizes.depth + k)
+    * number_at(right, (row / sizes.rows * sizes.depth + k) * sizes.columns + column)
 }
+
+pub spec fn number_at(numbers: [Int], at: Int) -> Int { numbers.get(at) else 0 }

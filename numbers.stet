@@ -83,6 +83,32 @@ pub fn is_narrow_float<T: Amount>() -> Bool {
   T.zero().to_wide_float() is not none
 }
 
+// Gives what `checked_mul` does, which is several times slower once a factor outgrows an Int.
+pub inline fn wide_product(a: i128, b: i128) -> i128? {
+  claim is_exactly(result, a * b)
+
+  quick = if Int.of(a) is some(short) {
+    product_by_halves(b, short)
+  } else if Int.of(b) is some(short) {
+    product_by_halves(a, short)
+  } else {
+    none
+  }
+
+  quick else a.checked_mul(b)
+}
+
+// Multiplies the high and low 64 bits apart. It may give up near the ends of an i128's range.
+inline fn product_by_halves(long: i128, short: Int) -> i128? {
+  claim if result is some(product) { product == long * short }
+
+  low = Int.wrap(long)
+  high = try Int(long >> 64).checked_sub(low >> 63)
+  lower = i128(low) * i128(short)
+  upper = try (try high.checked_mul(short)).checked_add(Int(lower >> 64))
+  (i128(upper) << 64) + i128(u64.wrap(lower))
+}
+
 // The whole numbers that a type holds. A Decimal counts as its units, and a float is `:inexact`.
 pub spec type Range = inexact | unlimited | between(Int, Int)
 
@@ -101,6 +127,8 @@ pub spec fn is_exactly<T: Amount>(given: T?, answer: Int) -> Bool {
 pub spec fn whole_at<T: Amount>(numbers: [T], at: Int) -> Int {
   if 0 <= at < numbers.size { numbers[at].whole() } else { 0 }
 }
+
+pub spec fn wholes_of<T: Amount>(numbers: [T]) -> [Int] { numbers.map(number => number.whole()) }
 
 spec fn signed(bits: Size) -> Range { :between(-(1 << bits) / 2, (1 << bits) / 2 - 1) }
 

@@ -46,7 +46,7 @@ fn Schedule.new<T: Copy + Owned>(
   Schedule { kept, summed, places: places_of(kept + summed), network }
 }
 
-// Runs the product, and if it overflows on the way, runs it again on unlimited integers.
+// Runs the product, and if it overflows an i128 on the way, runs it again on unlimited integers.
 fn Schedule.answer<T: Factor>(self, arrays: [NamedArray<T>], fill: T?) -> NamedArray<T>
     fails Problem {
   spec originals = tables_of(arrays, fill)
@@ -60,7 +60,7 @@ fn Schedule.answer<T: Factor>(self, arrays: [NamedArray<T>], fill: T?) -> NamedA
   claim if succeeds { identical(result.axes, @kept) }
   claim if succeeds and T.range().is_exact() { result.table(none).has_totals(originals, @summed) }
 
-  @run(arrays, fill) catch :overflow {
+  last = @run(arrays, fill) catch :overflow {
     wide_fill = if fill is some(value) {
       some(value.to_integer() else fail :overflow)
     } else {
@@ -74,12 +74,17 @@ fn Schedule.answer<T: Factor>(self, arrays: [NamedArray<T>], fill: T?) -> NamedA
     }
 
     prove if T.range().is_exact() { identical(tables_of(wide, wide_fill), originals) }
-    narrowed<T>(@run(wide, wide_fill))
+    return narrowed<Integer, T>(
+      @run(wide, wide_fill).into_array(),
+      integer => T.from_integer(integer),
+    )
   }
+
+  last.into_array()
 }
 
-// Fails at the first partial result that overflows.
-fn Schedule.run<T: Factor>(self, arrays: [NamedArray<T>], fill: T?) -> NamedArray<T> fails Problem {
+// Fails at the first partial result that fits neither its own type nor an i128.
+fn Schedule.run<T: Factor>(self, arrays: [NamedArray<T>], fill: T?) -> Term<T> fails Problem {
   spec originals = tables_of(arrays, fill)
   proved require @is_for(arrays.map(array => array.axes)),
     every array in arrays { @can_use(array, fill) }
@@ -88,7 +93,7 @@ fn Schedule.run<T: Factor>(self, arrays: [NamedArray<T>], fill: T?) -> NamedArra
       or (fails :overflow and T.range() is not :unlimited)
   }
 
-  claim if succeeds { identical(result.axes, @kept) }
+  claim if succeeds { identical(result.axes(), @kept) and result.suits_type() }
   claim if succeeds and T.range().is_exact() { result.table(none).has_totals(originals, @summed) }
 
   prove identical(originals.map(table => table.axes), arrays.map(array => array.axes))
@@ -101,7 +106,7 @@ fn Schedule.run<T: Factor>(self, arrays: [NamedArray<T>], fill: T?) -> NamedArra
       merging.zeros_are_totals(zeros.table(none), originals, @summed)
     }
 
-    return zeros
+    return :own(zeros)
   }
 
   // A term is taken out as it's used, which frees it.
@@ -133,7 +138,6 @@ fn Schedule.run<T: Factor>(self, arrays: [NamedArray<T>], fill: T?) -> NamedArra
   proof if T.range().is_exact() {
     prove identical(finished[finished.size - 1], last.table(fill))
     @finish(finished, originals)
-    same_values_same_table(answer, last, fill)
     merging.last_has_totals(finished, answer.table(none), originals, @summed)
   }
 
@@ -141,7 +145,7 @@ fn Schedule.run<T: Factor>(self, arrays: [NamedArray<T>], fill: T?) -> NamedArra
 }
 
 // Makes a term of each array.
-fn Schedule.first_terms<T: Amount>(self, arrays: [NamedArray<T>], fill: T?) -> List<NamedArray<T>?>
+fn Schedule.first_terms<T: Amount>(self, arrays: [NamedArray<T>], fill: T?) -> List<Term<T>?>
     fails Problem {
   spec originals = tables_of(arrays, fill)
   proved require count_of(@matched()) > 0,
@@ -159,7 +163,7 @@ fn Schedule.first_terms<T: Amount>(self, arrays: [NamedArray<T>], fill: T?) -> L
 
   prove identical(originals.map(table => table.axes), arrays.map(array => array.axes))
   proof merging.originals_stand(originals, @kept, @summed)
-  var terms = List<NamedArray<T>?>()
+  var terms = List<Term<T>?>()
   for term, array in arrays {
     // The terms so far, with the arrays that are left, still give the same totals.
     invariant if T.range().is_exact() { @has_begun(tables_left(terms, fill), originals) }
@@ -178,7 +182,7 @@ fn Schedule.first_terms<T: Amount>(self, arrays: [NamedArray<T>], fill: T?) -> L
 }
 
 // Sums an array over the axes that nothing else needs.
-fn Schedule.first_term<T: Amount>(self, term: Int, array: NamedArray<T>, fill: T?) -> NamedArray<T>
+fn Schedule.first_term<T: Amount>(self, term: Int, array: NamedArray<T>, fill: T?) -> Term<T>
     fails Problem {
   proved require count_of(@matched()) > 0, @can_use(array, fill)
   proved require every name: Text {
@@ -190,20 +194,21 @@ fn Schedule.first_term<T: Amount>(self, term: Int, array: NamedArray<T>, fill: T
       or (fails :overflow and T.range() is not :unlimited)
   }
 
-  claim if succeeds { @can_use(result, fill) }
+  claim if succeeds { @can_use_term(result, fill) }
   claim if succeeds {
     every name: Text {
-      names_axis(result.axes, name) == @network.carries(term, name)
+      names_axis(result.axes(), name) == @network.carries(term, name)
     }
   }
 
   claim if succeeds and T.range().is_exact() {
-    identical(result, array) or is_merge(result.table(fill), [array.table(fill)], @matched())
+    identical(result.table(fill), array.table(fill))
+      or is_merge(result.table(fill), [array.table(fill)], @matched())
   }
 
-  unneeded = @axes_where(array, name => not @network.has_axis(term, name))
+  unneeded = @axes_where(array.axes, name => not @network.has_axis(term, name))
 
-  if unneeded.is_empty() { return array }
+  if unneeded.is_empty() { return :own(array) }
 
   needed = @axes_of(term)
   proof {
@@ -211,7 +216,10 @@ fn Schedule.first_term<T: Amount>(self, term: Int, array: NamedArray<T>, fill: T
     merging.selection_fits(needed + unneeded, @matched())
   }
 
-  sums = array.sum_then_fill(needed, unneeded, fill, total)
+  sums: Term<T> = :own(array.sum_then_fill(needed, unneeded, fill, total)) catch :overflow {
+    :wide(array.sum_then_fill(needed, unneeded, fill, terms => total_as<T, i128>(terms)))
+  }
+
   proof if T.range().is_exact() {
     merging.totals_are_merge(sums.table(fill), [array.table(fill)], unneeded, @matched())
   }
@@ -223,40 +231,40 @@ fn Schedule.first_term<T: Amount>(self, term: Int, array: NamedArray<T>, fill: T
 fn Schedule.product_term<T: Factor>(
   self,
   term: Int,
-  left: NamedArray<T>,
-  right: NamedArray<T>,
+  left: Term<T>,
+  right: Term<T>,
   fill: T?,
-) -> NamedArray<T> fails Problem {
+) -> Term<T> fails Problem {
   spec group = [left.table(fill), right.table(fill)]
-  proved require count_of(@matched()) > 0, @can_use(left, fill), @can_use(right, fill)
+  proved require count_of(@matched()) > 0, @can_use_term(left, fill), @can_use_term(right, fill)
   claim if fails {
     (fails :too_large and count_of(@matched()) > max_entries)
       or (fails :overflow and T.range() is not :unlimited)
   }
 
-  claim if succeeds { @can_use(result, fill) }
+  claim if succeeds { @can_use_term(result, fill) }
   claim if succeeds {
     every name: Text {
-      names_axis(result.axes, name)
-        == if names_axis(left.axes, name) and names_axis(right.axes, name) {
+      names_axis(result.axes(), name)
+        == if names_axis(left.axes(), name) and names_axis(right.axes(), name) {
           @network.carries(term, name)
         } else {
-          names_axis(left.axes, name) or names_axis(right.axes, name)
+          names_axis(left.axes(), name) or names_axis(right.axes(), name)
         }
     }
   }
 
   claim if succeeds and T.range().is_exact() { is_merge(result.table(fill), group, @matched()) }
 
-  shared = @axes_where(left, name => right.has_axis(name))
+  shared = @axes_where(left.axes(), name => right.has_axis(name))
   batch = shared.filter(axis => @network.has_axis(term, axis.name))
   depth = shared.filter(axis => not @network.has_axis(term, axis.name))
-  rows = @axes_where(left, name => not right.has_axis(name))
-  columns = @axes_where(right, name => not left.has_axis(name))
+  rows = @axes_where(left.axes(), name => not right.has_axis(name))
+  columns = @axes_where(right.axes(), name => not left.has_axis(name))
 
   proof {
     prove every name: Text {
-      names_axis(shared, name) == (names_axis(left.axes, name) and names_axis(right.axes, name))
+      names_axis(shared, name) == (names_axis(left.axes(), name) and names_axis(right.axes(), name))
     }
 
     prove every name: Text {
@@ -268,12 +276,13 @@ fn Schedule.product_term<T: Factor>(
     }
 
     prove every name: Text {
-      names_axis(rows, name) == (names_axis(left.axes, name) and not names_axis(right.axes, name))
+      names_axis(rows, name)
+        == (names_axis(left.axes(), name) and not names_axis(right.axes(), name))
     }
 
     prove every name: Text {
       names_axis(columns, name)
-        == (names_axis(right.axes, name) and not names_axis(left.axes, name))
+        == (names_axis(right.axes(), name) and not names_axis(left.axes(), name))
     }
 
     prove is_selection(batch, @matched()) and is_selection(depth, @matched())
@@ -291,60 +300,6 @@ fn Schedule.product_term<T: Factor>(
   product
 }
 
-// Lays two arrays out as matrices and multiplies those, which sums over the `depth` axes.
-fn matrix_product<T: Factor>(
-  left: NamedArray<T>,
-  right: NamedArray<T>,
-  fill: T?,
-  batch: [Axis],
-  rows: [Axis],
-  depth: [Axis],
-  columns: [Axis],
-) -> NamedArray<T> fails Problem {
-  spec group = [left.table(fill), right.table(fill)]
-  spec layouts = [batch + rows + depth, batch + depth + columns, batch + rows + columns]
-  proved require has_distinct_names(layouts[2]),
-    has_distinct_names(depth),
-    count_of(layouts[2]) > 0,
-    count_of(depth) > 0
-  proved require every axis in layouts[2] { not names_axis(depth, axis.name) }
-  proved require left.covers(layouts[0], fill), right.covers(layouts[1], fill)
-  claim if fails {
-    (fails :too_large
-        and max(count_of(layouts[0]), max(count_of(layouts[1]), count_of(layouts[2])))
-          > max_entries)
-      or (fails :overflow and T.range() is not :unlimited)
-  }
-
-  claim if succeeds { identical(result.axes, layouts[2]) }
-  claim if succeeds and T.range().is_exact() { result.table(fill).has_totals(group, depth) }
-
-  proof { count_of_three(batch, rows, columns) }
-
-  axes = batch + rows + columns
-  _ = entry_count(axes)  // This refuses a product that's too large.
-  sizes = matrices.Sizes {
-    batch: entry_count(batch),
-    rows: entry_count(rows),
-    depth: entry_count(depth),
-    columns: entry_count(columns),
-  }
-
-  left_matrices = left.rearranged(batch + rows + depth, fill)
-  right_matrices = right.rearranged(batch + depth + columns, fill)
-  product =
-    NamedArray(axes, matrices.multiply(left_matrices.values(), right_matrices.values(), sizes))
-  proof if T.range().is_exact() {
-    same_values_same_table(left_matrices, left, fill)
-    same_values_same_table(right_matrices, right, fill)
-    matrix_product_has_totals(
-      group, left_matrices, right_matrices, product, fill, batch, rows, depth, columns, sizes,
-    )
-  }
-
-  product
-}
-
 fn Schedule.axes_of(self, term: Int) -> List<Axis> {
   claim is_selection(result, @matched())
   claim every name: Text {
@@ -354,19 +309,15 @@ fn Schedule.axes_of(self, term: Int) -> List<Axis> {
   @axes_named(@network.axes_of(term))
 }
 
-// Some of an array's axes, with their matched labels.
-fn Schedule.axes_where<T: Copy + Owned>(
-  self,
-  array: NamedArray<T>,
-  is_wanted: fn(Str) -> Bool,
-) -> List<Axis> {
+// Some of a term's axes, with their matched labels.
+fn Schedule.axes_where(self, axes: [Axis], is_wanted: fn(Str) -> Bool) -> List<Axis> {
   claim is_selection(result, @matched())
   claim every name: Text {
     names_axis(result, name)
-      == (names_axis(@matched(), name) and names_axis(array.axes, name) and is_wanted(name))
+      == (names_axis(@matched(), name) and names_axis(axes, name) and is_wanted(name))
   }
 
-  @axes_named(Set.of(names_of(array.axes)).filter(name => is_wanted(name)))
+  @axes_named(Set.of(names_of(axes)).filter(name => is_wanted(name)))
 }
 
 // Some of the matched axes. Those that are summed come in the order that their sums have to take.

@@ -222,13 +222,21 @@ fn total_as<T: Amount, S: Amount>(terms: [T]) -> S? {
 fn wide_total<T: Amount>(terms: [T]) -> i128? {
   claim if result is some(sum) { sum == terms.sum(term => term.whole()) }
 
+  // No list has enough terms of 64 bits to overflow this, and a test of each sum would be slow.
   var sum: i128 = 0
-  for term in terms { sum = try sum.checked_add(try term.to_wide_integer()) }
+  for at, term in terms {
+    invariant -at * (1 << 64) <= sum <= at * (1 << 64)
+
+    wide = try term.to_wide_integer()
+    if Int(wide >> 64) is not -1..=0 { return none }
+    sum = sum +% wide
+  }
+
   sum
 }
 
 // Whether a partial result overflows depends on the order of the work, and the answer mustn't. So
-// a product that outgrows an i128 is done again on unlimited integers, by way of these two.
+// a product that outgrows an i128 is done again on unlimited integers.
 fn widened<T: Amount>(array: NamedArray<T>) -> NamedArray<Integer> fails Problem {
   claim if fails { fails :overflow and not T.range().is_exact() }
   claim if succeeds { identical(result.axes, array.axes) }
@@ -237,25 +245,22 @@ fn widened<T: Amount>(array: NamedArray<T>) -> NamedArray<Integer> fails Problem
   array.map(value => value.to_integer() else fail Problem.overflow)
 }
 
-fn narrowed<T: Amount>(array: NamedArray<Integer>) -> NamedArray<T> fails Problem {
+// Takes an array of i128s or Integers back to the type `T`.
+fn narrowed<W: Amount, T: Amount>(array: NamedArray<W>, narrow: fn(W) -> T?) -> NamedArray<T>
+    fails Problem {
   claim if fails { fails :overflow }
-  claim if fails and T.range().is_exact() {
-    any point: Point {
-      is_inside(array.axes, point) and not T.range().has(array.table(none).at(point))
-    }
-  }
-
+  claim if fails and T.range().is_exact() { not fits<T>(array.table(none)) }
   claim if succeeds { identical(result.axes, array.axes) }
   claim if succeeds and T.range().is_exact() { identical(result.table(none), array.table(none)) }
 
-  prove every at, integer in array.values() {
+  prove every at, wide in array.values() {
     is_inside(array.axes, point_at(array.axes, at))
-      and array.table(none).at(point_at(array.axes, at)) == integer.value()
+      and array.table(none).at(point_at(array.axes, at)) == wide.whole()
   } by {
     positions.point_at_is_there(array.axes, at)
   }
 
-  array.map(integer => T.from_integer(integer) else fail Problem.overflow)
+  array.map(wide => narrow(wide) else fail Problem.overflow)
 }
 
 // Whether each name is that of an axis, and is given once.
@@ -269,6 +274,12 @@ pub spec fn named_in(names: [Text], axes: [Axis]) -> [Axis] {
 
 pub spec fn others_than(names: [Text], axes: [Axis]) -> [Axis] {
   axes.filter(axis => not names.has(axis.name))
+}
+
+spec fn fits<T: Amount>(table: Table) -> Bool {
+  every point: Point {
+    if is_inside(table.axes, point) { T.range().has(table.at(point)) }
+  }
 }
 
 // An exact type may only overflow if one of the result's true totals doesn't fit.

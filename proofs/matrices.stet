@@ -1,9 +1,9 @@
 // The lemmas on the terms of a matrix product.
 part of matrices
 
-proof fn next_term<T: Factor>(
-  left: [T],
-  right: [T],
+proof fn next_term(
+  left: [Int],
+  right: [Int],
   sizes: Sizes,
   matrix: Int,
   row: Int,
@@ -14,7 +14,7 @@ proof fn next_term<T: Factor>(
   require 0 <= column < sizes.columns, k >= 0
   claim partial_sum(left, right, sizes, row * sizes.columns + column, k + 1)
     == partial_sum(left, right, sizes, row * sizes.columns + column, k)
-      + whole_at(left, row * sizes.depth + k) * whole_at(
+      + number_at(left, row * sizes.depth + k) * number_at(
         right,
         (matrix * sizes.depth + k) * sizes.columns + column,
       )
@@ -23,23 +23,23 @@ proof fn next_term<T: Factor>(
 }
 
 // The terms of one entry of one matrix of the product.
-pub spec fn terms_of<T: Factor>(
-  left: [T],
-  right: [T],
+pub spec fn terms_of(
+  left: [Int],
+  right: [Int],
   sizes: Sizes,
   matrix: Int,
   row: Int,
   column: Int,
 ) -> [Int] {
   range_list(0, sizes.depth).map(
-    k => whole_at(left, (matrix * sizes.rows + row) * sizes.depth + k)
-      * whole_at(right, (matrix * sizes.depth + k) * sizes.columns + column)
+    k => number_at(left, (matrix * sizes.rows + row) * sizes.depth + k)
+      * number_at(right, (matrix * sizes.depth + k) * sizes.columns + column)
   )
 }
 
-pub proof fn sum_of_terms<T: Factor>(
-  left: [T],
-  right: [T],
+pub proof fn sum_of_terms(
+  left: [Int],
+  right: [Int],
   sizes: Sizes,
   matrix: Int,
   row: Int,

@@ -9,8 +9,12 @@ spec fn Schedule.can_use<T: Copy + Owned>(self, array: NamedArray<T>, fill: T?) 
   names_within(array.axes, @matched()) and array.covers(@matched(), fill)
 }
 
-spec fn Schedule.can_use_all<T: Copy + Owned>(self, terms: [NamedArray<T>?], fill: T?) -> Bool {
-  every term in terms { term is not some(array) or @can_use(array, fill) }
+spec fn Schedule.can_use_term<T: Amount>(self, term: Term<T>, fill: T?) -> Bool {
+  names_within(term.axes(), @matched()) and term.covers(@matched(), fill) and term.suits_type()
+}
+
+spec fn Schedule.can_use_all<T: Amount>(self, terms: [Term<T>?], fill: T?) -> Bool {
+  every term in terms { term is not some(unused) or @can_use_term(unused, fill) }
 }
 
 // Whether this is a whole schedule for arrays with these axes.
@@ -48,8 +52,8 @@ spec fn Schedule.has_axes_of(self, term: Int, table: Table) -> Bool {
 }
 
 // A term that has been used counts as a factor of one.
-spec fn tables_left<T: Amount>(terms: [NamedArray<T>?], fill: T?) -> [Table] {
-  terms.map(term => if term is some(array) { array.table(fill) } else { merging.one() })
+spec fn tables_left<T: Amount>(terms: [Term<T>?], fill: T?) -> [Table] {
+  terms.map(term => if term is some(unused) { unused.table(fill) } else { merging.one() })
 }
 
 // Where a point's entry is in a batch of matrices.
@@ -62,58 +66,39 @@ proof fn place_in_matrices(batch: [Axis], rows: [Axis], columns: [Axis], point: 
       + position_of(columns, point)
 }
 
-proof fn stored_whole<T: Amount>(array: NamedArray<T>, fill: T?, point: Point) {
-  require is_inside(array.axes, point)
-  claim array.table(fill).at(point)
-    == numbers.whole_at(array.values(), position_of(array.axes, point))
-}
-
 // Laid out as matrices, two tables have their totals over the depth in the matrices' product.
-proof fn matrix_product_has_totals<T: Factor>(
+proof fn matrix_product_has_totals(
   group: [Table],
-  left: NamedArray<T>,
-  right: NamedArray<T>,
-  product: NamedArray<T>,
-  fill: T?,
+  left: Table,
+  right: Table,
+  product: Table,
   batch: [Axis],
   rows: [Axis],
   depth: [Axis],
   columns: [Axis],
   sizes: matrices.Sizes,
 ) {
-  require T.range().is_exact(), has_distinct_names(depth)
+  require has_distinct_names(depth)
   require sizes.rows == count_of(rows),
     sizes.depth == count_of(depth),
     sizes.columns == count_of(columns)
   require identical(left.axes, batch + rows + depth), identical(right.axes, batch + depth + columns)
-  require identical(product.axes, batch + rows + columns)
+  require identical(product.axes, batch + rows + columns),
+    product.values.size == count_of(product.axes)
   require every axis in product.axes { not names_axis(depth, axis.name) }
-  require group.size == 2,
-    left.table(none).is_layout_of(group[0]),
-    right.table(none).is_layout_of(group[1])
-  require matrices.has_sums(
-    product.values(),
-    0,
-    product.values().size,
-    left.values(),
-    right.values(),
-    sizes,
-    sizes.depth,
-  )
-  claim product.table(fill).has_totals(group, depth)
+  require group.size == 2, left.is_layout_of(group[0]), right.is_layout_of(group[1])
+  require matrices.are_products(product.values, left.values, right.values, sizes)
+  claim product.has_totals(group, depth)
 
   prove every point: Point {
-    if is_inside(product.axes, point) {
-      product.table(fill).at(point) == total_at(group, depth, point)
-    }
+    if is_inside(product.axes, point) { product.at(point) == total_at(group, depth, point) }
   } by {
     place_in_matrices(batch, rows, columns, point)
-    stored_whole(product, fill, point)
     spec (matrix, row, column) =
       (position_of(batch, point), position_of(rows, point), position_of(columns, point))
-    spec terms = matrices.terms_of(left.values(), right.values(), sizes, matrix, row, column)
-    matrices.sum_of_terms(left.values(), right.values(), sizes, matrix, row, column)
-    prove product.table(fill).at(point) == terms.sum()
+    spec terms = matrices.terms_of(left.values, right.values, sizes, matrix, row, column)
+    matrices.sum_of_terms(left.values, right.values, sizes, matrix, row, column)
+    prove product.at(point) == terms.sum()
     prove every filled: Point {
       if totals.extends(filled, point, depth) {
         terms[position_of(depth, filled)] == totals.product_at(group, filled)
@@ -124,17 +109,14 @@ proof fn matrix_product_has_totals<T: Factor>(
       totals.stays_in_place(filled, point, depth, columns)
       place_in_matrices(batch, rows, depth, filled)
       place_in_matrices(batch, depth, columns, filled)
-      stored_whole(left, none, filled)
-      stored_whole(right, none, filled)
       spec k = position_of(depth, filled)
-      prove group[0].at(filled) == left.table(none).at(filled)
-        and group[1].at(filled) == right.table(none).at(filled)
+      prove group[0].at(filled) == left.at(filled) and group[1].at(filled) == right.at(filled)
       prove position_of(left.axes, filled) == (matrix * sizes.rows + row) * sizes.depth + k
       prove position_of(right.axes, filled) == (matrix * sizes.depth + k) * sizes.columns + column
       prove group[0].at(filled)
-        == numbers.whole_at(left.values(), (matrix * sizes.rows + row) * sizes.depth + k)
+        == matrices.number_at(left.values, (matrix * sizes.rows + row) * sizes.depth + k)
       prove group[1].at(filled)
-        == numbers.whole_at(right.values(), (matrix * sizes.depth + k) * sizes.columns + column)
+        == matrices.number_at(right.values, (matrix * sizes.depth + k) * sizes.columns + column)
       totals.product_of_two(group, filled)
     }
 

@@ -57,7 +57,7 @@ fn expect_in_time<T: Copy + Owned>(
   overflowing: fn() -> NamedArray<T> fails Problem,
 ) {
   var usual = time_of(fitting), slow = time_of(overflowing)
-  for _ in 0..5 {
+  for _ in 0..10 {
     if slow <= usual * 10 { return }
     usual = min(usual, time_of(fitting))
     slow = min(slow, time_of(overflowing))

@@ -113,6 +113,25 @@ test "every order gives the true answer if it fits, and is refused if it doesn't
   }
 }
 
+// Partial products of these fit an Int, or only an i128, or neither.
+test "Ints of any size give what unlimited integers do, if that fits" (seed: u64) {
+  var rng = random.new(seed)
+  values = [0, 0, 0, 0, 1, -1, 1 << 31, -(1 << 40), Int.max_value(), Int.min_value()]
+  arrays = List.filled_by(
+    2 + rng.below(3),
+    _ => random_array(edit rng, true, (edit from) => values[from.below(values.size)]),
+  )
+  (over, order) = (random_names(edit rng, arrays), random_order(edit rng, arrays.size))
+  fill = values[rng.below(values.size)]
+  unlimited = arrays.map(array => array.map(Integer.from_int))
+  expected = sum_product(unlimited, over, :fill(Integer.from_int(fill)))
+  if expected.values().all(value => value.to_int() is not none) {
+    expect sum_product(arrays, over, :fill(fill), order).map(Integer.from_int) == expected
+  } else {
+    expect sum_product(arrays, over, :fill(fill), order) fails :overflow
+  }
+}
+
 test "huge terms that cancel give the same answer in every order" {
   huge = vector("x", ["a", "b", "c"], [Int.max_value(), Int.max_value(), 3])
   signs = vector("x", ["a", "b", "c"], [1, -1, 1])
@@ -180,6 +199,32 @@ test "a number type of the caller's own finds the shortest route" {
   there = vector("stop", ["mill", "ford"], [3.0, 5.0]).map(km => Distance { km })
   onward = vector("stop", ["ford", "mill"], [1.0, 4.0]).map(km => Distance { km })
   expect sum_product([there, onward], over: ["stop"]).at([]).km == 6.0
+}
+
+// An integer type of the caller's own, which holds -9 to 9.
+data Digit { number: Int }
+
+fn digit(number: Int) -> Digit? {
+  if number.abs() <= 9 { Digit { number } } else { none }
+}
+
+Digit is Amount, Factor {
+  fn zero() -> Digit { Digit { number: 0 } }
+  fn plus(self, other: Digit) -> Digit? { digit(@number + other.number) }
+  fn minus(self, other: Digit) -> Digit? { digit(@number - other.number) }
+  fn times(self, other: Digit) -> Digit? { digit(@number * other.number) }
+  fn to_integer(self) -> Integer? { Integer.from_int(@number) }
+  fn from_integer(integer: Integer) -> Digit? { digit(try integer.to_int()) }
+}
+
+test "an integer type of the caller's own is only refused if its answer doesn't fit" {
+  digits = vector("x", ["a", "b", "c"], [8, 7, -9]).map(number => Digit { number })
+  signs = vector("x", ["a", "b", "c"], [1, 0, -1]).map(number => Digit { number })
+  expect digits.sum_over(["x"]).at([]).number == 6
+  expect sum_product([digits], over: ["x"]).at([]).number == 6
+  expect sum_product([digits, signs, signs], over: ["x"]).at([]).number == -1
+  expect sum_product([digits, signs, digits, signs, signs], over: ["x"]) fails :overflow
+  expect sum_product([digits, signs], over: ["x"]) fails :overflow
 }
 
 test "an array is summed over its own axes before its missing labels are filled in" {

@@ -1,0 +1,163 @@
+// The partial results of a product, and how two of them are multiplied.
+part of named_axes
+
+// A partial result is in the arrays' own type, unless it has overflowed that. Only then is it made
+// of i128s, since converting a whole array can take ten times as long as multiplying by it. A wide
+// term has all of its matched labels, so it needs no fill.
+type Term<T: Amount> = own(NamedArray<T>) | wide(NamedArray<i128>)
+
+fn Term.axes(self) -> [Axis] {
+  match self {
+    :own(array) => array.axes
+    :wide(array) => array.axes
+  }
+}
+
+fn Term.has_axis(self, name: Str) -> Bool {
+  claim result == names_axis(@axes(), name)
+
+  find_axis(@axes(), name) is not none
+}
+
+fn Term.rearranged(self, axes: [Axis], fill: T?) -> Term<T> fails Problem {
+  proved require @covers(axes, fill)
+  claim if count_of(axes) > max_entries { fails :too_large } else { succeeds }
+  claim if succeeds {
+    identical(result.axes(), axes) and (result is :own(_)) == (self is :own(_))
+  }
+
+  claim if succeeds { result.table(none).is_layout_of(@table(fill)) }
+
+  match self {
+    :own(array) => {
+      laid_out = array.rearranged(axes, fill)
+      proof same_values_same_table(laid_out, array, fill)
+      :own(laid_out)
+    }
+    :wide(array) => {
+      laid_out = array.rearranged(axes)
+      proof same_values_same_table(laid_out, array, none)
+      :wide(laid_out)
+    }
+  }
+}
+
+// The same values in the arrays' own type. It fails if one of them doesn't fit.
+fn Term.into_array(self) -> NamedArray<T> fails Problem {
+  claim if fails { fails :overflow and self is :wide(_) }
+  claim if fails and T.range().is_exact() { not fits<T>(@table(none)) }
+  claim if succeeds { identical(result.axes, @axes()) }
+  claim if succeeds and T.range().is_exact() { identical(result.table(none), @table(none)) }
+
+  match self {
+    :own(array) => array
+    :wide(array) => narrowed<i128, T>(array, wide => T.from_wide_integer(wide))
+  }
+}
+
+// Lays two terms out as matrices and multiplies those, which sums over the `depth` axes.
+fn matrix_product<T: Factor>(
+  left: Term<T>,
+  right: Term<T>,
+  fill: T?,
+  batch: [Axis],
+  rows: [Axis],
+  depth: [Axis],
+  columns: [Axis],
+) -> Term<T> fails Problem {
+  spec group = [left.table(fill), right.table(fill)]
+  spec layouts = [batch + rows + depth, batch + depth + columns, batch + rows + columns]
+  proved require has_distinct_names(layouts[2]),
+    has_distinct_names(depth),
+    count_of(layouts[2]) > 0,
+    count_of(depth) > 0
+  proved require every axis in layouts[2] { not names_axis(depth, axis.name) }
+  proved require left.covers(layouts[0], fill), right.covers(layouts[1], fill)
+  proved require left.suits_type(), right.suits_type()
+  claim if fails {
+    (fails :too_large
+        and max(count_of(layouts[0]), max(count_of(layouts[1]), count_of(layouts[2])))
+          > max_entries)
+      or (fails :overflow and T.range() is not :unlimited)
+  }
+
+  claim if succeeds { identical(result.axes(), layouts[2]) and result.suits_type() }
+  claim if succeeds and T.range().is_exact() { result.table(fill).has_totals(group, depth) }
+
+  proof { count_of_three(batch, rows, columns) }
+
+  axes = batch + rows + columns
+  _ = entry_count(axes)  // This refuses a product that's too large.
+  sizes = matrices.Sizes {
+    batch: entry_count(batch),
+    rows: entry_count(rows),
+    depth: entry_count(depth),
+    columns: entry_count(columns),
+  }
+
+  left_matrices = left.rearranged(batch + rows + depth, fill)
+  right_matrices = right.rearranged(batch + depth + columns, fill)
+  product = left_matrices.times(right_matrices, sizes, axes)
+  proof if T.range().is_exact() {
+    matrix_product_has_totals(
+      group,
+      left_matrices.table(none),
+      right_matrices.table(none),
+      product.table(fill),
+      batch,
+      rows,
+      depth,
+      columns,
+      sizes,
+    )
+  }
+
+  product
+}
+
+// Multiplies two terms that are laid out as matrices. It fails if that overflows an i128 too.
+fn Term.times<T: Factor>(self, other: Term<T>, sizes: matrices.Sizes, axes: [Axis]) -> Term<T>
+    fails Problem {
+  proved require has_distinct_names(axes),
+    count_of(axes) == sizes.batch * sizes.rows * sizes.columns
+  proved require @suits_type(), other.suits_type()
+  claim if fails { fails :overflow and T.range() is not :unlimited }
+  claim if succeeds { identical(result.axes(), axes) and result.suits_type() }
+  claim if succeeds and T.range().is_exact() {
+    matrices.are_products(result.wholes(), @wholes(), other.wholes(), sizes)
+  }
+
+  products = match (self, other) {
+    (:own(left), :own(right)) => {
+      own = matrices.multiply(left.values(), right.values(), sizes) catch :overflow {
+        return :wide(NamedArray(axes, matrices.multiply_wide(left.values(), right.values(), sizes)))
+      }
+
+      return :own(NamedArray(axes, own))
+    }
+    (:own(left), :wide(right)) => matrices.multiply_wide(left.values(), right.values(), sizes)
+    (:wide(left), :own(right)) => matrices.multiply_wide(left.values(), right.values(), sizes)
+    (:wide(left), :wide(right)) => matrices.multiply_wide(left.values(), right.values(), sizes)
+  }
+
+  :wide(NamedArray(axes, products))
+}
+
+spec fn Term.table(self, fill: T?) -> Table {
+  match self {
+    :own(array) => array.table(fill)
+    :wide(array) => array.table(none)
+  }
+}
+
+spec fn Term.wholes(self) -> [Int] { @table(none).values }
+
+spec fn Term.covers(self, wanted: [Axis], fill: T?) -> Bool {
+  match self {
+    :own(array) => array.covers(wanted, fill)
+    :wide(array) => array.covers(wanted, none)
+  }
+}
+
+// An unlimited type has no use for i128s, which could overflow.
+spec fn Term.suits_type(self) -> Bool { self is :own(_) or T.range() is not :unlimited }
