@@ -132,14 +132,14 @@ in the entry-by-entry calls.
   a separate search for up to ten. Beyond ten, arrays that are linked in a tree or a ring of equal axes
   need nothing larger than one of them, even with further axes that they all have.
 - Time and memory. test/many_arrays.stet multiplies 50,000 small arrays within limits on both.
-  test/large_arrays.stet times overflows against Ints that fit, and a test compares the memory of sums.
+  test/large_arrays.sh times overflows against Ints that fit, and a test compares the memory of sums.
 - That `sum_product` really multiplies in the order that you gave, or else in its plan's. A number type
   that records its multiplications shows that. The axes and sizes in a plan are only tested too.
 - The arithmetic, sums and products of floats: their values, that they're never refused for their size,
   and that reordering doesn't change even their last bit. Matrices of several bands are compared with
   a plain loop.
 - The bound on an F32 total. Generated products are compared with the same in F64s, and
-  test/large_arrays.stet sums 52 million terms.
+  test/large_arrays.sh sums 52 million terms.
 - Which `Problem` invalid input gets, the order of the axes and labels that come from several arrays,
   and printing.
 

@@ -1,4 +1,4 @@
-// Checks what only large arrays in an optimized build can show.
+// Checks what only large arrays in an optimized build can show. test/large_arrays.sh runs this.
 import named_axes { Amount, Axis, Factor, NamedArray, Problem, sum_product }
 import tasks
 
