@@ -5,6 +5,7 @@ pub module
 part arithmetic, printing, products, schedule, sums, terms, proofs/schedule
 
 import big { Integer }
+import hint
 import unicode { Align }
 import ./axis {
   are_distinct, are_places, are_same_axes, has_distinct_names, names_axis, names_within, places_of,

@@ -204,7 +204,13 @@ fn total<T: Amount>(terms: [T]) -> T? {
   }
 
   var sum = T.zero()
-  for term in terms { sum = sum.plus(term) else return total_as<T, T>(terms) }
+  for term in terms {
+    sum = sum.plus(term) else {
+      hint.cold_path()  // Short rows are otherwise up to half as slow again.
+      return total_as<T, T>(terms)
+    }
+  }
+
   sum
 }
 
