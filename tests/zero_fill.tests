@@ -1,6 +1,9 @@
 // Under a fill of zero, a label that some array lacks on a summed axis adds nothing to a total.
-import named_axes { Axis, Factor, NamedArray, sum_product }
+import big { Integer }
+import named_axes { Axis, Factor, NamedArray, Unmatched, plan, sum_product }
+import random { Rng }
 import tasks
+import ./model { random_array, random_names, random_order, small_int }
 import ./samples { numbered }
 
 fn receipt_totals<T: Factor>(one: T, three: T) -> List<T> {
@@ -33,4 +36,106 @@ test "a kept axis is still filled, and any other fill counts on a summed one" {
 test "an infinity or a NaN that meets a fill of zero gives NaN" {
   totals = revenue(each(F64.infinity(), -F64.infinity(), F64.nan()), fill: 0.0)
   expect totals[0].is_nan() and totals[1] == 0.0
+}
+
+// A catalog has 2000 labels on "x". Each other array has a few of them, and a long axis too. No
+// array here has more than 8000 entries, but one that was filled out along "x" would have millions.
+fn is_summed_in_little_room<T: Factor + Equal>(edit rng: Rng, one: T) -> Bool {
+  catalog = NamedArray([numbered("x", 2000)], List.filled(2000, one))
+  few: List<Text> = ["7", "1999", "0", "not in the catalog"]
+  var arrays = List.filled_by(1 + rng.below(3), _ => {
+    x = Axis("x", few.filter(_ => rng.below(5) > 0))
+    var axes = [x, numbered("long", 2000)].list()
+    rng.shuffle(edit axes)
+    NamedArray(axes, List.filled(x.size() * 2000, one))
+  })
+
+  arrays.insert(rng.below(arrays.size + 1), catalog)
+  over: List<Text> = if rng.below(2) == 0 { ["x"] } else { ["x", "long"] }
+  order = if rng.below(2) == 0 { none } else { random_order(edit rng, arrays.size) }
+  filled = tasks.isolated(
+    limits: tasks.Limits { memory: 3 << 20 },
+    () => some(sum_product(arrays, over, :fill(T.zero()), order)) catch :overflow { none },
+  )
+
+  filled == (some(sum_product(arrays, over, :drop, order)) catch :overflow { none })
+}
+
+test "no array of any type is filled out with zeros along a summed axis" (seed: u64) {
+  var rng = random.new(seed)
+  expect match rng.below(12) {
+    0 => is_summed_in_little_room(edit rng, i8(1))
+    1 => is_summed_in_little_room(edit rng, i16(1))
+    2 => is_summed_in_little_room(edit rng, i32(1))
+    3 => is_summed_in_little_room(edit rng, 1)
+    4 => is_summed_in_little_room(edit rng, i128(1))
+    5 => is_summed_in_little_room(edit rng, u8(1))
+    6 => is_summed_in_little_room(edit rng, u16(1))
+    7 => is_summed_in_little_room(edit rng, u32(1))
+    8 => is_summed_in_little_room(edit rng, u64(1))
+    9 => is_summed_in_little_room(edit rng, Integer.from_int(1))
+    10 => is_summed_in_little_room(edit rng, F32(1))
+    else => is_summed_in_little_room(edit rng, 1.0)
+  }
+}
+
+fn zeros_on<T: Factor>(axis: Axis) -> NamedArray<T> {
+  NamedArray([axis], List.filled(axis.size(), T.zero()))
+}
+
+// The arrays, with their labels already matched on the named axes.
+fn matched_on<T: Factor>(
+  arrays: [NamedArray<T>],
+  names: [Text],
+  unmatched: Unmatched<T>,
+) -> List<NamedArray<T>> {
+  axes = arrays.flat_map(array => array.axes).filter(axis => names.has(axis.name))
+  arrays.map(array => {
+    var matched = array
+    for axis in axes {
+      if array.has_axis(axis.name) { matched = matched.add(zeros_on(axis), unmatched) }
+    }
+
+    matched
+  })
+}
+
+test "a plan under a fill of zero only counts the summed labels that add something" (seed: u64) {
+  var rng = random.new(seed)
+  arrays = List.filled_by(1 + rng.below(6), _ => random_array(edit rng, true, small_int))
+  over = random_names(edit rng, arrays)
+  expect plan(arrays, over, :fill(0)) == plan(matched_on(arrays, over, :drop), over, :fill(0))
+  expect plan(arrays, over, :fill(1)) == plan(matched_on(arrays, over, :fill(1)), over, :fill(0))
+}
+
+// These are mostly small whole numbers, so nothing is rounded.
+fn usually_finite(edit rng: Rng) -> F64 {
+  match rng.below(60) {
+    0 => F64.infinity()
+    1 => -F64.infinity()
+    2 => F64.nan()
+    else => F64(small_int(edit rng))
+  }
+}
+
+fn are_alike(a: NamedArray<F64>, b: NamedArray<F64>) -> Bool {
+  a.combine(b, (x, y) => x == y or (x.is_nan() and y.is_nan())).values().all(is_so => is_so)
+}
+
+test "any floats give the totals that they would if the zeros were written out" (seed: u64) {
+  var rng = random.new(seed)
+  arrays = List.filled_by(2 + rng.below(3), _ => random_array(edit rng, true, usually_finite))
+  (over, order) = (random_names(edit rng, arrays), random_order(edit rng, arrays.size))
+  expected = sum_product(matched_on(arrays, ["w", "x", "y", "z"], :fill(0.0)), over, :refuse, order)
+  expect are_alike(sum_product(arrays, over, :fill(0.0), order), expected)
+
+  narrow = arrays.map(array => array.map(value => F32(value)))
+  expect are_alike(sum_product(narrow, over, :fill(0.0), order).map(value => F64(value)), expected)
+}
+
+test "a plan counts every label if a value isn't finite, since the product then fills them" {
+  (price, size) = each((3.0, 2), (F64.infinity(), 5), (F64.nan(), 5))
+  few = NamedArray([numbered("x", 2)], [1.0, 1.0])
+  many = NamedArray([numbered("x", 5)], [3.0, 3.0, 3.0, 3.0, price])
+  expect plan([few, many, few], ["x"], :fill(each(0.0, -0.0))).largest_intermediate() == size
 }
