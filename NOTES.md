@@ -11,9 +11,6 @@
 - **Is a Decimal among "any number type"?** It can be added and summed, and multiplied by a count
   through `combine`. It can't be given to `multiply`, `divide` or `sum_product`, since they'd have to
   round, and the result would then depend on the order.
-- **May `:fill` make an operand of a product much larger?** It's filled out along the axes that it
-  shares. So 20,000 receipts for 10 products, times 20,000 prices, take 3 GB if the receipts are kept,
-  though the plan shows nothing large. Avoiding that needs sparse arrays, or a special case for zero.
 - **Should a smaller intermediate array win at any cost in time?** It does, as the spec asks. For
   matrices of 300 by 1, 1 by 300 and 300 by 90,001, saving one entry takes 8 s in place of 0.2 s. The
   alternative is to allow any intermediate that's no larger than an operand or the result.
@@ -36,6 +33,9 @@
 9. For a Decimal or an integer type of up to 64 bits, a call that overflows on the way takes at most ten
    times as long as the same on Ints that fit, so long as its partial results fit in an i128. Such a
    `sum_over` needs at most twice the memory of one that fits.
+10. Under a fill of zero, no array of a product is filled out for a label that some array lacks on a
+    summed axis. That goes for integers, and for floats if all the values are finite. An infinity or a
+    NaN that meets the fill still gives NaN.
 
 ## Other rules
 - Names and labels are text, and are compared exactly, so "Tea" isn't "tea".
@@ -48,9 +48,12 @@
 - If an F32 sum leaves its range on the way and comes back, it may be either infinite or finite.
 - A caller's own number type is refused at the first partial result that doesn't fit, unless it gives
   `to_integer` and `from_integer`. Rule 4 only covers it if it does.
+- A fill of zero in a caller's own type only leaves labels out of a sum if the type gives `to_integer`.
 - An array of more than 2^48 entries is refused, since a list can't hold it. Memory runs out well before
   that, so a poor `order:` can fail where a good one gives the answer.
 - A plan lists only products. Each operand is first summed over the axes that only it has, and may then
   be copied with its labels matched.
+- A plan's sizes and order go by the labels that the product really sums. Those depend on whether the
+  fill is zero and the values are finite, so `plan` only takes arrays of numbers.
 - A plan lists its steps even if an axis with no labels leaves nothing to multiply. So it's refused if
   one of them would be too large, although the product itself isn't.

@@ -50,9 +50,14 @@ on several arrays takes a policy, as its `unmatched` argument.
 | `:drop` | The result has only the labels that all of those arrays have. |
 | `:fill(value)` | The result has every label, and the value stands in for each entry that an array lacks. `combine` takes a pair, with a value for each side. |
 
-In a product, each array is filled out in memory along the axes that it shares, so a small one can
-become large. If the unmatched labels are on a summed axis, `:drop` avoids that, and gives the same
-integers as `:fill(0)`.
+In a product with a fill of zero, a label that some array lacks on a summed axis adds nothing, so no
+array is filled out for it. It's left out as under `:drop`, which copies each array that has it. That
+goes for integers, and for floats if every value is finite. An infinity or a NaN that meets the fill
+gives NaN.
+
+Otherwise each array is filled out in memory along the axes that it shares: on a kept axis, under any
+other fill, or if any value isn't finite. A small array can then become large, though the plan doesn't
+show it. 20,000 receipts for 10 products, times 20,000 prices, take 3 GB under `:fill(1)`.
 
 ## Numbers
 Every built-in integer and float type works, and so does `big.Integer`. For a type with a range, such as
@@ -120,6 +125,8 @@ passes them, such as those behind `add`, and are tested with others. An *exact* 
   would have more than 2^48 entries. That `sum_product` often manages even then is only tested.
 - So with integers, every order of multiplication gives exactly the same result. If one order has an
   answer, no other can have a different one, or be refused except as `:too_large`.
+- Under a fill of zero, the labels that are left out of an integer product change no total, and every
+  array has all the summed labels that remain.
 - `plan` and `sum_product` agree on which input is invalid. A plan uses each array and each partial
   product exactly once, in your order if you gave one.
 
@@ -133,6 +140,8 @@ in the entry-by-entry calls.
   need nothing larger than one of them, even with further axes that they all have.
 - Time and memory. test/many_arrays.stet multiplies 50,000 small arrays within limits on both.
   test/large_arrays.sh times overflows against Ints that fit, and a test compares the memory of sums.
+  Products of each type with a fill of zero are run within a limit on memory.
+- That floats under a fill of zero give the totals that they would if the zeros were written out.
 - That `sum_product` really multiplies in the order that you gave, or else in its plan's. A number type
   that records its multiplications shows that. The axes and sizes in a plan are only tested too.
 - The arithmetic, sums and products of floats: their values, that they're never refused for their size,

@@ -156,6 +156,7 @@ pub spec fn are_same_axes(a: [Axis], b: [Axis]) -> Bool {
 pub proof fn Axis.size_within(self, other: Axis) {
   require @is_within(other)
   claim @size() <= other.size()
+  claim if @size() == other.size() { other.is_within(self) }
 
   pigeonhole(@labels(), label => label, other.labels())
 }
@@ -166,5 +167,20 @@ pub proof fn Axis.labels_reordered(self, other: Axis) {
 
   prove every label: Text {
     @labels().count_of(label) == if @has(label) { 1 } else { 0 }
+  }
+}
+
+pub proof fn Axis.labels_among(self, other: Axis) {
+  require @is_within(other)
+
+  spec shared = other.labels().filter(label => @has(label))
+  claim is_permutation(@labels(), shared)
+
+  prove every label: Text {
+    @labels().count_of(label) == if @has(label) { 1 } else { 0 }
+  }
+
+  prove every label: Text {
+    shared.count_of(label) == if @has(label) { 1 } else { 0 }
   }
 }

@@ -1,5 +1,5 @@
 // Decides which axes and labels a result has.
-import ./axis { Axis, are_places, has_distinct_names, names_within }
+import ./axis { Axis, are_places, has_distinct_names, names_axis, names_within, places_of }
 import ./problem { Problem }
 
 // What to do about a label that one array has on an axis, and another lacks on the axis of that
@@ -62,6 +62,37 @@ fn join_labels<T: Copy + Owned>(first: Axis, second: Axis, unmatched: Unmatched<
     :drop => first.intersection(second)
     :fill(_) => first.union(second)
   }
+}
+
+// Takes some axes that were joined under `:fill` back to the labels that `:drop` would leave.
+pub fn common_labels(joined: [Axis], axes: [Axis]) -> List<Axis> {
+  proved require has_distinct_names(joined)
+  proved require every one in joined {
+    names_axis(axes, one.name) and has_joined_labels(one, axes, true)
+  }
+
+  claim result.size == joined.size and every at, one in result {
+    one.is_within(joined[at]) and has_joined_labels(one, axes, false)
+  }
+
+  places = places_of(joined)
+  var common = copy joined
+  for done, axis in axes {
+    invariant common.size == joined.size and every at, one in common {
+      one.name == joined[at].name and every label: Text {
+        one.has(label)
+          == (joined[at].has(label) and every other in axes[..done] {
+            if other.name == one.name { other.has(label) }
+          })
+      }
+    }
+
+    at = places.get(axis.name) else continue
+    proof axis.size_within(joined[at])
+    if axis.size() < joined[at].size() { common[at] = common[at].intersection(axis) }
+  }
+
+  common
 }
 
 pub spec fn same_labels(a: Axis, b: Axis) -> Bool {

@@ -8,7 +8,8 @@ import big { Integer }
 import hint
 import unicode { Align }
 import ./axis {
-  are_distinct, are_places, are_same_axes, has_distinct_names, names_axis, names_within, places_of,
+  are_distinct, are_places, are_same_axes, has_distinct_names, labels_within, names_axis,
+  names_within, places_of,
 }
 import ./layout { Lookup, check_distinct, entry_count, find_axis, max_entries, names_of, tabulate }
 import ./matching { join_axes }

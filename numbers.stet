@@ -5,7 +5,7 @@ import big { Integer }
 //
 // An integer type of limited range also gives `to_integer` and `from_integer`. They let a sum that
 // overflows on the way be worked out again without limits, so that it's refused only if its answer
-// doesn't fit.
+// doesn't fit. They also show a product that its fill is zero.
 pub trait Amount: Copy + Owned {
   zero() -> Self uses nothing
     claim if Self.range().is_exact() { result.whole() == 0 }
@@ -51,6 +51,20 @@ pub trait Amount: Copy + Owned {
   }
 
   internal from_wide_float(_wide: F64) -> Self? uses nothing { none }
+
+  // Whether this is a zero, whose product with any finite value adds nothing to a sum. That isn't
+  // known of a caller's own type, unless it's an integer.
+  internal is_known_zero(self) -> Bool uses nothing {
+    claim if Self.range().is_exact() { result == (@whole() == 0) }
+
+    @to_integer() is some(integer) and integer.is_zero()
+  }
+
+  internal is_infinite_or_nan(self) -> Bool uses nothing {
+    claim if Self.range().is_exact() { not result }
+
+    false
+  }
 
   // These two are only for claims. They say which whole numbers the type holds, and which of them a
   // value is. The claims ask nothing of a type that leaves them out.
@@ -141,6 +155,8 @@ pub F64 is Amount, Factor, Divisible {
   fn minus(self, other: F64) -> F64? { self - other }
   fn times(self, other: F64) -> F64? { self * other }
   fn divided_by(self, other: F64) -> F64? { self / other }
+  fn is_known_zero(self) -> Bool { self == 0.0 }
+  fn is_infinite_or_nan(self) -> Bool { not @is_finite() }
 }
 
 pub F32 is Amount, Factor, Divisible {
@@ -149,6 +165,8 @@ pub F32 is Amount, Factor, Divisible {
   fn minus(self, other: F32) -> F32? { self - other }
   fn times(self, other: F32) -> F32? { self * other }
   fn divided_by(self, other: F32) -> F32? { self / other }
+  fn is_known_zero(self) -> Bool { self == 0.0 }
+  fn is_infinite_or_nan(self) -> Bool { not @is_finite() }
   fn to_wide_float(self) -> F64? { F64(self) }
   fn from_wide_float(wide: F64) -> F32? { F32(wide) }
 }

@@ -36,14 +36,6 @@ pub fn sum_product<T: Factor>(
   }
 
   schedule = Schedule(arrays, over, unmatched, order)
-  spec axes = matched_axes(arrays, unmatched) catch _ { [] }
-  proof positions.same_axes_same_count(schedule.matched(), axes)
-  prove every point: Point {
-    total_at(tables, schedule.summed, point) == total_at(tables, named_in(over, axes), point)
-  } by {
-    totals.total_in_any_order(tables, schedule.summed, named_in(over, axes), point)
-  }
-
   schedule.answer(arrays, unmatched.filler())
 }
 
@@ -55,7 +47,7 @@ pub data Step { left: Int, right: Int, axes: List<Text>, size: Size }
 pub data Plan { steps: List<Step> }
 
 // Says what `sum_product` would do with the same arguments, without multiplying anything.
-pub fn plan<T: Copy + Owned>(
+pub fn plan<T: Amount>(
   arrays: [NamedArray<T>],
   over: [Text],
   unmatched: Unmatched<T> = :refuse,
@@ -76,16 +68,14 @@ pub fn plan<T: Copy + Owned>(
   claim if succeeds and order is some(pairs) { result.order() == pairs }
 
   schedule = Schedule(arrays, over, unmatched, order)
-  proof positions.same_axes_same_count(schedule.matched(), matched_axes(arrays, unmatched) catch _ {
-    []
-  })
+  spec matched = matched_axes(arrays, unmatched) catch _ { [] }
 
   var steps = List<Step>()
   for at, (left, right) in schedule.network.order {
     invariant steps.map(step => (step.left, step.right)) == schedule.network.order[..at]
 
     axes = schedule.axes_of(arrays.size + at)
-    proof if count_of(schedule.matched()) > 0 { merging.selection_fits(axes, schedule.matched()) }
+    proof if count_of(matched) > 0 { positions.count_within(axes, matched) }
     steps.push(Step { left, right, axes: names_of(axes), size: entry_count(axes) })
   }
 

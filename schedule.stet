@@ -6,12 +6,13 @@ part of named_axes
 type Schedule { kept: List<Axis>, summed: List<Axis>, places: Map<Text, Size>, network: Network }
   claim has_distinct_names(@kept + @summed) and are_places(@places, @kept + @summed)
 
-fn Schedule.new<T: Copy + Owned>(
+fn Schedule.new<T: Amount>(
   arrays: [NamedArray<T>],
   over: [Text],
   unmatched: Unmatched<T>,
   order: [(Int, Int)]?,
 ) -> Schedule fails Problem {
+  spec tables = tables_of(arrays, unmatched.filler())
   claim if succeeds {
     are_product_axes(result.kept, all_axes(arrays), over, unmatched)
   }
@@ -23,8 +24,15 @@ fn Schedule.new<T: Copy + Owned>(
   claim if succeeds {
     matched_axes(arrays, unmatched) returns axes
       and identical(result.kept, others_than(over, axes))
-      and are_same_axes(result.summed, named_in(over, axes))
-      and are_same_axes(result.matched(), axes)
+      and labels_within(result.matched(), axes)
+      and count_of(result.matched()) <= count_of(axes)
+  }
+
+  // Whichever labels are left out of the sums, the totals are those over all the matched ones.
+  claim if succeeds and T.range().is_exact() {
+    matched_axes(arrays, unmatched) returns axes and every point: Point {
+      total_at(tables, result.summed, point) == total_at(tables, named_in(over, axes), point)
+    }
   }
 
   claim if succeeds { result.is_for(arrays.map(array => array.axes)) }
@@ -35,15 +43,56 @@ fn Schedule.new<T: Copy + Owned>(
   if arrays.is_empty() { fail :no_arrays }
 
   axes = matched_axes(arrays, unmatched)
-  (kept, summed) = split_axes(axes, over)
+  (kept, named) = split_axes(axes, over)
+  summed = without_zero_terms(named, arrays, unmatched.filler())
   operands = arrays.map(array => array.axes)
-  proof matched_axes_fit(operands, axes, kept + summed, unmatched is :fill(_))
+  proof {
+    fewer_labels_fit(kept, named, summed, axes)
+    matched_axes_fit(operands, axes, kept + summed, unmatched is :fill(_))
+  }
+
+  prove every point: Point {
+    if T.range().is_exact() {
+      total_at(tables, summed, point) == total_at(tables, named_in(over, axes), point)
+    }
+  } by {
+    totals.total_without_zeros(tables, summed, named, point)
+    totals.total_in_any_order(tables, named, named_in(over, axes), point)
+  }
+
   var network = Network(operands, kept, summed)
   if order is some(pairs) { network.follow(pairs) } else { planner.multiply_all(edit network) }
 
   // The planner only proposes an order. The network and this check see to it that it's a valid one.
   if network.available_count() != 1 { panic("an order leaves just one term") }
   Schedule { kept, summed, places: places_of(kept + summed), network }
+}
+
+// Under a fill of zero, a label that some array lacks adds nothing to a sum, so it's left out and
+// no array is filled out for it. But zero times an infinity or a NaN is NaN, so if there's such a
+// value, every label stays.
+fn without_zero_terms<T: Amount>(summed: [Axis], arrays: [NamedArray<T>], fill: T?) -> List<Axis> {
+  spec tables = tables_of(arrays, fill)
+  proved require has_distinct_names(summed)
+  proved require every one in summed {
+    names_axis(all_axes(arrays), one.name)
+      and matching.has_joined_labels(one, all_axes(arrays), fill is not none)
+  }
+
+  claim result.size == summed.size and every at, one in result { one.is_within(summed[at]) }
+  claim if T.range().is_exact() { totals.only_lacks_zeros(result, summed, tables) }
+
+  // No array of integers has to be filled out with zeros along the axes that are returned.
+  claim if T.range().is_exact() and fill is some(value) and value.whole() == 0 {
+    every array in arrays { array.covers(result, none) }
+  }
+
+  if fill is not some(value) or not value.is_known_zero() { return summed }
+
+  common = matching.common_labels(summed, arrays.map(array => array.axes).flatten())
+  if common.map(axis => axis.size()) == summed.map(axis => axis.size()) { return common }
+  if arrays.any(array => array.values().any(one => one.is_infinite_or_nan())) { return summed }
+  common
 }
 
 // Runs the product, and if it overflows an i128 on the way, runs it again on unlimited integers.

@@ -225,6 +225,79 @@ pub proof fn total_of_fills(table: Table, summed: [Axis], point: Point, terms: [
   total_of_terms([table], summed, point, terms)
 }
 
+// Whether some table lacks a label, and has zeros in its place.
+pub spec fn is_zero_under(tables: [Table], name: Str, label: Str) -> Bool {
+  any table in tables {
+    table.fill == 0 and any axis in table.axes { axis.name == name and not axis.has(label) }
+  }
+}
+
+// Whether `fewer` is the summed axes, with no label left out unless its terms are all zero.
+pub spec fn only_lacks_zeros(fewer: [Axis], summed: [Axis], tables: [Table]) -> Bool {
+  fewer.size == summed.size and every at, axis in summed {
+    fewer[at].is_within(axis) and every label in axis.labels() {
+      fewer[at].has(label) or is_zero_under(tables, axis.name, label)
+    }
+  }
+}
+
+proof fn total_of_zeros(tables: [Table], summed: [Axis], point: Point, name: Text, label: Text) {
+  require is_zero_under(tables, name, label), point.get(name) == label, not names_axis(summed, name)
+  decreases summed.size
+  claim total_at(tables, summed, point) == 0
+
+  if summed.first() is some(first) {
+    prove every other in first.labels() {
+      total_at(tables, summed[1..], point.with_entry(first.name, other)) == 0
+    } by {
+      total_of_zeros(tables, summed[1..], point.with_entry(first.name, other), name, label)
+    }
+  } else {
+    product_of_zero(tables, point)
+  }
+}
+
+proof fn product_of_zero(tables: [Table], point: Point) {
+  require any table in tables { table.at(point) == 0 }
+  claim product_at(tables, point) == 0
+
+  if tables[tables.size - 1].at(point) != 0 { product_of_zero(tables[..tables.size - 1], point) }
+}
+
+// A total is the same without the labels whose terms are all zero.
+pub proof fn total_without_zeros(tables: [Table], fewer: [Axis], summed: [Axis], point: Point) {
+  require has_distinct_names(summed), only_lacks_zeros(fewer, summed, tables)
+  decreases summed.size
+  claim total_at(tables, fewer, point) == total_at(tables, summed, point)
+
+  if summed.first() is some(first) {
+    prove every label in fewer[0].labels() {
+      total_at(tables, fewer[1..], point.with_entry(first.name, label))
+        == total_at(tables, summed[1..], point.with_entry(first.name, label))
+    } by {
+      total_without_zeros(tables, fewer[1..], summed[1..], point.with_entry(first.name, label))
+    }
+
+    prove every label in first.labels() {
+      if not fewer[0].has(label) {
+        total_at(tables, summed[1..], point.with_entry(first.name, label)) == 0
+      }
+    } by {
+      total_of_zeros(tables, summed[1..], point.with_entry(first.name, label), first.name, label)
+    }
+
+    spec shared = first.labels().filter(label => fewer[0].has(label))
+    fewer[0].labels_among(first)
+    permutation_sum(
+      fewer[0].labels(),
+      shared,
+      label => total_at(tables, summed[1..], point.with_entry(first.name, label)),
+    )
+    prove shared.sum(label => total_at(tables, summed[1..], point.with_entry(first.name, label)))
+      == total_at(tables, summed, point)
+  }
+}
+
 // Filling in the summed axes doesn't move a point along any others.
 pub proof fn stays_in_place(filled: Point, point: Point, summed: [Axis], others: [Axis]) {
   require extends(filled, point, summed), is_inside(others, point)

@@ -250,6 +250,26 @@ proof fn Schedule.finish(self, terms: [Table], originals: [Table]) {
   prove every axis in terms[terms.size - 1].axes { names_axis(@kept, axis.name) }
 }
 
+// Leaving labels off the summed axes keeps every name, and makes no more entries.
+proof fn fewer_labels_fit(kept: [Axis], summed: [Axis], fewer: [Axis], joined: [Axis]) {
+  require are_same_axes(kept + summed, joined)
+  require fewer.size == summed.size, every at, one in fewer { one.is_within(summed[at]) }
+  claim has_distinct_names(kept + fewer)
+  claim labels_within(kept + fewer, joined) and names_within(joined, kept + fewer)
+  claim count_of(kept + fewer) <= count_of(joined)
+
+  prove every at, one in kept + fewer { one.is_within((kept + summed)[at]) }
+  prove every at, one in kept + summed { (kept + fewer)[at].is_within(one) }
+  prove labels_within(kept + fewer, joined) and names_within(joined, kept + fewer)
+
+  positions.same_axes_same_count(kept + summed, joined)
+  prove every at, one in kept + summed { (kept + fewer)[at].size() <= one.size() } by {
+    (kept + fewer)[at].size_within(one)
+  }
+
+  if count_of(joined) > 0 { positions.count_within(kept + fewer, joined) }
+}
+
 // The matched axes have every array's names, and unless labels are filled, none that it lacks.
 proof fn matched_axes_fit(
   operands: [List<Axis>],
@@ -259,7 +279,8 @@ proof fn matched_axes_fit(
 ) {
   spec all = operands.flat_map(axes => axes)
 
-  require matching.is_join(joined, all, is_filled), are_same_axes(matched, joined)
+  require matching.is_join(joined, all, is_filled)
+  require labels_within(matched, joined), names_within(joined, matched)
 
   claim every axes in operands { names_within(axes, matched) }
   claim every one in matched {

@@ -1,5 +1,5 @@
 import big { Integer }
-import named_axes { Amount, Factor, NamedArray, Unmatched, sum_product }
+import named_axes { Amount, Factor, NamedArray, Unmatched, plan, sum_product }
 import random
 import tasks
 import ./model {
@@ -225,6 +225,17 @@ test "an integer type of the caller's own is only refused if its answer doesn't 
   expect sum_product([digits, signs, signs], over: ["x"]).at([]).number == -1
   expect sum_product([digits, signs, digits, signs, signs], over: ["x"]) fails :overflow
   expect sum_product([digits, signs], over: ["x"]) fails :overflow
+}
+
+test "a caller's own zero only leaves labels out of a sum if it's an integer" {
+  (few, many) = (vector("x", ["a"], [1]), vector("x", ["a", "b", "c"], [2, 1, 3]))
+  digits = [few, many, many].map(array => array.map(number => Digit { number }))
+  expect plan(digits, ["x"], :fill(Digit.zero())).largest_intermediate() == 1
+  expect sum_product(digits, ["x"], :fill(Digit.zero())).at([]).number == 4
+
+  legs = [few, many, many].map(array => array.map(km => Distance { km: F64(km) }))
+  expect plan(legs, ["x"], :fill(Distance.zero())).largest_intermediate() == 3
+  expect sum_product(legs, ["x"], :fill(Distance { km: 0.0 })).at([]).km == 2.0
 }
 
 test "an array is summed over its own axes before its missing labels are filled in" {
