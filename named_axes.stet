@@ -5,7 +5,6 @@ pub module
 part arithmetic, printing, products, schedule, sums, terms, proofs/schedule
 
 import big { Integer }
-import hint
 import unicode { Align }
 import ./axis {
   are_distinct, are_places, are_same_axes, has_distinct_names, labels_within, names_axis,

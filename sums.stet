@@ -203,14 +203,16 @@ fn total<T: Amount>(terms: [T]) -> T? {
     return T.from_wide_float(wide)
   }
 
-  var sum = T.zero()
-  for term in terms {
-    sum = sum.plus(term) else {
-      hint.cold_path()  // Short rows are otherwise up to half as slow again.
-      return total_as<T, T>(terms)
-    }
-  }
+  running_total(terms) catch _ { return total_as<T, T>(terms) }
+}
 
+// Fails at the first partial sum that doesn't fit. If it returned none, the compiler wouldn't take
+// that to be rare, and short rows would take a quarter longer.
+fn running_total<T: Amount>(terms: [T]) -> T fails Problem {
+  claim if succeeds and T.range().is_exact() { result.whole() == terms.sum(term => term.whole()) }
+
+  var sum = T.zero()
+  for term in terms { sum = sum.plus(term) else fail :overflow }
   sum
 }
 
