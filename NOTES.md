@@ -1,31 +1,19 @@
 # Notes
 
 ## Open questions about the spec
-- **What does "exactly the same result" mean when an integer overflows?** One order of
-  multiplication can overflow where another doesn't. We take the result to be the true answer: it's
-  returned if it fits the number type, and refused if it doesn't, whatever happened on the way.
-- **Does "reordering never changes a value" cover floats?** We take it that it does, to the last
-  bit. Only a different order of multiplication, or of the arrays in a product, may round differently.
-- **Whose labels count in a product of three or more arrays?** All of them, at once. Matching them
-  pair by pair would let a filled value depend on the order of multiplication.
-- **Is a Decimal among "any number type"?** It can be added and summed, and multiplied by a count
-  through `combine`. It can't be given to `multiply`, `divide` or `sum_product`, since they'd have to
-  round, and the result would then depend on the order.
-- **Should a smaller intermediate array win at any cost in time?** It does, as the spec asks. For
-  matrices of 300 by 1, 1 by 300 and 300 by 90,001, saving one entry takes 8 s in place of 0.2 s. The
-  alternative is to allow any intermediate that's no larger than an operand or the result.
-- **Should `plan` succeed whenever `sum_product` does?** See the last rule below. It would have to list
-  no steps for a product that has nothing to multiply.
+None.
 
 ## Rules that must always hold
 1. Values meet only under the same axis names and labels, and a value is spread along each axis that
    its array doesn't have.
 2. Reordering an array's axes or labels never changes the value that I find under any label, in it or
-   in anything worked out from it.
+   in anything worked out from it. That covers floats, to the last bit.
 3. A label that one array has and another lacks is refused, unless I chose to drop or fill it.
 4. With integers, every order of multiplication gives exactly the same result.
-5. An integer result is never wrapped or clamped to fit. It's the true answer, or it's refused.
-6. A product of up to ten arrays doesn't build a large array on the way if another order avoids it.
+5. An integer result is never wrapped or clamped to fit. It's the true answer if that fits the number
+   type, and is refused if it doesn't, whatever happened on the way.
+6. A product of up to ten arrays doesn't build a large array on the way if another order avoids it. The
+   smallest intermediate wins even when that's slower.
 7. The time that a product of many small arrays takes grows with their number, and not with its square.
 8. An F32 total of `sum_over`, or of a product of up to ten arrays, is off by at most one part in
    100,000 of the sum of its terms' absolute values, however many they are. That takes finite values,
@@ -43,6 +31,9 @@
 - `==` on arrays also compares the order of their axes and labels.
 - An axis may have no labels, as when `:drop` leaves none. A sum over it is zero.
 - Under `:fill`, an entry that neither array has is worked out from the fill on both sides.
+- The labels of all the arrays in a product are matched at once, and not pair by pair.
+- Only another order of multiplication, or of the arrays in a product, may round a float differently.
+- A Decimal can't be given to `multiply`, `divide` or `sum_product`, since they'd have to round.
 - Summing over an axis that no array has, or naming one twice, is refused. So is a product of no arrays.
 - An integer divided by zero is refused. Floats follow IEEE 754, and give an infinity or a NaN.
 - If an F32 sum leaves its range on the way and comes back, it may be either infinite or finite.
@@ -56,4 +47,4 @@
 - A plan's sizes and order go by the labels that the product really sums. Those depend on whether the
   fill is zero and the values are finite, so `plan` only takes arrays of numbers.
 - A plan lists its steps even if an axis with no labels leaves nothing to multiply. So it's refused if
-  one of them would be too large, although the product itself isn't.
+  one of them would be too large, although `sum_product` gives zeros.

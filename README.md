@@ -82,8 +82,12 @@ of your own, give it the traits `Amount`, `Factor` or `Divisible`, which numbers
 `sum_product` multiplies two arrays at a time. For up to ten arrays, it finds the order whose largest
 intermediate product is smallest, and among those, the one with the fewest multiplications. With more,
 it first takes small products greedily until ten are left, which may miss the best order by far where
-the arrays are linked in many loops, as in a grid. To choose your own, pass `order:`. Integers give the
-same result in every order. Floats may round differently, or become infinite or NaN in only some.
+the arrays are linked in many loops, as in a grid.
+
+The smallest intermediate wins even when it's slower. For matrices of 300 by 1, 1 by 300 and 300 by
+90,001, saving one entry takes 8 s in place of 0.2 s. To choose your own order, pass `order:`. Integers
+give the same result in every order. Floats may round differently, or become infinite or NaN in only
+some.
 
 Arrays are dense and held in memory. bench/main.stet times large ones: on one core, adding two arrays
 of 10 million Ints took about 0.1 s, and multiplying 1000 by 1000 matrices of F64 about 0.3 s.
