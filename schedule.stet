@@ -35,6 +35,11 @@ fn Schedule.new<T: Amount>(
     }
   }
 
+  // No array of integers has to be filled out with zeros along a summed axis.
+  claim if succeeds and T.range().is_exact() and unmatched is :fill(value) and value.whole() == 0 {
+    every array in arrays { array.covers(result.summed, none) }
+  }
+
   claim if succeeds { result.is_for(arrays.map(array => array.axes)) }
   claim if succeeds {
     every array in arrays { result.can_use(array, unmatched.filler()) }
@@ -81,8 +86,6 @@ fn without_zero_terms<T: Amount>(summed: [Axis], arrays: [NamedArray<T>], fill: 
 
   claim result.size == summed.size and every at, one in result { one.is_within(summed[at]) }
   claim if T.range().is_exact() { totals.only_lacks_zeros(result, summed, tables) }
-
-  // No array of integers has to be filled out with zeros along the axes that are returned.
   claim if T.range().is_exact() and fill is some(value) and value.whole() == 0 {
     every array in arrays { array.covers(result, none) }
   }
