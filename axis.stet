@@ -156,7 +156,13 @@ pub spec fn are_same_axes(a: [Axis], b: [Axis]) -> Bool {
 pub proof fn Axis.size_within(self, other: Axis) {
   require @is_within(other)
   claim @size() <= other.size()
-  claim if @size() == other.size() { other.is_within(self) }
+
+  pigeonhole(@labels(), label => label, other.labels())
+}
+
+pub proof fn Axis.same_size_same_labels(self, other: Axis) {
+  require @is_within(other), @size() >= other.size()
+  claim other.is_within(self)
 
   pigeonhole(@labels(), label => label, other.labels())
 }

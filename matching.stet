@@ -88,7 +88,7 @@ pub fn common_labels(joined: [Axis], axes: [Axis]) -> List<Axis> {
     }
 
     at = places.get(axis.name) else continue
-    proof axis.size_within(joined[at])
+    proof if axis.size() >= joined[at].size() { axis.same_size_same_labels(joined[at]) }
     if axis.size() < joined[at].size() { common[at] = common[at].intersection(axis) }
   }
 
