@@ -183,10 +183,6 @@ pub proof fn Axis.labels_among(self, other: Axis) {
   claim is_permutation(@labels(), shared)
 
   prove every label: Text {
-    @labels().count_of(label) == if @has(label) { 1 } else { 0 }
-  }
-
-  prove every label: Text {
     shared.count_of(label) == if @has(label) { 1 } else { 0 }
   }
 }

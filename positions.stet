@@ -178,7 +178,7 @@ pub proof fn same_axes_same_count(a: [Axis], b: [Axis]) {
   } by {
     if a.first_where(other => one.is_within(other)) is some(other) {
       one.size_within(other)
-      other.size_within(one)
+      other.size_within(one)  // Each is within the other, so they have the same size.
     }
   }
 }

@@ -150,7 +150,6 @@ fn Schedule.run<T: Factor>(self, arrays: [NamedArray<T>], fill: T?) -> Term<T> f
 
   prove identical(originals.map(table => table.axes), arrays.map(array => array.axes))
   proof totals.apart(@kept, @summed)
-  proof positions.count_of_both(@kept, @summed)
   count = entry_count(@kept)
   if count == 0 or @summed.any(axis => axis.size() == 0) {
     zeros = NamedArray(@kept, List.filled(count, T.zero()))
@@ -173,22 +172,13 @@ fn Schedule.run<T: Factor>(self, arrays: [NamedArray<T>], fill: T?) -> Term<T> f
     product = @product_term(terms.size, left_term, right_term, fill)
     spec merged = product.table(fill)
     terms.push(product)
-    proof if T.range().is_exact() {
-      prove identical(before[left], left_term.table(fill))
-        and identical(before[right], right_term.table(fill))
-      @take_step(step, before, merged, originals)
-      prove identical(
-        tables_left(terms, fill),
-        before.with_item_at(left, merging.one()).with_item_at(right, merging.one()) + [merged],
-      )
-    }
+    proof if T.range().is_exact() { @take_step(step, before, merged, originals) }
   }
 
   spec finished = tables_left(terms, fill)
   last = terms[terms.size - 1].take() else panic("the order leaves the last term")
   answer = last.rearranged(@kept, fill)
   proof if T.range().is_exact() {
-    prove identical(finished[finished.size - 1], last.table(fill))
     @finish(finished, originals)
     merging.last_has_totals(finished, answer.table(none), originals, @summed)
   }

@@ -293,8 +293,6 @@ pub proof fn total_without_zeros(tables: [Table], fewer: [Axis], summed: [Axis],
       shared,
       label => total_at(tables, summed[1..], point.with_entry(first.name, label)),
     )
-    prove shared.sum(label => total_at(tables, summed[1..], point.with_entry(first.name, label)))
-      == total_at(tables, summed, point)
   }
 }
 

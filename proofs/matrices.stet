@@ -18,8 +18,6 @@ proof fn next_term(
         right,
         (matrix * sizes.depth + k) * sizes.columns + column,
       )
-
-  row_and_column(matrix, row - matrix * sizes.rows, sizes.rows)
 }
 
 // The terms of one entry of one matrix of the product.
@@ -53,7 +51,5 @@ pub proof fn sum_of_terms(
 
   prove every k in 0..sizes.depth {
     partial_sum(left, right, sizes, at, k + 1) == partial_sum(left, right, sizes, at, k) + terms[k]
-  } by {
-    next_term(left, right, sizes, matrix, matrix * sizes.rows + row, column, k)
   }
 }

@@ -98,7 +98,6 @@ proof fn matrix_product_has_totals(
       (position_of(batch, point), position_of(rows, point), position_of(columns, point))
     spec terms = matrices.terms_of(left.values, right.values, sizes, matrix, row, column)
     matrices.sum_of_terms(left.values, right.values, sizes, matrix, row, column)
-    prove product.at(point) == terms.sum()
     prove every filled: Point {
       if totals.extends(filled, point, depth) {
         terms[position_of(depth, filled)] == totals.product_at(group, filled)
@@ -111,8 +110,6 @@ proof fn matrix_product_has_totals(
       place_in_matrices(batch, depth, columns, filled)
       spec k = position_of(depth, filled)
       prove group[0].at(filled) == left.at(filled) and group[1].at(filled) == right.at(filled)
-      prove position_of(left.axes, filled) == (matrix * sizes.rows + row) * sizes.depth + k
-      prove position_of(right.axes, filled) == (matrix * sizes.depth + k) * sizes.columns + column
       prove group[0].at(filled)
         == matrices.number_at(left.values, (matrix * sizes.rows + row) * sizes.depth + k)
       prove group[1].at(filled)
@@ -257,10 +254,6 @@ proof fn fewer_labels_fit(kept: [Axis], summed: [Axis], fewer: [Axis], joined: [
   claim has_distinct_names(kept + fewer)
   claim labels_within(kept + fewer, joined) and names_within(joined, kept + fewer)
   claim count_of(kept + fewer) <= count_of(joined)
-
-  prove every at, one in kept + fewer { one.is_within((kept + summed)[at]) }
-  prove every at, one in kept + summed { (kept + fewer)[at].is_within(one) }
-  prove labels_within(kept + fewer, joined) and names_within(joined, kept + fewer)
 
   positions.same_axes_same_count(kept + summed, joined)
   prove every at, one in kept + summed { (kept + fewer)[at].size() <= one.size() } by {
