@@ -1,13 +1,17 @@
 # Notes
 
 ## Open questions about the spec
-None.
+- Are two rows with the same labels refused if both are to be dropped, for a label that its axis lacks?
+  For now they're just dropped, since nothing of them is merged.
+- Is a label with two different groups refused if the axis lacks it, and such pairs are to be dropped?
+  The ticket says both "always refused" and "as if I hadn't given it". For now it's refused.
 
 ## Rules that must always hold
 1. Values meet only under the same axis names and labels, and a value is spread along each axis that
    its array doesn't have.
 2. Reordering an array's axes or labels never changes the value that I find under any label, in it or
-   in anything worked out from it. That covers floats, to the last bit.
+   in anything worked out from it. Nor does reordering rows, or a roll-up's pairs. That covers floats,
+   to the last bit. Only a number type of my own may add repeated rows in the order given.
 3. A label that one array has and another lacks is refused, unless I chose to drop or fill it.
 4. With integers, every order of multiplication gives exactly the same result.
 5. An integer result is never wrapped or clamped to fit. It's the true answer if that fits the number
@@ -15,15 +19,25 @@ None.
 6. A product of up to ten arrays doesn't build a large array on the way if another order avoids it. The
    smallest intermediate wins even when that's slower.
 7. The time that a product of many small arrays takes grows with their number, and not with its square.
-8. An F32 total of `sum_over`, or of a product of up to ten arrays, is off by at most one part in
-   100,000 of the sum of its terms' absolute values, however many they are. That takes finite values,
-   and partial results that stay in the range of normal F32s.
+8. An F32 total of `sum_over`, of rows, of a roll-up or of a product of up to ten arrays is off by at
+   most one part in 100,000 of the sum of its terms' absolute values, however many they are. That takes
+   finite values, and partial results that stay in the range of normal F32s.
 9. For a Decimal or an integer type of up to 64 bits, a call that overflows on the way takes at most ten
    times as long as the same on Ints that fit, so long as its partial results fit in an i128. Such a
    `sum_over` needs at most twice the memory of one that fits.
 10. Under a fill of zero, no array of a product is filled out for a label that some array lacks on a
     summed axis. That goes for integers, and for floats if all the values are finite. An infinity or a
     NaN that meets the fill still gives NaN.
+11. When I add up rows or roll up an axis, nothing is lost or counted twice. With integers or money,
+    each value is the true total of just the rows or labels that belong to it, with any fill I chose, or
+    is refused because that doesn't fit. An infinity or a NaN reaches only its own total.
+12. No row, label or pair is dropped, filled or merged unless I chose that, and each of those choices is
+    separate. The fill is never added to an entry that has rows.
+13. A row with the wrong number of labels, a label that's picked twice and a label with two different
+    groups are refused, whatever I chose.
+14. An array that's built from another's rows and axes is equal to it.
+15. Building from rows, picking and rolling up take time and memory roughly by the rows, pairs and
+    entries, and never by labels times groups.
 
 ## Other rules
 - Names and labels are text, and are compared exactly, so "Tea" isn't "tea".
@@ -48,3 +62,7 @@ None.
   fill is zero and the values are finite, so `plan` only takes arrays of numbers.
 - A plan lists its steps even if an axis with no labels leaves nothing to multiply. So it's refused if
   one of them would be too large, although `sum_product` gives zeros.
+- A refusal counts rows from 0. A malformed row is named before any other fault in the rows.
+- A pair that's dropped has no say in which groups there are, or in their order.
+- In a roll-up, a group's fills are added together before its stored values. So a float may round
+  differently than if the fills had been written out.
