@@ -1,0 +1,99 @@
+import named_axes { Axis, Factor, NamedArray, Unmatched, sum_product }
+import random
+import ./model { model_of, random_array, shuffled, small_int, value_under, with_int_fill }
+import ./samples { Usd, by_product, numbered, takings, vector }
+
+test "picking one label leaves its axis out" {
+  york = takings().pick("store", "york")
+  expect york == vector<Usd>("product", ["tea", "rum"], [4.00, 0.00])
+  expect york.pick("product", "tea") == NamedArray<Usd>.scalar(4.00)
+  expect takings().pick("product", "rum").values() == [3.00, 9.00, 0.00]
+}
+
+test "an unknown axis or label can't be picked" {
+  expect takings().pick("store", "hull") fails :unknown_label("store", "hull")
+  expect takings().pick("town", "york") fails :unknown_axis("town")
+  expect takings().pick_labels("town", [], :drop) fails :unknown_axis("town")
+}
+
+test "a listed label that the axis lacks is refused, dropped or filled" {
+  stores: List<Text> = ["york", "hull", "leeds"]
+  expect takings().pick_labels("store", stores) fails :unknown_label("store", "hull")
+  expect takings().pick_labels("store", stores, :drop)
+    == by_product("store", ["york", "leeds"], [4.00, 0.00, 3.75, 3.00])
+  expect takings().pick_labels("store", stores, :fill(7.00))
+    == by_product("store", stores, [4.00, 0.00, 7.00, 7.00, 3.75, 3.00])
+}
+
+test "a label that's listed twice is refused under every policy" {
+  (store, unmatched) = (each("york", "hull"), each<Unmatched<Usd>>(:refuse, :drop, :fill(7.00)))
+  expect takings().pick_labels("store", [store, store], unmatched) fails problem
+    and problem == :duplicate_label("store", store)
+}
+
+test "the list may be empty, and the values needn't be numbers" {
+  expect takings().pick_labels("store", []) == by_product("store", [], [])
+
+  owners = vector<Text>("store", ["york"], ["Ann"])
+  expect owners.pick_labels("store", ["hull", "york"], :fill("nobody")).values()
+    == ["nobody", "Ann"]
+}
+
+test "filling in a label is refused if that makes too many entries" {
+  bits = List.filled_by(70, n => numbered("bit {n}", 2))
+  empty = NamedArray<Int>.new(bits + [numbered("x", 0)], [])
+  expect empty.pick_labels("x", ["a"], :fill(0)) fails :too_large
+  expect empty.pick_labels("x", ["a"], :drop) == empty
+  expect empty.pick("bit 3", "1").values().is_empty()
+}
+
+fn check_fill_below_zero<T: Factor + Equal>(number: fn(Int) -> T) {
+  sales = vector("product", ["tea"], [number(2)])
+  prices = vector("product", ["tea", "rum"], [number(3), number(5)])
+  picked = sales.pick_labels("product", ["tea", "rum"], :fill(number(-1)))
+  expect picked.values() == [number(2), number(-1)]
+  expect sum_product([picked, prices], over: ["product"]).values() == [number(1)]
+  expect sum_product([sales, prices], over: ["product"], :fill(number(-1))).values() == [number(1)]
+}
+
+test "a fill below zero counts like any other" {
+  check_fill_below_zero(n => F32(n))
+  check_fill_below_zero(n => F64(n))
+}
+
+test "picking one label agrees with the model" (seed: u64) {
+  var rng = random.new(seed)
+  array = random_array(edit rng, true, small_int)
+  for axis in array.axes {
+    for label in axis.labels() {
+      picked = array.pick(axis.name, label)
+      expect picked.axes == array.axes.filter(other => other.name != axis.name)
+      for key, value in model_of(picked).entries {
+        expect value == model_of(array).entries[(key + [(axis.name, label)]).sorted()]
+      }
+    }
+  }
+}
+
+test "picking a list agrees with the model" (seed: u64, policy: Unmatched<i8>) {
+  var rng = random.new(seed)
+  (array, unmatched) = (random_array(edit rng, true, small_int), with_int_fill(policy))
+  for axis in array.axes {
+    listed = shuffled(edit rng, ["a", "b", "c", "d"]).filter(_ => rng.below(2) == 0)
+    known = listed.filter(label => axis.labels().has(label))
+    if unmatched is :refuse and known != listed {
+      expect array.pick_labels(axis.name, listed) fails :unknown_label(name, label)
+        and name == axis.name
+        and listed.has(label)
+        and not known.has(label)
+      continue
+    }
+
+    picked = array.pick_labels(axis.name, listed, unmatched)
+    wanted = Axis(axis.name, if unmatched is :drop { known } else { listed })
+    expect picked.axes == array.axes.map(own => if own == axis { wanted } else { own })
+    for key, value in model_of(picked).entries {
+      expect value == value_under(model_of(array), key, unmatched)
+    }
+  }
+}
