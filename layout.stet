@@ -63,6 +63,28 @@ pub fn locate(axes: [Axis], point: Map<Text, Text>) -> Int fails Problem {
   position
 }
 
+// The position of the entry that has these labels, one for each axis in order.
+pub fn position_at(axes: [Axis], labels: [Text]) -> Int {
+  var position = 0
+  for at, axis in axes {
+    index = axis.position(labels[at]) else panic("each label is on its axis")
+    position = position * axis.size() + index
+  }
+
+  position
+}
+
+// The labels of the entry at a position, one for each axis in order.
+pub fn labels_at(axes: [Axis], position: Int) -> List<Text> {
+  var labels = List.filled(axes.size, Text()), rest = position
+  for at, axis in reverse axes {
+    labels[at] = axis.labels()[rest % axis.size()]
+    rest /= axis.size()
+  }
+
+  labels
+}
+
 // The values of an array with the `stored` axes, laid out for the `wanted` ones. An entry whose
 // labels aren't all stored gets `fill`.
 pub fn rearranged<T: Copy + Owned>(values: [T], stored: [Axis], wanted: [Axis], fill: T?) -> List<T>

@@ -2,7 +2,7 @@
 
 pub module
 
-part arithmetic, picking, printing, products, schedule, sums, terms, proofs/schedule
+part arithmetic, picking, printing, products, rows, schedule, sums, terms, proofs/schedule
 
 import big { Integer }
 import unicode { Align }

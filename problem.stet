@@ -1,4 +1,4 @@
-// Why an operation was refused.
+// Why an operation was refused. An entry is given as an axis name and a label for each axis.
 
 pub type Problem =
   | duplicate_axis(Text)
@@ -14,6 +14,9 @@ pub type Problem =
   | division_by_zero
   | no_arrays
   | invalid_order
+  | wrong_label_count(row: Int, expected: Int, given: Int)
+  | duplicate_entry(List<(Text, Text)>)
+  | missing_entry(List<(Text, Text)>)
 
 Problem is Shown {
   fn text(self) -> Text {
@@ -32,6 +35,15 @@ Problem is Shown {
       :division_by_zero => "a value was divided by zero"
       :no_arrays => "a product needs at least one array"
       :invalid_order => "the order has to use each array and each partial product exactly once"
+      :wrong_label_count(row, expected, given) =>
+        "the row at index {row} has {given.with_noun("label", "labels")}, not {expected}"
+      :duplicate_entry(labels) => "there's more than one row for {entry_text(labels)}"
+      :missing_entry(labels) => "there's no row for {entry_text(labels)}"
     }
   }
+}
+
+fn entry_text(labels: [(Text, Text)]) -> Text {
+  if labels.is_empty() { return "the only entry" }
+  labels.map(((axis, label)) => "{axis} '{label}'").join(", ")
 }

@@ -1,0 +1,111 @@
+import named_axes { Axis, NamedArray, Problem, Row, RowAxes, UnknownLabel }
+import random
+import tasks
+import ./model { random_array, small_int }
+import ./samples { Usd, by_product, numbered, takings }
+
+fn by_name() -> RowAxes { :names(["store", "product"]) }
+
+fn three_stores() -> RowAxes {
+  :whole([Axis("store", ["york", "leeds", "hull"]), Axis("product", ["rum", "tea"])])
+}
+
+// There are two rows for tea in leeds, and none for tea in bath or for rum in york.
+fn receipts() -> List<Row<Usd>> {
+  [
+    Row(["leeds", "tea"], 2.50),
+    Row(["bath", "rum"], 9.00),
+    Row(["leeds", "tea"], 1.25),
+    Row(["york", "tea"], 4.00),
+    Row(["leeds", "rum"], 3.00),
+  ]
+}
+
+test "an array has one row for each entry, in the order of its values" {
+  rows = takings().rows()
+  expect rows.map(row => row.value) == takings().values()
+  expect rows[..3].map(row => row.labels) == [["leeds", "tea"], ["leeds", "rum"], ["bath", "tea"]]
+  expect NamedArray.scalar(7).rows() == [Row([], 7)]
+}
+
+test "an array is built again from its rows and axes, whatever its values are" (seed: u64) {
+  var rng = random.new(seed)
+  array = random_array(edit rng, true, small_int).map(value => "{value}")
+  var rows = array.rows()
+  expect NamedArray.from_rows(rows, :whole(array.axes)) == array
+
+  rng.shuffle(edit rows)
+  expect NamedArray.from_rows(rows, :whole(array.axes)) == array
+}
+
+test "named axes have their labels in order of first appearance" {
+  expect NamedArray.from_rows(receipts()[1..], by_name(), fill: 1.00) == NamedArray(
+    [Axis("store", ["bath", "leeds", "york"]), Axis("product", ["rum", "tea"])],
+    [9.00, 1.00, 3.00, 1.25, 1.00, 4.00],
+  )
+}
+
+test "a repeated entry is refused even with a fill, and a missing one without" {
+  expect NamedArray.from_rows(receipts(), by_name(), fill: 0.00) fails problem
+    and problem == :duplicate_entry([("store", "leeds"), ("product", "tea")])
+  expect NamedArray.from_rows(receipts()[1..], by_name()) fails problem
+    and problem == :missing_entry([("store", "bath"), ("product", "tea")])
+}
+
+test "a row with a label that its axis lacks is refused or dropped" {
+  rows = receipts()[1..].list()
+  expect NamedArray.from_rows(rows, three_stores(), 0.00) fails :unknown_label("store", "bath")
+  expect NamedArray.from_rows(rows, three_stores(), unknown: :drop) fails :missing_entry(_)
+
+  // A row that's dropped isn't a repeat of another.
+  expect NamedArray.from_rows(rows + [rows[0]], three_stores(), 0.00, :drop).values()
+    == [0.00, 4.00, 3.00, 1.25, 0.00, 0.00]
+}
+
+test "a row with the wrong number of labels is always refused" {
+  (axes, unknown) = (each(by_name(), three_stores()), each(UnknownLabel.all))
+  labels = each<List<Text>>([], ["bath"], ["bath", "rum", "monday"])
+  expect NamedArray.from_rows(receipts() + [Row(labels, 1.00)], axes, 0.00, unknown) fails problem
+    and problem == :wrong_label_count(5, 2, labels.size)
+}
+
+test "there may be no rows, or no axes" {
+  expect NamedArray<Usd>.from_rows([], three_stores(), 0.00).values() == List.filled(6, 0.00)
+  expect NamedArray<Usd>.from_rows([], by_name()).axes == [Axis("store", []), Axis("product", [])]
+  expect NamedArray.from_rows([Row([], 7)], :names([])) == NamedArray.scalar(7)
+  expect NamedArray<Int>.from_rows([], :names([])) fails :missing_entry([])
+}
+
+test "rows can't have an axis twice" {
+  axes = each<RowAxes>(:names(["x", "x"]), :whole([numbered("x", 1), numbered("x", 2)]))
+  expect NamedArray.from_rows([Row(["0", "0"], 1)], axes) fails :duplicate_axis("x")
+}
+
+// Row n has the label n on every axis.
+fn diagonal(axis_count: Size, fill: Int?) -> NamedArray<Int> {
+  rows = List.filled_by(1000, n => Row(List.filled(axis_count, "{n}"), 1))
+  NamedArray.from_rows(rows, :names(List.filled_by(axis_count, n => "axis {n}")), fill)
+}
+
+test "a missing entry is refused without making room for the array" {
+  tasks.isolated(limits: tasks.Limits { memory: 5_000_000 }, () => {
+    expect diagonal(4, none) fails :missing_entry(labels)
+      and labels.map(pair => pair.1) == ["0", "0", "0", "1"]
+  })
+}
+
+test "too many entries are refused, unless an empty axis leaves none" {
+  expect diagonal(each(5, 70), each(none, some(0))) fails :too_large
+
+  axes = List.filled_by(70, n => numbered("bit {n}", 2)) + [numbered("nothing", 0)]
+  rows = [Row(List.filled(71, "1"), 1)]
+  expect NamedArray.from_rows(rows, :whole(axes)) fails :unknown_label("nothing", "1")
+  expect NamedArray.from_rows(rows, :whole(axes), unknown: :drop).rows().is_empty()
+}
+
+test "a refusal says which row or entry is at fault" {
+  entry: List<(Text, Text)> = [("store", "bath"), ("product", "tea")]
+  expect "{Problem.missing_entry(entry)}" == "there's no row for store 'bath', product 'tea'"
+  expect "{Problem.duplicate_entry([])}" == "there's more than one row for the only entry"
+  expect "{Problem.wrong_label_count(5, 2, 1)}" == "the row at index 5 has 1 label, not 2"
+}
