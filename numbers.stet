@@ -52,6 +52,14 @@ pub trait Amount: Copy + Owned {
 
   internal from_wide_float(_wide: F64) -> Self? uses nothing { none }
 
+  // A built-in float gives a number to sort it by, which puts those nearest to zero first. Two
+  // floats only tie if all their bits are the same.
+  internal float_rank(self) -> u64? uses nothing {
+    claim if Self.range().is_exact() { result is none }
+
+    none
+  }
+
   // Whether this is a zero, whose product with any finite value adds nothing to a sum. That isn't
   // known of a caller's own type, unless it's an integer.
   internal is_known_zero(self) -> Bool uses nothing {
@@ -157,6 +165,7 @@ pub F64 is Amount, Factor, Divisible {
   fn divided_by(self, other: F64) -> F64? { self / other }
   fn is_known_zero(self) -> Bool { self == 0.0 }
   fn is_infinite_or_nan(self) -> Bool { not @is_finite() }
+  fn float_rank(self) -> u64? { @bits().rotate_left(1) }
 }
 
 pub F32 is Amount, Factor, Divisible {
@@ -167,6 +176,7 @@ pub F32 is Amount, Factor, Divisible {
   fn divided_by(self, other: F32) -> F32? { self / other }
   fn is_known_zero(self) -> Bool { self == 0.0 }
   fn is_infinite_or_nan(self) -> Bool { not @is_finite() }
+  fn float_rank(self) -> u64? { u64(@bits().rotate_left(1)) }
   fn to_wide_float(self) -> F64? { F64(self) }
   fn from_wide_float(wide: F64) -> F32? { F32(wide) }
 }

@@ -27,15 +27,50 @@ pub fn NamedArray.from_rows(
   unknown: UnknownLabel = :refuse,
 ) -> NamedArray<T> fails Problem {
   chosen = axes_for(rows, axes)
-  var values = Map<Int, T>()
-  _ = entry_count(chosen)  // This refuses an array that's too large for its positions to fit.
-  for row in rows {
-    position = position_of_row(row, chosen, unknown) else continue
-    if values.has(position) { fail :duplicate_entry(entry_at(chosen, position)) }
-    values[position] = row.value
+  entries = Entries.of(rows, chosen, unknown)
+  if not entries.repeats.is_empty() {
+    fail :duplicate_entry(entry_at(chosen, entries.repeats.key_at(0)))
   }
 
-  NamedArray.from_entries(chosen, values, fill)
+  NamedArray.from_entries(chosen, entries.values, fill)
+}
+
+// Does what `from_rows` does, but adds up the rows that have the same labels. The fill is only for
+// entries with no row. An integer sum is refused only if its answer doesn't fit.
+pub fn NamedArray.sum_rows<T: Amount>(
+  rows: [Row<T>],
+  axes: RowAxes,
+  fill: T? = none,
+  unknown: UnknownLabel = :refuse,
+) -> NamedArray<T> fails Problem {
+  chosen = axes_for(rows, axes)
+  entries = Entries.of(rows, chosen, unknown)
+  var sums = take entries.values
+  for position, terms in entries.repeats {
+    sums[position] = total_in_any_order(terms) else fail :overflow
+  }
+
+  NamedArray.from_entries(chosen, sums, fill)
+}
+
+// The values of some rows, by the positions of their entries. `values` has each entry's first, and
+// `repeats` has all those of an entry with several rows. Most have one, and so need no list.
+type Entries<T: Copy + Owned> { values: Map<Int, T>, repeats: Map<Int, List<T>> }
+
+fn Entries.of(rows: [Row<T>], axes: [Axis], unknown: UnknownLabel) -> Entries<T> fails Problem {
+  _ = entry_count(axes)  // This refuses an array that's too large for its positions to fit.
+
+  var values = Map<Int, T>(), repeats = Map<Int, List<T>>()
+  for row in rows {
+    position = position_of_row(row, axes, unknown) else continue
+    if values.get(position) is some(first) {
+      repeats.get_or_insert_by(position, () => [first].list()).push(row.value)
+    } else {
+      values[position] = row.value
+    }
+  }
+
+  Entries { values, repeats }
 }
 
 // Refuses a repeated axis or a malformed row.

@@ -206,6 +206,13 @@ fn total<T: Amount>(terms: [T]) -> T? {
   running_total(terms) catch _ { return total_as<T, T>(terms) }
 }
 
+// The same for terms that have no labels to be sorted by. Floats are sorted by their values, so the
+// order that they came in can't change the sum.
+fn total_in_any_order<T: Amount>(terms: [T]) -> T? {
+  if T.zero().float_rank() is none { return total(terms) }
+  total(terms.sorted_by(term => term.float_rank() else panic("each float has a rank")))
+}
+
 // Fails at the first partial sum that doesn't fit. If it returned none, the compiler wouldn't take
 // that to be rare, and short rows would take a quarter longer.
 fn running_total<T: Amount>(terms: [T]) -> T fails Problem {

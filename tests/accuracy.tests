@@ -1,5 +1,5 @@
 // An F32 total is within one part in 100,000 of the sum of its terms' absolute values.
-import named_axes { Axis, NamedArray, sum_product }
+import named_axes { Axis, NamedArray, Row, sum_product }
 import random { Rng }
 import ./model { random_names, random_order, scrambled, shuffled }
 import ./samples { numbered }
@@ -10,6 +10,11 @@ test "a million tenths come to 100,000 as F32s" {
   ones = tenths.map(_ => F32(1))
   expect (tenths.sum_over(["x", "y"]).at([]) - 100_000.0).abs() <= 1.0
   expect (sum_product([tenths, ones], over: ["x", "y"]).at([]) - 100_000.0).abs() <= 1.0
+}
+
+test "a million rows of a tenth come to 100,000 as F32s" {
+  rows = List.filled(1_000_000, Row(["a"], F32(0.1)))
+  expect (NamedArray.sum_rows(rows, :names(["x"])).values()[0] - 100_000.0).abs() <= 1.0
 }
 
 // Rounding errors pile up if the values are all the same, or if the first one dwarfs the others.

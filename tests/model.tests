@@ -1,6 +1,6 @@
 // A slow, plain model of the arrays, written from SPEC.md, and generated arrays to compare it on.
 // The model knows nothing of order: an array is a map from labels to values.
-import named_axes { Axis, NamedArray, Unmatched }
+import named_axes { Axis, NamedArray, Row, Unmatched }
 import random { Rng }
 
 // Pairs of an axis name and a label, sorted by name.
@@ -74,6 +74,32 @@ pub fn sum_product_of(
   sum_of(Model { labels, entries }, over)
 }
 
+// The array that some rows make on these axes, or none if they're to be refused.
+pub fn from_rows_of(
+  rows: [Row<Int>],
+  axes: [Axis],
+  is_added: Bool,
+  is_dropped: Bool,
+  fill: Int?,
+) -> Model<Int>? {
+  labels = Map.of(axes, axis => (axis.name, Set.of(axis.labels())))
+  keyed = rows.map(row => {
+    (List.filled_by(axes.size, at => (axes[at].name, row.labels[at])).sorted(), row.value)
+  })
+
+  keys = keys_of(labels)
+  if not is_dropped and keyed.any(row => not keys.has(row.0)) { return none }
+
+  var entries = Map<Key, Int>()
+  for key in keys {
+    values = keyed.filter(row => row.0 == key).map(row => row.1)
+    if values.size > 1 and not is_added { return none }
+    entries[key] = if values.is_empty() { try fill } else { values.sum() }
+  }
+
+  Model { labels, entries }
+}
+
 // Every order in which some arrays can be multiplied, two at a time.
 pub fn all_orders(count: Size) -> List<List<(Int, Int)>> {
   orders_of(List.filled_by(count, n => n), count)
@@ -119,6 +145,18 @@ pub fn with_int_fill(unmatched: Unmatched<i8>) -> Unmatched<Int> {
 pub fn random_names<T: Copy + Owned>(edit rng: Rng, arrays: [NamedArray<T>]) -> List<Text> {
   names = Set.of(arrays.flat_map(array => array.axes.map(axis => axis.name))).keys().sorted()
   shuffled(edit rng, names).filter(_ => rng.below(3) > 0)
+}
+
+// Every way to put some items in order.
+pub fn permutations<T: Copy + Owned>(items: [T]) -> List<List<T>> {
+  if items.is_empty() { return [[]] }
+
+  var orders = List<List<T>>()
+  for at, last in items {
+    for order in permutations(items[..at].list() + items[at + 1..]) { orders.push(order + [last]) }
+  }
+
+  orders
 }
 
 pub fn shuffled(edit rng: Rng, items: [Text]) -> List<Text> {

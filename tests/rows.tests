@@ -1,8 +1,11 @@
-import named_axes { Axis, NamedArray, Problem, Row, RowAxes, UnknownLabel }
-import random
+import big { Integer }
+import named_axes { Amount, Axis, NamedArray, Problem, Row, RowAxes, UnknownLabel }
+import random { Rng }
 import tasks
-import ./model { random_array, small_int }
-import ./samples { Usd, by_product, numbered, takings }
+import ./model {
+  awkward_float, from_rows_of, model_of, permutations, random_array, scrambled, small_int,
+}
+import ./samples { Usd, numbered, takings }
 
 fn by_name() -> RowAxes { :names(["store", "product"]) }
 
@@ -108,4 +111,110 @@ test "a refusal says which row or entry is at fault" {
   expect "{Problem.missing_entry(entry)}" == "there's no row for store 'bath', product 'tea'"
   expect "{Problem.duplicate_entry([])}" == "there's more than one row for the only entry"
   expect "{Problem.wrong_label_count(5, 2, 1)}" == "the row at index 5 has 1 label, not 2"
+}
+
+test "repeated rows are added up, and the fill is only for entries with no row" {
+  expect NamedArray.sum_rows(receipts(), by_name(), fill: 0.00) == takings()
+  expect NamedArray.sum_rows(receipts(), by_name(), fill: 1.00).values()
+    == [3.75, 3.00, 1.00, 9.00, 4.00, 1.00]
+  expect NamedArray.sum_rows(receipts(), by_name()) fails problem
+    and problem == :missing_entry([("store", "bath"), ("product", "tea")])
+}
+
+test "adding rows up doesn't drop any, or excuse a malformed one" {
+  expect NamedArray.sum_rows(receipts(), three_stores(), 0.00) fails :unknown_label("store", "bath")
+  expect NamedArray.sum_rows(receipts(), three_stores(), 0.00, :drop).values()
+    == [0.00, 4.00, 3.00, 3.75, 0.00, 0.00]
+
+  rows = receipts() + [Row<Usd>.new(["bath"], 1.00)]
+  expect NamedArray.sum_rows(rows, three_stores(), 0.00, :drop) fails :wrong_label_count(5, 2, 1)
+}
+
+// The value of an entry that has a row for each term.
+fn sum_of_rows<T: Amount>(terms: [T]) -> T {
+  NamedArray.sum_rows(terms.map(term => Row(["a"], term)), :names(["x"])).values()[0]
+}
+
+test "rows may overflow on the way to a sum that fits" {
+  expect sum_of_rows(each(permutations<i8>([100, 100, -100]))) == 100
+  expect sum_of_rows<i8>([100, 100]) fails :overflow
+
+  (most, cent) = (Usd.units(Int.max_value()), Usd.units(1))
+  expect sum_of_rows([most, cent, -cent]) == most
+  expect sum_of_rows([most, cent]) fails :overflow
+  expect sum_of_rows([i128.max_value(), 5, -7]) == i128.max_value() - 2
+  expect sum_of_rows([Integer.from_int(2), Integer.from_int(3)]) == Integer.from_int(5)
+}
+
+test "rows of floats give the same bits in every order" {
+  (nan, other_nan) = (F64.nan(), F64.from_bits(F64.nan().bits() + 1))
+  terms = each<List<F64>>([1e16, 1.0, -1e16, 1.0], [0.0, -0.0, -0.0], [nan, other_nan, -nan, 1.0])
+  narrow = terms.map(term => F32(term))
+  expect Set.of(permutations(terms).map(order => sum_of_rows(order).bits())).size == 1
+  expect Set.of(permutations(narrow).map(order => sum_of_rows(order).bits())).size == 1
+}
+
+test "an infinity or a NaN only reaches its own entry" {
+  odd = each(F64.nan(), F64.infinity())
+  rows = [Row(["a"], 1.0), Row(["b"], odd), Row(["a"], 0.5), Row(["b"], 2.0)]
+  expect "{NamedArray.sum_rows(rows, :names(["x"])).values()}" == "[1.5, {odd}]"
+}
+
+// Some rows for these axes. Now and then one has a label that its axis lacks.
+fn random_rows<T: Copy + Owned>(
+  edit rng: Rng,
+  axes: [Axis],
+  value: fn(edit Rng) -> T,
+) -> List<Row<T>> {
+  List.filled_by(rng.below(1 << rng.below(7)), _ => {
+    labels = axes.map(axis => {
+      if axis.size() == 0 or rng.below(30) == 0 { return "stray" }
+      axis.labels()[rng.below(axis.size())]
+    })
+
+    Row(labels, value(edit rng))
+  })
+}
+
+test "building from rows agrees with the model" (seed: u64, small_fill: i8?) {
+  var rng = random.new(seed)
+  (is_added, unknown) = (each(false, true), each(UnknownLabel.all))
+  var axes = random_array(edit rng, true, small_int).axes
+  (rows, fill) = (random_rows(edit rng, axes, small_int), small_fill.map(value => Int(value)))
+  var given = RowAxes.whole(axes)
+  if rng.below(2) == 0 {
+    given = :names(axes.map(axis => axis.name))
+    for at, edit axis in axes {
+      axis = Axis(axis.name, Set.of(rows.map(row => row.labels[at])).keys())
+    }
+  }
+
+  expected = from_rows_of(rows, axes, is_added, unknown is :drop, fill)
+  built = {
+    if is_added {
+      NamedArray.sum_rows(rows, given, fill, unknown)
+    } else {
+      NamedArray.from_rows(rows, given, fill, unknown)
+    }
+  } catch _ {
+    expect expected is none
+    return
+  }
+
+  expect built.axes == axes and model_of(built) == expected
+}
+
+test "reordering rows, axes or labels doesn't change a float, even in its last bit" (seed: u64) {
+  var rng = random.new(seed)
+  array = random_array(edit rng, false, small_int)
+  rows = random_rows(edit rng, array.axes, awkward_float)
+
+  axes = scrambled(edit rng, array).axes
+  columns = axes.map(axis => array.axes.find_where(own => own.name == axis.name) else panic("lost"))
+  var moved = rows.map(row => Row(columns.map(at => row.labels[at]), row.value))
+  rng.shuffle(edit moved)
+
+  first = NamedArray.sum_rows(rows, :whole(array.axes), 0.1, :drop)
+  second = NamedArray.sum_rows(moved, :whole(axes), 0.1, :drop)
+  expect model_of(first.map(x => x.bits())) == model_of(second.map(x => x.bits()))
 }
