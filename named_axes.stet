@@ -2,7 +2,7 @@
 
 pub module
 
-part arithmetic, picking, printing, products, rows, schedule, sums, terms, proofs/schedule
+part arithmetic, picking, printing, products, roll_up, rows, schedule, sums, terms, proofs/schedule
 
 import big { Integer }
 import unicode { Align }
@@ -10,6 +10,7 @@ import ./axis {
   are_distinct, are_places, are_same_axes, has_distinct_names, labels_within, names_axis,
   names_within, places_of,
 }
+import ./grouping
 import ./layout { Lookup, check_distinct, entry_count, find_axis, max_entries, names_of, tabulate }
 import ./matching { join_axes }
 import ./matrices
@@ -28,6 +29,11 @@ pub type Axis = axis.Axis
 // name. `:refuse` fails, `:drop` leaves the label out of the result, and `:fill(value)` keeps it
 // and uses that value for each entry that an array lacks.
 pub type Unmatched<T: Copy + Owned> = matching.Unmatched<T>
+
+// What a roll-up does about a label of the axis that has no pair. `:refuse` fails, `:drop` leaves
+// its values out, and `:catch_all(group)` puts it in that group, which comes last unless a pair has
+// it too.
+pub type Unpaired = grouping.Unpaired
 
 // Why an operation was refused.
 pub type Problem = problem.Problem

@@ -17,6 +17,8 @@ pub type Problem =
   | wrong_label_count(row: Int, expected: Int, given: Int)
   | duplicate_entry(List<(Text, Text)>)
   | missing_entry(List<(Text, Text)>)
+  | unpaired_label(axis: Text, label: Text)
+  | conflicting_groups(axis: Text, label: Text)
 
 Problem is Shown {
   fn text(self) -> Text {
@@ -39,6 +41,9 @@ Problem is Shown {
         "the row at index {row} has {given.with_noun("label", "labels")}, not {expected}"
       :duplicate_entry(labels) => "there's more than one row for {entry_text(labels)}"
       :missing_entry(labels) => "there's no row for {entry_text(labels)}"
+      :unpaired_label(axis, label) => "the label '{label}' of the axis '{axis}' has no group"
+      :conflicting_groups(axis, label) =>
+        "the label '{label}' of the axis '{axis}' is paired with two different groups"
     }
   }
 }

@@ -68,6 +68,21 @@ test "any sum of F32s is close to the true total" (seed: u64) {
   )
 }
 
+test "any roll-up of F32s is close to the true total, however many of its terms are fills" (
+  seed: u64,
+) {
+  var rng = random.new(seed)
+  stored = rng.below(5000)
+  array = NamedArray([numbered("x", stored)], random_values(edit rng, stored))
+  pairs = numbered("x", 10_000).labels().map(label => (label, "{rng.below(2)}"))
+  fill = F32(0.1)
+  expect is_close(
+    array.roll_up("x", "x", pairs, unmatched: :fill(fill)),
+    as_f64(array).roll_up("x", "x", pairs, unmatched: :fill(F64(fill))),
+    absolute(array).roll_up("x", "x", pairs, unmatched: :fill(F64(fill))),
+  )
+}
+
 test "any product of up to ten arrays of F32s is close to the true total" (seed: u64) {
   var rng = random.new(seed)
   arrays = long_arrays(edit rng, 1 + rng.below(10))

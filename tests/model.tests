@@ -1,6 +1,6 @@
 // A slow, plain model of the arrays, written from SPEC.md, and generated arrays to compare it on.
 // The model knows nothing of order: an array is a map from labels to values.
-import named_axes { Axis, NamedArray, Row, Unmatched }
+import named_axes { Axis, NamedArray, Row, Unmatched, Unpaired }
 import random { Rng }
 
 // Pairs of an axis name and a label, sorted by name.
@@ -96,6 +96,44 @@ pub fn from_rows_of(
     if values.size > 1 and not is_added { return none }
     entries[key] = if values.is_empty() { try fill } else { values.sum() }
   }
+
+  Model { labels, entries }
+}
+
+// The pairs that a roll-up goes by, after the choices. It's none if they're to be refused.
+pub fn settled_pairs(
+  labels: Set<Text>,
+  pairs: [(Text, Text)],
+  unpaired: Unpaired,
+  unmatched: Unmatched<Int>,
+) -> List<(Text, Text)>? {
+  if pairs.any(a => pairs.any(b => a.0 == b.0 and a.1 != b.1)) { return none }
+  if unmatched is :refuse and pairs.any(pair => not labels.has(pair.0)) { return none }
+
+  var settled = pairs.filter(pair => labels.has(pair.0) or unmatched is :fill(_))
+  for label in labels {
+    if pairs.any(pair => pair.0 == label) { continue }
+    if unpaired is :refuse { return none }
+    if unpaired is :catch_all(group) { settled.push((label, group)) }
+  }
+
+  Set.of(settled).keys()
+}
+
+pub fn roll_up_of(
+  model: Model<Int>,
+  name: Str,
+  into: Str,
+  settled: [(Text, Text)],
+  unmatched: Unmatched<Int>,
+) -> Model<Int> {
+  var labels = model.labels.filter((other, _) => other != name)
+  labels[into] = Set.of(settled.map(pair => pair.1))
+  entries = Map.of(keys_of(labels), key => {
+    rest = key.filter(pair => pair.0 != into)
+    members = settled.filter(pair => key.has((into, pair.1)))
+    (key, members.sum(pair => value_under(model, (rest + [(name, pair.0)]).sorted(), unmatched)))
+  })
 
   Model { labels, entries }
 }
