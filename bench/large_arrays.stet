@@ -156,7 +156,69 @@ fn check_overflowing_products<T: Factor>(type_name: Str, most: T, two: T) {
   }
 }
 
+// Each of these takes a second at most. Work that went by labels times groups would take minutes.
+fn within_limits<T: Copy + Owned>(memory: Int, work: fn() -> T fails Problem) -> T {
+  tasks.isolated(limits: tasks.Limits { cpu: :total(10s), memory }, () => work())
+}
+
+fn weekly_sales() -> NamedArray<Int> {
+  filled([numbered("product", 50_000), numbered("week", 52)], 1)
+}
+
+// Product n is in family n mod `families`.
+fn family_pairs(products: Size, families: Size) -> List<(Text, Text)> {
+  List.filled_by(products, n => ("{n}", "{n % families}"))
+}
+
+fn check_many_rows() {
+  sales = weekly_sales()
+  rows = sales.rows()
+  built = within_limits(300_000_000, () => NamedArray.from_rows(rows, :names(["product", "week"])))
+  require_that(built == sales, "the array wasn't built again from its rows")
+
+  twice = rows + rows.reversed()
+  summed = within_limits(800_000_000, () => NamedArray.sum_rows(twice, :whole(sales.axes)))
+  require_that(summed == sales.add(sales), "the rows weren't added up")
+}
+
+fn check_many_groups() {
+  for families in [1, 2000, 50_000] {
+    rolled = within_limits(
+      150_000_000,
+      () => weekly_sales().roll_up("product", "family", family_pairs(50_000, families)),
+    )
+
+    expected = filled([numbered("family", families), numbered("week", 52)], 50_000 / families)
+    require_that(rolled == expected, "the totals of {families} families are wrong")
+  }
+}
+
+// All but the first of 200,001 products are filled in, for each of a million receipts.
+fn check_many_fills<T: Amount + Equal>(stored: T, fill: T, expected: T) {
+  rolled = within_limits(400_000_000, () => {
+    sales = filled([numbered("product", 1), numbered("receipt", 1_000_000)], stored)
+    sales.roll_up("product", "family", family_pairs(200_001, 1), unmatched: :fill(fill))
+  })
+
+  require_that(rolled.values() == List.filled(1_000_000, expected), "a filled total is wrong")
+}
+
+fn check_overflowing_groups<T: Amount>(type_name: Str, most: T) {
+  (ints, array) = (ending_with(2000, 2000, 1), ending_with(2000, 2000, most))
+  pairs = ints.axis("y").labels().map(label => (label, label.first_bytes(2).text()))
+  title = "a roll-up of {type_name}"
+  require_that(values_of(() => array.roll_up("y", "y", pairs)) is none, "{title} wasn't refused")
+  expect_in_time(title, () => ints.roll_up("y", "y", pairs), () => array.roll_up("y", "y", pairs))
+}
+
 fn main() {
+  check_many_rows()
+  check_many_groups()
+  check_many_fills(2.0, -1.0, -199_998.0)
+  check_many_fills(F32(2), F32(-1), F32(-199_998))
+  check_many_fills(i32(-2_000_000_000), i32(20_000), i32(2_000_000_000))
+  check_overflowing_groups("u8", u8.max_value())
+  check_overflowing_groups("Decimal", Usd.units(Int.max_value()))
   check_long_sums()
   check_overflowing_sum()
   check_overflowing_matrices()
