@@ -67,6 +67,7 @@ internal fn Axis.label_not_in(self, other: Axis) -> Text? {
 internal fn Axis.intersection(self, other: Axis) -> Axis {
   claim result.name == @name
   claim every label: Text { result.has(label) == (@has(label) and other.has(label)) }
+  claim result.labels() == @labels().filter(label => other.has(label))
 
   Axis.of_distinct(@name, @labels().filter(label => other.has(label)))
 }

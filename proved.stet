@@ -34,6 +34,7 @@ pub fn use_every_call<T: Factor + Divisible + Equal>(
 ) -> T {
   a = NamedArray(axes, values).reorder_axes(names).reorder_labels("x", names).rename_axis("x", "y")
   b = a.add(a, unmatched).subtract(a, unmatched).multiply(a, unmatched).divide(a, unmatched)
+  _ = a.pick_labels("y", names, unmatched).pick("y", "z")
   _ = plan([a, b], names, unmatched)
   sum_product([a, b], names, unmatched).sum_over(names).at([])
 }
