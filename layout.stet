@@ -2,8 +2,9 @@
 // changes fastest.
 import ./axis { Axis, are_distinct, has_distinct_names, names_within }
 import ./positions {
-  Point, count_of, count_of_parts, index_on, is_inside, is_on, is_stored, position_of,
-  row_and_column, share_by_stride, share_of, shares_of, split_at_last, value_in,
+  Point, are_labels_of, are_on, count_of, count_of_parts, index_on, is_inside, is_on, is_stored,
+  point_at, position_of, row_and_column, share_by_stride, share_of, shares_of, split_at_last,
+  value_in,
 }
 import ./problem { Problem }
 
@@ -65,9 +66,35 @@ pub fn locate(axes: [Axis], point: Map<Text, Text>) -> Int fails Problem {
 
 // The position of the entry that has these labels, one for each axis in order.
 pub fn position_at(axes: [Axis], labels: [Text]) -> Int {
+  proved require are_on(axes, labels)
+  claim 0 <= result < count_of(axes)
+  claim every point: Point {
+    if is_inside(axes, point) {
+      (position_of(axes, point) == result) == are_labels_of(labels, axes, point)
+    }
+  }
+
   var position = 0
   for at, axis in axes {
+    invariant 0 <= position < count_of(axes[..at])
+    invariant every point: Point {
+      if is_inside(axes, point) {
+        (position_of(axes[..at], point) == position)
+          == are_labels_of(labels[..at], axes[..at], point)
+      }
+    }
+
     index = axis.position(labels[at]) else panic("each label is on its axis")
+    prove every point: Point {
+      if is_inside(axes, point) {
+        (position_of(axes[..at + 1], point) == position * axis.size() + index)
+          == (position_of(axes[..at], point) == position and point.get(axis.name) == labels[at])
+      }
+    } by {
+      row_and_column(position, index, axis.size())
+      row_and_column(position_of(axes[..at], point), index_on(axis, point), axis.size())
+    }
+
     position = position * axis.size() + index
   }
 
@@ -76,8 +103,19 @@ pub fn position_at(axes: [Axis], labels: [Text]) -> Int {
 
 // The labels of the entry at a position, one for each axis in order.
 pub fn labels_at(axes: [Axis], position: Int) -> List<Text> {
+  proved require has_distinct_names(axes), 0 <= position < count_of(axes)
+  claim are_labels_of(result, axes, point_at(axes, position))
+
+  spec point = point_at(axes, position)
   var labels = List.filled(axes.size, Text()), rest = position
   for at, axis in reverse axes {
+    invariant labels.size == axes.size and 0 <= rest < count_of(axes[..at])
+    invariant every i in 0..at {
+      point.get(axes[i].name) == point_at(axes[..at], rest).get(axes[i].name)
+    }
+
+    invariant every i in at..axes.size { point.get(axes[i].name) == labels[i] }
+
     labels[at] = axis.labels()[rest % axis.size()]
     rest /= axis.size()
   }

@@ -18,7 +18,9 @@ import ./merging { is_held, is_merge, is_selection, stand_for }
 import ./network { Network, is_left, is_valid_order }
 import ./numbers
 import ./planner
-import ./positions { Point, count_of, is_inside, is_on, point_at, position_of, value_in }
+import ./positions {
+  Point, are_labels_of, are_on, count_of, is_inside, is_on, point_at, position_of, value_in,
+}
 import ./problem
 import ./totals { Table, total_at }
 

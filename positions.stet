@@ -14,6 +14,16 @@ pub spec fn is_inside(axes: [Axis], point: Point) -> Bool {
   every axis in axes { is_on(axis, point) }
 }
 
+// Whether there's one label for each axis, in order, and each axis has its label.
+pub spec fn are_on(axes: [Axis], labels: [Text]) -> Bool {
+  labels.size == axes.size and every at, axis in axes { axis.has(labels[at]) }
+}
+
+// Whether the labels are those that the point gives the axes, in order.
+pub spec fn are_labels_of(labels: [Text], axes: [Axis], point: Point) -> Bool {
+  labels.size == axes.size and every at, axis in axes { point.get(axis.name) == labels[at] }
+}
+
 pub spec fn index_on(axis: Axis, point: Point) -> Int {
   claim if is_on(axis, point) { 0 <= result < axis.size() } else { result == 0 }
 

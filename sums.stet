@@ -208,7 +208,9 @@ fn total<T: Amount>(terms: [T]) -> T? {
 
 // The same for terms that have no labels to be sorted by. Floats are sorted by their values, so the
 // order that they came in can't change the sum.
-fn total_in_any_order<T: Amount>(terms: [T]) -> T? {
+fn unordered_total<T: Amount>(terms: [T]) -> T? {
+  claim numbers.is_exactly(result, terms.sum(term => term.whole()))
+
   if T.zero().float_rank() is none { return total(terms) }
   total(terms.sorted_by(term => term.float_rank() else panic("each float has a rank")))
 }
