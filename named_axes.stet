@@ -2,7 +2,17 @@
 
 pub module
 
-part arithmetic, picking, printing, products, roll_up, rows, schedule, sums, terms, proofs/schedule
+part arithmetic
+part picking
+part printing
+part products
+part roll_up
+part rows
+part schedule
+part sums
+part terms
+part proofs/roll_up
+part proofs/schedule
 
 import big { Integer }
 import unicode { Align }
@@ -19,7 +29,8 @@ import ./network { Network, is_left, is_valid_order }
 import ./numbers
 import ./planner
 import ./positions {
-  Point, are_labels_of, are_on, count_of, is_inside, is_on, point_at, position_of, value_in,
+  Point, are_labels_of, are_on, count_of, index_on, is_inside, is_on, point_at, position_of,
+  value_in,
 }
 import ./problem
 import ./totals { Table, total_at }

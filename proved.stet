@@ -2,7 +2,9 @@
 // proved for the types that it's given, so this gives it some.
 import big { Integer }
 import ./axis { has_distinct_names }
-import ./named_axes { Axis, NamedArray, RowAxes, UnknownLabel, Unmatched, plan, sum_product }
+import ./named_axes {
+  Axis, NamedArray, RowAxes, UnknownLabel, Unmatched, Unpaired, plan, sum_product,
+}
 import ./network { is_valid_order }
 import ./numbers { Amount, Divisible, Factor }
 import ./positions { Point, count_of, is_inside, point_at_is_there }
@@ -34,12 +36,15 @@ pub fn use_every_call<T: Factor + Divisible + Equal>(
   row_axes: RowAxes,
   fill: T?,
   unknown: UnknownLabel,
+  pairs: [(Text, Text)],
+  unpaired: Unpaired,
 ) -> T {
   a = NamedArray(axes, values).reorder_axes(names).reorder_labels("x", names).rename_axis("x", "y")
   b = a.add(a, unmatched).subtract(a, unmatched).multiply(a, unmatched).divide(a, unmatched)
   _ = a.pick_labels("y", names, unmatched).pick("y", "z")
   _ = NamedArray.from_rows(a.rows(), row_axes, fill, unknown)
   _ = NamedArray.sum_rows(a.rows(), row_axes, fill, unknown)
+  _ = a.roll_up("y", "z", pairs, unpaired, unmatched)
   _ = plan([a, b], names, unmatched)
   sum_product([a, b], names, unmatched).sum_over(names).at([])
 }

@@ -14,6 +14,33 @@ pub fn NamedArray.roll_up<T: Amount>(
   unpaired: Unpaired = :refuse,
   unmatched: Unmatched<T> = :refuse,
 ) -> NamedArray<T> fails Problem {
+  spec source = @table(unmatched.filler())
+  spec is_valid = (into == name or not @has_axis(into)) and any one in @axes {
+    one.name == name and grouping.can_group(one, pairs, unpaired, unmatched)
+  }
+
+  claim if succeeds { is_valid }
+  claim if is_valid {
+    @axis(name) returns axis
+      and grouping.members_by_group(axis, pairs, unpaired, unmatched) returns by_group
+      and Axis(into, by_group.keys()) returns new_axis
+      and if succeeds {
+        identical(result.axes, replacing(@axes, name, new_axis))
+          and (not T.range().is_exact() or every point: Point {
+            if is_inside(result.axes, point) {
+              result.table(none).at(point) == group_total(source, name, into, by_group, point)
+            }
+          })
+      } else {
+        (fails :too_large and count_of(replacing(@axes, name, new_axis)) > max_entries)
+          or (fails :overflow
+            and (not T.range().is_exact() or any point: Point {
+              is_inside(replacing(@axes, name, new_axis), point)
+                and not T.range().has(group_total(source, name, into, by_group, point))
+            }))
+      }
+  }
+
   own = @axis(name)
   if into != name and @has_axis(into) { fail :duplicate_axis(into) }
 
@@ -24,15 +51,143 @@ pub fn NamedArray.roll_up<T: Amount>(
   // With no entries, the other axes could still have too many combinations to go through.
   if entry_count(axes) == 0 { return NamedArray(axes, []) }
 
-  // With the axis last, all the terms of a sum are in one row.
   others = @axes.filter(axis => axis.name != name)
-  table = @rearranged(others + [own])
-  groups = grouped.labels().map(group => Group(members[group], own, unmatched.filler()))
-  sums = tabulate(entry_count(others), groups.size, (row, at) => {
-    groups[at].total_in(table.values().chunk(row, own.size())) else fail Problem.overflow
-  })
+  proof moved_last(@axes, name, own)
+  proof moved_last(@axes, name, grouped)
+  prove are_same_axes(others + [own], @axes)
+  proof positions.same_axes_same_count(others + [own], @axes)
+  proof positions.same_axes_same_count(others + [grouped], axes)
+  prove every point: Point {
+    is_inside(others + [grouped], point) == is_inside(axes, point)
+  }
 
-  NamedArray(others + [grouped], sums).rearranged(axes)
+  @group_sums(others, own, grouped, members, unmatched.filler()).rearranged(axes)
+}
+
+// The sum of each group, with the new axis last.
+fn NamedArray.group_sums<T: Amount>(
+  self,
+  others: [Axis],
+  own: Axis,
+  grouped: Axis,
+  members: Map<Text, List<Text>>,
+  fill: T?,
+) -> NamedArray<T> fails Problem {
+  spec source = @table(fill)
+  spec axes = others + [grouped]
+  proved require are_same_axes(others + [own], @axes), has_distinct_names(axes)
+  proved require 0 < count_of(axes) <= max_entries
+  proved require every group in grouped.labels() {
+    members.get(group) is some(labels)
+      and (fill is not none or every label in labels { own.has(label) })
+  }
+
+  claim if fails {
+    fails :overflow
+      and (not T.range().is_exact() or any point: Point {
+        is_inside(axes, point)
+          and not T.range().has(group_total(source, own.name, grouped.name, members, point))
+      })
+  }
+
+  claim if succeeds { identical(result.axes, axes) }
+  claim if succeeds and T.range().is_exact() {
+    every point: Point {
+      if is_inside(axes, point) {
+        result.table(none).at(point) == group_total(source, own.name, grouped.name, members, point)
+      }
+    }
+  }
+
+  // With the axis last, all the terms of a sum are in one row.
+  proof positions.same_axes_same_count(others + [own], @axes)
+  table = @rearranged(others + [own])
+  groups = grouped.labels().map(group => Group(members[group], own, fill))
+  prove every point: Point {
+    if T.range().is_exact() and is_inside(axes, point) {
+      groups[index_on(grouped, point)].sum_in(
+        table.table(none).values,
+        position_of(others, point) * own.size(),
+      ) == group_total(source, own.name, grouped.name, members, point)
+    }
+  } by {
+    prove source.axes.has(own) or labels_within([own], source.axes)
+    prove table.table(none).is_layout_of(source)
+    groups[index_on(grouped, point)].has_total(
+      members[grouped.labels()[index_on(grouped, point)]],
+      source,
+      table.table(none),
+      others,
+      own,
+      point,
+    )
+  }
+
+  prove every point: Point {
+    if is_inside(axes, point) {
+      position_of(axes, point) / groups.size == position_of(others, point)
+        and position_of(axes, point) % groups.size == index_on(grouped, point)
+    }
+  } by {
+    positions.row_and_column(position_of(others, point), index_on(grouped, point), groups.size)
+  }
+
+  prove count_of(axes) == count_of(others) * groups.size and groups.size > 0
+  prove count_of(others) <= max_entries
+
+  // Each sum is the entry at some point, so one that doesn't fit is a total that doesn't.
+  prove every at in 0..count_of(axes) {
+    is_inside(axes, point_at(axes, at))
+      and (not T.range().is_exact()
+        or groups[at % groups.size].sum_in(table.table(none).values, at / groups.size * own.size())
+          == group_total(source, own.name, grouped.name, members, point_at(axes, at)))
+  } by {
+    positions.point_at_is_there(axes, at)
+  }
+
+  sums = sums_by_row(groups, table.values(), entry_count(others), own.size())
+  NamedArray { axes: others + [grouped], stored: Frozen.of(sums) }
+}
+
+// The sum of each group in each row of a table.
+fn sums_by_row<T: Amount>(groups: [Group<T>], values: [T], rows: Size, width: Size) -> List<T>
+    fails Problem {
+  spec wholes = values.map(value => value.whole())
+  claim if fails {
+    fails :overflow
+      and (not T.range().is_exact() or any at in 0..rows * groups.size {
+        not T.range().has(groups[at % groups.size].sum_in(wholes, at / groups.size * width))
+      })
+  }
+
+  claim if succeeds { result.size == rows * groups.size }
+  claim if succeeds and T.range().is_exact() {
+    every at, sum in result {
+      sum.whole() == groups[at % groups.size].sum_in(wholes, at / groups.size * width)
+    }
+  }
+
+  var sums = List<T>()
+  sums.reserve(rows * groups.size)
+  for row in 0..rows {
+    invariant sums.size == row * groups.size
+    invariant not T.range().is_exact() or every at, sum in sums {
+      sum.whole() == groups[at % groups.size].sum_in(wholes, at / groups.size * width)
+    }
+
+    for column, group in groups {
+      invariant sums.size == row * groups.size + column
+      invariant not T.range().is_exact() or every at, sum in sums {
+        sum.whole() == groups[at % groups.size].sum_in(wholes, at / groups.size * width)
+      }
+
+      proof positions.row_and_column(row, column, groups.size)
+      prove sums.size < rows * groups.size
+      sums.push(group.total_from(values, row * width) else fail :overflow)
+    }
+  }
+
+  sums
 }
 
 // The terms of a group's sums. `columns` are the positions of its labels on the axis, and `fills`
@@ -40,20 +195,35 @@ pub fn NamedArray.roll_up<T: Amount>(
 type Group<T: Amount> { columns: List<Size>, fills: List<T> }
 
 fn Group.new(labels: [Text], axis: Axis, fill: T?) -> Group<T> {
+  claim result.is_for(labels, axis, if fill is some(value) { value.whole() } else { 0 })
+
   // The labels are sorted, so the order that they came in can't change a sum of floats.
-  columns = labels.sorted().filter_map(label => axis.position(label))
-  if columns.size == labels.size { return Group { columns, fills: [] } }
+  stored = labels.filter(label => axis.has(label)).sorted()
+  columns = stored.map(label => axis.position(label) else panic("the axis has the label"))
+  prove columns.map(column => axis.labels()[column]) == stored
+  if stored.size == labels.size { return Group { columns, fills: [] } }
 
   value = fill else panic("a label is only ever missing if there's a value to fill it with")
-  Group { columns, fills: condensed(List.filled(labels.size - columns.size, value)) }
+  fills = List.filled(labels.size - stored.size, value)
+  proof sum_bounds(fills, term => term.whole(), value.whole(), value.whole())
+  Group { columns, fills: condensed(fills) }
 }
 
-// The group's sum in a row that has a value for each label, or none if it doesn't fit.
-fn Group.total_in(self, row: [T]) -> T? {
+// The group's sum in the row that begins at `start`, or none if it doesn't fit.
+fn Group.total_from(self, values: [T], start: Int) -> T? {
+  claim numbers.is_exactly(result, @sum_in(values.map(value => value.whole()), start))
+
   var terms = List<T>()
   terms.reserve(@fills.size + @columns.size)
   terms.extend(@fills)
-  for column in @columns { terms.push(row[column]) }
+  for done, column in @columns {
+    invariant terms.sum(term => term.whole())
+      == @fills.sum(term => term.whole())
+        + @columns[..done].sum(one => values.map(value => value.whole()).get(start + one) else 0)
+
+    terms.push(values[start + column])
+  }
+
   total(terms)
 }
 
@@ -63,10 +233,18 @@ fn Group.total_in(self, row: [T]) -> T? {
 // A sum that doesn't fit may yet be brought back by the stored values, so it's split into parts
 // that do. Those are large, so if they far outnumber the stored values, the first row is refused.
 fn condensed<T: Amount>(terms: [T]) -> List<T> {
+  claim if T.range().is_exact() {
+    result.sum(term => term.whole()) == terms.sum(term => term.whole())
+  }
+
   if total(terms) is some(sum) { return [sum] }
 
   var parts = List<T>(), sum = T.zero()
-  for term in terms {
+  for done, term in terms {
+    invariant if T.range().is_exact() {
+      parts.sum(one => one.whole()) + sum.whole() == terms[..done].sum(one => one.whole())
+    }
+
     sum = sum.plus(term) else {
       parts.push(sum)
       term
@@ -74,4 +252,22 @@ fn condensed<T: Amount>(terms: [T]) -> List<T> {
   }
 
   parts + [sum]
+}
+
+// Some axes, with another in the place of the named one.
+pub spec fn replacing(axes: [Axis], name: Str, other: Axis) -> [Axis] {
+  axes.map(axis => if axis.name == name { other } else { axis })
+}
+
+// The sum of a table's values over the labels of the group that a point gives the new axis.
+internal spec fn group_total(
+  table: Table,
+  name: Str,
+  into: Str,
+  members: Map<Text, List<Text>>,
+  point: Point,
+) -> Int {
+  group = point.get(into) else return 0
+  labels = members.get(group) else return 0
+  labels.sum(label => table.at(point.with_entry(name, label)))
 }
