@@ -142,6 +142,19 @@ pub proof fn same_labels_same_position(axes: [Axis], a: Point, b: Point) {
   }
 }
 
+// And no two entries share a position.
+pub proof fn same_position_same_labels(axes: [Axis], a: Point, b: Point) {
+  require is_inside(axes, a), is_inside(axes, b), position_of(axes, a) == position_of(axes, b)
+  claim every axis in axes { a.get(axis.name) == b.get(axis.name) }
+
+  if axes.last() is some(last) {
+    spec rest = axes[..axes.size - 1]
+    row_and_column(position_of(rest, a), index_on(last, a), last.size())
+    row_and_column(position_of(rest, b), index_on(last, b), last.size())
+    same_position_same_labels(rest, a, b)
+  }
+}
+
 pub proof fn count_of_both(a: [Axis], b: [Axis]) {
   claim count_of(a + b) == count_of(a) * count_of(b)
 

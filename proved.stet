@@ -3,11 +3,15 @@
 import big { Integer }
 import ./axis { has_distinct_names }
 import ./named_axes {
-  Axis, NamedArray, RowAxes, UnknownLabel, Unmatched, Unpaired, plan, sum_product,
+  Axis, NamedArray, RowAxes, UnknownLabel, Unmatched, Unpaired, are_well_formed, cannot_build, plan,
+  sum_product, values_under,
 }
 import ./network { is_valid_order }
 import ./numbers { Amount, Divisible, Factor }
-import ./positions { Point, count_of, is_inside, point_at_is_there }
+import ./positions {
+  Point, are_labels_of, are_on, count_of, is_inside, point_at, point_at_is_there, position_of,
+  same_labels_same_position, same_position_same_labels,
+}
 import ./totals { Table }
 
 pub type Money = Decimal(2)
@@ -96,5 +100,43 @@ proof fn same_entries_same_values(a: Table, b: Table) {
 
   prove every at in 0..a.values.size { a.values[at] == b.values[at] } by {
     point_at_is_there(a.axes, at)
+  }
+}
+
+// An array that's built from another's rows and axes is the same array.
+pub proof fn rows_build_the_same_array<T: Copy + Owned>(array: NamedArray<T>) {
+  claim not (NamedArray.from_rows(array.rows(), :whole(array.axes)) fails)
+  claim if NamedArray.from_rows(array.rows(), :whole(array.axes)) returns built {
+    identical(built.axes, array.axes) and identical(built.values(), array.values())
+  }
+
+  spec rows = array.rows()
+  spec axes = array.axes
+  prove every at, row in rows { are_on(axes, row.labels) } by { point_at_is_there(axes, at) }
+  prove every point: Point {
+    if is_inside(axes, point) {
+      identical(values_under(rows, axes, point), [array.values()[position_of(axes, point)]])
+    }
+  } by {
+    spec position = position_of(axes, point)
+    prove every at, row in rows { are_labels_of(row.labels, axes, point) == (at == position) } by {
+      point_at_is_there(axes, at)
+      same_labels_same_position(axes, point, point_at(axes, at))
+      if at == position { same_position_same_labels(axes, point, point_at(axes, at)) }
+    }
+
+    prove identical(rows, rows[..position] + [rows[position]] + rows[position + 1..])
+    filter_none(rows[..position], row => are_labels_of(row.labels, axes, point))
+    filter_none(rows[position + 1..], row => are_labels_of(row.labels, axes, point))
+  }
+
+  prove are_well_formed(rows, :whole(axes))
+  prove not cannot_build(rows, axes, none, :refuse)
+  if NamedArray.from_rows(array.rows(), :whole(array.axes)) returns built {
+    prove identical(built.axes, axes)
+    prove every at, value in built.values() { identical(value, array.values()[at]) } by {
+      point_at_is_there(axes, at)
+      prove identical(built.value_at(point_at(axes, at)), some(value))
+    }
   }
 }
