@@ -26,15 +26,86 @@ fn main() {
 
 demo/main.stet is a longer example. `stet build demo/main.stet -o tmp/demo` builds it.
 
+## From rows to a report
+This is demo/report.stet.
+
+```stet
+import local/named_axes { NamedArray, Row }
+
+type Usd = Decimal(2)
+
+fn main() {
+  rows: List<Row<Usd>> = [
+    Row(["leeds", "jan", "tea"], 2.50),
+    Row(["bath", "feb", "rum"], 9.00),
+    Row(["leeds", "jan", "tea"], 1.25),
+    Row(["york", "apr", "tea"], 4.00),
+    Row(["leeds", "feb", "rum"], 3.00),
+  ]
+
+  // Rows with the same labels are added up, and an entry with no row is 0.00.
+  sales = NamedArray.sum_rows(rows, :names(["store", "month", "product"]), fill: 0.00)
+
+  // Bath has no region, and nothing was sold in March. Each would be refused without its choice.
+  regions: List<(Text, Text)> = [("leeds", "north"), ("york", "north")]
+  quarters: List<(Text, Text)> = [("jan", "Q1"), ("feb", "Q1"), ("mar", "Q1"), ("apr", "Q2")]
+  report = sales
+    .roll_up("store", into: "region", regions, unpaired: :catch_all("other"))
+    .roll_up("month", into: "quarter", quarters, unmatched: :drop)
+
+  Console.print("{report.sum_over(["product"])}\n")
+  for row in report.pick("product", "tea").pick_labels("region", ["north"]).rows() {
+    Console.print("{row.labels.join(",")},{row.value}")
+  }
+}
+```
+
+```text
+        quarter
+region       Q1    Q2
+north      6.75  4.00
+other      9.00  0.00
+
+north,Q1,3.75
+north,Q2,4.00
+```
+
+Nothing is dropped, filled or merged unless you choose that, and each choice is separate.
+
+| Call | This is refused | Unless you choose |
+|-|-|-|
+| `from_rows` | Rows with the same labels | `sum_rows`, which takes the same arguments and adds them up |
+| `from_rows`, `sum_rows` | An entry with no row | `fill: value`, which is never added to an entry that has rows |
+| | A row with a label that its axis lacks | `unknown: :drop` |
+| `pick_labels` | A listed label that the axis lacks | `:drop` or `:fill(value)` |
+| `roll_up` | A label with no pair | `unpaired: :drop` or `unpaired: :catch_all(group)` |
+| | A pair whose label the axis lacks | `unmatched: :drop`, or `unmatched: :fill(value)` for each of that label's entries |
+
+A row with the wrong number of labels, a label that's listed twice and a label with two different
+groups are always refused. A repeated pair counts once.
+
+Rows are for `:names(names)`, whose labels come in order of first appearance, or for `:whole(axes)`,
+which keep their labels and order. A roll-up's axis takes the old one's place, and may keep its name.
+Its groups come in order of first appearance in the pairs that aren't dropped. A catch-all that isn't
+among those comes last, if some label needs it.
+
+Time and memory go by the rows, pairs and entries. On one core, building an array from 2.6 million rows
+took about 0.8 s. Making it from its values and rolling its 50,000 products up into 2000 families took
+0.1 s and 53 MB.
+
 ## Calls
 | Call | What it does |
 |-|-|
 | `NamedArray(axes, values)`, `NamedArray.scalar(value)` | Make an array. It never changes, and copies share its values. |
-| `at(labels)`, `values()`, `axes`, `axis(name)`, `has_axis(name)` | Read it. `"{array}"` prints it as a table. |
+| `NamedArray.from_rows(rows, axes)`, `NamedArray.sum_rows(rows, axes)` | Make one from rows, each with a label for every axis and a value. |
+| `at(labels)`, `values()`, `rows()`, `axes`, `axis(name)`, `has_axis(name)` | Read it. `"{array}"` prints it as a table. |
 | `add`, `subtract`, `multiply`, `divide` | Work entry by entry, and spread each array along the axes that it lacks. |
 | `combine(other, operation)`, `map(change)` | Apply your own function, which may mix types or fail. |
 | `reorder_axes(names)`, `reorder_labels(name, labels)`, `rename_axis(name, new_name)` | Rearrange it. |
+| `pick(name, label)` | Gives the array under one label, without that axis. |
+| `pick_labels(name, labels)` | Keeps just those labels of an axis, in your order. |
 | `sum_over(names)` | Adds up the values along some axes. |
+| `roll_up(name, into: new_name, pairs)` | Adds up an axis's labels by group. Each pair is a label and its group. |
 | `sum_product(arrays, over: names)` | Multiplies several arrays and sums over some axes, without building the whole product. |
 | `plan(arrays, over: names)` | Lists the multiplications that `sum_product` would do, and their sizes. |
 
@@ -69,10 +140,12 @@ call then takes at most ten times as long as the same on Ints that fit, and `sum
 memory. If a partial product outgrows an i128 too, the whole product is done again on unlimited
 integers, which can take over 100 times as long, and 90 bytes for each value.
 
-Sums of F32s are kept in F64s, so a long one doesn't drift. Each F32 value of `sum_over`, or of a
-`sum_product` of up to ten arrays, is off by at most one part in 100,000 of the sum of its terms'
-absolute values. That takes finite values, and partial results that stay in the range of normal F32s.
-F64s are added one at a time. An infinity or a NaN spreads to each total that it's a term of.
+Sums of F32s are kept in F64s, so a long one doesn't drift. Each F32 value of `sum_over`, `sum_rows`,
+`roll_up` or a `sum_product` of up to ten arrays is off by at most one part in 100,000 of the sum of its
+terms' absolute values. That takes finite values, and partial results that stay in the range of normal
+F32s. F64s are added one at a time. An infinity or a NaN spreads to each total that it's a term of, and
+to no other. The order of rows and pairs never changes a float, though a number type of your own adds
+repeated rows in the order given.
 
 A Decimal can be added, subtracted and summed. The product of two would have to be rounded, so for
 money times a count, write `prices.combine(sales, (price, count) => price * count)`. For a number type
@@ -134,9 +207,25 @@ passes them, such as those behind `add`, and are tested with others. An *exact* 
 - `plan` and `sum_product` agree on which input is invalid. A plan uses each array and each partial
   product exactly once, in your order if you gave one.
 
+**Rows, picking and rolling up**
+- An array from rows has the whole axes that you gave, or else just the labels that the rows have. An
+  entry with no row has the fill, and one with a single row has that row's value. `from_rows` gives no
+  result if an entry has more, and for an exact type `sum_rows` gives their true total. No row is left
+  out, unless it has an unknown label and you chose to drop it.
+- Rows are refused only for a repeated axis, a malformed row, more than 2^48 entries, a choice that you
+  didn't make, or an overflow. For an exact type, that's only if a true total doesn't fit.
+- `rows` gives each value with its labels, in order. Those rows and the array's axes are never refused,
+  and build the same array.
+- `pick` and `pick_labels` give the axes and labels that you asked for, with the values that were under
+  them, or else the fill. They're refused only for invalid input, or for more than 2^48 entries.
+- A roll-up's groups have just the labels that your pairs and choices call for. No label is in two
+  groups, or twice in one, and none of the axis's is left out unless you chose `:drop`.
+- For an exact type, each value of a roll-up is the true total of its group's labels, with their fills.
+  With valid input, it's refused only if one of those doesn't fit, or for more than 2^48 entries.
+
 The calls are proved for any number type, and the arithmetic of Decimals for `Decimal(2)`. Nothing is
 claimed of the arithmetic, sums or products of floats or of your own types, beyond which values meet
-in the entry-by-entry calls.
+in the entry-by-entry calls, and which labels a group has.
 
 ## What's only tested
 - That the chosen order is the best one. It's compared with every order of up to five arrays, and with
@@ -144,17 +233,18 @@ in the entry-by-entry calls.
   need nothing larger than one of them, even with further axes that they all have.
 - Time and memory. test/many_arrays.stet multiplies 50,000 small arrays within limits on both.
   test/large_arrays.sh times overflows against Ints that fit, and a test compares the memory of sums.
-  Products of each type with a fill of zero are run within a limit on memory.
+  Products of each type with a fill of zero are run within a limit on memory. The same script builds
+  from millions of rows, and rolls up 50,000 products or 200,000 fills, within limits on both.
 - That floats under a fill of zero give the totals that they would if the zeros were written out.
 - That `sum_product` really multiplies in the order that you gave, or else in its plan's. A number type
   that records its multiplications shows that. The axes and sizes in a plan are only tested too.
 - The arithmetic, sums and products of floats: their values, that they're never refused for their size,
-  and that reordering doesn't change even their last bit. Matrices of several bands are compared with
-  a plain loop.
-- The bound on an F32 total. Generated products are compared with the same in F64s, and
+  and that reordering axes, labels, rows or pairs doesn't change even their last bit. Matrices of
+  several bands are compared with a plain loop.
+- The bound on an F32 total. Generated products and roll-ups are compared with the same in F64s, and
   test/large_arrays.sh sums 52 million terms.
 - Which `Problem` invalid input gets, the order of the axes and labels that come from several arrays,
-  and printing.
+  from rows or from pairs, and printing.
 
 Generated arrays are also compared with a plain model, which doesn't share the claims' definitions.
 
