@@ -103,48 +103,14 @@ fn NamedArray.group_sums<T: Amount>(
   proof positions.same_axes_same_count(others + [own], @axes)
   table = @rearranged(others + [own])
   groups = grouped.labels().map(group => Group(members[group], own, fill))
-  prove every point: Point {
-    if T.range().is_exact() and is_inside(axes, point) {
-      groups[index_on(grouped, point)].sum_in(
-        table.table(none).values,
-        position_of(others, point) * own.size(),
-      ) == group_total(source, own.name, grouped.name, members, point)
-    }
-  } by {
-    prove source.axes.has(own) or labels_within([own], source.axes)
-    prove table.table(none).is_layout_of(source)
-    groups[index_on(grouped, point)].has_total(
-      members[grouped.labels()[index_on(grouped, point)]],
-      source,
-      table.table(none),
-      others,
-      own,
-      point,
-    )
+  spec wholes = table.values().map(value => value.whole())
+  proof if T.range().is_exact() {
+    same_values_same_table(table, self, fill)
+    groups_give_totals(groups, members, source, table.table(none), others, own, grouped)
+    prove wholes == table.table(none).values
   }
 
-  prove every point: Point {
-    if is_inside(axes, point) {
-      position_of(axes, point) / groups.size == position_of(others, point)
-        and position_of(axes, point) % groups.size == index_on(grouped, point)
-    }
-  } by {
-    positions.row_and_column(position_of(others, point), index_on(grouped, point), groups.size)
-  }
-
-  prove count_of(axes) == count_of(others) * groups.size and groups.size > 0
-  prove count_of(others) <= max_entries
-
-  // Each sum is the entry at some point, so one that doesn't fit is a total that doesn't.
-  prove every at in 0..count_of(axes) {
-    is_inside(axes, point_at(axes, at))
-      and (not T.range().is_exact()
-        or groups[at % groups.size].sum_in(table.table(none).values, at / groups.size * own.size())
-          == group_total(source, own.name, grouped.name, members, point_at(axes, at)))
-  } by {
-    positions.point_at_is_there(axes, at)
-  }
-
+  prove count_of(axes) == count_of(others) * groups.size and count_of(others) <= max_entries
   sums = sums_by_row(groups, table.values(), entry_count(others), own.size())
   NamedArray { axes: others + [grouped], stored: Frozen.of(sums) }
 }
@@ -153,36 +119,26 @@ fn NamedArray.group_sums<T: Amount>(
 fn sums_by_row<T: Amount>(groups: [Group<T>], values: [T], rows: Size, width: Size) -> List<T>
     fails Problem {
   spec wholes = values.map(value => value.whole())
-  claim if fails {
-    fails :overflow
-      and (not T.range().is_exact() or any at in 0..rows * groups.size {
-        not T.range().has(groups[at % groups.size].sum_in(wholes, at / groups.size * width))
-      })
+  claim if fails { fails :overflow }
+  claim if fails and T.range().is_exact() {
+    not sums_fit(groups, wholes, width, rows * groups.size)
   }
 
-  claim if succeeds { result.size == rows * groups.size }
-  claim if succeeds and T.range().is_exact() {
-    every at, sum in result {
-      sum.whole() == groups[at % groups.size].sum_in(wholes, at / groups.size * width)
-    }
+  claim if succeeds {
+    result.size == rows * groups.size and are_sums(result, groups, wholes, width)
   }
 
   var sums = List<T>()
   sums.reserve(rows * groups.size)
   for row in 0..rows {
-    invariant sums.size == row * groups.size
-    invariant not T.range().is_exact() or every at, sum in sums {
-      sum.whole() == groups[at % groups.size].sum_in(wholes, at / groups.size * width)
-    }
+    invariant sums.size == row * groups.size and are_sums(sums, groups, wholes, width)
 
     for column, group in groups {
-      invariant sums.size == row * groups.size + column
-      invariant not T.range().is_exact() or every at, sum in sums {
-        sum.whole() == groups[at % groups.size].sum_in(wholes, at / groups.size * width)
-      }
+      invariant sums.size == row * groups.size + column and are_sums(sums, groups, wholes, width)
 
       proof positions.row_and_column(row, column, groups.size)
       prove sums.size < rows * groups.size
+      prove sum_at(groups, wholes, width, sums.size) == group.sum_in(wholes, row * width)
       sums.push(group.total_from(values, row * width) else fail :overflow)
     }
   }
@@ -200,7 +156,10 @@ fn Group.new(labels: [Text], axis: Axis, fill: T?) -> Group<T> {
   // The labels are sorted, so the order that they came in can't change a sum of floats.
   stored = labels.filter(label => axis.has(label)).sorted()
   columns = stored.map(label => axis.position(label) else panic("the axis has the label"))
-  prove columns.map(column => axis.labels()[column]) == stored
+  prove are_columns_of(columns, labels, axis) by {
+    prove columns.map(column => axis.labels().get(column) else "") == stored
+  }
+
   if stored.size == labels.size { return Group { columns, fills: [] } }
 
   value = fill else panic("a label is only ever missing if there's a value to fill it with")
