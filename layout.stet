@@ -85,16 +85,6 @@ pub fn position_at(axes: [Axis], labels: [Text]) -> Int {
     }
 
     index = axis.position(labels[at]) else panic("each label is on its axis")
-    prove every point: Point {
-      if is_inside(axes, point) {
-        (position_of(axes[..at + 1], point) == position * axis.size() + index)
-          == (position_of(axes[..at], point) == position and point.get(axis.name) == labels[at])
-      }
-    } by {
-      row_and_column(position, index, axis.size())
-      row_and_column(position_of(axes[..at], point), index_on(axis, point), axis.size())
-    }
-
     position = position * axis.size() + index
   }
 
@@ -113,8 +103,6 @@ pub fn labels_at(axes: [Axis], position: Int) -> List<Text> {
     invariant every i in 0..at {
       point.get(axes[i].name) == point_at(axes[..at], rest).get(axes[i].name)
     }
-
-    invariant every i in at..axes.size { point.get(axes[i].name) == labels[i] }
 
     labels[at] = axis.labels()[rest % axis.size()]
     rest /= axis.size()

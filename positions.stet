@@ -149,8 +149,6 @@ pub proof fn same_position_same_labels(axes: [Axis], a: Point, b: Point) {
 
   if axes.last() is some(last) {
     spec rest = axes[..axes.size - 1]
-    row_and_column(position_of(rest, a), index_on(last, a), last.size())
-    row_and_column(position_of(rest, b), index_on(last, b), last.size())
     same_position_same_labels(rest, a, b)
   }
 }

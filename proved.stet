@@ -3,14 +3,13 @@
 import big { Integer }
 import ./axis { has_distinct_names }
 import ./named_axes {
-  Axis, NamedArray, RowAxes, UnknownLabel, Unmatched, Unpaired, are_well_formed, cannot_build, plan,
-  sum_product, values_under,
+  Axis, NamedArray, RowAxes, UnknownLabel, Unmatched, Unpaired, plan, sum_product, values_under,
 }
 import ./network { is_valid_order }
 import ./numbers { Amount, Divisible, Factor }
 import ./positions {
   Point, are_labels_of, are_on, count_of, is_inside, point_at, point_at_is_there, position_of,
-  same_labels_same_position, same_position_same_labels,
+  same_position_same_labels,
 }
 import ./totals { Table }
 
@@ -121,22 +120,18 @@ pub proof fn rows_build_the_same_array<T: Copy + Owned>(array: NamedArray<T>) {
     spec position = position_of(axes, point)
     prove every at, row in rows { are_labels_of(row.labels, axes, point) == (at == position) } by {
       point_at_is_there(axes, at)
-      same_labels_same_position(axes, point, point_at(axes, at))
       if at == position { same_position_same_labels(axes, point, point_at(axes, at)) }
     }
 
+    // No row before or after that one has the point's labels.
     prove identical(rows, rows[..position] + [rows[position]] + rows[position + 1..])
     filter_none(rows[..position], row => are_labels_of(row.labels, axes, point))
     filter_none(rows[position + 1..], row => are_labels_of(row.labels, axes, point))
   }
 
-  prove are_well_formed(rows, :whole(axes))
-  prove not cannot_build(rows, axes, none, :refuse)
   if NamedArray.from_rows(array.rows(), :whole(array.axes)) returns built {
-    prove identical(built.axes, axes)
     prove every at, value in built.values() { identical(value, array.values()[at]) } by {
       point_at_is_there(axes, at)
-      prove identical(built.value_at(point_at(axes, at)), some(value))
     }
   }
 }

@@ -103,11 +103,9 @@ fn NamedArray.group_sums<T: Amount>(
   proof positions.same_axes_same_count(others + [own], @axes)
   table = @rearranged(others + [own])
   groups = grouped.labels().map(group => Group(members[group], own, fill))
-  spec wholes = table.values().map(value => value.whole())
   proof if T.range().is_exact() {
     same_values_same_table(table, self, fill)
     groups_give_totals(groups, members, source, table.table(none), others, own, grouped)
-    prove wholes == table.table(none).values
   }
 
   prove count_of(axes) == count_of(others) * groups.size and count_of(others) <= max_entries
@@ -137,8 +135,6 @@ fn sums_by_row<T: Amount>(groups: [Group<T>], values: [T], rows: Size, width: Si
       invariant sums.size == row * groups.size + column and are_sums(sums, groups, wholes, width)
 
       proof positions.row_and_column(row, column, groups.size)
-      prove sums.size < rows * groups.size
-      prove sum_at(groups, wholes, width, sums.size) == group.sum_in(wholes, row * width)
       sums.push(group.total_from(values, row * width) else fail :overflow)
     }
   }
@@ -164,7 +160,6 @@ fn Group.new(labels: [Text], axis: Axis, fill: T?) -> Group<T> {
 
   value = fill else panic("a label is only ever missing if there's a value to fill it with")
   fills = List.filled(labels.size - stored.size, value)
-  proof sum_bounds(fills, term => term.whole(), value.whole(), value.whole())
   Group { columns, fills: condensed(fills) }
 }
 
@@ -175,13 +170,7 @@ fn Group.total_from(self, values: [T], start: Int) -> T? {
   var terms = List<T>()
   terms.reserve(@fills.size + @columns.size)
   terms.extend(@fills)
-  for done, column in @columns {
-    invariant terms.sum(term => term.whole())
-      == @fills.sum(term => term.whole())
-        + @columns[..done].sum(one => values.map(value => value.whole()).get(start + one) else 0)
-
-    terms.push(values[start + column])
-  }
+  for column in @columns { terms.push(values[start + column]) }
 
   total(terms)
 }

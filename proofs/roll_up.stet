@@ -80,9 +80,6 @@ proof fn groups_give_totals<T: Amount>(
     }
   } by {
     spec at = index_on(grouped, point)
-    prove is_on(grouped, point) and is_inside(others, point)
-    prove position_of(axes, point) == position_of(others, point) * groups.size + at
-    positions.row_and_column(position_of(others, point), at, groups.size)
     groups[at].has_total(members[grouped.labels()[at]], source, table, others, own, point)
   }
 
