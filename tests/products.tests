@@ -1,5 +1,5 @@
 import big { Integer }
-import named_axes { Amount, Factor, NamedArray, Unmatched, plan, sum_product }
+import named_axes { Amount, Factor, NamedArray, Row, Unmatched, plan, sum_product }
 import random
 import tasks
 import ./model {
@@ -225,6 +225,20 @@ test "an integer type of the caller's own is only refused if its answer doesn't 
   expect sum_product([digits, signs, signs], over: ["x"]).at([]).number == -1
   expect sum_product([digits, signs, digits, signs, signs], over: ["x"]) fails :overflow
   expect sum_product([digits, signs], over: ["x"]) fails :overflow
+}
+
+test "rows and groups of a caller's own type are added up by its rules" {
+  rows = [8, 7, -9].map(number => Row(["a"], Digit { number }))
+  expect NamedArray.sum_rows(rows, :names(["x"])).values()[0].number == 6
+  expect NamedArray.sum_rows(rows[..2], :names(["x"])) fails :overflow
+
+  pairs: List<(Text, Text)> = [("a", "all"), ("b", "all"), ("c", "all")]
+  digits = vector("x", ["a"], [Digit { number: -9 }])
+  expect digits.roll_up("x", "x", pairs, unmatched: :fill(Digit { number: 8 })).values()[0].number
+    == 7
+
+  distances = vector("x", ["a", "b", "c"], [5.0, 3.0, 4.0]).map(km => Distance { km })
+  expect distances.roll_up("x", "x", pairs).values()[0].km == 3.0
 }
 
 test "a caller's own zero only leaves labels out of a sum if it's an integer" {
