@@ -1,17 +1,18 @@
 # Notes
 
 ## Open questions about the spec
-- Are two rows with the same labels refused if both are to be dropped, for a label that its axis lacks?
-  For now they're just dropped, since nothing of them is merged.
-- Is a label with two different groups refused if the axis lacks it, and such pairs are to be dropped?
-  The ticket says both "always refused" and "as if I hadn't given it". For now it's refused.
+- Which label comes with a largest or smallest value that several labels have? The first on the axis
+  would break rule 2, so for now it's the first in text order.
+- What's the largest or smallest of values that include a NaN? Skipping it would hide it, so for now
+  both are that NaN, with its label, just as a sum would be NaN.
 
 ## Rules that must always hold
 1. Values meet only under the same axis names and labels, and a value is spread along each axis that
    its array doesn't have.
 2. Reordering an array's axes or labels never changes the value that I find under any label, in it or
    in anything worked out from it. Nor does reordering rows, or a roll-up's pairs. That covers floats,
-   to the last bit. Only a number type of my own may add repeated rows in the order given.
+   to the last bit, and the label of a largest or smallest value. Only a number type of my own may add
+   repeated rows in the order given.
 3. A label that one array has and another lacks is refused, unless I chose to drop or fill it.
 4. With integers, every order of multiplication gives exactly the same result.
 5. An integer result is never wrapped or clamped to fit. It's the true answer if that fits the number
@@ -34,10 +35,16 @@
 12. No row, label or pair is dropped, filled or merged unless I chose that, and each of those choices is
     separate. The fill is never added to an entry that has rows.
 13. A row with the wrong number of labels, a label that's picked twice and a label with two different
-    groups are refused, whatever I chose.
+    groups are refused, whatever I chose. That goes for a label whose pairs would be dropped, too.
 14. An array that's built from another's rows and axes is equal to it.
 15. Building from rows, picking and rolling up take time and memory roughly by the rows, pairs and
     entries, and never by labels times groups.
+16. Each largest or smallest value is exactly the one that the array has under the label that comes with
+    it. For a float, that's to the last bit.
+17. No value along the axis is larger than the largest, or smaller than the smallest.
+18. An axis with no labels has no largest or smallest. Naming it is refused, even if another axis has no
+    labels either, and the refusal gives its name.
+19. Finding the largest or smallest along an axis takes about as long as summing over it.
 
 ## Other rules
 - Names and labels are text, and are compared exactly, so "Tea" isn't "tea".
@@ -63,6 +70,7 @@
 - A plan lists its steps even if an axis with no labels leaves nothing to multiply. So it's refused if
   one of them would be too large, although `sum_product` gives zeros.
 - A refusal counts rows from 0. A malformed row is named before any other fault in the rows.
+- Rows with the same labels aren't refused as repeats if they're all dropped.
 - A pair that's dropped has no say in which groups there are, or in their order.
 - In a roll-up, a group's fills are added together before its stored values. So a float may round
   differently than if the fills had been written out.
