@@ -3,6 +3,7 @@
 pub module
 
 part arithmetic
+part extremes
 part picking
 part printing
 part products
@@ -59,6 +60,9 @@ pub trait Factor = numbers.Factor
 
 // An Amount that can be divided by another of its type, which a Decimal can't.
 pub trait Divisible = numbers.Divisible
+
+// An Amount that can be compared with another of its type, as every built-in one can.
+pub trait Comparable = numbers.Comparable
 
 // A value for each combination of its axes' labels. An array never changes, and copies of it share
 // its values.

@@ -99,6 +99,14 @@ pub trait Divisible: Amount {
     }
 }
 
+// An Amount that can be compared with another of its type. A NaN isn't at most anything, even
+// itself, and nothing is at most a NaN. All other values have to be in one order, which may have
+// ties.
+pub trait Comparable: Amount {
+  is_at_most(self, other: Self) -> Bool uses nothing
+    claim if Self.range().is_exact() { result == (@whole() <= other.whole()) }
+}
+
 pub fn is_narrow_float<T: Amount>() -> Bool {
   claim if result { not T.range().is_exact() }
 
@@ -157,23 +165,25 @@ spec fn signed(bits: Size) -> Range { :between(-(1 << bits) / 2, (1 << bits) / 2
 spec fn unsigned(bits: Size) -> Range { :between(0, (1 << bits) - 1) }
 
 // Floats follow IEEE 754, so they give an infinity or a NaN and are never refused.
-pub F64 is Amount, Factor, Divisible {
+pub F64 is Amount, Factor, Divisible, Comparable {
   fn zero() -> F64 { 0.0 }
   fn plus(self, other: F64) -> F64? { self + other }
   fn minus(self, other: F64) -> F64? { self - other }
   fn times(self, other: F64) -> F64? { self * other }
   fn divided_by(self, other: F64) -> F64? { self / other }
+  fn is_at_most(self, other: F64) -> Bool { self <= other }
   fn is_known_zero(self) -> Bool { self == 0.0 }
   fn is_infinite_or_nan(self) -> Bool { not @is_finite() }
   fn float_rank(self) -> u64? { @bits().rotate_left(1) }
 }
 
-pub F32 is Amount, Factor, Divisible {
+pub F32 is Amount, Factor, Divisible, Comparable {
   fn zero() -> F32 { 0.0 }
   fn plus(self, other: F32) -> F32? { self + other }
   fn minus(self, other: F32) -> F32? { self - other }
   fn times(self, other: F32) -> F32? { self * other }
   fn divided_by(self, other: F32) -> F32? { self / other }
+  fn is_at_most(self, other: F32) -> Bool { self <= other }
   fn is_known_zero(self) -> Bool { self == 0.0 }
   fn is_infinite_or_nan(self) -> Bool { not @is_finite() }
   fn float_rank(self) -> u64? { u64(@bits().rotate_left(1)) }
@@ -181,12 +191,13 @@ pub F32 is Amount, Factor, Divisible {
   fn from_wide_float(wide: F64) -> F32? { F32(wide) }
 }
 
-pub Integer is Amount, Factor, Divisible {
+pub Integer is Amount, Factor, Divisible, Comparable {
   fn zero() -> Integer { Integer.from_int(0) }
   fn plus(self, other: Integer) -> Integer? { @add(other) }
   fn minus(self, other: Integer) -> Integer? { @sub(other) }
   fn times(self, other: Integer) -> Integer? { @mul(other) }
   fn divided_by(self, other: Integer) -> Integer? { @div_rem_truncated(other)?.quotient }
+  fn is_at_most(self, other: Integer) -> Bool { @compare(other) <= 0 }
   fn to_integer(self) -> Integer? { self }
   fn from_integer(integer: Integer) -> Integer? { integer }
   spec fn range() -> Range { :unlimited }
@@ -206,12 +217,17 @@ every Decimal is Amount {
   spec fn whole(self) -> Int { @units }
 }
 
-pub Int is Amount, Factor, Divisible {
+every Decimal is Comparable {
+  fn is_at_most(self, other: Self) -> Bool { @units <= other.units }
+}
+
+pub Int is Amount, Factor, Divisible, Comparable {
   fn zero() -> Int { 0 }
   fn plus(self, other: Int) -> Int? { @checked_add(other) }
   fn minus(self, other: Int) -> Int? { @checked_sub(other) }
   fn times(self, other: Int) -> Int? { @checked_mul(other) }
   fn divided_by(self, other: Int) -> Int? { @checked_div(other) }
+  fn is_at_most(self, other: Int) -> Bool { self <= other }
   fn to_integer(self) -> Integer? { Integer.from_int(self) }
   fn from_integer(integer: Integer) -> Int? { integer.to_int() }
   fn to_wide_integer(self) -> i128? { i128(self) }
@@ -220,12 +236,13 @@ pub Int is Amount, Factor, Divisible {
   spec fn whole(self) -> Int { self }
 }
 
-pub i8 is Amount, Factor, Divisible {
+pub i8 is Amount, Factor, Divisible, Comparable {
   fn zero() -> i8 { 0 }
   fn plus(self, other: i8) -> i8? { @checked_add(other) }
   fn minus(self, other: i8) -> i8? { @checked_sub(other) }
   fn times(self, other: i8) -> i8? { @checked_mul(other) }
   fn divided_by(self, other: i8) -> i8? { @checked_div(other) }
+  fn is_at_most(self, other: i8) -> Bool { self <= other }
   fn to_integer(self) -> Integer? { Integer.from_i128(self) }
   fn from_integer(integer: Integer) -> i8? { i8.of(try integer.to_i128()) }
   fn to_wide_integer(self) -> i128? { i128(self) }
@@ -234,12 +251,13 @@ pub i8 is Amount, Factor, Divisible {
   spec fn whole(self) -> Int { self }
 }
 
-pub i16 is Amount, Factor, Divisible {
+pub i16 is Amount, Factor, Divisible, Comparable {
   fn zero() -> i16 { 0 }
   fn plus(self, other: i16) -> i16? { @checked_add(other) }
   fn minus(self, other: i16) -> i16? { @checked_sub(other) }
   fn times(self, other: i16) -> i16? { @checked_mul(other) }
   fn divided_by(self, other: i16) -> i16? { @checked_div(other) }
+  fn is_at_most(self, other: i16) -> Bool { self <= other }
   fn to_integer(self) -> Integer? { Integer.from_i128(self) }
   fn from_integer(integer: Integer) -> i16? { i16.of(try integer.to_i128()) }
   fn to_wide_integer(self) -> i128? { i128(self) }
@@ -248,12 +266,13 @@ pub i16 is Amount, Factor, Divisible {
   spec fn whole(self) -> Int { self }
 }
 
-pub i32 is Amount, Factor, Divisible {
+pub i32 is Amount, Factor, Divisible, Comparable {
   fn zero() -> i32 { 0 }
   fn plus(self, other: i32) -> i32? { @checked_add(other) }
   fn minus(self, other: i32) -> i32? { @checked_sub(other) }
   fn times(self, other: i32) -> i32? { @checked_mul(other) }
   fn divided_by(self, other: i32) -> i32? { @checked_div(other) }
+  fn is_at_most(self, other: i32) -> Bool { self <= other }
   fn to_integer(self) -> Integer? { Integer.from_i128(self) }
   fn from_integer(integer: Integer) -> i32? { i32.of(try integer.to_i128()) }
   fn to_wide_integer(self) -> i128? { i128(self) }
@@ -262,7 +281,7 @@ pub i32 is Amount, Factor, Divisible {
   spec fn whole(self) -> Int { self }
 }
 
-pub i128 is Amount, Factor, Divisible {
+pub i128 is Amount, Factor, Divisible, Comparable {
   fn zero() -> i128 { 0 }
   fn plus(self, other: i128) -> i128? { @checked_add(other) }
   fn minus(self, other: i128) -> i128? { @checked_sub(other) }
@@ -273,6 +292,7 @@ pub i128 is Amount, Factor, Divisible {
     if other == 0 { none } else if other == -1 { @checked_mul(-1) } else { self / other }
   }
 
+  fn is_at_most(self, other: i128) -> Bool { self <= other }
   fn to_integer(self) -> Integer? { Integer.from_i128(self) }
   fn from_integer(integer: Integer) -> i128? { integer.to_i128() }
   fn to_wide_integer(self) -> i128? { self }
@@ -281,12 +301,13 @@ pub i128 is Amount, Factor, Divisible {
   spec fn whole(self) -> Int { Int(self) }
 }
 
-pub u8 is Amount, Factor, Divisible {
+pub u8 is Amount, Factor, Divisible, Comparable {
   fn zero() -> u8 { 0 }
   fn plus(self, other: u8) -> u8? { @checked_add(other) }
   fn minus(self, other: u8) -> u8? { @checked_sub(other) }
   fn times(self, other: u8) -> u8? { @checked_mul(other) }
   fn divided_by(self, other: u8) -> u8? { @checked_div(other) }
+  fn is_at_most(self, other: u8) -> Bool { self <= other }
   fn to_integer(self) -> Integer? { Integer.from_i128(self) }
   fn from_integer(integer: Integer) -> u8? { u8.of(try integer.to_i128()) }
   fn to_wide_integer(self) -> i128? { i128(self) }
@@ -295,12 +316,13 @@ pub u8 is Amount, Factor, Divisible {
   spec fn whole(self) -> Int { self }
 }
 
-pub u16 is Amount, Factor, Divisible {
+pub u16 is Amount, Factor, Divisible, Comparable {
   fn zero() -> u16 { 0 }
   fn plus(self, other: u16) -> u16? { @checked_add(other) }
   fn minus(self, other: u16) -> u16? { @checked_sub(other) }
   fn times(self, other: u16) -> u16? { @checked_mul(other) }
   fn divided_by(self, other: u16) -> u16? { @checked_div(other) }
+  fn is_at_most(self, other: u16) -> Bool { self <= other }
   fn to_integer(self) -> Integer? { Integer.from_i128(self) }
   fn from_integer(integer: Integer) -> u16? { u16.of(try integer.to_i128()) }
   fn to_wide_integer(self) -> i128? { i128(self) }
@@ -309,12 +331,13 @@ pub u16 is Amount, Factor, Divisible {
   spec fn whole(self) -> Int { self }
 }
 
-pub u32 is Amount, Factor, Divisible {
+pub u32 is Amount, Factor, Divisible, Comparable {
   fn zero() -> u32 { 0 }
   fn plus(self, other: u32) -> u32? { @checked_add(other) }
   fn minus(self, other: u32) -> u32? { @checked_sub(other) }
   fn times(self, other: u32) -> u32? { @checked_mul(other) }
   fn divided_by(self, other: u32) -> u32? { @checked_div(other) }
+  fn is_at_most(self, other: u32) -> Bool { self <= other }
   fn to_integer(self) -> Integer? { Integer.from_i128(self) }
   fn from_integer(integer: Integer) -> u32? { u32.of(try integer.to_i128()) }
   fn to_wide_integer(self) -> i128? { i128(self) }
@@ -323,12 +346,13 @@ pub u32 is Amount, Factor, Divisible {
   spec fn whole(self) -> Int { self }
 }
 
-pub u64 is Amount, Factor, Divisible {
+pub u64 is Amount, Factor, Divisible, Comparable {
   fn zero() -> u64 { 0 }
   fn plus(self, other: u64) -> u64? { @checked_add(other) }
   fn minus(self, other: u64) -> u64? { @checked_sub(other) }
   fn times(self, other: u64) -> u64? { @checked_mul(other) }
   fn divided_by(self, other: u64) -> u64? { @checked_div(other) }
+  fn is_at_most(self, other: u64) -> Bool { self <= other }
   fn to_integer(self) -> Integer? { Integer.from_i128(self) }
   fn from_integer(integer: Integer) -> u64? { u64.of(try integer.to_i128()) }
   fn to_wide_integer(self) -> i128? { i128(self) }

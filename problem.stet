@@ -19,6 +19,7 @@ pub type Problem =
   | missing_entry(List<(Text, Text)>)
   | unpaired_label(axis: Text, label: Text)
   | conflicting_groups(axis: Text, label: Text)
+  | empty_axis(Text)
 
 Problem is Shown {
   fn text(self) -> Text {
@@ -44,6 +45,7 @@ Problem is Shown {
       :unpaired_label(axis, label) => "the label '{label}' of the axis '{axis}' has no group"
       :conflicting_groups(axis, label) =>
         "the label '{label}' of the axis '{axis}' is paired with two different groups"
+      :empty_axis(axis) => "the axis '{axis}' has no labels, so it has no largest or smallest"
     }
   }
 }
