@@ -1,5 +1,7 @@
 import big { Integer }
 import named_axes { Axis, Comparable, NamedArray, Problem }
+import random { Rng }
+import ./model { extreme_labels, model_of, random_array, scrambled, small_int }
 import ./samples { Usd, numbered, vector }
 
 type Rate = Decimal(4)
@@ -152,4 +154,60 @@ test "an axis's only label has both the largest and the smallest" {
   tea = NamedArray([region, Axis("product", ["tea"])], [3, 4])
   expect tea.largest_along("product") == along(region, [3, 4], ["tea", "tea"])
   expect tea.smallest_along("product") == along(region, [3, 4], ["tea", "tea"])
+}
+
+fn extremes<T: Comparable>(
+  array: NamedArray<T>,
+  name: Str,
+  is_largest: Bool,
+) -> (NamedArray<T>, NamedArray<Text>) {
+  if is_largest { array.largest_along(name) } else { array.smallest_along(name) }
+}
+
+// There are so few of these that a row often has a tie, or two different NaNs.
+fn odd_float(edit rng: Rng) -> F64 {
+  other_nan = F64.from_bits(0xfff8_0000_0000_0000)
+  floats = [0.0, -0.0, 0.0, -0.0, 1.5, -1.5, F64.infinity(), -F64.infinity(), F64.nan(), other_nan]
+  floats[rng.below(floats.size)]
+}
+
+fn check_against_model<T: Comparable + Ordered + Equal>(array: NamedArray<T>, bits: fn(T) -> u64) {
+  (model, is_largest) = (model_of(array), each(true, false))
+  for axis in array.axes {
+    if axis.size() == 0 {
+      expect extremes(array, axis.name, is_largest) fails :empty_axis(name) and name == axis.name
+      continue
+    }
+
+    (values, labels) = extremes(array, axis.name, is_largest)
+    expect values.axes == array.axes.filter(other => other != axis) and labels.axes == values.axes
+    for key, label in model_of(labels).entries {
+      expect label == extreme_labels(model, axis.name, key, is_largest).min()
+      expect bits(model_of(values).entries[key])
+        == bits(model.entries[(key + [(axis.name, label)]).sorted()])
+    }
+  }
+}
+
+test "the largest and smallest Ints agree with the model" (seed: u64) {
+  var rng = random.new(seed)
+  check_against_model(random_array(edit rng, true, small_int), n => u64.wrap(n))
+}
+
+test "the largest and smallest floats agree with the model, to the last bit" (seed: u64) {
+  var rng = random.new(seed)
+  array = random_array(edit rng, true, odd_float)
+  check_against_model(array, x => x.bits())
+  check_against_model(array.map(x => F32(x)), x => u64(x.bits()))
+}
+
+test "reordering changes neither a largest or smallest value nor its label" (seed: u64) {
+  var rng = random.new(seed)
+  (array, is_largest) = (random_array(edit rng, false, odd_float), each(true, false))
+  for axis in array.axes {
+    (values, labels) = extremes(array, axis.name, is_largest)
+    again = extremes(scrambled(edit rng, array), axis.name, is_largest)
+    expect model_of(again.0.map(x => x.bits())) == model_of(values.map(x => x.bits()))
+    expect model_of(again.1) == model_of(labels)
+  }
 }

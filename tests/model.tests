@@ -138,6 +138,29 @@ pub fn roll_up_of(
   Model { labels, entries }
 }
 
+// The labels of an axis that have the largest or the smallest value under a key for the other axes.
+// If any have a NaN, it's those.
+pub fn extreme_labels<T: Copy + Owned + Ordered + Equal>(
+  model: Model<T>,
+  name: Str,
+  key: Key,
+  is_largest: Bool,
+) -> List<Text> {
+  values = Map.of(model.labels[name].keys(), label => {
+    (label, model.entries[(key + [(name, label)]).sorted()])
+  })
+
+  nans = values.filter((_, value) => value != value)
+  if not nans.is_empty() { return nans.keys() }
+  values
+    .filter((_, own) => not values.any((_, other) => if is_largest {
+      other > own
+    } else {
+      other < own
+    }))
+    .keys()
+}
+
 // Every order in which some arrays can be multiplied, two at a time.
 pub fn all_orders(count: Size) -> List<List<(Int, Int)>> {
   orders_of(List.filled_by(count, n => n), count)
