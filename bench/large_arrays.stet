@@ -1,5 +1,7 @@
 // Checks what only large arrays in an optimized build can show. test/large_arrays.sh runs this.
-import named_axes { Amount, Axis, Factor, NamedArray, Problem, sum_product }
+import big { Integer }
+import named_axes { Amount, Axis, Comparable, Factor, NamedArray, Problem, sum_product }
+import random
 import tasks
 
 type Usd = Decimal(2)
@@ -51,19 +53,20 @@ fn time_of<T: Copy + Owned>(call: fn() -> NamedArray<T> fails Problem) -> Durati
 }
 
 // Other work on the machine can slow any one call, so this goes by the best of a few.
-fn expect_in_time<T: Copy + Owned>(
+fn expect_in_time<U: Copy + Owned, T: Copy + Owned>(
   title: Str,
-  fitting: fn() -> NamedArray<Int> fails Problem,
-  overflowing: fn() -> NamedArray<T> fails Problem,
+  baseline: fn() -> NamedArray<U> fails Problem,
+  call: fn() -> NamedArray<T> fails Problem,
+  factor: Int = 10,
 ) {
-  var usual = time_of(fitting), slow = time_of(overflowing)
+  var usual = time_of(baseline), slow = time_of(call)
   for _ in 0..10 {
-    if slow <= usual * 10 { return }
-    usual = min(usual, time_of(fitting))
-    slow = min(slow, time_of(overflowing))
+    if slow <= usual * factor { return }
+    usual = min(usual, time_of(baseline))
+    slow = min(slow, time_of(call))
   }
 
-  require_that(slow <= usual * 10, "{title} took {slow}, against {usual} for Ints that fit")
+  require_that(slow <= usual * factor, "{title} took {slow}, against {usual} for its baseline")
 }
 
 fn check_overflowing_matrices() {
@@ -211,7 +214,51 @@ fn check_overflowing_groups<T: Amount>(type_name: Str, most: T) {
   expect_in_time(title, () => ints.roll_up("y", "y", pairs), () => array.roll_up("y", "y", pairs))
 }
 
+// Product n has (n + w) mod 50,000 in week w.
+fn check_best_sellers() {
+  (product, week) = (numbered("product", 50_000), numbered("week", 52))
+  sales = NamedArray([product, week], List.filled_by(2_600_000, at => (at / 52 + at % 52) % 50_000))
+  (most, sellers) = sales.largest_along("product")
+  require_that(most == filled([week], 49_999), "the largest sales are wrong")
+  require_that(
+    sellers == NamedArray([week], List.filled_by(52, w => "{49_999 - w}")),
+    "the best sellers are wrong",
+  )
+
+  time = time_of(() => sales.largest_along("product").0)
+  require_that(time < 1s, "finding the best sellers took {time}")
+}
+
+// A sum over the weeks is at its very fastest, since they're last and sorted, and nothing is
+// copied.
+fn check_extremes_in_time<T: Comparable>(type_name: Str, number: fn(Int) -> T) {
+  var rng = random.new(1)
+  axes = [numbered("product", 20_000), sorted_axis("week", 52)]
+  sales = NamedArray(axes, List.filled_by(20_000 * 52, _ => number(rng.below(1000))))
+  for (name, factor) in [("product", 2), ("week", 6)] {
+    title = "of {type_name} along {name}"
+    over: List<Text> = [name]
+    expect_in_time(
+      "the largest {title}",
+      () => sales.sum_over(over),
+      () => sales.largest_along(name).0,
+      factor,
+    )
+    expect_in_time(
+      "the smallest {title}",
+      () => sales.sum_over(over),
+      () => sales.smallest_along(name).0,
+      factor,
+    )
+  }
+}
+
 fn main() {
+  check_best_sellers()
+  check_extremes_in_time("Int", n => n)
+  check_extremes_in_time("F64", n => F64(n))
+  check_extremes_in_time("Decimal", n => Usd.units(n))
+  check_extremes_in_time("Integer", n => Integer.from_int(n))
   check_many_rows()
   check_many_groups()
   check_many_fills(2.0, -1.0, -199_998.0)
