@@ -12,6 +12,7 @@ part rows
 part schedule
 part sums
 part terms
+part proofs/extremes
 part proofs/roll_up
 part proofs/schedule
 

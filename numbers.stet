@@ -154,6 +154,18 @@ pub spec fn is_exactly<T: Amount>(given: T?, answer: Int) -> Bool {
   if given is some(number) { number.whole() == answer } else { not T.range().has(answer) }
 }
 
+// Whether a type's `is_at_most` keeps the rules of Comparable. proved.stet shows that each built-in
+// type's does.
+pub spec fn is_ordered<T: Comparable>() -> Bool {
+  every a: T {
+    every b: T {
+      (a.is_at_most(b) or b.is_at_most(a)) == (a.is_at_most(a) and b.is_at_most(b)) and every c: T {
+        if a.is_at_most(b) and b.is_at_most(c) { a.is_at_most(c) }
+      }
+    }
+  }
+}
+
 pub spec fn whole_at<T: Amount>(numbers: [T], at: Int) -> Int {
   if 0 <= at < numbers.size { numbers[at].whole() } else { 0 }
 }

@@ -6,7 +6,7 @@ import ./named_axes {
   Axis, NamedArray, RowAxes, UnknownLabel, Unmatched, Unpaired, plan, sum_product, values_under,
 }
 import ./network { is_valid_order }
-import ./numbers { Amount, Divisible, Factor }
+import ./numbers { Amount, Comparable, Divisible, Factor, is_ordered }
 import ./positions {
   Point, are_labels_of, are_on, count_of, is_inside, point_at, point_at_is_there, position_of,
   same_position_same_labels,
@@ -22,6 +22,14 @@ claim is_exact<i8>(), is_exact<i16>(), is_exact<i32>(), is_exact<Int>(), is_exac
 claim is_exact<u8>(), is_exact<u16>(), is_exact<u32>(), is_exact<u64>()
 claim is_exact<Integer>(), is_exact<Money>()
 
+// Likewise, the claims on the largest and smallest only compare the values of a type that's
+// ordered.
+claim is_ordered<F32>(), is_ordered<F64>()
+
+pub proof fn exact_types_are_ordered<T: Comparable>() {
+  claim if T.range().is_exact() { is_ordered<T>() }
+}
+
 pub fn total_of_difference(
   a: NamedArray<Money>,
   b: NamedArray<Money>,
@@ -31,7 +39,7 @@ pub fn total_of_difference(
 }
 
 // This has each call proved for any number type that keeps the claims in numbers.stet.
-pub fn use_every_call<T: Factor + Divisible + Equal>(
+pub fn use_every_call<T: Factor + Divisible + Comparable + Equal>(
   axes: [Axis],
   values: [T],
   names: [Text],
@@ -48,6 +56,7 @@ pub fn use_every_call<T: Factor + Divisible + Equal>(
   _ = NamedArray.from_rows(a.rows(), row_axes, fill, unknown)
   _ = NamedArray.sum_rows(a.rows(), row_axes, fill, unknown)
   _ = a.roll_up("y", "z", pairs, unpaired, unmatched)
+  _ = (a.largest_along("y"), a.smallest_along("y"))
   _ = plan([a, b], names, unmatched)
   sum_product([a, b], names, unmatched).sum_over(names).at([])
 }
