@@ -1,9 +1,10 @@
 // This file is only here for its proofs, and the package's users can't import it. Generic code is
 // proved for the types that it's given, so this gives it some.
 import big { Integer }
-import ./axis { has_distinct_names }
+import ./axis { are_same_axes, has_distinct_names }
 import ./named_axes {
-  Axis, NamedArray, RowAxes, UnknownLabel, Unmatched, Unpaired, plan, sum_product, values_under,
+  Axis, Extreme, NamedArray, RowAxes, UnknownLabel, Unmatched, Unpaired, plan, sum_product,
+  values_under,
 }
 import ./network { is_valid_order }
 import ./numbers { Amount, Comparable, Divisible, Factor, is_ordered }
@@ -25,6 +26,11 @@ claim is_exact<Integer>(), is_exact<Money>()
 // Likewise, the claims on the largest and smallest only compare the values of a type that's
 // ordered.
 claim is_ordered<F32>(), is_ordered<F64>()
+
+// And a float's order is the usual one.
+pub proof fn floats_are_compared_as_usual(a: F64, b: F64, c: F32, d: F32) {
+  claim Comparable.is_at_most(a, b) == (a <= b) and Comparable.is_at_most(c, d) == (c <= d)
+}
 
 pub proof fn exact_types_are_ordered<T: Comparable>() {
   claim if T.range().is_exact() { is_ordered<T>() }
@@ -142,5 +148,76 @@ pub proof fn rows_build_the_same_array<T: Copy + Owned>(array: NamedArray<T>) {
     prove every at, value in built.values() { identical(value, array.values()[at]) } by {
       point_at_is_there(axes, at)
     }
+  }
+}
+
+// With an exact type, no value along the axis is larger than the largest, or smaller than the
+// smallest.
+pub proof fn no_whole_is_beyond<T: Comparable>(array: NamedArray<T>, name: Str, point: Point) {
+  require T.range().is_exact(), array.value_at(point) is not none
+
+  claim if array.largest_along(name) returns found and array.value_at(point) is some(value) {
+    found.0.value_at(point) is some(largest) and value.whole() <= largest.whole()
+  }
+
+  claim if array.smallest_along(name) returns found and array.value_at(point) is some(value) {
+    found.0.value_at(point) is some(smallest) and value.whole() >= smallest.whole()
+  }
+
+  exact_types_are_ordered<T>()
+  if point.get(name) is some(label) { prove identical(point.with_entry(name, label), point) }
+}
+
+// Reordering an array's axes or labels changes neither a largest or smallest value nor its label.
+pub proof fn order_decides_no_extreme<T: Comparable>(
+  a: NamedArray<T>,
+  b: NamedArray<T>,
+  name: Str,
+  point: Point,
+) {
+  require is_ordered<T>(), are_same_axes(a.axes, b.axes)
+  require every under: Point { identical(a.value_at(under), b.value_at(under)) }
+  claim if a.largest_along(name) returns first and b.largest_along(name) returns second {
+    identical(first.0.value_at(point), second.0.value_at(point))
+      and first.1.value_at(point) == second.1.value_at(point)
+  }
+
+  claim if a.smallest_along(name) returns first and b.smallest_along(name) returns second {
+    identical(first.0.value_at(point), second.0.value_at(point))
+      and first.1.value_at(point) == second.1.value_at(point)
+  }
+
+  if a.largest_along(name) returns first and b.largest_along(name) returns second {
+    only_one_extreme(a, b, name, :largest, first, second, point)
+  }
+
+  if a.smallest_along(name) returns first and b.smallest_along(name) returns second {
+    only_one_extreme(a, b, name, :smallest, first, second, point)
+  }
+}
+
+proof fn only_one_extreme<T: Comparable>(
+  a: NamedArray<T>,
+  b: NamedArray<T>,
+  name: Str,
+  extreme: Extreme,
+  first: (NamedArray<T>, NamedArray<Text>),
+  second: (NamedArray<T>, NamedArray<Text>),
+  point: Point,
+) {
+  require is_ordered<T>(), are_same_axes(a.axes, b.axes)
+  require every under: Point { identical(a.value_at(under), b.value_at(under)) }
+  require a.has_extremes(name, extreme, first.0, first.1)
+  require b.has_extremes(name, extreme, second.0, second.1)
+  claim identical(first.0.value_at(point), second.0.value_at(point))
+  claim first.1.value_at(point) == second.1.value_at(point)
+
+  prove is_inside(first.0.axes, point) == is_inside(second.0.axes, point)
+
+  if first.1.value_at(point) is some(one) and second.1.value_at(point) is some(other) {
+    // Each value does as well as the other, so neither label is the later one.
+    prove identical(first.0.value_at(point), b.value_at(point.with_entry(name, one)))
+    prove identical(second.0.value_at(point), a.value_at(point.with_entry(name, other)))
+    prove one == other
   }
 }
