@@ -44,7 +44,8 @@
 17. No value along the axis is larger than the largest, or smaller than the smallest.
 18. An axis with no labels has no largest or smallest. Naming it is refused, even if another axis has no
     labels either, and the refusal gives its name.
-19. Finding the largest or smallest along an axis takes about as long as summing over it.
+19. Finding the largest or smallest along an axis takes about as long as summing over it, plus a copy
+    of a label for each entry of the result.
 
 ## Other rules
 - Names and labels are text, and are compared exactly, so "Tea" isn't "tea".

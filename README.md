@@ -93,6 +93,49 @@ Time and memory go by the rows, pairs and entries. On one core, building an arra
 took about 0.8 s. Making it from its values and rolling its 50,000 products up into 2000 families took
 0.1 s and 53 MB.
 
+## The best seller, and the worst
+This is demo/best_seller.stet.
+
+```stet
+import local/named_axes { Axis, NamedArray }
+
+fn main() {
+  axes = [Axis("region", ["north", "south"]), Axis("product", ["tea", "coffee", "rum"])]
+  sales = NamedArray(axes, [10, 20, 5, 40, 0, 15])
+
+  (most, best_sellers) = sales.largest_along("product")
+  Console.print("{most}\n\n{best_sellers}\n")
+
+  (least, worst_sellers) = sales.pick("region", "south").smallest_along("product")
+  Console.print("The south's worst was {worst_sellers}, with {least}.")
+}
+```
+
+```text
+region
+ north  south
+    20     40
+
+region
+ north  south
+coffee    tea
+
+The south's worst was coffee, with 0.
+```
+
+Each call gives an array of values, and an array of the labels that they're under. Both have the other
+axes, in their order. Naming an axis with no labels is refused as `:empty_axis(name)`.
+
+- A tie goes to the label that's first in text order, wherever it is on the axis, so reordering never
+  changes an answer. "10" comes before "9", and "Tea" before "rum". 0.0 and -0.0 tie.
+- A NaN isn't skipped. If there's one along the axis, it's both the largest and the smallest, and you
+  get its label.
+
+On one core, finding the best of 50,000 products in each of 52 weeks took about 0.03 s, as summing over
+them does. A sum is much faster over a last axis whose labels are sorted, and these calls then take 2
+to 4 times as long as it does. Each entry also gets its own copy of its label, in 10 to 30 ns, so if
+such an axis has only one or two labels, it can be 5 to 20 times.
+
 ## Calls
 | Call | What it does |
 |-|-|
@@ -106,6 +149,7 @@ took about 0.8 s. Making it from its values and rolling its 50,000 products up i
 | `pick_labels(name, labels)` | Keeps just those labels of an axis, in your order. |
 | `sum_over(names)` | Adds up the values along some axes. |
 | `roll_up(name, into: new_name, pairs)` | Adds up an axis's labels by group. Each pair is a label and its group. |
+| `largest_along(name)`, `smallest_along(name)` | Give the largest or smallest values along an axis, and their labels, as two arrays. |
 | `sum_product(arrays, over: names)` | Multiplies several arrays and sums over some axes, without building the whole product. |
 | `plan(arrays, over: names)` | Lists the multiplications that `sum_product` would do, and their sizes. |
 
@@ -149,7 +193,8 @@ repeated rows in the order given.
 
 A Decimal can be added, subtracted and summed. The product of two would have to be rounded, so for
 money times a count, write `prices.combine(sales, (price, count) => price * count)`. For a number type
-of your own, give it the traits `Amount`, `Factor` or `Divisible`, which numbers.stet describes.
+of your own, give it the traits `Amount`, `Factor`, `Divisible` or `Comparable`, which numbers.stet
+describes.
 
 ## The order of multiplication
 `sum_product` multiplies two arrays at a time. For up to ten arrays, it finds the order whose largest
@@ -223,6 +268,15 @@ passes them, such as those behind `add`, and are tested with others. An *exact* 
 - For an exact type, each value of a roll-up is the true total of its group's labels, with their fills.
   With valid input, it's refused only if one of those doesn't fit, or for more than 2^48 entries.
 
+**The largest and smallest**
+- Both arrays have just the other axes, in their order. Each value is exactly the one that's under the
+  label that comes with it.
+- For every built-in number type, floats included, no value along the axis is larger than the largest,
+  or smaller than the smallest. If one is a NaN, the answer is a NaN.
+- For those types, a tie goes to the label that's first in text order, and reordering axes or labels
+  changes neither a value nor its label.
+- They're refused exactly when the axis is unknown or has no labels.
+
 The calls are proved for any number type, and the arithmetic of Decimals for `Decimal(2)`. Nothing is
 claimed of the arithmetic, sums or products of floats or of your own types, beyond which values meet
 in the entry-by-entry calls, and which labels a group has.
@@ -234,7 +288,8 @@ in the entry-by-entry calls, and which labels a group has.
 - Time and memory. test/many_arrays.stet multiplies 50,000 small arrays within limits on both.
   test/large_arrays.sh times overflows against Ints that fit, and a test compares the memory of sums.
   Products of each type with a fill of zero are run within a limit on memory. The same script builds
-  from millions of rows, and rolls up 50,000 products or 200,000 fills, within limits on both.
+  from millions of rows, and rolls up 50,000 products or 200,000 fills, within limits on both. It also
+  times the largest and smallest against a sum.
 - That floats under a fill of zero give the totals that they would if the zeros were written out.
 - That `sum_product` really multiplies in the order that you gave, or else in its plan's. A number type
   that records its multiplications shows that. The axes and sizes in a plan are only tested too.
