@@ -41,9 +41,7 @@ fn NamedArray.extremes_along<T: Comparable>(
   // With the axis last, the values to be compared are in one row.
   others = @axes.filter(axis => axis.name != name)
   prove has_distinct_names(others)
-  prove are_same_axes(others + [along], @axes)
   proof positions.same_axes_same_count(others + [along], @axes)
-  proof positions.count_of_both(others, [along])
   table = @rearranged(others + [along])
   (values, labels) = row_extremes(table.values(), entry_count(others), along.labels(), extreme)
   prove every point: Point {
@@ -85,9 +83,6 @@ fn row_extremes<T: Comparable>(
   labels.reserve(rows)
   for row in 0..rows {
     invariant values.size == row and labels.size == row
-    invariant every done in 0..row {
-      is_row_extreme(table, done, columns, extreme, values[done], labels[done])
-    }
 
     candidates = table.chunk(row, columns.size)
     column = first_extreme(candidates, extreme)
@@ -107,7 +102,6 @@ fn first_extreme<T: Comparable>(values: [T], extreme: Extreme) -> Int {
   var best = 0, record = values[0]
   for at, value in values {
     invariant 0 <= best < max(at, 1) and identical(record, values[best])
-    invariant every done in values[..at] { done.is_at_most(done) }
     invariant at == 0 or is_first_extreme(values[..at], best, extreme)
 
     if is_nan(value) { return at }

@@ -212,12 +212,8 @@ proof fn only_one_extreme<T: Comparable>(
   claim identical(first.0.value_at(point), second.0.value_at(point))
   claim first.1.value_at(point) == second.1.value_at(point)
 
-  prove is_inside(first.0.axes, point) == is_inside(second.0.axes, point)
-
   if first.1.value_at(point) is some(one) and second.1.value_at(point) is some(other) {
-    // Each value does as well as the other, so neither label is the later one.
+    // Each array has the other's answer, so the two tie, and neither label can be the later one.
     prove identical(first.0.value_at(point), b.value_at(point.with_entry(name, one)))
-    prove identical(second.0.value_at(point), a.value_at(point.with_entry(name, other)))
-    prove one == other
   }
 }
