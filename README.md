@@ -277,9 +277,9 @@ passes them, such as those behind `add`, and are tested with others. An *exact* 
   changes neither a value nor its label.
 - They're refused exactly when the axis is unknown or has no labels.
 
-The calls are proved for any number type, and the arithmetic of Decimals for `Decimal(2)`. Nothing is
-claimed of the arithmetic, sums or products of floats or of your own types, beyond which values meet
-in the entry-by-entry calls, and which labels a group has.
+The calls are proved for any number type, and the arithmetic and order of Decimals for `Decimal(2)`.
+Nothing is claimed of the arithmetic, sums or products of floats or of your own types, beyond which
+values meet in the entry-by-entry calls, and which labels a group has.
 
 ## What's only tested
 - That the chosen order is the best one. It's compared with every order of up to five arrays, and with

@@ -44,6 +44,10 @@ pub fn total_of_difference(
   a.subtract(b).sum_over(over)
 }
 
+pub fn largest_amounts(takings: NamedArray<Money>, name: Str) -> NamedArray<Money> {
+  takings.largest_along(name).0
+}
+
 // This has each call proved for any number type that keeps the claims in numbers.stet.
 pub fn use_every_call<T: Factor + Divisible + Comparable + Equal>(
   axes: [Axis],
