@@ -211,10 +211,15 @@ Arrays are dense and held in memory. bench/main.stet times large ones: on one co
 of 10 million Ints took about 0.1 s, and multiplying 1000 by 1000 matrices of F64 about 0.3 s.
 
 ## What's proved
-The proofs cover each call that returns or is refused. They don't rule out a panic, a call that never
-ends, or running out of memory. `combine` and `map` are only proved for the functions that this package
-passes them, such as those behind `add`, and are tested with others. An *exact* type is any integer type,
-`big.Integer` or a Decimal.
+An *exact* type is a built-in integer type, `big.Integer` or a Decimal. A rule that names no type holds
+for any number type. The proofs have these limits:
+- They cover each call that returns or is refused. They don't rule out a panic, running out of memory,
+  or a call that's slow or never ends.
+- For floats and your own types, nothing is proved of the value of a sum or any other arithmetic, or
+  that it isn't refused as an overflow.
+- Decimals are proved as `Decimal(2)`. Those with other places run the same code.
+- `combine` and `map` are proved with the functions that this package passes them, such as the one
+  behind `add`. With others, they're only tested.
 
 **Arrays**
 - No axis has a label twice, no array has an axis twice, and an array has one value for each entry.
@@ -228,29 +233,28 @@ passes them, such as those behind `add`, and are tested with others. An *exact* 
   that are under its labels, or from the fill where an array has none. So the order of the operands'
   axes and labels has no say in it.
 - They're refused only for an unmatched label under `:refuse`, a result of more than 2^48 entries, or
-  an entry that has no answer.
-- An exact type's arithmetic gives the true answer. It has none only if that doesn't fit, or for a
-  division by zero, so nothing is wrapped or clamped.
+  an entry whose operation fails.
+- For an exact type, each value is the true answer, with a quotient rounded toward zero. Nothing is
+  wrapped or clamped. An operation fails only if its answer doesn't fit, or for a division by zero.
 
 **Labels**
 - The arithmetic, `sum_product` and `plan` give no result for an unmatched label, unless you chose to
   drop or fill it.
-- The result of the arithmetic, `sum_over` or `sum_product` has exactly the axes that it should, with
-  the labels that the policy calls for.
+- The result of the arithmetic, `sum_over` or `sum_product` has just its operands' axes that aren't
+  summed, with the labels that the policy calls for.
 
 **Sums and products**
 - For an exact type, each value of `sum_over` and `sum_product` is the true total under its labels, for
-  any number of arrays of any size. totals.stet defines that total, and shows that the order of the
-  summed axes and labels has no say in it.
-- With valid input, an exact type is refused for `:overflow` only if one of those totals doesn't fit.
-  The only other refusal is `:too_large`, and only if the result, or the whole product before any sum,
-  would have more than 2^48 entries. That `sum_product` often manages even then is only tested.
-- So with integers, every order of multiplication gives exactly the same result. If one order has an
-  answer, no other can have a different one, or be refused except as `:too_large`.
-- Under a fill of zero, the labels that are left out of an integer product change no total, and every
-  array has all the summed labels that remain.
-- `plan` and `sum_product` agree on which input is invalid. A plan uses each array and each partial
-  product exactly once, in your order if you gave one.
+  any number of arrays of any size, and any order of their axes and labels.
+- For an exact type, valid input is refused in only two ways. It's `:overflow` only if one of those
+  totals doesn't fit. It's `:too_large` only if the result, or the whole product before any sum, would
+  have more than 2^48 entries. That `sum_product` often gives an answer even then is only tested.
+- So for an exact type, every order of multiplication gives exactly the same result. If one order has
+  an answer, another can only be refused as `:too_large`.
+- Under a fill of zero, an exact type's product leaves out each summed label that some array lacks, and
+  that changes no total. That it saves memory is only tested.
+- `plan` and `sum_product` agree on which input is invalid. If you give an order, the plan lists that
+  order. If you don't, the chosen one is checked on every call, as the last section says.
 
 **Rows, picking and rolling up**
 - An array from rows has the whole axes that you gave, or else just the labels that the rows have. An
@@ -259,12 +263,12 @@ passes them, such as those behind `add`, and are tested with others. An *exact* 
   out, unless it has an unknown label and you chose to drop it.
 - Rows are refused only for a repeated axis, a malformed row, more than 2^48 entries, a choice that you
   didn't make, or an overflow. For an exact type, that's only if a true total doesn't fit.
-- `rows` gives each value with its labels, in order. Those rows and the array's axes are never refused,
-  and build the same array.
+- `rows` gives each value with its labels, in order. Given those rows and the array's axes, `from_rows`
+  builds the same array. That round trip is proved for Ints.
 - `pick` and `pick_labels` give the axes and labels that you asked for, with the values that were under
   them, or else the fill. They're refused only for invalid input, or for more than 2^48 entries.
 - A roll-up's groups have just the labels that your pairs and choices call for. No label is in two
-  groups, or twice in one, and none of the axis's is left out unless you chose `:drop`.
+  groups, or twice in one. Every label of the axis is in a group, unless you chose `unpaired: :drop`.
 - For an exact type, each value of a roll-up is the true total of its group's labels, with their fills.
   With valid input, it's refused only if one of those doesn't fit, or for more than 2^48 entries.
 
@@ -276,10 +280,6 @@ passes them, such as those behind `add`, and are tested with others. An *exact* 
 - For those types, a tie goes to the label that's first in text order, and reordering axes or labels
   changes neither a value nor its label.
 - They're refused exactly when the axis is unknown or has no labels.
-
-The calls are proved for any number type, and the arithmetic and order of Decimals for `Decimal(2)`.
-Nothing is claimed of the arithmetic, sums or products of floats or of your own types, beyond which
-values meet in the entry-by-entry calls, and which labels a group has.
 
 ## What's only tested
 - That the chosen order is the best one. It's compared with every order of up to five arrays, and with
@@ -305,5 +305,5 @@ Generated arrays are also compared with a plain model, which doesn't share the c
 
 ## What's checked on every call
 These could only fail by a bug in the package, and would then panic.
-- The order that the planner proposes uses each term once, and leaves just one.
+- The order that's chosen for a product or a plan uses each array and each partial product exactly once.
 - When values are laid out for other axes, no axis is lost or repeated.
