@@ -61,3 +61,65 @@ README.md or NOTES.md names each of these gaps, but they could hurt a user.
   sales of 1.0 for tea and rum, and a price of 2.0 for tea alone. Summed over product under
   `:fill(0.0)`, `sum_product` gives Infinity, while `multiply` and `sum_over` give NaN. README.md lets
   the order decide that, but rule 10 reads as if it were always NaN.
+
+## 2027-01-07, at 69a89fc
+A second look at the same code, so the bugs above still stand. I found no wrong value and no panic, and
+two products of more than ten arrays whose chosen order is far worse than it need be. Times are from
+`stet build`, on one core.
+
+What I tried, from a program that added the package with `stet add` and isn't committed:
+- 6000 random F64 and F32 products against the same in Ints, with up to 40 shuffled labels on an axis,
+  under each policy. 20,000 in a caller's own 8-bit type against i8s, where a sixth overflowed. All agreed.
+- Some 23,000 plans, by their room or their multiplications, against a separate search: business
+  tables, arrays that overlap on several axes, chains, rings of unequal axes, and arrays with scalars.
+- Chains and rings with two arrays on a link, listed in different orders.
+- The time of printing 2.6 million entries, of 50,000 picks, of 3 million rows for one entry, of u64
+  products near 2^126 (7 times Ints, within rule 9), and of a chain of 20,000 matrices that overflows.
+
+### Bugs
+README.md warns of a poor order only "where the arrays are linked in many loops, as in a grid". Neither
+of these is like that. Each has two arrays with the same axes, as a price and a quantity do. The
+answers are right.
+
+1. **A chain of matrices, with masks on its inner links, builds an array with a third axis.**
+   ```stet
+   states = List.filled_by(13, t => Axis("month {t}", List.filled_by(n, i => "{i}")))
+   moves = List.filled_by(12, t => NamedArray(copy states[t..t + 2], List.filled(n * n, 1.0)))
+   masks = moves[1..11]  // Any arrays with these axes.
+   sum_product(moves + masks, over: states[1..12].map(axis => axis.name))
+   ```
+   Nothing larger than n² entries is needed, and README.md says that "arrays that are linked in a tree
+   or a ring of equal axes need nothing larger than one of them". The plan's largest has n³. With each
+   mask listed right after its matrix, it has n².
+
+   | n | As above | Each mask after its matrix |
+   |-|-|-|
+   | 500 | 125 million entries, 2.6 s and **1.9 GB** | 250,000 entries, 0.4 s and 51 MB |
+   | 2000 | 8 billion entries, or **64 GB**, so I only planned it | 4 million entries, 16 s and 772 MB |
+
+   Chains of 7 to 52 matrices get such a plan too. So does a ring of six matrices followed by their six
+   masks, which has a billion entries for n = 1000, where a million do.
+
+2. **One more scalar factor takes a product from half a second to over a minute and a half.** The axes
+   are scenario (3 labels), day (5000), customer (5000) and product (3000), and `ones` makes F64s.
+   ```stet
+   arrays = [
+     ones(scenario, day), ones(scenario, product), ones(scenario, customer),
+     ones(customer, product), ones(customer, product),
+   ].list() + List.filled(k, NamedArray.scalar(1.0))
+   sum_product(arrays, over: ["scenario", "product"])  // Each value is 9000.
+   ```
+   A scalar adds next to no work, so k should hardly matter. With k = 5, it took 0.5 s and 574 MB. With
+   k = 6, which makes eleven arrays, it took **98 s** and 1.5 GB. That order does 225 billion
+   multiplications in place of 135 million. It isn't the smallest intermediate winning, since its largest
+   has 45 million entries in place of 15 million. Of the 60 ways to list the five matrices, 8 are this slow.
+
+### For the owner to decide
+README.md or NOTES.md names both of these gaps, and the last review didn't list them.
+- **A fill of zero on a kept axis can cost gigabytes.** Take 20,000 receipts for 10 products, 20,000
+  prices and a weight for each receipt, all Ints, summed over receipt under `:fill(0)`. That's revenue by
+  product. It took 2.2 s and 3 GB, though the plan's largest intermediate has 20,000 entries. Summing the
+  receipts in one call and multiplying by the prices in another took 12 ms and 13 MB.
+- **Money can't be in a `sum_product`.** SPEC.md's own example is prices times sales, "over any number
+  type". With Decimal prices, the way that README.md gives is `combine` and then `sum_over`, which builds
+  the whole product, though money times a count needs no rounding. I didn't time this one.
