@@ -1,6 +1,8 @@
 import named_axes { Axis, NamedArray, Step, Unmatched, plan, sum_product }
 import random { Rng }
-import ./model { all_orders, random_array, random_names, random_order, small_int, with_int_fill }
+import ./model {
+  all_orders, random_array, random_names, random_order, shuffled, small_int, with_int_fill,
+}
 import ./samples { numbered }
 
 fn ones(axes: [Axis]) -> NamedArray<Int> {
@@ -213,14 +215,14 @@ test "an axis that every array has doesn't make a long chain too large" {
   expect plan(arrays, over: states[1..100].map(axis => axis.name)).largest_intermediate() == 300
 }
 
-// Matrices that link some axes into a tree or a ring, with vectors on those axes, and some more
-// axes that every array has. Up to two of the linked axes are kept. The matrices can always be
+// Matrices that link some axes into a tree or a ring, maybe with vectors on those axes, and some
+// more axes that every array has. Up to two of the linked axes are kept. The matrices can always be
 // folded into one another, so some order builds nothing that's larger than one of them.
 fn foldable_product(edit rng: Rng) -> (List<NamedArray<Int>>, List<Text>) {
   (count, size) = (12 + rng.below(30), 2 + rng.below(3))
   linked = List.filled_by(count, n => numbered("linked {n}", size))
   common = List.filled_by(rng.below(3), n => numbered("common {n}", 1 + rng.below(3)))
-  is_ring = rng.below(2) == 0
+  (is_ring, has_vectors) = (rng.below(2) == 0, rng.below(2) == 0)
   var layouts = List<List<Axis>>()
   for at, axis in linked {
     if is_ring {
@@ -230,7 +232,7 @@ fn foldable_product(edit rng: Rng) -> (List<NamedArray<Int>>, List<Text>) {
     }
 
     vectors = if rng.below(10) == 0 { 12 } else { rng.below(3) }
-    layouts.grow_by(vectors, [axis])
+    if has_vectors { layouts.grow_by(vectors, [axis]) }
   }
 
   rng.shuffle(edit layouts)
@@ -242,8 +244,56 @@ fn foldable_product(edit rng: Rng) -> (List<NamedArray<Int>>, List<Text>) {
 test "a tree or a ring of any number of arrays needs nothing larger than one of them" (seed: u64) {
   var rng = random.new(seed)
   (arrays, over) = foldable_product(edit rng)
-  largest = arrays.map(array => array.values().size).max() else panic("there are arrays")
-  expect plan(arrays, over).largest_intermediate() <= largest
+  expect plan(arrays, over).largest_intermediate() <= largest_size(arrays)
+}
+
+fn largest_size(arrays: [NamedArray<Int>]) -> Size {
+  arrays.map(array => array.values().size).max() else panic("there are arrays")
+}
+
+// The arrays, and enough others to make more than ten. Each of those has the axes of one of the
+// arrays, in any order. They come after the arrays, or are mixed in with them.
+fn with_more_factors(edit rng: Rng, arrays: [NamedArray<Int>]) -> List<NamedArray<Int>> {
+  var all = copy arrays
+  while all.size <= max(arrays.size, 10) {
+    for array in arrays {
+      if rng.below(10) == 0 { continue }
+      all.push(array.reorder_axes(shuffled(edit rng, array.axes.map(axis => axis.name))))
+    }
+  }
+
+  if rng.below(2) == 0 { rng.shuffle(edit all) }
+  all
+}
+
+// Up to ten arrays. Half the time they're matrices that mostly link one axis to the next, where a
+// poor order is easier to fall into.
+fn few_arrays(edit rng: Rng) -> (List<NamedArray<Int>>, List<Text>) {
+  count = 2 + rng.below(9)
+  if rng.below(2) == 0 { return random_product(edit rng, count) }
+
+  axes = List.filled_by(count + rng.below(2), n => numbered("axis {n}", 4 + rng.below(3)))
+  arrays = List.filled_by(count, at => {
+    step = if rng.below(4) == 0 { 1 + rng.below(axes.size - 1) } else { 1 }
+    ones([axes[at], axes[(at + step) % axes.size]])
+  })
+
+  names = axes.map(axis => axis.name).filter(name => arrays.any(array => array.has_axis(name)))
+  (arrays, names.filter(_ => rng.below(6) > 0))
+}
+
+test "more factors leave up to ten arrays the room of their best order" (seed: u64) {
+  var rng = random.new(seed)
+  (arrays, over) = few_arrays(edit rng)
+  expect plan(with_more_factors(edit rng, arrays), over).largest_intermediate()
+    <= max(least_cost(arrays, over).0, largest_size(arrays))
+}
+
+test "more factors leave a tree or a ring the room of one array" (seed: u64) {
+  var rng = random.new(seed)
+  (arrays, over) = foldable_product(edit rng)
+  expect plan(with_more_factors(edit rng, arrays), over).largest_intermediate()
+    <= largest_size(arrays)
 }
 
 test "thousands of arrays on one axis are multiplied in good time" {
