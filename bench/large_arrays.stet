@@ -253,7 +253,29 @@ fn check_extremes_in_time<T: Comparable>(type_name: Str, number: fn(Int) -> T) {
   }
 }
 
+// A poor order does 225 billion multiplications here, where 135 million do.
+fn check_many_scalars() {
+  (scenario, day) = (numbered("scenario", 3), numbered("day", 5000))
+  (customer, product) = (numbered("customer", 5000), numbered("product", 3000))
+  matrices = [
+    [scenario, day],
+    [scenario, product],
+    [scenario, customer],
+    [customer, product],
+    [customer, product],
+  ].map(axes => filled(axes, 1.0))
+
+  arrays = matrices + List.filled(6, NamedArray.scalar(1.0))
+  totals = tasks.isolated(
+    limits: tasks.Limits { cpu: :total(5s) },
+    () => sum_product(arrays, over: ["scenario", "product"]),
+  )
+
+  require_that(totals == filled([day, customer], 9000.0), "the product with scalars is wrong")
+}
+
 fn main() {
+  check_many_scalars()
   check_best_sellers()
   check_extremes_in_time("Int", n => n)
   check_extremes_in_time("F64", n => F64(n))

@@ -1,6 +1,7 @@
-// Past ten arrays, those with the same axes count as one.
+// Past ten arrays, those with the same axes count as one, and scalars don't count.
 import named_axes { Axis, NamedArray, plan, sum_product }
 import random
+import ./model { permutations }
 import ./samples { numbered }
 
 // Matrices that link each month to the next, and back to the first if it's a ring. They share their
@@ -46,4 +47,22 @@ test "a ring with masks needs nothing larger than one matrix" {
 
   small = links(square(3, List.filled(9, 1)), 6, 6)
   expect sum_product(small + small, over: month_names(0, 6)).values() == [729]
+}
+
+test "scalars don't change the room that five matrices need, however those are listed" {
+  (scenario, day) = (numbered("scenario", 3), numbered("day", 5000))
+  (customer, product) = (numbered("customer", 5000), numbered("product", 3000))
+  matrices = [
+    (scenario, day),
+    (scenario, product),
+    (scenario, customer),
+    (customer, product),
+    (customer, product),
+  ].map(((a, b)) => NamedArray([a, b], List.filled(a.size() * b.size(), u8(1))))
+
+  scalars = List.filled(each(6, 20), NamedArray.scalar(u8(1)))
+  for listed in permutations(matrices) {
+    expect plan(listed + scalars, over: ["scenario", "product"]).largest_intermediate()
+      <= 15_000_000
+  }
 }
