@@ -251,10 +251,10 @@ fn largest_size(arrays: [NamedArray<Int>]) -> Size {
   arrays.map(array => array.values().size).max() else panic("there are arrays")
 }
 
-// The arrays, and enough others to make more than ten. Each of those has the axes of one of the
-// arrays, in any order. They come after the arrays, or are mixed in with them.
+// The arrays, and enough others to make more than ten. Each of those is a scalar, or has the axes
+// of one of the arrays, in any order. They come after the arrays, or are mixed in with them.
 fn with_more_factors(edit rng: Rng, arrays: [NamedArray<Int>]) -> List<NamedArray<Int>> {
-  var all = copy arrays
+  var all = arrays + List.filled(rng.below(2) * rng.below(12), NamedArray.scalar(1))
   while all.size <= max(arrays.size, 10) {
     for array in arrays {
       if rng.below(10) == 0 { continue }
@@ -287,6 +287,20 @@ test "more factors leave up to ten arrays the room of their best order" (seed: u
   (arrays, over) = few_arrays(edit rng)
   expect plan(with_more_factors(edit rng, arrays), over).largest_intermediate()
     <= max(least_cost(arrays, over).0, largest_size(arrays))
+}
+
+test "scalars that take a product past ten arrays add next to no work" (seed: u64) {
+  var rng = random.new(seed)
+  (distinct, over) = few_arrays(edit rng)
+  var arrays = distinct + distinct.filter(_ => rng.below(3) == 0)
+  arrays.truncate(10)
+  (_, least) = least_cost(arrays, over)
+  while arrays.size <= 10 {
+    arrays.insert(rng.below(arrays.size + 1), NamedArray.scalar(1))
+  }
+
+  // This allows one more multiplication for each value.
+  expect planned_cost(arrays, over).1 <= least + arrays.sum(array => array.values().size)
 }
 
 test "more factors leave a tree or a ring the room of one array" (seed: u64) {
