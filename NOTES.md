@@ -18,7 +18,9 @@
 5. An integer result is never wrapped or clamped to fit. It's the true answer if that fits the number
    type, and is refused if it doesn't, whatever happened on the way.
 6. A product of up to ten arrays doesn't build a large array on the way if another order avoids it. The
-   smallest intermediate wins even when that's slower.
+   smallest intermediate wins even when that's slower. A scalar, or an array with the same axes as
+   another, doesn't count towards that limit, wherever I list it. Past ten arrays, though, an
+   intermediate may always be as large as the largest array.
 7. The time that a product of many small arrays takes grows with their number, and not with its square.
 8. An F32 total of `sum_over`, of rows, of a roll-up or of a product of up to ten arrays is off by at
    most one part in 100,000 of the sum of its terms' absolute values, however many they are. That takes

@@ -198,9 +198,15 @@ describes.
 
 ## The order of multiplication
 `sum_product` multiplies two arrays at a time. For up to ten arrays, it finds the order whose largest
-intermediate product is smallest, and among those, the one with the fewest multiplications. With more,
-it first takes small products greedily until ten are left, which may miss the best order by far where
-the arrays are linked in many loops, as in a grid.
+intermediate product is smallest, and among those, the one with the fewest multiplications.
+
+Past ten arrays, those with the same axes, in any order, count as one, and scalars don't count.
+- If that leaves ten or fewer, the largest intermediate is at most what the best order for those needs,
+  or the size of the largest array if that's more.
+- If it leaves more, small products are taken greedily until ten are left. Arrays that are linked in a
+  tree or a ring of equal axes, of which up to two are kept, then need nothing larger than one of them,
+  even with further axes that they all have. For any others, such as a grid, the order may miss the best
+  one by far.
 
 The smallest intermediate wins even when it's slower. For matrices of 300 by 1, 1 by 300 and 300 by
 90,001, saving one entry takes 8 s in place of 0.2 s. To choose your own order, pass `order:`. Integers
@@ -283,8 +289,8 @@ for any number type. The proofs have these limits:
 
 ## What's only tested
 - That the chosen order is the best one. It's compared with every order of up to five arrays, and with
-  a separate search for up to ten. Beyond ten, arrays that are linked in a tree or a ring of equal axes
-  need nothing larger than one of them, even with further axes that they all have.
+  a separate search for up to ten. The limits past ten are tested on generated products, trees and
+  rings, with scalars and arrays of the same axes mixed in.
 - Time and memory. test/many_arrays.stet multiplies 50,000 small arrays within limits on both.
   test/large_arrays.sh times overflows against Ints that fit, and a test compares the memory of sums.
   Products of each type with a fill of zero are run within a limit on memory. The same script builds

@@ -115,6 +115,11 @@ pub fn Network.size_of(self, axes: Set<Text>) -> Int {
 
 pub fn Network.term_size(self, term: Int) -> Int { @size_of(@terms[term].axes) }
 
+// The size of the largest product so far, or 0 if there are none.
+pub fn Network.largest_product(self) -> Int {
+  @terms.last_items(@order.size).map(term => @size_of(term.axes)).max() else 0
+}
+
 // How many available terms have an axis.
 pub fn Network.holder_count(self, name: Str) -> Size { @holders[name].size }
 

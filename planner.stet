@@ -17,14 +17,45 @@ Pair is Ordered
 data Candidates { pairs: Heap<Pair> = Heap(), holders: Map<Text, Heap<(Int, Int)>> = Map() }
 
 // Multiplies all of a network's terms. If there are too many to search for the best order, it first
-// takes small products, one at a time, until there are few enough.
+// takes the products that can do no harm, and then small ones until there are few enough.
 pub fn multiply_all(edit network: Network) {
+  if network.available_count() > most_terms_to_search {
+    multiply_alike(edit network)
+    multiply_scalar(edit network)
+  }
+
   multiply_neighbors(edit network)
   multiply_smallest(edit network)
 
   terms = network.available()
-  splits = best_splits(terms.size, links_of(network, terms))
+  splits = best_splits(terms.size, links_of(network, terms), room: network.largest_product())
   _ = multiply_subset(edit network, terms, splits, splits.size - 1)
+}
+
+// Leaves no two terms with the same axes. Their product is no larger than they are, and makes no
+// later one larger. It joins the back of the queue, so that unlimited integers grow evenly.
+fn multiply_alike(edit network: Network) {
+  var queue = Deque.of(network.available()), waiting = Map<List<Text>, Int>()
+  while queue.pop_front() is some(term) {
+    decreases (network.available_count(), queue.size)
+
+    names = network.axes_of(term).keys().sorted()
+    if waiting.swap_remove(names) is some(other) {
+      queue.push_back(network.multiply(other, term))
+    } else {
+      waiting[names] = term
+    }
+  }
+}
+
+// The scalars are one term by now. It goes into the smallest of the others, whose axes stay.
+fn multiply_scalar(edit network: Network) {
+  terms = network.available()
+  scalar = terms.first_where(term => network.axes_of(term).is_empty()) else return
+  others = terms.filter(term => term != scalar)
+  if others.min_by(term => network.term_size(term)) is some(smallest) {
+    network.multiply(scalar, smallest)
+  }
 }
 
 // Pairs that share an axis go first. The product of two that don't may be small, but it only makes

@@ -11,11 +11,12 @@ pub data Link { size: Size, holders: Int, is_kept: Bool }
 data Choice { peak: Int, work: Int, left: Int }
 
 // For each subset of several terms, returns the part of it that's the left factor of its product.
-// The order has the smallest peak, and of those that do, takes the least work.
-pub fn best_splits(count: Size, links: [Link]) -> List<Int> {
+// The order has the smallest peak, and of those that do, takes the least work. No peak counts as
+// less than `room`, which earlier products have already needed.
+pub fn best_splits(count: Size, links: [Link], room: Int) -> List<Int> {
   // Where one part of the work sets the peak, the others can use that much room to save work. So a
   // second search counts every smaller array as being that large.
-  first = search(count, links, least_peak: 0)
+  first = search(count, links, least_peak: room)
   search(count, links, least_peak: first[first.size - 1].peak).map(choice => choice.left)
 }
 
