@@ -4,7 +4,7 @@ import named_axes { Axis, Factor, NamedArray, Unmatched, plan, sum_product }
 import random { Rng }
 import tasks
 import ./model { random_array, random_names, random_order, small_int }
-import ./samples { numbered }
+import ./samples { numbered, vector }
 
 fn receipt_totals<T: Factor>(one: T, three: T) -> List<T> {
   tasks.isolated(limits: tasks.Limits { memory: 50_000_000 }, () => {
@@ -18,6 +18,39 @@ fn receipt_totals<T: Factor>(one: T, three: T) -> List<T> {
 test "receipts for a few products aren't filled out for the whole catalog" {
   expect receipt_totals(1, 3) == List.filled(20_000, 30)
   expect receipt_totals(1.0, 3.0) == List.filled(20_000, 30.0)
+}
+
+fn product_totals<T: Factor>(one: T, two: T, three: T) -> NamedArray<T> {
+  tasks.isolated(limits: tasks.Limits { memory: 50_000_000 }, () => {
+    receipt = numbered("receipt", 20_000)
+    quantities = NamedArray([receipt, numbered("product", 10)], List.filled(200_000, one))
+    prices = NamedArray([numbered("product", 20_000)], List.filled(20_000, three))
+    weights = NamedArray([receipt], List.filled(20_000, two))
+    sum_product([quantities, prices, weights], over: ["receipt"], :fill(T.zero()))
+  })
+}
+
+test "nor are they if the product is kept" {
+  totals = List.filled(10, 120_000) + List.filled(19_990, 0)
+  expected = NamedArray([numbered("product", 20_000)], totals)
+  expect product_totals(1, 2, 3) == expected
+  expect product_totals(1.0, 2.0, 3.0) == expected.map(total => F64(total))
+}
+
+fn revenue_by_product(rum: F64, fill: F64) -> NamedArray<F64> {
+  sales = NamedArray([Axis("region", ["north", "south"]), Axis("product", ["tea"])], [2.0, 3.0])
+  prices = vector("product", ["rum", "tea"], [rum, 5.0])
+  sum_product([sales, prices], over: ["region"], :fill(fill))
+}
+
+test "a kept label that an array lacks keeps its place, and has a plain zero" {
+  totals = revenue_by_product(-7.0, fill: each(0.0, -0.0))
+  expect totals == vector("product", ["tea", "rum"], [25.0, 0.0])
+  expect totals.values()[1].bits() == 0
+  expect revenue_by_product(-7.0, fill: 1.0).values() == [25.0, -14.0]
+
+  infinite = revenue_by_product(F64.infinity(), fill: 0.0)
+  expect infinite.values()[0] == 25.0 and infinite.values()[1].is_nan()
 }
 
 // The revenue of the north and of the south, where only the north has sales, and only of tea.
