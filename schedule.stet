@@ -35,9 +35,9 @@ fn Schedule.new<T: Amount>(
     }
   }
 
-  // No array of integers has to be filled out with zeros along a summed axis.
+  // No array of integers has to be filled out with zeros.
   claim if succeeds and T.range().is_exact() and unmatched is :fill(value) and value.whole() == 0 {
-    every array in arrays { array.covers(result.summed, none) }
+    every array in arrays { array.covers(result.matched(), none) }
   }
 
   claim if succeeds { result.is_for(arrays.map(array => array.axes)) }

@@ -1,4 +1,5 @@
-// Under a fill of zero, a label that some array lacks on a summed axis adds nothing to a total.
+// Under a fill of zero, a label that some array lacks adds nothing to a total, so only the result
+// is filled out.
 import big { Integer }
 import named_axes { Axis, Factor, NamedArray, Unmatched, plan, sum_product }
 import random { Rng }
@@ -84,17 +85,23 @@ fn is_summed_in_little_room<T: Factor + Equal>(edit rng: Rng, one: T) -> Bool {
   })
 
   arrays.insert(rng.below(arrays.size + 1), catalog)
-  over: List<Text> = if rng.below(2) == 0 { ["x"] } else { ["x", "long"] }
+  choices: List<List<Text>> = [["x"], ["x", "long"], ["long"]]
+  over = choices[rng.below(choices.size)]
   order = if rng.below(2) == 0 { none } else { random_order(edit rng, arrays.size) }
   filled = tasks.isolated(
     limits: tasks.Limits { memory: 3 << 20 },
     () => some(sum_product(arrays, over, :fill(T.zero()), order)) catch :overflow { none },
   )
 
-  filled == (some(sum_product(arrays, over, :drop, order)) catch :overflow { none })
+  dropped = sum_product(arrays, over, :drop, order) catch :overflow { return filled is none }
+  if over.has("x") { return filled == dropped }
+  labels = Set.of(arrays.flat_map(array => array.axis("x").labels().list())).keys()
+  filled == dropped.pick_labels("x", labels, :fill(T.zero()))
 }
 
-test "no array of any type is filled out with zeros along a summed axis" (seed: u64) {
+test "no array of any type is filled out with zeros, along a summed axis or a kept one" (
+  seed: u64,
+) {
   var rng = random.new(seed)
   expect match rng.below(12) {
     0 => is_summed_in_little_room(edit rng, i8(1))
@@ -139,6 +146,14 @@ test "a plan under a fill of zero only counts the summed labels that add somethi
   over = random_names(edit rng, arrays)
   expect plan(arrays, over, :fill(0)) == plan(matched_on(arrays, over, :drop), over, :fill(0))
   expect plan(arrays, over, :fill(1)) == plan(matched_on(arrays, over, :fill(1)), over, :fill(0))
+}
+
+test "on the way to its result, a fill of zero builds just what dropping does" (seed: u64) {
+  var rng = random.new(seed)
+  arrays = List.filled_by(2 + rng.below(14), _ => random_array(edit rng, true, small_int))
+  (over, last) = (random_names(edit rng, arrays), arrays.size - 2)
+  expect plan(arrays, over, :fill(0)).steps.first_items(last).map(step => step.size)
+    == plan(arrays, over, :drop).steps.first_items(last).map(step => step.size)
 }
 
 // These are mostly small whole numbers, so nothing is rounded.
