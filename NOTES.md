@@ -28,9 +28,9 @@
 9. For a Decimal or an integer type of up to 64 bits, a call that overflows on the way takes at most ten
    times as long as the same on Ints that fit, so long as its partial results fit in an i128. Such a
    `sum_over` needs at most twice the memory of one that fits.
-10. Under a fill of zero, no array of a product is filled out for a label that some array lacks on a
-    summed axis. That goes for integers, and for floats if all the values are finite. An infinity or a
-    NaN that meets the fill still gives NaN.
+10. Under a fill of zero, only the result of a product is filled out, whether an axis is kept or summed.
+    That goes for integers, and for floats if all the values are finite. An infinity or a NaN that meets
+    the fill still gives NaN, though the order of multiplication may decide whether it meets it.
 11. When I add up rows or roll up an axis, nothing is lost or counted twice. With integers or money,
     each value is the true total of just the rows or labels that belong to it, with any fill I chose, or
     is refused because that doesn't fit. An infinity or a NaN reaches only its own total.
@@ -63,13 +63,14 @@
 - If an F32 sum leaves its range on the way and comes back, it may be either infinite or finite.
 - A caller's own number type is refused at the first partial result that doesn't fit, unless it gives
   `to_integer` and `from_integer`. Rule 4 only covers it if it does.
-- A fill of zero in a caller's own type only leaves labels out of a sum if the type gives `to_integer`.
+- A fill of zero in a caller's own type only leaves labels out of a product if the type gives `to_integer`.
 - An array of more than 2^48 entries is refused, since a list can't hold it. Memory runs out well before
   that, so a poor `order:` can fail where a good one gives the answer.
 - A plan lists only products. Each operand is first summed over the axes that only it has, and may then
   be copied with its labels matched.
-- A plan's sizes and order go by the labels that the product really sums. Those depend on whether the
-  fill is zero and the values are finite, so `plan` only takes arrays of numbers.
+- A plan's sizes and order go by the labels that the product really multiplies. Those depend on whether
+  the fill is zero and the values are finite, so `plan` only takes arrays of numbers. Its last step has
+  the size of the result, once that's filled out.
 - A plan lists its steps even if an axis with no labels leaves nothing to multiply. So it's refused if
   one of them would be too large, although `sum_product` gives zeros.
 - A refusal counts rows from 0. A malformed row is named before any other fault in the rows.

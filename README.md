@@ -165,14 +165,16 @@ on several arrays takes a policy, as its `unmatched` argument.
 | `:drop` | The result has only the labels that all of those arrays have. |
 | `:fill(value)` | The result has every label, and the value stands in for each entry that an array lacks. `combine` takes a pair, with a value for each side. |
 
-In a product with a fill of zero, a label that some array lacks on a summed axis adds nothing, so no
-array is filled out for it. It's left out as under `:drop`, which copies each array that has it. That
-goes for integers, and for floats if every value is finite. An infinity or a NaN that meets the fill
-gives NaN.
+In a product with a fill of zero, only the result is filled out. A label that some array lacks is left
+out of the work as under `:drop`, which copies each array that has it. If its axis is kept, the result
+has the label in its usual place, with zeros under it, which for floats are never -0.0. That goes for
+integers, and for floats if every value is finite. An infinity or a NaN that meets the fill gives NaN,
+and the order of multiplication may decide whether it meets it.
 
-Otherwise each array is filled out in memory along the axes that it shares: on a kept axis, under any
-other fill, or if any value isn't finite. A small array can then become large, though the plan doesn't
-show it. 20,000 receipts for 10 products, times 20,000 prices, take 3 GB under `:fill(1)`.
+Under any other fill, or if any value isn't finite, each array may be filled out in memory along the
+axes that it shares, and time and memory go by those sizes. A small array can then become large, though
+the plan doesn't show it. 20,000 receipts for 10 products, times 20,000 prices, take 3 GB under
+`:fill(1)`.
 
 ## Numbers
 Every built-in integer and float type works, and so does `big.Integer`. For a type with a range, such as

@@ -36,7 +36,8 @@ pub fn sum_product<T: Factor>(
   }
 
   schedule = Schedule(arrays, over, unmatched, order)
-  schedule.answer(arrays, unmatched.filler())
+  _ = entry_count(schedule.result_axes)  // This refuses a result that's too large.
+  schedule.answer(arrays, unmatched.filler()).rearranged(schedule.result_axes, T.zero())
 }
 
 // One multiplication, of two terms that are numbered as in an `order`. Its product has these axes,
@@ -74,7 +75,8 @@ pub fn plan<T: Amount>(
   for at, (left, right) in schedule.network.order {
     invariant steps.map(step => (step.left, step.right)) == schedule.network.order[..at]
 
-    axes = schedule.axes_of(arrays.size + at)
+    is_last = at == arrays.size - 2
+    axes = if is_last { schedule.result_axes } else { schedule.axes_of(arrays.size + at) }
     proof if count_of(matched) > 0 { positions.count_within(axes, matched) }
     steps.push(Step { left, right, axes: names_of(axes), size: entry_count(axes) })
   }

@@ -3,7 +3,15 @@ part of named_axes
 
 // All that's settled about a product before any value is read. The labels of all the arrays are
 // matched at once, since matching them pair by pair would make the result depend on the order.
-type Schedule { kept: List<Axis>, summed: List<Axis>, places: Map<Text, Size>, network: Network }
+//
+// Under a fill of zero, `kept` and `summed` may lack some labels. `result_axes` has all of its own.
+type Schedule {
+  result_axes: List<Axis>,
+  kept: List<Axis>,
+  summed: List<Axis>,
+  places: Map<Text, Size>,
+  network: Network,
+}
   claim has_distinct_names(@kept + @summed) and are_places(@places, @kept + @summed)
 
 fn Schedule.new<T: Amount>(
@@ -14,7 +22,7 @@ fn Schedule.new<T: Amount>(
 ) -> Schedule fails Problem {
   spec tables = tables_of(arrays, unmatched.filler())
   claim if succeeds {
-    are_product_axes(result.kept, all_axes(arrays), over, unmatched)
+    are_product_axes(result.result_axes, all_axes(arrays), over, unmatched)
   }
 
   claim succeeds == is_valid_product(arrays, over, unmatched, order)
@@ -23,7 +31,7 @@ fn Schedule.new<T: Amount>(
 
   claim if succeeds {
     matched_axes(arrays, unmatched) returns axes
-      and identical(result.kept, others_than(over, axes))
+      and identical(result.result_axes, others_than(over, axes))
       and labels_within(result.matched(), axes)
       and count_of(result.matched()) <= count_of(axes)
   }
@@ -48,7 +56,8 @@ fn Schedule.new<T: Amount>(
   if arrays.is_empty() { fail :no_arrays }
 
   axes = matched_axes(arrays, unmatched)
-  (kept, named) = split_axes(axes, over)
+  (result_axes, named) = split_axes(axes, over)
+  kept = without_zero_terms(result_axes, arrays, unmatched.filler())
   summed = without_zero_terms(named, arrays, unmatched.filler())
   operands = arrays.map(array => array.axes)
   proof {
@@ -70,31 +79,31 @@ fn Schedule.new<T: Amount>(
 
   // The planner only proposes an order. The network and this check see to it that it's a valid one.
   if network.available_count() != 1 { panic("an order leaves just one term") }
-  Schedule { kept, summed, places: places_of(kept + summed), network }
+  Schedule { result_axes, kept, summed, places: places_of(kept + summed), network }
 }
 
-// Under a fill of zero, a label that some array lacks adds nothing to a sum, so it's left out and
-// no array is filled out for it. But zero times an infinity or a NaN is NaN, so if there's such a
-// value, every label stays.
-fn without_zero_terms<T: Amount>(summed: [Axis], arrays: [NamedArray<T>], fill: T?) -> List<Axis> {
+// Under a fill of zero, a label that some array lacks has only zeros under it, so it's left out
+// and no array is filled out for it. But zero times an infinity or a NaN is NaN, so if there's such
+// a value, every label stays.
+fn without_zero_terms<T: Amount>(axes: [Axis], arrays: [NamedArray<T>], fill: T?) -> List<Axis> {
   spec tables = tables_of(arrays, fill)
-  proved require has_distinct_names(summed)
-  proved require every one in summed {
+  proved require has_distinct_names(axes)
+  proved require every one in axes {
     names_axis(all_axes(arrays), one.name)
       and matching.has_joined_labels(one, all_axes(arrays), fill is not none)
   }
 
-  claim result.size == summed.size and every at, one in result { one.is_within(summed[at]) }
-  claim if T.range().is_exact() { totals.only_lacks_zeros(result, summed, tables) }
+  claim result.size == axes.size and every at, one in result { one.is_within(axes[at]) }
+  claim if T.range().is_exact() { totals.only_lacks_zeros(result, axes, tables) }
   claim if T.range().is_exact() and fill is some(value) and value.whole() == 0 {
     every array in arrays { array.covers(result, none) }
   }
 
-  if fill is not some(value) or not value.is_known_zero() { return summed }
+  if fill is not some(value) or not value.is_known_zero() { return axes }
 
-  common = matching.common_labels(summed, arrays.map(array => array.axes).flatten())
-  if common.map(axis => axis.size()) == summed.map(axis => axis.size()) { return common }
-  if arrays.any(array => array.values().any(one => one.is_infinite_or_nan())) { return summed }
+  common = matching.common_labels(axes, arrays.map(array => array.axes).flatten())
+  if common.map(axis => axis.size()) == axes.map(axis => axis.size()) { return common }
+  if arrays.any(array => array.values().any(one => one.is_infinite_or_nan())) { return axes }
   common
 }
 

@@ -145,7 +145,8 @@ test "a plan under a fill of zero only counts the summed labels that add somethi
   arrays = List.filled_by(1 + rng.below(6), _ => random_array(edit rng, true, small_int))
   over = random_names(edit rng, arrays)
   expect plan(arrays, over, :fill(0)) == plan(matched_on(arrays, over, :drop), over, :fill(0))
-  expect plan(arrays, over, :fill(1)) == plan(matched_on(arrays, over, :fill(1)), over, :fill(0))
+  expect plan(arrays, over, :fill(1))
+    == plan(matched_on(arrays, ["w", "x", "y", "z"], :fill(1)), over, :fill(0))
 }
 
 test "on the way to its result, a fill of zero builds just what dropping does" (seed: u64) {
