@@ -1,27 +1,18 @@
 // Times products of many small arrays in an optimized build. test/small_arrays.sh runs this.
-import named_axes { Axis, NamedArray, Unmatched, sum_product }
+import named_axes { Axis, NamedArray, Problem, Unmatched, sum_product }
+import random { Rng }
 import tasks
 
-// Returns whether a product is as expected, and within its limit on processor time.
-fn is_in_time(
-  title: Str,
-  arrays: [NamedArray<Int>],
-  over: [Text],
-  unmatched: Unmatched<Int>,
-  expected: NamedArray<Int>,
-  limit: Duration,
-) -> Bool {
+// Returns whether some work gets the right answer, within a limit on processor time.
+fn is_in_time(title: Str, limit: Duration, is_right: fn() -> Bool fails Problem) -> Bool {
   limits = tasks.Limits { cpu: :total(limit) }
-  product = tasks.isolated(
-    limits: limits,
-    () => sum_product(arrays, over, unmatched),
-  ) catch tasks.StopReport(_) {
+  passed = tasks.isolated(limits: limits, () => is_right()) catch tasks.StopReport(_) {
     Log.line("{title} took over {limit}")
     return false
   }
 
-  if product != expected { Log.line("{title} is wrong") }
-  product == expected
+  if not passed { Log.line("{title} is wrong") }
+  passed
 }
 
 fn by_product(labels: [Text], values: [Int]) -> NamedArray<Int> {
@@ -33,18 +24,80 @@ fn own_labels_are_in_time() -> Bool {
   arrays = own.map(label => by_product(["tea", label], [1, 5]))
   kept = by_product(["tea"] + own, [1] + List.filled(50_000, 0))
   [
-    is_in_time("a sum of own labels", arrays, ["product"], :fill(0), NamedArray.scalar(1), 2s),
-    is_in_time("a product of own labels", arrays, [], :fill(0), kept, 2s),
+    is_in_time("a sum", 2s, () => sum_product(arrays, ["product"], :fill(0)).at([]) == 1),
+    is_in_time("a product", 2s, () => sum_product(arrays, [], :fill(0)) == kept),
   ].all(is_so => is_so)
 }
 
 fn catalog_is_in_time() -> Bool {
   catalog = by_product(List.filled_by(50_000, at => "{at}"), List.filled(50_000, 3))
   arrays = [catalog] + List.filled_by(2000, _ => by_product(["7", "49999"], [1, 1]))
-  is_in_time("a catalog's product", arrays, ["product"], :fill(0), NamedArray.scalar(6), 1s)
+  is_in_time("a catalog", 1s, () => sum_product(arrays, ["product"], :fill(0)).at([]) == 6)
+}
+
+// A drawn product has this many arrays, and takes about a tenth of its limit. If the work grew with
+// the square of their number, it would take several times the limit.
+const count = 20_000
+const drawn_limit = 2s
+
+// How the arrays are linked. A chain that starts with a vector is multiplied from that end.
+type Shape = apart | one_axis | star | chain | chain_from_vector | tree
+
+// Which labels an array has on each link, after "a".
+type Labels = same | own | same_and_own | many_in_first_array
+
+data Product { shape: Shape, labels: Labels, is_filled: Bool, keeps_a_link: Bool }
+
+fn random_product(edit rng: Rng) -> Product {
+  Product {
+    shape: Shape.all[rng.below(Shape.all.size)],
+    labels: Labels.all[rng.below(Labels.all.size)],
+    is_filled: rng.below(3) > 0,
+    keeps_a_link: rng.below(2) == 0,
+  }
+}
+
+fn links_of(shape: Shape, at: Int) -> List<Int> {
+  match shape {
+    :apart => [at]
+    :one_axis => [0]
+    :star => [0, 1 + at / 2]
+    :chain => [at, at + 1]
+    :chain_from_vector => if at == 0 { [0] } else { [at - 1, at] }
+    :tree => [at / 2, at + 1]
+  }
+}
+
+fn labels_of(labels: Labels, at: Int, link: Int) -> List<Text> {
+  match labels {
+    :own => ["a", "own {at}"]
+    :same_and_own => ["a", "b", "own {at}"]
+    :many_in_first_array if at == 0 and link == 0 => ["a", "b"] + List.filled_by(count, n => "{n}")
+    :same | :many_in_first_array => ["a", "b"]
+  }
+}
+
+// An array is 1 under its first labels, and 0 elsewhere. So is the product of them all.
+fn Product.array(self, at: Int) -> NamedArray<Int> {
+  axes = links_of(@shape, at).map(link => Axis("link {link}", labels_of(@labels, at, link)))
+  var size = 1
+  for axis in axes { size *= axis.size() }
+  NamedArray(axes, List.filled_by(size, entry => if entry == 0 { 1 } else { 0 }))
+}
+
+fn Product.is_in_time(self) -> Bool {
+  arrays = List.filled_by(count, at => @array(at))
+  names = Set.of(arrays.flat_map(array => array.axes.map(axis => axis.name))).keys()
+  over = names.filter(name => not (@keeps_a_link and name == "link 0"))
+  unmatched: Unmatched<Int> = if @is_filled { :fill(0) } else { :drop }
+  is_in_time("{self}", drawn_limit, () => {
+    product = sum_product(arrays, over, unmatched)
+    product.values().first() == 1 and product.values().sum() == 1
+  })
 }
 
 fn main() -> u8 {
-  outcomes = [own_labels_are_in_time(), catalog_is_in_time()]
+  var outcomes = [own_labels_are_in_time(), catalog_is_in_time()].list(), rng = random.new(1)
+  for _ in 0..100 { outcomes.push(random_product(edit rng).is_in_time()) }
   if outcomes.has(false) { 1 } else { 0 }
 }
