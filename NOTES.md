@@ -21,7 +21,9 @@
    smallest intermediate wins even when that's slower. A scalar, or an array with the same axes as
    another, doesn't count towards that limit, wherever I list it. Past ten arrays, though, an
    intermediate may always be as large as the largest array.
-7. The time that a product of many small arrays takes grows with their number, and not with its square.
+7. The time that a product of many small arrays takes grows with their number, and not with its square,
+   whatever labels they have. That's unless they may be filled out, under another fill than zero or with
+   a value that isn't finite.
 8. An F32 total of `sum_over`, of rows, of a roll-up or of a product of up to ten arrays is off by at
    most one part in 100,000 of the sum of its terms' absolute values, however many they are. That takes
    finite values, and partial results that stay in the range of normal F32s.

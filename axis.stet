@@ -72,12 +72,26 @@ internal fn Axis.intersection(self, other: Axis) -> Axis {
   Axis.of_distinct(@name, @labels().filter(label => other.has(label)))
 }
 
-// This axis, followed by the labels that only the other has.
-internal fn Axis.union(self, other: Axis) -> Axis {
+// This axis, followed by the labels that only the others have. It takes them all at once, since
+// adding one axis at a time would copy the labels so far for each.
+internal fn Axis.union(self, others: [Axis]) -> Axis {
   claim result.name == @name
-  claim every label: Text { result.has(label) == (@has(label) or other.has(label)) }
+  claim every label: Text {
+    result.has(label) == (@has(label) or any other in others { other.has(label) })
+  }
 
-  Axis.of_distinct(@name, @labels() + other.labels().filter(label => not @has(label)))
+  if others.all(other => other.labels() == @labels()) { return self }
+
+  var ordered = copy @ordered.value, positions = copy @positions.value
+  for other in others {
+    for label in other.labels() {
+      if positions.has(label) { continue }
+      positions[label] = ordered.size
+      ordered.push(label)
+    }
+  }
+
+  Axis { name: @name, ordered: Frozen.of(ordered), positions: Frozen.of(positions) }
 }
 
 // This axis with its labels sorted, which is the same whatever order they were given in.

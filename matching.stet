@@ -19,14 +19,18 @@ pub fn join_axes<T: Copy + Owned>(axes: [Axis], unmatched: Unmatched<T>) -> List
   claim fails == (unmatched is :refuse and not labels_agree(axes))
   claim if succeeds { is_join(result, axes, unmatched is :fill(_)) }
 
+  if unmatched is :fill(_) {
+    return axes.group_by(axis => axis.name).map((_, same) => same[0].union(same[1..]))
+  }
+
   var joined = List<Axis>(), places = Map<Text, Size>()
   for done, axis in axes {
     invariant are_places(places, joined)
-    invariant is_join(joined, axes[..done], unmatched is :fill(_))
+    invariant is_join(joined, axes[..done], false)
     invariant if unmatched is :refuse { labels_agree(axes[..done]) }
 
     if places.get(axis.name) is some(at) {
-      joined[at] = join_labels(joined[at], axis, unmatched)
+      joined[at] = shared_labels(joined[at], axis, is_dropped: unmatched is :drop)
     } else {
       places[axis.name] = joined.size
       joined.push(axis)
@@ -36,32 +40,22 @@ pub fn join_axes<T: Copy + Owned>(axes: [Axis], unmatched: Unmatched<T>) -> List
   joined
 }
 
-fn join_labels<T: Copy + Owned>(first: Axis, second: Axis, unmatched: Unmatched<T>) -> Axis
-    fails Problem {
-  claim fails == (unmatched is :refuse and not same_labels(first, second))
+// The labels that two axes both have. Any other is refused, unless it's to be dropped.
+fn shared_labels(first: Axis, second: Axis, is_dropped: Bool) -> Axis fails Problem {
+  claim fails == (not is_dropped and not same_labels(first, second))
   claim if succeeds { result.name == first.name }
   claim if succeeds {
     every label: Text {
-      result.has(label)
-        == if unmatched is :fill(_) {
-          first.has(label) or second.has(label)
-        } else {
-          first.has(label) and second.has(label)
-        }
+      result.has(label) == (first.has(label) and second.has(label))
     }
   }
 
   if first.labels() == second.labels() { return first }
+  if is_dropped { return first.intersection(second) }
 
-  match unmatched {
-    :refuse => {
-      stray = first.label_not_in(second) else second.label_not_in(first)
-      if stray is some(label) { fail :unmatched_label(first.name, label) }
-      first
-    }
-    :drop => first.intersection(second)
-    :fill(_) => first.union(second)
-  }
+  stray = first.label_not_in(second) else second.label_not_in(first)
+  if stray is some(label) { fail :unmatched_label(first.name, label) }
+  first
 }
 
 // Takes some axes that were joined under `:fill` back to the labels that `:drop` would leave.
