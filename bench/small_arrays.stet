@@ -35,6 +35,13 @@ fn catalog_is_in_time() -> Bool {
   is_in_time("a catalog", 1s, () => sum_product(arrays, ["product"], :fill(0)).at([]) == 6)
 }
 
+fn own_versions_are_in_time() -> Bool {
+  versions = List.filled_by(50_000, at => Axis("version {at}", ["v1"]))
+  arrays = versions.map(version => NamedArray([Axis("product", ["tea", "rum"]), version], [1, 1]))
+  expected = NamedArray(versions, [2])
+  is_in_time("kept versions", 5s, () => sum_product(arrays, ["product"]) == expected)
+}
+
 // A drawn product has this many arrays, and takes about a tenth of its limit. If the work grew with
 // the square of their number, it would take several times the limit.
 const count = 20_000
@@ -97,7 +104,8 @@ fn Product.is_in_time(self) -> Bool {
 }
 
 fn main() -> u8 {
-  var outcomes = [own_labels_are_in_time(), catalog_is_in_time()].list(), rng = random.new(1)
+  var outcomes = [own_labels_are_in_time(), catalog_is_in_time(), own_versions_are_in_time()].list()
+  var rng = random.new(1)
   for _ in 0..100 { outcomes.push(random_product(edit rng).is_in_time()) }
   if outcomes.has(false) { 1 } else { 0 }
 }
