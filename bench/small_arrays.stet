@@ -1,5 +1,5 @@
 // Times products of many small arrays in an optimized build. test/small_arrays.sh runs this.
-import named_axes { Axis, NamedArray, Problem, Unmatched, sum_product }
+import named_axes { Axis, NamedArray, Problem, Unmatched, plan, sum_product }
 import random { Rng }
 import tasks
 
@@ -53,12 +53,29 @@ type Shape = apart | one_axis | star | chain | chain_from_vector | tree
 // Which labels an array has on each link, after "a".
 type Labels = same | own | same_and_own | many_in_first_array
 
-data Product { shape: Shape, labels: Labels, is_filled: Bool, keeps_a_link: Bool }
+// Each array may also have a version axis, which is its own, or is shared with one other array.
+type Versions = absent | own | shared_with_next | shared_far_apart
+
+// A version axis has no labels, or "v1", or that and one of the array's own.
+type VersionSize = Int where 0 <= it <= 2
+
+data Product {
+  shape: Shape,
+  labels: Labels,
+  versions: Versions,
+  version_size: VersionSize,
+  is_filled: Bool,
+  keeps_a_link: Bool,
+  keeps_versions: Bool,
+}
 
 fn random_product(edit rng: Rng) -> Product {
   Product {
     shape: Shape.all[rng.below(Shape.all.size)],
     labels: Labels.all[rng.below(Labels.all.size)],
+    versions: Versions.all[rng.below(Versions.all.size)],
+    version_size: [0, 1, 1, 1, 2, 2][rng.below(6)],
+    keeps_versions: rng.below(4) > 0,
     is_filled: rng.below(3) > 0,
     keeps_a_link: rng.below(2) == 0,
   }
@@ -84,23 +101,57 @@ fn labels_of(labels: Labels, at: Int, link: Int) -> List<Text> {
   }
 }
 
+fn Product.version(self, at: Int) -> Axis? {
+  number = match @versions {
+    :absent => return none
+    :own => at
+    :shared_with_next => at / 2
+    :shared_far_apart => at % (count / 2)
+  }
+
+  labels: List<Text> = ["v1", "own {at}"]
+  Axis("version {number}", labels[..@version_size])
+}
+
 // An array is 1 under its first labels, and 0 elsewhere. So is the product of them all.
 fn Product.array(self, at: Int) -> NamedArray<Int> {
-  axes = links_of(@shape, at).map(link => Axis("link {link}", labels_of(@labels, at, link)))
+  var axes = links_of(@shape, at).map(link => Axis("link {link}", labels_of(@labels, at, link)))
+  if @version(at) is some(version) { axes.push(version) }
   var size = 1
   for axis in axes { size *= axis.size() }
   NamedArray(axes, List.filled_by(size, entry => if entry == 0 { 1 } else { 0 }))
 }
 
+fn Product.keeps(self, name: Str) -> Bool {
+  if name.starts_with("version") { @keeps_versions } else { @keeps_a_link and name == "link 0" }
+}
+
+// Whether the result would have thousands of axes with several labels.
+fn Product.is_too_large(self) -> Bool {
+  @keeps_versions
+    and @version_size == 2
+    and (@versions is :own or (@is_filled and @versions is not :absent))
+}
+
 fn Product.is_in_time(self) -> Bool {
   arrays = List.filled_by(count, at => @array(at))
   names = Set.of(arrays.flat_map(array => array.axes.map(axis => axis.name))).keys()
-  over = names.filter(name => not (@keeps_a_link and name == "link 0"))
+  over = names.filter(name => not @keeps(name))
   unmatched: Unmatched<Int> = if @is_filled { :fill(0) } else { :drop }
-  is_in_time("{self}", drawn_limit, () => {
-    product = sum_product(arrays, over, unmatched)
-    product.values().first() == 1 and product.values().sum() == 1
+  is_empty = @versions is not :absent and @version_size == 0
+  is_multiplied = is_in_time("{self}", drawn_limit, () => {
+    product = sum_product(arrays, over, unmatched) catch :too_large { return @is_too_large() }
+    values = product.values()
+    if is_empty { values.sum() == 0 } else { values.first() == 1 and values.sum() == 1 }
   })
+
+  // README.md gives no limit for a plan that has an axis with no labels.
+  is_planned = is_empty or is_in_time("the plan of {self}", drawn_limit, () => {
+    planned = plan(arrays, over, unmatched) catch :too_large { return @is_too_large() }
+    planned.steps.size == count - 1 and not @is_too_large()
+  })
+
+  is_multiplied and is_planned
 }
 
 fn main() -> u8 {
