@@ -6,6 +6,7 @@ part arithmetic
 part extremes
 part picking
 part printing
+part product_axes
 part products
 part roll_up
 part rows
@@ -27,7 +28,7 @@ import ./layout { Lookup, check_distinct, entry_count, find_axis, max_entries, n
 import ./matching { join_axes }
 import ./matrices
 import ./merging { is_held, is_merge, is_selection, stand_for }
-import ./network { Network, is_left, is_valid_order }
+import ./network { Network, check_order, is_left, is_valid_order }
 import ./numbers
 import ./planner
 import ./positions {

@@ -175,21 +175,35 @@ pub fn Network.multiply(edit self, left: Int, right: Int) -> ignorable Int {
   product
 }
 
-// Multiplies the terms in the given order, which has to leave just one.
-pub fn Network.follow(edit self, order: [(Int, Int)]) fails Problem {
-  proved require @order.is_empty()
-  claim if is_valid_order(order, @operands.size) {
-    succeeds and @order == order
-  } else {
-    fails :invalid_order
-  }
+// Multiplies the terms in the given order.
+pub fn Network.follow(edit self, order: [(Int, Int)]) {
+  proved require @order.is_empty(), is_valid_order(order, @operands.size)
+  claim @order == order
 
-  if order.size != @available_count() - 1 { fail :invalid_order }
   for step, (left, right) in order {
     invariant @order == order[..step]
 
-    if left == right or not @is_available(left) or not @is_available(right) { fail :invalid_order }
     @multiply(left, right)
+  }
+}
+
+// Refuses an order unless it multiplies `count` arrays down to one term.
+pub fn check_order(order: [(Int, Int)], count: Size) fails Problem {
+  claim succeeds == is_valid_order(order, count)
+
+  if order.size != count - 1 { fail :invalid_order }
+  var is_unused = List.filled(count, true)
+  for step, (left, right) in order {
+    invariant is_unused.size == count + step and uses_terms_once(order[..step], count)
+    invariant every term, unused in is_unused { unused == is_left(order, count, step, term) }
+
+    if left == right or is_unused.get(left) != true or is_unused.get(right) != true {
+      fail :invalid_order
+    }
+
+    is_unused[left] = false
+    is_unused[right] = false
+    is_unused.push(true)
   }
 }
 

@@ -35,9 +35,15 @@ pub fn sum_product<T: Factor>(
       }
   }
 
-  schedule = Schedule(arrays, over, unmatched, order)
-  _ = entry_count(schedule.result_axes)  // This refuses a result that's too large.
-  schedule.answer(arrays, unmatched.filler()).rearranged(schedule.result_axes, T.zero())
+  // Choosing an order can be slow if the result is too large or empty, so those come first.
+  axes = ProductAxes(arrays, over, unmatched, order)
+  count = entry_count(axes.result_axes)
+  if axes.is_empty() {
+    return NamedArray(axes.result_axes, List.filled(count, T.zero()))
+  }
+
+  schedule = Schedule(arrays.map(array => array.axes), axes, order)
+  schedule.answer(arrays, unmatched.filler()).rearranged(axes.result_axes, T.zero())
 }
 
 // One multiplication, of two terms that are numbered as in an `order`. Its product has these axes,
@@ -68,17 +74,24 @@ pub fn plan<T: Amount>(
   claim if succeeds { is_valid_order(result.order(), arrays.size) }
   claim if succeeds and order is some(pairs) { result.order() == pairs }
 
-  schedule = Schedule(arrays, over, unmatched, order)
+  axes = ProductAxes(arrays, over, unmatched, order)
   spec matched = matched_axes(arrays, unmatched) catch _ { [] }
+  if arrays.size == 1 { return Plan { steps: [] } }
 
+  // The last step gives the result, with all of its labels.
+  result_size = entry_count(axes.result_axes)
+  schedule = Schedule(arrays.map(array => array.axes), axes, order)
   var steps = List<Step>()
   for at, (left, right) in schedule.network.order {
     invariant steps.map(step => (step.left, step.right)) == schedule.network.order[..at]
 
-    is_last = at == arrays.size - 2
-    axes = if is_last { schedule.result_axes } else { schedule.axes_of(arrays.size + at) }
-    proof if count_of(matched) > 0 { positions.count_within(axes, matched) }
-    steps.push(Step { left, right, axes: names_of(axes), size: entry_count(axes) })
+    if at == arrays.size - 2 {
+      steps.push(Step { left, right, axes: names_of(axes.result_axes), size: result_size })
+    } else {
+      own = schedule.axes_of(arrays.size + at)
+      proof if count_of(matched) > 0 { positions.count_within(own, matched) }
+      steps.push(Step { left, right, axes: names_of(own), size: entry_count(own) })
+    }
   }
 
   Plan { steps }

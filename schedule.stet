@@ -1,117 +1,31 @@
 // Settles how a product is to be worked out, and then runs it.
 part of named_axes
 
-// All that's settled about a product before any value is read. The labels of all the arrays are
-// matched at once, since matching them pair by pair would make the result depend on the order.
-//
-// Under a fill of zero, `kept` and `summed` may lack some labels. `result_axes` has all of its own.
-type Schedule {
-  result_axes: List<Axis>,
-  kept: List<Axis>,
-  summed: List<Axis>,
-  places: Map<Text, Size>,
-  network: Network,
-}
+// All that's settled about a product before any value is read.
+type Schedule { kept: List<Axis>, summed: List<Axis>, places: Map<Text, Size>, network: Network }
   claim has_distinct_names(@kept + @summed) and are_places(@places, @kept + @summed)
 
-fn Schedule.new<T: Amount>(
-  arrays: [NamedArray<T>],
-  over: [Text],
-  unmatched: Unmatched<T>,
-  order: [(Int, Int)]?,
-) -> Schedule fails Problem {
-  spec tables = tables_of(arrays, unmatched.filler())
-  claim if succeeds {
-    are_product_axes(result.result_axes, all_axes(arrays), over, unmatched)
-  }
+// `operands` has each array's axes.
+fn Schedule.new(operands: [List<Axis>], axes: ProductAxes, order: [(Int, Int)]?) -> Schedule {
+  proved require order is not some(pairs) or is_valid_order(pairs, operands.size)
+  claim is_valid_order(result.network.order, operands.size)
+  claim if order is some(pairs) { result.network.order == pairs }
 
-  claim succeeds == is_valid_product(arrays, over, unmatched, order)
-  claim if succeeds { is_valid_order(result.network.order, arrays.size) }
-  claim if succeeds and order is some(pairs) { result.network.order == pairs }
-
-  claim if succeeds {
-    matched_axes(arrays, unmatched) returns axes
-      and identical(result.result_axes, others_than(over, axes))
-      and labels_within(result.matched(), axes)
-      and count_of(result.matched()) <= count_of(axes)
-  }
-
-  // Whichever labels are left out of the sums, the totals are those over all the matched ones.
-  claim if succeeds and T.range().is_exact() {
-    matched_axes(arrays, unmatched) returns axes and every point: Point {
-      total_at(tables, result.summed, point) == total_at(tables, named_in(over, axes), point)
-    }
-  }
-
-  // No array of integers has to be filled out with zeros.
-  claim if succeeds and T.range().is_exact() and unmatched is :fill(value) and value.whole() == 0 {
-    every array in arrays { array.covers(result.matched(), none) }
-  }
-
-  claim if succeeds { result.is_for(arrays.map(array => array.axes)) }
-  claim if succeeds {
-    every array in arrays { result.can_use(array, unmatched.filler()) }
-  }
-
-  if arrays.is_empty() { fail :no_arrays }
-
-  axes = matched_axes(arrays, unmatched)
-  (result_axes, named) = split_axes(axes, over)
-  kept = without_zero_terms(result_axes, arrays, unmatched.filler())
-  summed = without_zero_terms(named, arrays, unmatched.filler())
-  operands = arrays.map(array => array.axes)
-  proof {
-    fewer_labels_fit(kept, named, summed, axes)
-    matched_axes_fit(operands, axes, kept + summed, unmatched is :fill(_))
-  }
-
-  prove every point: Point {
-    if T.range().is_exact() {
-      total_at(tables, summed, point) == total_at(tables, named_in(over, axes), point)
-    }
-  } by {
-    totals.total_without_zeros(tables, summed, named, point)
-    totals.total_in_any_order(tables, named, named_in(over, axes), point)
-  }
-
+  (kept, summed) = (axes.kept, axes.summed)
   var network = Network(operands, kept, summed)
   if order is some(pairs) { network.follow(pairs) } else { planner.multiply_all(edit network) }
 
   // The planner only proposes an order. The network and this check see to it that it's a valid one.
   if network.available_count() != 1 { panic("an order leaves just one term") }
-  Schedule { result_axes, kept, summed, places: places_of(kept + summed), network }
-}
-
-// Under a fill of zero, a label that some array lacks has only zeros under it, so it's left out
-// and no array is filled out for it. But zero times an infinity or a NaN is NaN, so if there's such
-// a value, every label stays.
-fn without_zero_terms<T: Amount>(axes: [Axis], arrays: [NamedArray<T>], fill: T?) -> List<Axis> {
-  spec tables = tables_of(arrays, fill)
-  proved require has_distinct_names(axes)
-  proved require every one in axes {
-    names_axis(all_axes(arrays), one.name)
-      and matching.has_joined_labels(one, all_axes(arrays), fill is not none)
-  }
-
-  claim result.size == axes.size and every at, one in result { one.is_within(axes[at]) }
-  claim if T.range().is_exact() { totals.only_lacks_zeros(result, axes, tables) }
-  claim if T.range().is_exact() and fill is some(value) and value.whole() == 0 {
-    every array in arrays { array.covers(result, none) }
-  }
-
-  if fill is not some(value) or not value.is_known_zero() { return axes }
-
-  common = matching.common_labels(axes, arrays.map(array => array.axes).flatten())
-  if common.map(axis => axis.size()) == axes.map(axis => axis.size()) { return common }
-  if arrays.any(array => array.values().any(one => one.is_infinite_or_nan())) { return axes }
-  common
+  Schedule { kept, summed, places: places_of(kept + summed), network }
 }
 
 // Runs the product, and if it overflows an i128 on the way, runs it again on unlimited integers.
 fn Schedule.answer<T: Factor>(self, arrays: [NamedArray<T>], fill: T?) -> NamedArray<T>
     fails Problem {
   spec originals = tables_of(arrays, fill)
-  proved require @is_for(arrays.map(array => array.axes)),
+  proved require count_of(@matched()) > 0,
+    @is_for(arrays.map(array => array.axes)),
     every array in arrays { @can_use(array, fill) }
   claim if fails {
     (fails :too_large and max(count_of(@kept), count_of(@matched())) > max_entries)
@@ -147,7 +61,8 @@ fn Schedule.answer<T: Factor>(self, arrays: [NamedArray<T>], fill: T?) -> NamedA
 // Fails at the first partial result that fits neither its own type nor an i128.
 fn Schedule.run<T: Factor>(self, arrays: [NamedArray<T>], fill: T?) -> Term<T> fails Problem {
   spec originals = tables_of(arrays, fill)
-  proved require @is_for(arrays.map(array => array.axes)),
+  proved require count_of(@matched()) > 0,
+    @is_for(arrays.map(array => array.axes)),
     every array in arrays { @can_use(array, fill) }
   claim if fails {
     (fails :too_large and max(count_of(@kept), count_of(@matched())) > max_entries)
@@ -159,15 +74,6 @@ fn Schedule.run<T: Factor>(self, arrays: [NamedArray<T>], fill: T?) -> Term<T> f
 
   prove identical(originals.map(table => table.axes), arrays.map(array => array.axes))
   proof totals.apart(@kept, @summed)
-  count = entry_count(@kept)
-  if count == 0 or @summed.any(axis => axis.size() == 0) {
-    zeros = NamedArray(@kept, List.filled(count, T.zero()))
-    proof if T.range().is_exact() {
-      merging.zeros_are_totals(zeros.table(none), originals, @summed)
-    }
-
-    return :own(zeros)
-  }
 
   // A term is taken out as it's used, which frees it.
   var terms = @first_terms(arrays, fill)

@@ -185,6 +185,12 @@ test "a result with too many entries is refused before anything is built" {
   expect sum_product(arrays, over: []) fails :too_large
 }
 
+test "an invalid order is refused even if the result would be too large or empty" {
+  size = each(0, 2)
+  arrays = List.filled_by(70, n => NamedArray([numbered("bit {n}", size)], List.filled(size, 1)))
+  expect sum_product(arrays, over: [], order: List.filled(69, (0, 1))) fails :invalid_order
+}
+
 // Its "sum" is the shorter of two distances, and its "product" is one after the other.
 data Distance { km: F64 }
 

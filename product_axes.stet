@@ -1,0 +1,98 @@
+// Checks a product's arguments, and settles which axes and labels it has.
+part of named_axes
+
+// The labels of all the arrays are matched at once, since matching them pair by pair would make the
+// result depend on the order. Under a fill of zero, `kept` and `summed` may lack some labels, and
+// `result_axes` is `kept` with all of them.
+type ProductAxes { result_axes: List<Axis>, kept: List<Axis>, summed: List<Axis> }
+  claim has_distinct_names(@kept + @summed)
+
+fn ProductAxes.new<T: Amount>(
+  arrays: [NamedArray<T>],
+  over: [Text],
+  unmatched: Unmatched<T>,
+  order: [(Int, Int)]?,
+) -> ProductAxes fails Problem {
+  spec tables = tables_of(arrays, unmatched.filler())
+  claim if succeeds {
+    are_product_axes(result.result_axes, all_axes(arrays), over, unmatched)
+  }
+
+  claim succeeds == is_valid_product(arrays, over, unmatched, order)
+  claim if succeeds {
+    matched_axes(arrays, unmatched) returns axes
+      and identical(result.result_axes, others_than(over, axes))
+      and labels_within(result.matched(), axes)
+      and count_of(result.matched()) <= count_of(axes)
+  }
+
+  // Whichever labels are left out of the sums, the totals are those over all the matched ones.
+  claim if succeeds and T.range().is_exact() {
+    matched_axes(arrays, unmatched) returns axes and every point: Point {
+      total_at(tables, result.summed, point) == total_at(tables, named_in(over, axes), point)
+    }
+  }
+
+  // No array of integers has to be filled out with zeros.
+  claim if succeeds and T.range().is_exact() and unmatched is :fill(value) and value.whole() == 0 {
+    every array in arrays { array.covers(result.matched(), none) }
+  }
+
+  if arrays.is_empty() { fail :no_arrays }
+
+  axes = matched_axes(arrays, unmatched)
+  (result_axes, named) = split_axes(axes, over)
+  if order is some(pairs) { check_order(pairs, arrays.size) }
+
+  kept = without_zero_terms(result_axes, arrays, unmatched.filler())
+  summed = without_zero_terms(named, arrays, unmatched.filler())
+  proof {
+    fewer_labels_fit(kept, named, summed, axes)
+    matched_axes_fit(arrays.map(array => array.axes), axes, kept + summed, unmatched is :fill(_))
+  }
+
+  prove every point: Point {
+    if T.range().is_exact() {
+      total_at(tables, summed, point) == total_at(tables, named_in(over, axes), point)
+    }
+  } by {
+    totals.total_without_zeros(tables, summed, named, point)
+    totals.total_in_any_order(tables, named, named_in(over, axes), point)
+  }
+
+  ProductAxes { result_axes, kept, summed }
+}
+
+// Under a fill of zero, a label that some array lacks has only zeros under it, so it's left out
+// and no array is filled out for it. But zero times an infinity or a NaN is NaN, so if there's such
+// a value, every label stays.
+fn without_zero_terms<T: Amount>(axes: [Axis], arrays: [NamedArray<T>], fill: T?) -> List<Axis> {
+  spec tables = tables_of(arrays, fill)
+  proved require has_distinct_names(axes)
+  proved require every one in axes {
+    names_axis(all_axes(arrays), one.name)
+      and matching.has_joined_labels(one, all_axes(arrays), fill is not none)
+  }
+
+  claim result.size == axes.size and every at, one in result { one.is_within(axes[at]) }
+  claim if T.range().is_exact() { totals.only_lacks_zeros(result, axes, tables) }
+  claim if T.range().is_exact() and fill is some(value) and value.whole() == 0 {
+    every array in arrays { array.covers(result, none) }
+  }
+
+  if fill is not some(value) or not value.is_known_zero() { return axes }
+
+  common = matching.common_labels(axes, arrays.map(array => array.axes).flatten())
+  if common.map(axis => axis.size()) == axes.map(axis => axis.size()) { return common }
+  if arrays.any(array => array.values().any(one => one.is_infinite_or_nan())) { return axes }
+  common
+}
+
+// Whether an axis with no labels leaves nothing to multiply.
+fn ProductAxes.is_empty(self) -> Bool {
+  claim result == (count_of(@matched()) == 0)
+
+  @kept.any(axis => axis.size() == 0) or @summed.any(axis => axis.size() == 0)
+}
+
+spec fn ProductAxes.matched(self) -> [Axis] { @kept + @summed }
