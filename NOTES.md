@@ -22,8 +22,8 @@
    another, doesn't count towards that limit, wherever I list it. Past ten arrays, though, an
    intermediate may always be as large as the largest array.
 7. The time that a product of many small arrays takes grows with their number, and not with its square,
-   whatever labels they have. That's unless they may be filled out, under another fill than zero or with
-   a value that isn't finite.
+   whatever labels and kept axes they have. That's unless they may be filled out, under another fill
+   than zero or with a value that isn't finite.
 8. An F32 total of `sum_over`, of rows, of a roll-up or of a product of up to ten arrays is off by at
    most one part in 100,000 of the sum of its terms' absolute values, however many they are. That takes
    finite values, and partial results that stay in the range of normal F32s.
@@ -73,8 +73,10 @@
 - A plan's sizes and order go by the labels that the product really multiplies. Those depend on whether
   the fill is zero and the values are finite, so `plan` only takes arrays of numbers. Its last step has
   the size of the result, once that's filled out.
+- Past ten arrays, only a plan's last step lists an axis that's left with a single label, which all of
+  the arrays with that axis have.
 - A plan lists its steps even if an axis with no labels leaves nothing to multiply. So it's refused if
-  one of them would be too large, although `sum_product` gives zeros.
+  one of them would be too large, although `sum_product` gives zeros. Rule 7 doesn't cover such a plan.
 - A refusal counts rows from 0. A malformed row is named before any other fault in the rows.
 - Rows with the same labels aren't refused as repeats if they're all dropped.
 - A pair that's dropped has no say in which groups there are, or in their order.

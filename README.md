@@ -167,8 +167,8 @@ on several arrays takes a policy, as its `unmatched` argument.
 
 In a product with a fill of zero, only the result is filled out. A label that some array lacks is left
 out of the work as under `:drop`, which copies each array that has it. If its axis is kept, the result
-has the label in its usual place, with zeros under it, which for floats are never -0.0. That goes for
-integers, and for floats if every value is finite. An infinity or a NaN that meets the fill gives NaN,
+has the label in its usual place, with zeros under it, which for floats are never -0.0. Putting those in
+takes a copy of the result. All that goes for integers, and for floats if every value is finite. An infinity or a NaN that meets the fill gives NaN,
 and the order of multiplication may decide whether it meets it.
 
 Under any other fill, or if any value isn't finite, each array may be filled out in memory along the
@@ -209,6 +209,11 @@ Past ten arrays, those with the same axes, in any order, count as one, and scala
   tree or a ring of equal axes, of which up to two are kept, then need nothing larger than one of them,
   even with further axes that they all have. For any others, such as a grid, the order may miss the best
   one by far.
+
+The time for many small arrays goes by their number, whatever labels and kept axes they have, unless
+they may be filled out. On one core, 50,000 took under a second. That doesn't cover the `plan` of a
+product that has an axis with no labels. Past ten arrays, an axis that's left with a single label is set
+aside until the end, so a plan only lists it in its last step.
 
 The smallest intermediate wins even when it's slower. For matrices of 300 by 1, 1 by 300 and 300 by
 90,001, saving one entry takes 8 s in place of 0.2 s. To choose your own order, pass `order:`. Integers
@@ -294,6 +299,7 @@ for any number type. The proofs have these limits:
   a separate search for up to ten. The limits past ten are tested on generated products, trees and
   rings, with scalars and arrays of the same axes mixed in.
 - Time and memory. test/many_arrays.stet multiplies 50,000 small arrays within limits on both.
+  test/small_arrays.sh times tens of thousands with different labels and kept axes.
   test/large_arrays.sh times overflows against Ints that fit, and a test compares the memory of sums.
   Products of each type with a fill of zero are run within a limit on memory. The same script builds
   from millions of rows, and rolls up 50,000 products or 200,000 fills, within limits on both. It also

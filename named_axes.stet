@@ -11,6 +11,7 @@ part products
 part roll_up
 part rows
 part schedule
+part single_labels
 part sums
 part terms
 part proofs/extremes

@@ -3,7 +3,7 @@ import ./network { Network }
 import ./search { Link, best_splits }
 
 // The search takes about three times as long for each further term, and a few milliseconds for ten.
-const most_terms_to_search = 10
+pub const most_terms_to_search = 10
 
 // Two terms that share an axis. The pair whose fields are least, in this order, is multiplied
 // first. Ties go by the terms' numbers, so that the order of their axes has no say.

@@ -3,8 +3,9 @@ part of named_axes
 
 // The labels of all the arrays are matched at once, since matching them pair by pair would make the
 // result depend on the order. Under a fill of zero, `kept` and `summed` may lack some labels, and
-// `result_axes` is `kept` with all of them.
-type ProductAxes { result_axes: List<Axis>, kept: List<Axis>, summed: List<Axis> }
+// `result_axes` is `kept` with all of them. `singles` are those of `kept` and `summed` to set
+// aside.
+type ProductAxes { result_axes: List<Axis>, kept: List<Axis>, summed: List<Axis>, singles: Singles }
   claim has_distinct_names(@kept + @summed)
 
 fn ProductAxes.new<T: Amount>(
@@ -60,7 +61,13 @@ fn ProductAxes.new<T: Amount>(
     totals.total_in_any_order(tables, named, named_in(over, axes), point)
   }
 
-  ProductAxes { result_axes, kept, summed }
+  singles = if arrays.size > planner.most_terms_to_search {
+    common_singles(kept + summed, arrays.map(array => array.axes).flatten())
+  } else {
+    Singles()
+  }
+
+  ProductAxes { result_axes, kept, summed, singles }
 }
 
 // Under a fill of zero, a label that some array lacks has only zeros under it, so it's left out
@@ -83,9 +90,13 @@ fn without_zero_terms<T: Amount>(axes: [Axis], arrays: [NamedArray<T>], fill: T?
   if fill is not some(value) or not value.is_known_zero() { return axes }
 
   common = matching.common_labels(axes, arrays.map(array => array.axes).flatten())
-  if common.map(axis => axis.size()) == axes.map(axis => axis.size()) { return common }
+  if have_same_sizes(common, axes) { return axes }
   if arrays.any(array => array.values().any(one => one.is_infinite_or_nan())) { return axes }
   common
+}
+
+fn have_same_sizes(a: [Axis], b: [Axis]) -> Bool {
+  a.map(axis => axis.size()) == b.map(axis => axis.size())
 }
 
 // Whether an axis with no labels leaves nothing to multiply.
@@ -93,6 +104,20 @@ fn ProductAxes.is_empty(self) -> Bool {
   claim result == (count_of(@matched()) == 0)
 
   @kept.any(axis => axis.size() == 0) or @summed.any(axis => axis.size() == 0)
+}
+
+// The product under the labels of `kept`.
+fn ProductAxes.multiply<T: Factor>(
+  self,
+  arrays: [NamedArray<T>],
+  fill: T?,
+  order: [(Int, Int)]?,
+) -> NamedArray<T> fails Problem {
+  schedule = Schedule(arrays, self, order)
+  if @singles.is_empty() { return schedule.answer(arrays, fill) }
+
+  factors = arrays.map(array => array.under(@singles))
+  schedule.answer(factors, fill).put_back(@kept)
 }
 
 spec fn ProductAxes.matched(self) -> [Axis] { @kept + @summed }

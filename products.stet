@@ -42,12 +42,11 @@ pub fn sum_product<T: Factor>(
     return NamedArray(axes.result_axes, List.filled(count, T.zero()))
   }
 
-  schedule = Schedule(arrays.map(array => array.axes), axes, order)
-  schedule.answer(arrays, unmatched.filler()).rearranged(axes.result_axes, T.zero())
+  axes.multiply(arrays, unmatched.filler(), order).filled_out(axes.result_axes)
 }
 
 // One multiplication, of two terms that are numbered as in an `order`. Its product has these axes,
-// and `size` entries.
+// and `size` entries. Past ten arrays, an axis with a single label may only be in the last step.
 pub data Step { left: Int, right: Int, axes: List<Text>, size: Size }
 
 // The multiplications that a product takes, in order. The last one gives the result.
@@ -80,7 +79,7 @@ pub fn plan<T: Amount>(
 
   // The last step gives the result, with all of its labels.
   result_size = entry_count(axes.result_axes)
-  schedule = Schedule(arrays.map(array => array.axes), axes, order)
+  schedule = Schedule(arrays, axes, order)
   var steps = List<Step>()
   for at, (left, right) in schedule.network.order {
     invariant steps.map(step => (step.left, step.right)) == schedule.network.order[..at]

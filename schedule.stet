@@ -5,13 +5,19 @@ part of named_axes
 type Schedule { kept: List<Axis>, summed: List<Axis>, places: Map<Text, Size>, network: Network }
   claim has_distinct_names(@kept + @summed) and are_places(@places, @kept + @summed)
 
-// `operands` has each array's axes.
-fn Schedule.new(operands: [List<Axis>], axes: ProductAxes, order: [(Int, Int)]?) -> Schedule {
-  proved require order is not some(pairs) or is_valid_order(pairs, operands.size)
-  claim is_valid_order(result.network.order, operands.size)
+// The schedule has none of the axes that are set aside.
+fn Schedule.new<T: Copy + Owned>(
+  arrays: [NamedArray<T>],
+  axes: ProductAxes,
+  order: [(Int, Int)]?,
+) -> Schedule {
+  proved require order is not some(pairs) or is_valid_order(pairs, arrays.size)
+  claim is_valid_order(result.network.order, arrays.size)
   claim if order is some(pairs) { result.network.order == pairs }
 
-  (kept, summed) = (axes.kept, axes.summed)
+  kept = without_singles(axes.kept, axes.singles)
+  summed = without_singles(axes.summed, axes.singles)
+  operands = arrays.map(array => without_singles(array.axes, axes.singles))
   var network = Network(operands, kept, summed)
   if order is some(pairs) { network.follow(pairs) } else { planner.multiply_all(edit network) }
 

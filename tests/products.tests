@@ -1,5 +1,5 @@
 import big { Integer }
-import named_axes { Amount, Factor, NamedArray, Row, Unmatched, plan, sum_product }
+import named_axes { Amount, Axis, Factor, NamedArray, Row, Unmatched, plan, sum_product }
 import random
 import tasks
 import ./model {
@@ -70,6 +70,45 @@ test "more arrays than are searched agree with the model" (seed: u64) {
   over = random_names(edit rng, arrays)
   expect model_of(sum_product(arrays, over, :fill(-2)))
     == sum_product_of(arrays.map(model_of), over, :fill(-2))
+}
+
+// Past ten arrays, an axis that's left with one label is set aside. An array may have other labels
+// on it too, or none.
+test "many arrays with single labels agree with the model" (seed: u64, policy: Unmatched<i8>) {
+  unmatched: Unmatched<Int> = if policy is :fill(n) { :fill(n % 3) } else { with_int_fill(policy) }
+  var rng = random.new(seed)
+  arrays = List.filled_by(11 + rng.below(4), _ => {
+    var axes = List<Axis>(), count = 1
+    for name in shuffled(edit rng, ["u", "v", "w", "x", "y", "z"]) {
+      if rng.below(3) > 0 { continue }
+      labels: List<Text> = match rng.below(60) {
+        _ if name == "z" => ["a", "b"]
+        0 => []
+        1..=5 => ["b", "a"]
+        else => ["a"]
+      }
+
+      count *= labels.size
+      axes.push(Axis(name, labels))
+    }
+
+    NamedArray(axes, List.filled_by(count, _ => 1 + rng.below(3)))
+  })
+
+  over = random_names(edit rng, arrays)
+  order = if rng.below(2) == 0 { none } else { random_order(edit rng, arrays.size) }
+  expected = sum_product_of(arrays.map(model_of), over, unmatched) else {
+    expect sum_product(arrays, over, unmatched, order) fails :unmatched_label(_, _)
+    return
+  }
+
+  product = sum_product(arrays, over, unmatched, order)
+  expect model_of(product) == expected
+
+  names = Set.of(arrays.flat_map(array => array.axes.map(axis => axis.name))).keys()
+  kept = names.filter(name => not over.has(name))
+  expect product.axes.map(axis => axis.name) == kept
+  expect plan(arrays, over, unmatched, order).steps.last()?.axes == kept
 }
 
 test "any order of five to sixteen arrays agrees with the model" (seed: u64, is_filled: Bool) {
