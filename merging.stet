@@ -287,15 +287,10 @@ pub proof fn last_has_totals(tables: [Table], answer: Table, originals: [Table],
   }
 }
 
-// With no entries, or nothing to add up, the answer is all zeros.
-pub proof fn zeros_are_totals(answer: Table, originals: [Table], summed: [Axis]) {
-  require has_distinct_names(summed), count_of(answer.axes) == 0 or count_of(summed) == 0
-  require every value in answer.values { value == 0 }
-  claim answer.has_totals(originals, summed)
-
-  prove every point: Point {
-    if is_inside(answer.axes, point) { total_at(originals, summed, point) == 0 }
-  } by {
+// With nothing to add up, each total is zero.
+pub proof fn totals_of_nothing(originals: [Table], summed: [Axis]) {
+  require has_distinct_names(summed), count_of(summed) == 0
+  claim every point: Point { total_at(originals, summed, point) == 0 } by {
     total_of_terms(originals, summed, point, [])
   }
 }

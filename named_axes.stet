@@ -17,6 +17,7 @@ part terms
 part proofs/extremes
 part proofs/roll_up
 part proofs/schedule
+part proofs/single_labels
 
 import big { Integer }
 import unicode { Align }

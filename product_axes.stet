@@ -6,7 +6,8 @@ part of named_axes
 // `result_axes` is `kept` with all of them. `singles` are those of `kept` and `summed` to set
 // aside.
 type ProductAxes { result_axes: List<Axis>, kept: List<Axis>, summed: List<Axis>, singles: Singles }
-  claim has_distinct_names(@kept + @summed)
+  claim has_distinct_names(@kept + @summed) and is_narrowed(@kept, @result_axes)
+  claim are_singles_of(@singles, @kept + @summed)
 
 fn ProductAxes.new<T: Amount>(
   arrays: [NamedArray<T>],
@@ -34,6 +35,17 @@ fn ProductAxes.new<T: Amount>(
     }
   }
 
+  // And a kept label is only left out if all of its totals are zero.
+  claim if succeeds and T.range().is_exact() {
+    every point: Point {
+      if is_inside(result.result_axes, point) and not is_inside(result.kept, point) {
+        total_at(tables, result.summed, point) == 0
+      }
+    }
+  }
+
+  claim if succeeds { result.is_for(arrays, unmatched.filler()) }
+
   // No array of integers has to be filled out with zeros.
   claim if succeeds and T.range().is_exact() and unmatched is :fill(value) and value.whole() == 0 {
     every array in arrays { array.covers(result.matched(), none) }
@@ -47,10 +59,7 @@ fn ProductAxes.new<T: Amount>(
 
   kept = without_zero_terms(result_axes, arrays, unmatched.filler())
   summed = without_zero_terms(named, arrays, unmatched.filler())
-  proof {
-    fewer_labels_fit(kept, named, summed, axes)
-    matched_axes_fit(arrays.map(array => array.axes), axes, kept + summed, unmatched is :fill(_))
-  }
+  proof { fewer_labels_fit(result_axes + named, kept + summed, axes) }
 
   prove every point: Point {
     if T.range().is_exact() {
@@ -61,13 +70,24 @@ fn ProductAxes.new<T: Amount>(
     totals.total_in_any_order(tables, named, named_in(over, axes), point)
   }
 
+  prove every point: Point {
+    if T.range().is_exact() and is_inside(result_axes, point) and not is_inside(kept, point) {
+      total_at(tables, summed, point) == 0
+    }
+  } by {
+    totals.apart(kept, summed)
+    totals.total_under_zeros(tables, kept, result_axes, summed, point)
+  }
+
   singles = if arrays.size > planner.most_terms_to_search {
     common_singles(kept + summed, arrays.map(array => array.axes).flatten())
   } else {
     Singles()
   }
 
-  ProductAxes { result_axes, kept, summed, singles }
+  settled = ProductAxes { result_axes, kept, summed, singles }
+  proof settled.suits(arrays, unmatched.filler(), axes)
+  settled
 }
 
 // Under a fill of zero, a label that some array lacks has only zeros under it, so it's left out
@@ -81,7 +101,7 @@ fn without_zero_terms<T: Amount>(axes: [Axis], arrays: [NamedArray<T>], fill: T?
       and matching.has_joined_labels(one, all_axes(arrays), fill is not none)
   }
 
-  claim result.size == axes.size and every at, one in result { one.is_within(axes[at]) }
+  claim is_narrowed(result, axes)
   claim if T.range().is_exact() { totals.only_lacks_zeros(result, axes, tables) }
   claim if T.range().is_exact() and fill is some(value) and value.whole() == 0 {
     every array in arrays { array.covers(result, none) }
@@ -90,12 +110,20 @@ fn without_zero_terms<T: Amount>(axes: [Axis], arrays: [NamedArray<T>], fill: T?
   if fill is not some(value) or not value.is_known_zero() { return axes }
 
   common = matching.common_labels(axes, arrays.map(array => array.axes).flatten())
+  prove every at, one in common {
+    if one.size() == axes[at].size() { axes[at].is_within(one) }
+  } by {
+    one.same_size_same_labels(axes[at])
+  }
+
   if have_same_sizes(common, axes) { return axes }
   if arrays.any(array => array.values().any(one => one.is_infinite_or_nan())) { return axes }
   common
 }
 
 fn have_same_sizes(a: [Axis], b: [Axis]) -> Bool {
+  claim result == (a.size == b.size and every at, axis in a { axis.size() == b[at].size() })
+
   a.map(axis => axis.size()) == b.map(axis => axis.size())
 }
 
@@ -113,11 +141,53 @@ fn ProductAxes.multiply<T: Factor>(
   fill: T?,
   order: [(Int, Int)]?,
 ) -> NamedArray<T> fails Problem {
+  spec tables = tables_of(arrays, fill)
+  proved require count_of(@matched()) > 0, @is_for(arrays, fill)
+  proved require order is not some(pairs) or is_valid_order(pairs, arrays.size)
+  claim if fails {
+    (fails :too_large and max(count_of(@kept), count_of(@matched())) > max_entries)
+      or (fails :overflow and may_overflow<T>(tables, @kept, @summed))
+  }
+
+  claim if succeeds { identical(result.axes, @kept) }
+  claim if succeeds and T.range().is_exact() { result.table(none).has_totals(tables, @summed) }
+
   schedule = Schedule(arrays, self, order)
-  if @singles.is_empty() { return schedule.answer(arrays, fill) }
+  proof @rest_fits()
+  if @singles.is_empty() {
+    // The search is slow without these.
+    prove identical(schedule.kept, @kept), identical(schedule.summed, @summed)
+    return schedule.answer(arrays, fill)
+  }
 
   factors = arrays.map(array => array.under(@singles))
-  schedule.answer(factors, fill).put_back(@kept)
+  proof @factors_fit(schedule, arrays, factors, fill)
+  proof if T.range().is_exact() {
+    prove are_under(tables_of(factors, fill), tables, @singles)
+    @totals_stay(tables_of(factors, fill), tables)
+    @overflows_stay<T>(tables_of(factors, fill), tables)
+  }
+
+  schedule.answer(factors, fill).put_back(@kept, @singles)
 }
 
 spec fn ProductAxes.matched(self) -> [Axis] { @kept + @summed }
+
+// Whether the arrays can be laid out for these axes, and have each summed one between them.
+spec fn ProductAxes.is_for<T: Copy + Owned>(self, arrays: [NamedArray<T>], fill: T?) -> Bool {
+  (every array in arrays {
+    names_within(array.axes, @matched())
+      and array.covers(@matched(), fill)
+      and have_singles(array.axes, @singles)
+  })
+    and every axis in @summed {
+      any array in arrays { names_axis(array.axes, axis.name) }
+    }
+}
+
+// Whether `fewer` is the same axes, apart from some labels that it may lack.
+spec fn is_narrowed(fewer: [Axis], axes: [Axis]) -> Bool {
+  fewer.size == axes.size
+    and (every at, one in fewer { one.is_within(axes[at]) })
+    and (identical(fewer, axes) or any at in 0..axes.size { fewer[at].size() != axes[at].size() })
+}

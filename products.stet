@@ -38,7 +38,10 @@ pub fn sum_product<T: Factor>(
   // Choosing an order can be slow if the result is too large or empty, so those come first.
   axes = ProductAxes(arrays, over, unmatched, order)
   count = entry_count(axes.result_axes)
+  proof totals.apart(axes.kept, axes.summed)
+  proof positions.count_of_both(axes.kept, axes.summed)
   if axes.is_empty() {
+    proof if count_of(axes.summed) == 0 { merging.totals_of_nothing(tables, axes.summed) }
     return NamedArray(axes.result_axes, List.filled(count, T.zero()))
   }
 
@@ -78,6 +81,7 @@ pub fn plan<T: Amount>(
   if arrays.size == 1 { return Plan { steps: [] } }
 
   // The last step gives the result, with all of its labels.
+  proof if count_of(matched) > 0 { positions.count_within(axes.result_axes, matched) }
   result_size = entry_count(axes.result_axes)
   schedule = Schedule(arrays, axes, order)
   var steps = List<Step>()

@@ -14,7 +14,17 @@ fn Schedule.new<T: Copy + Owned>(
   proved require order is not some(pairs) or is_valid_order(pairs, arrays.size)
   claim is_valid_order(result.network.order, arrays.size)
   claim if order is some(pairs) { result.network.order == pairs }
+  claim identical(result.kept, beside_singles(axes.kept, axes.singles))
+  claim identical(result.summed, beside_singles(axes.summed, axes.singles))
+  claim identical(
+    result.network.operands,
+    arrays.map(array => beside_singles(array.axes, axes.singles)),
+  )
+  claim every name: Text {
+    result.network.is_kept(name) == names_axis(result.kept, name)
+  }
 
+  proof axes.rest_fits()
   kept = without_singles(axes.kept, axes.singles)
   summed = without_singles(axes.summed, axes.singles)
   operands = arrays.map(array => without_singles(array.axes, axes.singles))

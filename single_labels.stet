@@ -7,14 +7,20 @@ part of named_axes
 type Singles = Map<Text, Axis>
 
 fn singles_among(axes: [Axis]) -> Singles {
+  claim are_singles_of(result, axes)
+
   Map.of(axes.filter(axis => axis.size() == 1), axis => (axis.name, axis))
 }
 
 // Those of the matched axes whose one label no array lacks. An array that lacks one has no entries,
 // and would have to be filled out along all of its axes.
 fn common_singles(matched: [Axis], own_axes: [Axis]) -> Singles {
+  claim are_singles_of(result, matched) and have_singles(own_axes, result)
+
   var singles = singles_among(matched)
-  for own in own_axes {
+  for done, own in own_axes {
+    invariant are_singles_of(singles, matched) and have_singles(own_axes[..done], singles)
+
     if singles.get(own.name) is some(single) and single.label_not_in(own) is not none {
       singles.swap_remove(own.name)
     }
@@ -24,26 +30,86 @@ fn common_singles(matched: [Axis], own_axes: [Axis]) -> Singles {
 }
 
 fn without_singles(axes: [Axis], singles: Singles) -> List<Axis> {
+  claim identical(result, beside_singles(axes, singles))
+
   axes.filter(axis => not singles.has(axis.name))
 }
 
 // The array under the single labels, without their axes.
-fn NamedArray.under(self, singles: Singles) -> NamedArray<T> fails Problem {
-  @rearranged(@axes.map(own => singles.get(own.name) else own)).set_aside(singles)
+fn NamedArray.under(self, singles: Singles) -> NamedArray<T> {
+  proved require have_singles(@axes, singles)
+  proved require every _, single in singles { single.size() == 1 }
+  claim identical(result.axes, beside_singles(@axes, singles))
+  claim every point: Point {
+    if is_under(singles, point) {
+      is_inside(result.axes, point) == is_inside(@axes, point)
+        and identical(result.value_at(point), @value_at(point))
+    }
+  }
+
+  axes = @axes.map(own => singles.get(own.name) else own)
+  prove axes.size == @axes.size and every at, one in axes { one.is_within(@axes[at]) }
+  proof same_beside_singles(axes, @axes, singles)
+
+  // So the panic can't be reached.
+  prove count_of(axes) <= max_entries by { fewer_labels_fit(@axes, axes, @axes) }
+  picked = @rearranged(axes) catch _ { panic("fewer labels make no more entries") }
+  picked.set_aside(singles)
 }
 
 // The same values, without some axes that have one label.
 fn NamedArray.set_aside(self, singles: Singles) -> NamedArray<T> {
+  proved require can_set_aside(@axes, singles)
+  claim identical(result.axes, beside_singles(@axes, singles))
+  claim every point: Point {
+    if is_inside(@axes, point) { identical(result.value_at(point), @value_at(point)) }
+  }
+
+  proof singles_take_no_room(@axes, singles)
   NamedArray { axes: without_singles(@axes, singles), stored: @stored }
 }
 
 // The same values, with the axes that were set aside.
-fn NamedArray.put_back(self, axes: [Axis]) -> NamedArray<T> { NamedArray { axes, stored: @stored } }
+fn NamedArray.put_back(self, axes: [Axis], singles: Singles) -> NamedArray<T> {
+  proved require has_distinct_names(axes), can_set_aside(axes, singles)
+  proved require identical(@axes, beside_singles(axes, singles))
+  claim identical(result.axes, axes)
+  claim every point: Point {
+    if is_inside(axes, point) { identical(result.value_at(point), @value_at(point)) }
+  }
+
+  proof singles_take_no_room(axes, singles)
+  NamedArray { axes, stored: @stored }
+}
 
 // The same axes with more labels, which have zeros under them.
 fn NamedArray.filled_out<T: Amount>(self, axes: [Axis]) -> NamedArray<T> fails Problem {
-  if have_same_sizes(axes, @axes) { return self }
+  proved require is_narrowed(@axes, axes), count_of(@axes) > 0, count_of(axes) <= max_entries
+  claim succeeds and identical(result.axes, axes)
+  claim if succeeds {
+    every point: Point {
+      if is_inside(axes, point) {
+        identical(result.value_at(point), some(@value_at(point) else T.zero()))
+      }
+    }
+  }
+
+  if have_same_sizes(@axes, axes) { return self }
 
   singles = singles_among(axes)
-  @set_aside(singles).rearranged(without_singles(axes, singles), T.zero()).put_back(axes)
+  prove has_distinct_names(axes) and can_set_aside(axes, singles)
+  prove every at, own in @axes {
+    if singles.has(own.name) { own.size() == 1 and axes[at].is_within(own) }
+  } by {
+    own.size_within(axes[at])
+    own.same_size_same_labels(axes[at])
+  }
+
+  proof singles_take_no_room(axes, singles)
+  (few, wanted) = (@set_aside(singles), without_singles(axes, singles))
+  prove every point: Point {
+    if is_inside(axes, point) { is_inside(few.axes, point) == is_inside(@axes, point) }
+  }
+
+  few.rearranged(wanted, T.zero()).put_back(axes, singles)
 }

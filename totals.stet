@@ -296,6 +296,24 @@ pub proof fn total_without_zeros(tables: [Table], fewer: [Axis], summed: [Axis],
   }
 }
 
+// Under a kept label that's left out, the total is zero.
+pub proof fn total_under_zeros(
+  tables: [Table],
+  fewer: [Axis],
+  kept: [Axis],
+  summed: [Axis],
+  point: Point,
+) {
+  require only_lacks_zeros(fewer, kept, tables), is_inside(kept, point), not is_inside(fewer, point)
+  require every axis in fewer { not names_axis(summed, axis.name) }
+  claim total_at(tables, summed, point) == 0
+
+  if fewer.find_where(axis => not is_on(axis, point)) is some(at)
+      and point.get(kept[at].name) is some(label) {
+    total_of_zeros(tables, summed, point, kept[at].name, label)
+  }
+}
+
 // Filling in the summed axes doesn't move a point along any others.
 pub proof fn stays_in_place(filled: Point, point: Point, summed: [Axis], others: [Axis]) {
   require extends(filled, point, summed), is_inside(others, point)

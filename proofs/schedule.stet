@@ -247,20 +247,18 @@ proof fn Schedule.finish(self, terms: [Table], originals: [Table]) {
   prove every axis in terms[terms.size - 1].axes { names_axis(@kept, axis.name) }
 }
 
-// Leaving labels off the summed axes keeps every name, and makes no more entries.
-proof fn fewer_labels_fit(kept: [Axis], summed: [Axis], fewer: [Axis], joined: [Axis]) {
-  require are_same_axes(kept + summed, joined)
-  require fewer.size == summed.size, every at, one in fewer { one.is_within(summed[at]) }
-  claim has_distinct_names(kept + fewer)
-  claim labels_within(kept + fewer, joined) and names_within(joined, kept + fewer)
-  claim count_of(kept + fewer) <= count_of(joined)
+// Leaving labels off some axes keeps every name, and makes no more entries.
+proof fn fewer_labels_fit(axes: [Axis], fewer: [Axis], joined: [Axis]) {
+  require are_same_axes(axes, joined)
+  require fewer.size == axes.size, every at, one in fewer { one.is_within(axes[at]) }
+  claim has_distinct_names(fewer)
+  claim labels_within(fewer, joined) and names_within(joined, fewer)
+  claim count_of(fewer) <= count_of(joined)
 
-  positions.same_axes_same_count(kept + summed, joined)
-  prove every at, one in kept + summed { (kept + fewer)[at].size() <= one.size() } by {
-    (kept + fewer)[at].size_within(one)
-  }
+  positions.same_axes_same_count(axes, joined)
+  prove every at, one in axes { fewer[at].size() <= one.size() } by { fewer[at].size_within(one) }
 
-  if count_of(joined) > 0 { positions.count_within(kept + fewer, joined) }
+  if count_of(joined) > 0 { positions.count_within(fewer, joined) }
 }
 
 // The matched axes have every array's names, and unless labels are filled, none that it lacks.

@@ -1,0 +1,281 @@
+// Why setting aside the axes with a single label changes no position and no total.
+part of named_axes
+
+spec fn beside_singles(axes: [Axis], singles: Singles) -> [Axis] {
+  axes.filter(axis => not singles.has(axis.name))
+}
+
+// Whether each of the singles is one of these axes, and has one label.
+spec fn are_singles_of(singles: Singles, axes: [Axis]) -> Bool {
+  every name, single in singles {
+    single.name == name and single.size() == 1 and any axis in axes { identical(axis, single) }
+  }
+}
+
+// Whether each of these axes that's to be set aside has one label.
+spec fn can_set_aside(axes: [Axis], singles: Singles) -> Bool {
+  every axis in axes { not singles.has(axis.name) or axis.size() == 1 }
+}
+
+// Whether none of these axes lacks the label of its single.
+spec fn have_singles(axes: [Axis], singles: Singles) -> Bool {
+  every own in axes {
+    singles.get(own.name) is not some(single) or single.is_within(own)
+  }
+}
+
+spec fn is_under(singles: Singles, point: Point) -> Bool {
+  every _, single in singles { is_on(single, point) }
+}
+
+// Whether each factor has its table's values under the single labels, and none of their axes.
+spec fn are_under(factors: [Table], tables: [Table], singles: Singles) -> Bool {
+  factors.size == tables.size and every at, factor in factors {
+    (every axis in factor.axes { not singles.has(axis.name) }) and every point: Point {
+      if is_under(singles, point) { factor.at(point) == tables[at].at(point) }
+    }
+  }
+}
+
+proof fn singles_take_no_room(axes: [Axis], singles: Singles) {
+  require can_set_aside(axes, singles)
+  decreases axes.size
+  claim count_of(beside_singles(axes, singles)) == count_of(axes)
+  claim every point: Point {
+    position_of(beside_singles(axes, singles), point) == position_of(axes, point)
+  }
+
+  if axes.last() is some(last) {
+    spec rest = axes[..axes.size - 1]
+    singles_take_no_room(rest, singles)
+    prove identical(axes, rest + [last])
+    if singles.has(last.name) {
+      prove identical(beside_singles(axes, singles), beside_singles(rest, singles))
+    } else {
+      prove identical(beside_singles(axes, singles), beside_singles(rest, singles) + [last])
+    }
+  }
+}
+
+// Axes that only differ in their singles are the same without them.
+proof fn same_beside_singles(a: [Axis], b: [Axis], singles: Singles) {
+  require a.size == b.size,
+    every at, one in a {
+      one.name == b[at].name and (singles.has(one.name) or identical(one, b[at]))
+    }
+
+  decreases a.size
+  claim identical(beside_singles(a, singles), beside_singles(b, singles))
+
+  if a.size > 0 {
+    same_beside_singles(a[..a.size - 1], b[..b.size - 1], singles)
+    prove identical(a, a[..a.size - 1] + [a[a.size - 1]])
+    prove identical(b, b[..b.size - 1] + [b[b.size - 1]])
+  }
+}
+
+// An array's names are still among the matched ones once both have lost their singles.
+proof fn rest_is_within(own: [Axis], matched: [Axis], singles: Singles) {
+  require names_within(own, matched)
+  claim names_within(beside_singles(own, singles), beside_singles(matched, singles))
+}
+
+proof fn same_values_same_product(a: [Table], b: [Table], point: Point) {
+  require a.size == b.size, every at, table in a { table.at(point) == b[at].at(point) }
+  decreases a.size
+  claim totals.product_at(a, point) == totals.product_at(b, point)
+
+  if a.size > 0 {
+    same_values_same_product(a[..a.size - 1], b[..b.size - 1], point)
+  }
+}
+
+// A sum over a single label has just the term under it. `a` may lack the labels of the singles.
+proof fn total_beside_singles(
+  factors: [Table],
+  tables: [Table],
+  summed: [Axis],
+  singles: Singles,
+  a: Point,
+  b: Point,
+) {
+  require are_under(factors, tables, singles)
+  require every name: Text { singles.has(name) or a.get(name) == b.get(name) }
+  require every name, single in singles {
+    single.name == name and single.size() == 1 and (names_axis(summed, name) or is_on(single, b))
+  }
+
+  require every axis in summed {
+    singles.get(axis.name) is not some(single) or identical(single, axis)
+  }
+
+  decreases summed.size
+  claim total_at(factors, beside_singles(summed, singles), a) == total_at(tables, summed, b)
+
+  if summed.first() is some(first) {
+    spec rest = beside_singles(summed[1..], singles)
+    prove identical(summed, [first] + summed[1..])
+    if singles.has(first.name) {
+      prove identical(beside_singles(summed, singles), rest)
+      spec under = b.with_entry(first.name, first.labels()[0])
+      total_beside_singles(factors, tables, summed[1..], singles, a, under)
+      prove total_at(tables, summed, b) == total_at(tables, summed[1..], under)
+    } else {
+      prove identical(beside_singles(summed, singles), [first] + rest)
+      prove every label in first.labels() {
+        total_at(factors, rest, a.with_entry(first.name, label))
+          == total_at(tables, summed[1..], b.with_entry(first.name, label))
+      } by {
+        total_beside_singles(
+          factors,
+          tables,
+          summed[1..],
+          singles,
+          a.with_entry(first.name, label),
+          b.with_entry(first.name, label),
+        )
+      }
+    }
+  } else {
+    totals.same_labels_same_product(factors, a, b)
+    prove is_under(singles, b)
+    same_values_same_product(factors, tables, b)
+  }
+}
+
+// So the factors have the totals of the arrays that they came from.
+proof fn ProductAxes.totals_stay(self, factors: [Table], tables: [Table]) {
+  require are_under(factors, tables, @singles)
+  claim every point: Point {
+    if is_inside(@kept, point) {
+      total_at(factors, beside_singles(@summed, @singles), point)
+        == total_at(tables, @summed, point)
+    }
+  } by {
+    total_beside_singles(factors, tables, @summed, @singles, point, point)
+  }
+}
+
+// A total that doesn't fit is also one of the arrays', under the single labels.
+proof fn ProductAxes.overflows_stay<T: Amount>(self, factors: [Table], tables: [Table]) {
+  spec (kept, summed) = (beside_singles(@kept, @singles), beside_singles(@summed, @singles))
+
+  require are_under(factors, tables, @singles), T.range().is_exact()
+
+  claim if may_overflow<T>(factors, kept, summed) { may_overflow<T>(tables, @kept, @summed) }
+
+  prove every point: Point {
+    if is_inside(kept, point) and not T.range().has(total_at(factors, summed, point)) {
+      may_overflow<T>(tables, @kept, @summed)
+    }
+  } by {
+    spec under = moved_under(point, @kept, @singles)
+    prove is_inside(@kept, under)
+    total_beside_singles(factors, tables, @summed, @singles, point, under)
+  }
+}
+
+// The point with the labels of those singles that are among some axes.
+spec fn moved_under(point: Point, axes: [Axis], singles: Singles) -> Point {
+  decreases axes.size
+  claim every name: Text { singles.has(name) or result.get(name) == point.get(name) }
+  claim every axis in axes {
+    if singles.get(axis.name) is some(single) and single.size() > 0 {
+      result.get(axis.name) == single.labels()[0]
+    }
+  }
+
+  last = axes.last() else return point
+  rest = moved_under(point, axes[..axes.size - 1], singles)
+  if singles.get(last.name) is some(single) and single.size() > 0 {
+    rest.with_entry(last.name, single.labels()[0])
+  } else {
+    rest
+  }
+}
+
+// What's left of the matched axes is no larger, and is just the axes that aren't set aside.
+proof fn ProductAxes.rest_fits(self) {
+  spec (kept, summed) = (beside_singles(@kept, @singles), beside_singles(@summed, @singles))
+  claim identical(kept + summed, beside_singles(@matched(), @singles))
+  claim has_distinct_names(kept + summed) and has_distinct_names(@kept)
+  claim can_set_aside(@kept, @singles)
+  claim count_of(kept) == count_of(@kept) and count_of(kept + summed) == count_of(@matched())
+
+  totals.apart(@kept, @summed)
+  prove can_set_aside(@matched(), @singles)
+  singles_take_no_room(@kept, @singles)
+  singles_take_no_room(@matched(), @singles)
+}
+
+// Axes that were matched from some arrays are for those arrays.
+proof fn ProductAxes.suits<T: Copy + Owned>(
+  self,
+  arrays: [NamedArray<T>],
+  fill: T?,
+  joined: [Axis],
+) {
+  spec operands = arrays.map(array => array.axes)
+  spec all = operands.flat_map(axes => axes)
+
+  require matching.is_join(joined, all, fill is not none)
+  require labels_within(@matched(), joined), names_within(joined, @matched())
+  require have_singles(all, @singles)
+
+  claim @is_for(arrays, fill)
+
+  matched_axes_fit(operands, joined, @matched(), fill is not none)
+  prove every at, array in arrays { identical(array.axes, operands[at]) }
+  prove every array in arrays { names_within(array.axes, @matched()) }
+  prove every array in arrays { array.covers(@matched(), fill) }
+  prove every axes in operands {
+    every own in axes {
+      any other in all { identical(other, own) }
+    }
+  }
+
+  prove every array in arrays { have_singles(array.axes, @singles) }
+  prove every axis in @summed {
+    any axes in operands { names_axis(axes, axis.name) }
+  }
+}
+
+// The arrays without their singles are those that the schedule is for.
+proof fn ProductAxes.factors_fit<T: Copy + Owned>(
+  self,
+  schedule: Schedule,
+  arrays: [NamedArray<T>],
+  factors: [NamedArray<T>],
+  fill: T?,
+) {
+  spec operands = arrays.map(array => beside_singles(array.axes, @singles))
+
+  require @is_for(arrays, fill), factors.size == arrays.size
+  require every at, factor in factors {
+    identical(factor.axes, beside_singles(arrays[at].axes, @singles))
+  }
+
+  require identical(schedule.kept, beside_singles(@kept, @singles)),
+    identical(schedule.summed, beside_singles(@summed, @singles))
+
+  claim identical(factors.map(factor => factor.axes), operands)
+  claim every factor in factors { schedule.can_use(factor, fill) }
+  claim every axis in schedule.summed {
+    any axes in operands { names_axis(axes, axis.name) }
+  }
+
+  @rest_fits()
+  prove every at, factor in factors { names_within(factor.axes, schedule.matched()) } by {
+    rest_is_within(arrays[at].axes, @matched(), @singles)
+  }
+
+  prove every at, factor in factors { factor.covers(schedule.matched(), fill) } by {
+    prove arrays[at].covers(@matched(), fill)
+  }
+
+  prove every at, array in arrays {
+    every name: Text {
+      if names_axis(array.axes, name) and not @singles.has(name) { names_axis(operands[at], name) }
+    }
+  }
+}
