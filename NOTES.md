@@ -1,10 +1,7 @@
 # Notes
 
 ## Open questions about the spec
-- Which label comes with a largest or smallest value that several labels have? The first on the axis
-  would break rule 2, so for now it's the first in text order.
-- What's the largest or smallest of values that include a NaN? Skipping it would hide it, so for now
-  both are that NaN, with its label, just as a sum would be NaN.
+None.
 
 ## Rules that must always hold
 1. Values meet only under the same axis names and labels, and a value is spread along each axis that
@@ -20,7 +17,8 @@
 6. A product of up to ten arrays doesn't build a large array on the way if another order avoids it. The
    smallest intermediate wins even when that's slower. A scalar, or an array with the same axes as
    another, doesn't count towards that limit, wherever I list it. Past ten arrays, though, an
-   intermediate may always be as large as the largest array.
+   intermediate may always be as large as the largest array, and README.md says where the order may be
+   poor.
 7. The time that a product of many small arrays takes grows with their number, and not with its square,
    whatever labels and kept axes they have. That's unless they may be filled out, under another fill
    than zero or with a value that isn't finite.
@@ -49,7 +47,7 @@
 18. An axis with no labels has no largest or smallest. Naming it is refused, even if another axis has no
     labels either, and the refusal gives its name.
 19. Finding the largest or smallest along an axis takes about as long as summing over it, plus a copy
-    of a label for each entry of the result.
+    of a label for each entry of the result. So long labels take longer.
 
 ## Other rules
 - Names and labels are text, and are compared exactly, so "Tea" isn't "tea".

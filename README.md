@@ -133,8 +133,9 @@ axes, in their order. Naming an axis with no labels is refused as `:empty_axis(n
 
 On one core, finding the best of 50,000 products in each of 52 weeks took about 0.03 s, as summing over
 them does. A sum is much faster over a last axis whose labels are sorted, and these calls then take 2
-to 4 times as long as it does. Each entry also gets its own copy of its label, in 10 to 30 ns, so if
-such an axis has only one or two labels, it can be 5 to 20 times.
+to 4 times as long as it does. Each entry may also cost a copy of its label. A short one takes 10 to
+30 ns, so if such an axis has only one or two labels, it can be 5 to 20 times. Long labels take longer,
+and with 200 bytes each it was up to 75 times.
 
 ## Calls
 | Call | What it does |
@@ -168,8 +169,9 @@ on several arrays takes a policy, as its `unmatched` argument.
 In a product with a fill of zero, only the result is filled out. A label that some array lacks is left
 out of the work as under `:drop`, which copies each array that has it. If its axis is kept, the result
 has the label in its usual place, with zeros under it, which for floats are never -0.0. Putting those in
-takes a copy of the result. All that goes for integers, and for floats if every value is finite. An infinity or a NaN that meets the fill gives NaN,
-and the order of multiplication may decide whether it meets it.
+takes a copy of the result. All that goes for integers, and for floats if every value is finite. An
+infinity or a NaN that meets the fill gives NaN, and the order of multiplication may decide whether it
+meets it.
 
 Under any other fill, or if any value isn't finite, each array may be filled out in memory along the
 axes that it shares, and time and memory go by those sizes. A small array can then become large, though
@@ -264,8 +266,8 @@ for any number type. The proofs have these limits:
   have more than 2^48 entries. That `sum_product` often gives an answer even then is only tested.
 - So for an exact type, every order of multiplication gives exactly the same result. If one order has
   an answer, another can only be refused as `:too_large`.
-- Under a fill of zero, an exact type's product leaves out each summed label that some array lacks, and
-  that changes no total. That it saves memory is only tested.
+- Under a fill of zero, an exact type's product leaves out of its work each label that some array lacks,
+  kept or summed, and that changes no total. That it saves memory is only tested.
 - `plan` and `sum_product` agree on which input is invalid. If you give an order, the plan lists that
   order. If you don't, the chosen one is checked on every call, as the last section says.
 
@@ -299,11 +301,11 @@ for any number type. The proofs have these limits:
   a separate search for up to ten. The limits past ten are tested on generated products, trees and
   rings, with scalars and arrays of the same axes mixed in.
 - Time and memory. test/many_arrays.stet multiplies 50,000 small arrays within limits on both.
-  test/small_arrays.sh times tens of thousands with different labels and kept axes.
   test/large_arrays.sh times overflows against Ints that fit, and a test compares the memory of sums.
   Products of each type with a fill of zero are run within a limit on memory. The same script builds
   from millions of rows, and rolls up 50,000 products or 200,000 fills, within limits on both. It also
-  times the largest and smallest against a sum.
+  times the largest and smallest against a sum. test/small_arrays.sh times products of 20,000 to 50,000
+  arrays with different labels and kept axes.
 - That floats under a fill of zero give the totals that they would if the zeros were written out.
 - That `sum_product` really multiplies in the order that you gave, or else in its plan's. A number type
   that records its multiplications shows that. The axes and sizes in a plan are only tested too.
