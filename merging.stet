@@ -290,7 +290,5 @@ pub proof fn last_has_totals(tables: [Table], answer: Table, originals: [Table],
 // With nothing to add up, each total is zero.
 pub proof fn totals_of_nothing(originals: [Table], summed: [Axis]) {
   require has_distinct_names(summed), count_of(summed) == 0
-  claim every point: Point { total_at(originals, summed, point) == 0 } by {
-    total_of_terms(originals, summed, point, [])
-  }
+  claim every point: Point { total_at(originals, summed, point) == 0 }
 }

@@ -180,11 +180,7 @@ pub fn Network.follow(edit self, order: [(Int, Int)]) {
   proved require @order.is_empty(), is_valid_order(order, @operands.size)
   claim @order == order
 
-  for step, (left, right) in order {
-    invariant @order == order[..step]
-
-    @multiply(left, right)
-  }
+  for (left, right) in order { @multiply(left, right) }
 }
 
 // Refuses an order unless it multiplies `count` arrays down to one term.

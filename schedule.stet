@@ -24,7 +24,6 @@ fn Schedule.new<T: Copy + Owned>(
     result.network.is_kept(name) == names_axis(result.kept, name)
   }
 
-  proof axes.rest_fits()
   kept = without_singles(axes.kept, axes.singles)
   summed = without_singles(axes.summed, axes.singles)
   operands = arrays.map(array => without_singles(array.axes, axes.singles))

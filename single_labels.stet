@@ -48,7 +48,6 @@ fn NamedArray.under(self, singles: Singles) -> NamedArray<T> {
   }
 
   axes = @axes.map(own => singles.get(own.name) else own)
-  prove axes.size == @axes.size and every at, one in axes { one.is_within(@axes[at]) }
   proof same_beside_singles(axes, @axes, singles)
 
   // So the panic can't be reached.

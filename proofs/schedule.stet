@@ -255,7 +255,6 @@ proof fn fewer_labels_fit(axes: [Axis], fewer: [Axis], joined: [Axis]) {
   claim labels_within(fewer, joined) and names_within(joined, fewer)
   claim count_of(fewer) <= count_of(joined)
 
-  positions.same_axes_same_count(axes, joined)
   prove every at, one in axes { fewer[at].size() <= one.size() } by { fewer[at].size_within(one) }
 
   if count_of(joined) > 0 { positions.count_within(fewer, joined) }

@@ -48,11 +48,8 @@ proof fn singles_take_no_room(axes: [Axis], singles: Singles) {
   if axes.last() is some(last) {
     spec rest = axes[..axes.size - 1]
     singles_take_no_room(rest, singles)
-    prove identical(axes, rest + [last])
     if singles.has(last.name) {
       prove identical(beside_singles(axes, singles), beside_singles(rest, singles))
-    } else {
-      prove identical(beside_singles(axes, singles), beside_singles(rest, singles) + [last])
     }
   }
 }
@@ -69,8 +66,6 @@ proof fn same_beside_singles(a: [Axis], b: [Axis], singles: Singles) {
 
   if a.size > 0 {
     same_beside_singles(a[..a.size - 1], b[..b.size - 1], singles)
-    prove identical(a, a[..a.size - 1] + [a[a.size - 1]])
-    prove identical(b, b[..b.size - 1] + [b[b.size - 1]])
   }
 }
 
@@ -114,14 +109,10 @@ proof fn total_beside_singles(
 
   if summed.first() is some(first) {
     spec rest = beside_singles(summed[1..], singles)
-    prove identical(summed, [first] + summed[1..])
     if singles.has(first.name) {
-      prove identical(beside_singles(summed, singles), rest)
       spec under = b.with_entry(first.name, first.labels()[0])
       total_beside_singles(factors, tables, summed[1..], singles, a, under)
-      prove total_at(tables, summed, b) == total_at(tables, summed[1..], under)
     } else {
-      prove identical(beside_singles(summed, singles), [first] + rest)
       prove every label in first.labels() {
         total_at(factors, rest, a.with_entry(first.name, label))
           == total_at(tables, summed[1..], b.with_entry(first.name, label))
@@ -203,7 +194,6 @@ proof fn ProductAxes.rest_fits(self) {
   claim count_of(kept) == count_of(@kept) and count_of(kept + summed) == count_of(@matched())
 
   totals.apart(@kept, @summed)
-  prove can_set_aside(@matched(), @singles)
   singles_take_no_room(@kept, @singles)
   singles_take_no_room(@matched(), @singles)
 }
@@ -225,18 +215,11 @@ proof fn ProductAxes.suits<T: Copy + Owned>(
   claim @is_for(arrays, fill)
 
   matched_axes_fit(operands, joined, @matched(), fill is not none)
-  prove every at, array in arrays { identical(array.axes, operands[at]) }
   prove every array in arrays { names_within(array.axes, @matched()) }
-  prove every array in arrays { array.covers(@matched(), fill) }
   prove every axes in operands {
     every own in axes {
       any other in all { identical(other, own) }
     }
-  }
-
-  prove every array in arrays { have_singles(array.axes, @singles) }
-  prove every axis in @summed {
-    any axes in operands { names_axis(axes, axis.name) }
   }
 }
 
