@@ -163,6 +163,8 @@ fn ProductAxes.multiply<T: Factor>(
   factors = arrays.map(array => array.under(@singles))
   proof @factors_fit(schedule, arrays, factors, fill)
   proof if T.range().is_exact() {
+    // Both lemmas rest on this.
+    prove are_under(tables_of(factors, fill), tables, @singles)
     @totals_stay(tables_of(factors, fill), tables)
     @overflows_stay<T>(tables_of(factors, fill), tables)
   }
