@@ -39,6 +39,15 @@ test "unmatched labels can be dropped or filled" {
   expect left.add(vector("x", ["z"], [9]), :drop) == vector<Int>("x", [], [])
 }
 
+test "labels that only differ in case are unmatched, and `==` compares their order" {
+  (upper, lower) = (vector("product", ["Tea"], [1]), vector("product", ["tea"], [2]))
+  expect upper.add(lower) fails problem
+    and "{problem}" == "only some arrays have the label 'Tea' on the axis 'product'"
+  expect upper.add(lower, :fill(0)) == vector("product", ["Tea", "tea"], [1, 2])
+  expect lower.add(upper, :fill(0)) == vector("product", ["tea", "Tea"], [2, 1])
+  expect upper.add(lower, :fill(0)) != lower.add(upper, :fill(0))
+}
+
 test "an entry that neither array has is filled on both sides" {
   left = NamedArray([Axis("x", ["a"]), Axis("y", ["a"])], [1])
   right = NamedArray([Axis("x", ["b"]), Axis("y", ["b"])], [2])

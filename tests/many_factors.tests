@@ -66,3 +66,28 @@ test "scalars don't change the room that five matrices need, however those are l
       <= 15_000_000
   }
 }
+
+// Multiplying store by product would need less room than the two by product and day already have,
+// and far more work.
+test "the room that an earlier product needed is used to save work" {
+  (store, product, day) = (numbered("store", 30), numbered("product", 30), numbered("day", 901))
+  daily = NamedArray([product, day], List.filled(30 * 901, 1))
+  arrays = [store, product].map(axis => NamedArray([axis], List.filled(30, 1)))
+    + [daily, daily]
+    + List.filled(7, NamedArray.scalar(1))
+
+  planned = plan(arrays, over: ["product"])
+  expect planned.largest_intermediate() == 27_030
+  expect planned.steps.count(step => step.axes == ["day"]) == 1
+  expect not planned.steps.any(step => step.axes.has("store") and step.axes.has("product"))
+}
+
+test "an axis with one label is in each step for ten arrays, and only in the last for eleven" {
+  array = NamedArray([Axis("product", ["tea", "rum"]), Axis("version", ["v1"])], [1, 2])
+  (ten, eleven) = (List.filled(10, array), List.filled(11, array))
+  (one, both): (List<Text>, List<Text>) = (["product"], ["product", "version"])
+  expect sum_product(ten, over: []) == NamedArray(array.axes, [1, 1024])
+  expect plan(ten, over: []).steps.map(step => step.axes) == List.filled(9, both)
+  expect sum_product(eleven, over: []) == NamedArray(array.axes, [1, 2048])
+  expect plan(eleven, over: []).steps.map(step => step.axes) == List.filled(9, one) + [both]
+}

@@ -272,6 +272,24 @@ test "an integer type of the caller's own is only refused if its answer doesn't 
   expect sum_product([digits, signs], over: ["x"]) fails :overflow
 }
 
+// The same as a Digit, but it gives neither `to_integer` nor `from_integer`.
+data PlainDigit { number: Int }
+
+fn plain_digit(number: Int) -> PlainDigit? { PlainDigit { number: (try digit(number)).number } }
+
+PlainDigit is Amount {
+  fn zero() -> PlainDigit { PlainDigit { number: 0 } }
+  fn plus(self, other: PlainDigit) -> PlainDigit? { plain_digit(@number + other.number) }
+  fn minus(self, other: PlainDigit) -> PlainDigit? { plain_digit(@number - other.number) }
+}
+
+test "a type that gives no integers is refused at the first partial sum that doesn't fit" {
+  rising = vector("x", ["a", "b", "c"], [8, 7, -9]).map(number => PlainDigit { number })
+  falling = vector("x", ["a", "b", "c"], [8, -9, 7]).map(number => PlainDigit { number })
+  expect rising.sum_over(["x"]) fails :overflow
+  expect falling.sum_over(["x"]).at([]).number == 6
+}
+
 test "rows and groups of a caller's own type are added up by its rules" {
   rows = [8, 7, -9].map(number => Row(["a"], Digit { number }))
   expect NamedArray.sum_rows(rows, :names(["x"])).values()[0].number == 6

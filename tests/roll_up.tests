@@ -116,6 +116,14 @@ test "a group of floats has the same bits in every order of its labels and pairs
   expect Set.of(bits).size == 1
 }
 
+test "a group's fills are added together before its stored values" {
+  pairs: Pairs = [("a", "all"), ("b", "all"), ("c", "all")]
+  filled = vector("x", ["a"], [1e16]).roll_up("x", "x", pairs, unmatched: :fill(1.0))
+  stored = vector("x", ["a", "b", "c"], [1e16, 1.0, 1.0]).roll_up("x", "x", pairs)
+  expect filled.values() == [10_000_000_000_000_002.0]
+  expect stored.values() == [10_000_000_000_000_000.0]
+}
+
 test "an infinity or a NaN only reaches its own group, even as a fill" {
   odd = each(F64.nan(), F64.infinity())
   pairs: Pairs = [("a", "north"), ("b", "south")]

@@ -154,6 +154,13 @@ test "rows of floats give the same bits in every order" {
   expect Set.of(permutations(narrow).map(order => sum_of_rows(order).bits())).size == 1
 }
 
+test "floats that only differ in their sign are added in the same order, whichever row is first" {
+  expect sum_of_rows(each(permutations([0.1, 1.0, -1.0]))) == 0.10000000000000009
+
+  orders = permutations<F32>([1e-12, 1.0, -1.0])
+  expect Set.of(orders.map(order => sum_of_rows(order).bits())).size == 1
+}
+
 test "an infinity or a NaN only reaches its own entry" {
   odd = each(F64.nan(), F64.infinity())
   rows = [Row(["a"], 1.0), Row(["b"], odd), Row(["a"], 0.5), Row(["b"], 2.0)]

@@ -4,7 +4,7 @@ import big { Integer }
 import named_axes { Axis, Factor, NamedArray, Unmatched, plan, sum_product }
 import random { Rng }
 import tasks
-import ./model { random_array, random_names, random_order, small_int }
+import ./model { permutations, random_array, random_names, random_order, small_int }
 import ./samples { numbered, vector }
 
 fn receipt_totals<T: Factor>(one: T, three: T) -> List<T> {
@@ -70,6 +70,14 @@ test "a kept axis is still filled, and any other fill counts on a summed one" {
 test "an infinity or a NaN that meets a fill of zero gives NaN" {
   totals = revenue(each(F64.infinity(), -F64.infinity(), F64.nan()), fill: 0.0)
   expect totals[0].is_nan() and totals[1] == 0.0
+}
+
+// The total would be 1 if rum came last.
+test "floats are added in the same order when a label is left out, however an array lists them" {
+  amounts = vector("product", ["gin", "rum", "tea"], [1e16, 1.0, -1e16])
+  ones = vector("product", ["gin", "rum", "tea", "wine"], [1.0, 1.0, 1.0, 1.0])
+  reordered = amounts.reorder_labels("product", each(permutations(amounts.axes[0].labels())))
+  expect sum_product([reordered, ones], over: ["product"], :fill(0.0)).values() == [0.0]
 }
 
 // A catalog has 2000 labels on "x". Each other array has a few of them, and a long axis too. No
