@@ -14,7 +14,9 @@ part schedule
 part single_labels
 part sums
 part terms
+part zero_fill
 part proofs/extremes
+part proofs/product_axes
 part proofs/roll_up
 part proofs/schedule
 part proofs/single_labels

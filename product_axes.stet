@@ -90,43 +90,6 @@ fn ProductAxes.new<T: Amount>(
   settled
 }
 
-// Under a fill of zero, a label that some array lacks has only zeros under it, so it's left out
-// and no array is filled out for it. But zero times an infinity or a NaN is NaN, so if there's such
-// a value, every label stays.
-fn without_zero_terms<T: Amount>(axes: [Axis], arrays: [NamedArray<T>], fill: T?) -> List<Axis> {
-  spec tables = tables_of(arrays, fill)
-  proved require has_distinct_names(axes)
-  proved require every one in axes {
-    names_axis(all_axes(arrays), one.name)
-      and matching.has_joined_labels(one, all_axes(arrays), fill is not none)
-  }
-
-  claim is_narrowed(result, axes)
-  claim if T.range().is_exact() { totals.only_lacks_zeros(result, axes, tables) }
-  claim if T.range().is_exact() and fill is some(value) and value.whole() == 0 {
-    every array in arrays { array.covers(result, none) }
-  }
-
-  if fill is not some(value) or not value.is_known_zero() { return axes }
-
-  common = matching.common_labels(axes, arrays.map(array => array.axes).flatten())
-  prove every at, one in common {
-    if one.size() == axes[at].size() { axes[at].is_within(one) }
-  } by {
-    one.same_size_same_labels(axes[at])
-  }
-
-  if have_same_sizes(common, axes) { return axes }
-  if arrays.any(array => array.values().any(one => one.is_infinite_or_nan())) { return axes }
-  common
-}
-
-fn have_same_sizes(a: [Axis], b: [Axis]) -> Bool {
-  claim result == (a.size == b.size and every at, axis in a { axis.size() == b[at].size() })
-
-  a.map(axis => axis.size()) == b.map(axis => axis.size())
-}
-
 // Whether an axis with no labels leaves nothing to multiply.
 fn ProductAxes.is_empty(self) -> Bool {
   claim result == (count_of(@matched()) == 0)
@@ -184,11 +147,4 @@ spec fn ProductAxes.is_for<T: Copy + Owned>(self, arrays: [NamedArray<T>], fill:
     and every axis in @summed {
       any array in arrays { names_axis(array.axes, axis.name) }
     }
-}
-
-// Whether `fewer` is the same axes, apart from some labels that it may lack.
-spec fn is_narrowed(fewer: [Axis], axes: [Axis]) -> Bool {
-  fewer.size == axes.size
-    and (every at, one in fewer { one.is_within(axes[at]) })
-    and (identical(fewer, axes) or any at in 0..axes.size { fewer[at].size() != axes[at].size() })
 }

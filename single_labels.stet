@@ -80,35 +80,3 @@ fn NamedArray.put_back(self, axes: [Axis], singles: Singles) -> NamedArray<T> {
   proof singles_take_no_room(axes, singles)
   NamedArray { axes, stored: @stored }
 }
-
-// The same axes with more labels, which have zeros under them.
-fn NamedArray.filled_out<T: Amount>(self, axes: [Axis]) -> NamedArray<T> fails Problem {
-  proved require is_narrowed(@axes, axes), count_of(@axes) > 0, count_of(axes) <= max_entries
-  claim succeeds and identical(result.axes, axes)
-  claim if succeeds {
-    every point: Point {
-      if is_inside(axes, point) {
-        identical(result.value_at(point), some(@value_at(point) else T.zero()))
-      }
-    }
-  }
-
-  if have_same_sizes(@axes, axes) { return self }
-
-  singles = singles_among(axes)
-  prove has_distinct_names(axes) and can_set_aside(axes, singles)
-  prove every at, own in @axes {
-    if singles.has(own.name) { own.size() == 1 and axes[at].is_within(own) }
-  } by {
-    own.size_within(axes[at])
-    own.same_size_same_labels(axes[at])
-  }
-
-  proof singles_take_no_room(axes, singles)
-  (few, wanted) = (@set_aside(singles), without_singles(axes, singles))
-  prove every point: Point {
-    if is_inside(axes, point) { is_inside(few.axes, point) == is_inside(@axes, point) }
-  }
-
-  few.rearranged(wanted, T.zero()).put_back(axes, singles)
-}

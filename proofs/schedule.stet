@@ -246,48 +246,3 @@ proof fn Schedule.finish(self, terms: [Table], originals: [Table]) {
 
   prove every axis in terms[terms.size - 1].axes { names_axis(@kept, axis.name) }
 }
-
-// Leaving labels off some axes keeps every name, and makes no more entries.
-proof fn fewer_labels_fit(axes: [Axis], fewer: [Axis], joined: [Axis]) {
-  require are_same_axes(axes, joined)
-  require fewer.size == axes.size, every at, one in fewer { one.is_within(axes[at]) }
-  claim has_distinct_names(fewer)
-  claim labels_within(fewer, joined) and names_within(joined, fewer)
-  claim count_of(fewer) <= count_of(joined)
-
-  prove every at, one in axes { fewer[at].size() <= one.size() } by { fewer[at].size_within(one) }
-
-  if count_of(joined) > 0 { positions.count_within(fewer, joined) }
-}
-
-// The matched axes have every array's names, and unless labels are filled, none that it lacks.
-proof fn matched_axes_fit(
-  operands: [List<Axis>],
-  joined: [Axis],
-  matched: [Axis],
-  is_filled: Bool,
-) {
-  spec all = operands.flat_map(axes => axes)
-
-  require matching.is_join(joined, all, is_filled)
-  require labels_within(matched, joined), names_within(joined, matched)
-
-  claim every axes in operands { names_within(axes, matched) }
-  claim every one in matched {
-    any axes in operands { names_axis(axes, one.name) }
-  }
-
-  claim is_filled or every axes in operands {
-    every own in axes {
-      every one in matched {
-        if one.name == own.name { one.is_within(own) }
-      }
-    }
-  }
-
-  prove every axes in operands {
-    every own in axes {
-      any other in all { identical(other, own) }
-    }
-  }
-}

@@ -134,38 +134,6 @@ proof fn total_beside_singles(
   }
 }
 
-// So the factors have the totals of the arrays that they came from.
-proof fn ProductAxes.totals_stay(self, factors: [Table], tables: [Table]) {
-  require are_under(factors, tables, @singles)
-  claim every point: Point {
-    if is_inside(@kept, point) {
-      total_at(factors, beside_singles(@summed, @singles), point)
-        == total_at(tables, @summed, point)
-    }
-  } by {
-    total_beside_singles(factors, tables, @summed, @singles, point, point)
-  }
-}
-
-// A total that doesn't fit is also one of the arrays', under the single labels.
-proof fn ProductAxes.overflows_stay<T: Amount>(self, factors: [Table], tables: [Table]) {
-  spec (kept, summed) = (beside_singles(@kept, @singles), beside_singles(@summed, @singles))
-
-  require are_under(factors, tables, @singles), T.range().is_exact()
-
-  claim if may_overflow<T>(factors, kept, summed) { may_overflow<T>(tables, @kept, @summed) }
-
-  prove every point: Point {
-    if is_inside(kept, point) and not T.range().has(total_at(factors, summed, point)) {
-      may_overflow<T>(tables, @kept, @summed)
-    }
-  } by {
-    spec under = moved_under(point, @kept, @singles)
-    prove is_inside(@kept, under)
-    total_beside_singles(factors, tables, @summed, @singles, point, under)
-  }
-}
-
 // The point with the labels of those singles that are among some axes.
 spec fn moved_under(point: Point, axes: [Axis], singles: Singles) -> Point {
   decreases axes.size
@@ -182,83 +150,5 @@ spec fn moved_under(point: Point, axes: [Axis], singles: Singles) -> Point {
     rest.with_entry(last.name, single.labels()[0])
   } else {
     rest
-  }
-}
-
-// What's left of the matched axes is no larger, and is just the axes that aren't set aside.
-proof fn ProductAxes.rest_fits(self) {
-  spec (kept, summed) = (beside_singles(@kept, @singles), beside_singles(@summed, @singles))
-  claim identical(kept + summed, beside_singles(@matched(), @singles))
-  claim has_distinct_names(kept + summed) and has_distinct_names(@kept)
-  claim can_set_aside(@kept, @singles)
-  claim count_of(kept) == count_of(@kept) and count_of(kept + summed) == count_of(@matched())
-
-  totals.apart(@kept, @summed)
-  singles_take_no_room(@kept, @singles)
-  singles_take_no_room(@matched(), @singles)
-}
-
-// Axes that were matched from some arrays are for those arrays.
-proof fn ProductAxes.suits<T: Copy + Owned>(
-  self,
-  arrays: [NamedArray<T>],
-  fill: T?,
-  joined: [Axis],
-) {
-  spec operands = arrays.map(array => array.axes)
-  spec all = operands.flat_map(axes => axes)
-
-  require matching.is_join(joined, all, fill is not none)
-  require labels_within(@matched(), joined), names_within(joined, @matched())
-  require have_singles(all, @singles)
-
-  claim @is_for(arrays, fill)
-
-  matched_axes_fit(operands, joined, @matched(), fill is not none)
-  prove every array in arrays { names_within(array.axes, @matched()) }
-  prove every axes in operands {
-    every own in axes {
-      any other in all { identical(other, own) }
-    }
-  }
-}
-
-// The arrays without their singles are those that the schedule is for.
-proof fn ProductAxes.factors_fit<T: Copy + Owned>(
-  self,
-  schedule: Schedule,
-  arrays: [NamedArray<T>],
-  factors: [NamedArray<T>],
-  fill: T?,
-) {
-  spec operands = arrays.map(array => beside_singles(array.axes, @singles))
-
-  require @is_for(arrays, fill), factors.size == arrays.size
-  require every at, factor in factors {
-    identical(factor.axes, beside_singles(arrays[at].axes, @singles))
-  }
-
-  require identical(schedule.kept, beside_singles(@kept, @singles)),
-    identical(schedule.summed, beside_singles(@summed, @singles))
-
-  claim identical(factors.map(factor => factor.axes), operands)
-  claim every factor in factors { schedule.can_use(factor, fill) }
-  claim every axis in schedule.summed {
-    any axes in operands { names_axis(axes, axis.name) }
-  }
-
-  @rest_fits()
-  prove every at, factor in factors { names_within(factor.axes, schedule.matched()) } by {
-    rest_is_within(arrays[at].axes, @matched(), @singles)
-  }
-
-  prove every at, factor in factors { factor.covers(schedule.matched(), fill) } by {
-    prove arrays[at].covers(@matched(), fill)
-  }
-
-  prove every at, array in arrays {
-    every name: Text {
-      if names_axis(array.axes, name) and not @singles.has(name) { names_axis(operands[at], name) }
-    }
   }
 }
