@@ -1,4 +1,12 @@
-// Products of several arrays, summed over named axes.
+// Products of several arrays, summed over named axes. A product goes through these stages:
+//
+// 1. Its arguments are checked, and its labels are matched (product_axes.stet).
+// 2. Under a fill of zero, the labels that some array lacks are left out (zero_fill.stet).
+// 3. Past ten arrays, the axes that have one label are set aside (single_labels.stet).
+// 4. What's left is multiplied, two terms at a time (schedule.stet).
+//
+// The result then gets back the axes of stage 3, and the labels of stage 2. A plan takes the same
+// stages, but stops once it has the schedule.
 part of named_axes
 
 // Multiplies the arrays and sums over the named axes, without building the whole product. The
@@ -35,17 +43,59 @@ pub fn sum_product<T: Factor>(
       }
   }
 
+  whole = ProductAxes(arrays, over, unmatched, order)
+  (result_axes, fill) = (copy whole.kept, unmatched.filler())
+  axes = whole.without_zero_terms(arrays, fill)
+
   // Choosing an order can be slow if the result is too large or empty, so those come first.
-  axes = ProductAxes(arrays, over, unmatched, order)
-  count = entry_count(axes.result_axes)
+  count = entry_count(result_axes)
   proof totals.apart(axes.kept, axes.summed)
   proof positions.count_of_both(axes.kept, axes.summed)
   if axes.is_empty() {
     proof if count_of(axes.summed) == 0 { merging.totals_of_nothing(tables, axes.summed) }
-    return NamedArray(axes.result_axes, List.filled(count, T.zero()))
+    return NamedArray(result_axes, List.filled(count, T.zero()))
   }
 
-  axes.multiply(arrays, unmatched.filler(), order).filled_out(axes.result_axes)
+  axes.multiply(arrays, fill, order).filled_out(result_axes)
+}
+
+// The product under the labels of `kept`.
+fn ProductAxes.multiply<T: Factor>(
+  self,
+  arrays: [NamedArray<T>],
+  fill: T?,
+  order: [(Int, Int)]?,
+) -> NamedArray<T> fails Problem {
+  spec tables = tables_of(arrays, fill)
+  proved require count_of(@matched()) > 0, @is_for(arrays, fill)
+  proved require order is not some(pairs) or is_valid_order(pairs, arrays.size)
+  claim if fails {
+    (fails :too_large and max(count_of(@kept), count_of(@matched())) > max_entries)
+      or (fails :overflow and may_overflow<T>(tables, @kept, @summed))
+  }
+
+  claim if succeeds { identical(result.axes, @kept) }
+  claim if succeeds and T.range().is_exact() { result.table(none).has_totals(tables, @summed) }
+
+  // Most products set nothing aside, and then needn't hold a second copy of each array's axes.
+  singles = @singles(arrays)
+  factors: [NamedArray<T>] = if singles.is_empty() {
+    arrays
+  } else {
+    arrays.map(array => array.under(singles))
+  }
+
+  schedule = Schedule(@without(singles), factors.map(factor => factor.axes), order)
+  proof @rest_fits(singles)
+  proof @factors_fit(singles, schedule.axes, arrays, factors, fill)
+  proof if T.range().is_exact() {
+    // Both lemmas rest on this.
+    prove are_under(tables_of(factors, fill), tables, singles)
+    @totals_stay(singles, tables_of(factors, fill), tables)
+    @overflows_stay<T>(singles, tables_of(factors, fill), tables)
+  }
+
+  schedule.answer(factors, fill).put_back(@kept, singles)
 }
 
 // One multiplication, of two terms that are numbered as in an `order`. Its product has these axes,
@@ -76,20 +126,27 @@ pub fn plan<T: Amount>(
   claim if succeeds { is_valid_order(result.order(), arrays.size) }
   claim if succeeds and order is some(pairs) { result.order() == pairs }
 
-  axes = ProductAxes(arrays, over, unmatched, order)
+  whole = ProductAxes(arrays, over, unmatched, order)
+  result_axes = copy whole.kept
   spec matched = matched_axes(arrays, unmatched) catch _ { [] }
   if arrays.size == 1 { return Plan { steps: [] } }
 
   // The last step gives the result, with all of its labels.
-  proof if count_of(matched) > 0 { positions.count_within(axes.result_axes, matched) }
-  result_size = entry_count(axes.result_axes)
-  schedule = Schedule(arrays, axes, order)
+  proof if count_of(matched) > 0 { positions.count_within(result_axes, matched) }
+  result_size = entry_count(result_axes)
+
+  axes = whole.without_zero_terms(arrays, unmatched.filler())
+  singles = axes.singles(arrays)
+  operands = arrays.map(array => without_singles(array.axes, singles))
+  schedule = Schedule(axes.without(singles), operands, order)
+  prove labels_within(schedule.axes.matched(), matched)
+
   var steps = List<Step>()
   for at, (left, right) in schedule.network.order {
     invariant steps.map(step => (step.left, step.right)) == schedule.network.order[..at]
 
     if at == arrays.size - 2 {
-      steps.push(Step { left, right, axes: names_of(axes.result_axes), size: result_size })
+      steps.push(Step { left, right, axes: names_of(result_axes), size: result_size })
     } else {
       own = schedule.axes_of(arrays.size + at)
       proof if count_of(matched) > 0 { positions.count_within(own, matched) }

@@ -2,53 +2,47 @@
 part of named_axes
 
 // All that's settled about a product before any value is read.
-type Schedule { kept: List<Axis>, summed: List<Axis>, places: Map<Text, Size>, network: Network }
-  claim has_distinct_names(@kept + @summed) and are_places(@places, @kept + @summed)
+type Schedule { axes: ProductAxes, places: Map<Text, Size>, network: Network }
+  claim are_places(@places, @axes.matched())
+  claim @network.order.size == @network.operands.size - 1
+  claim every name: Text { @network.is_kept(name) == names_axis(@axes.kept, name) }
 
-// The schedule has none of the axes that are set aside.
-fn Schedule.new<T: Copy + Owned>(
-  arrays: [NamedArray<T>],
-  axes: ProductAxes,
+// `operands` has each array's own axes. The planner picks an order if there's none.
+fn Schedule.new(
+  take axes: ProductAxes,
+  take operands: List<List<Axis>>,
   order: [(Int, Int)]?,
 ) -> Schedule {
-  proved require order is not some(pairs) or is_valid_order(pairs, arrays.size)
-  claim is_valid_order(result.network.order, arrays.size)
+  proved require order is not some(pairs) or is_valid_order(pairs, operands.size)
+  claim is_valid_order(result.network.order, operands.size)
   claim if order is some(pairs) { result.network.order == pairs }
-  claim identical(result.kept, beside_singles(axes.kept, axes.singles))
-  claim identical(result.summed, beside_singles(axes.summed, axes.singles))
-  claim identical(
-    result.network.operands,
-    arrays.map(array => beside_singles(array.axes, axes.singles)),
-  )
-  claim every name: Text {
-    result.network.is_kept(name) == names_axis(result.kept, name)
-  }
+  claim identical(result.axes, old axes) and identical(result.network.operands, operands)
 
-  kept = without_singles(axes.kept, axes.singles)
-  summed = without_singles(axes.summed, axes.singles)
-  operands = arrays.map(array => without_singles(array.axes, axes.singles))
-  var network = Network(operands, kept, summed)
+  var network = Network(operands, axes.kept, axes.summed)
+  _ = take operands  // This frees them before the planner needs its room.
   if order is some(pairs) { network.follow(pairs) } else { planner.multiply_all(edit network) }
 
   // The planner only proposes an order. The network and this check see to it that it's a valid one.
   if network.available_count() != 1 { panic("an order leaves just one term") }
-  Schedule { kept, summed, places: places_of(kept + summed), network }
+
+  places = places_of(axes.kept + axes.summed)
+  Schedule { axes, places, network }
 }
 
 // Runs the product, and if it overflows an i128 on the way, runs it again on unlimited integers.
 fn Schedule.answer<T: Factor>(self, arrays: [NamedArray<T>], fill: T?) -> NamedArray<T>
     fails Problem {
   spec originals = tables_of(arrays, fill)
-  proved require count_of(@matched()) > 0,
-    @is_for(arrays.map(array => array.axes)),
-    every array in arrays { @can_use(array, fill) }
+  proved require @can_run(arrays, fill)
   claim if fails {
-    (fails :too_large and max(count_of(@kept), count_of(@matched())) > max_entries)
-      or (fails :overflow and may_overflow<T>(originals, @kept, @summed))
+    (fails :too_large and max(count_of(@axes.kept), count_of(@axes.matched())) > max_entries)
+      or (fails :overflow and may_overflow<T>(originals, @axes.kept, @axes.summed))
   }
 
-  claim if succeeds { identical(result.axes, @kept) }
-  claim if succeeds and T.range().is_exact() { result.table(none).has_totals(originals, @summed) }
+  claim if succeeds { identical(result.axes, @axes.kept) }
+  claim if succeeds and T.range().is_exact() {
+    result.table(none).has_totals(originals, @axes.summed)
+  }
 
   last = @run(arrays, fill) catch :overflow {
     wide_fill = if fill is some(value) {
@@ -76,19 +70,19 @@ fn Schedule.answer<T: Factor>(self, arrays: [NamedArray<T>], fill: T?) -> NamedA
 // Fails at the first partial result that fits neither its own type nor an i128.
 fn Schedule.run<T: Factor>(self, arrays: [NamedArray<T>], fill: T?) -> Term<T> fails Problem {
   spec originals = tables_of(arrays, fill)
-  proved require count_of(@matched()) > 0,
-    @is_for(arrays.map(array => array.axes)),
-    every array in arrays { @can_use(array, fill) }
+  proved require @can_run(arrays, fill)
   claim if fails {
-    (fails :too_large and max(count_of(@kept), count_of(@matched())) > max_entries)
+    (fails :too_large and max(count_of(@axes.kept), count_of(@axes.matched())) > max_entries)
       or (fails :overflow and T.range() is not :unlimited)
   }
 
-  claim if succeeds { identical(result.axes(), @kept) and result.suits_type() }
-  claim if succeeds and T.range().is_exact() { result.table(none).has_totals(originals, @summed) }
+  claim if succeeds { identical(result.axes(), @axes.kept) and result.suits_type() }
+  claim if succeeds and T.range().is_exact() {
+    result.table(none).has_totals(originals, @axes.summed)
+  }
 
   prove identical(originals.map(table => table.axes), arrays.map(array => array.axes))
-  proof totals.apart(@kept, @summed)
+  proof totals.apart(@axes.kept, @axes.summed)
 
   // A term is taken out as it's used, which frees it.
   var terms = @first_terms(arrays, fill)
@@ -107,10 +101,10 @@ fn Schedule.run<T: Factor>(self, arrays: [NamedArray<T>], fill: T?) -> Term<T> f
 
   spec finished = tables_left(terms, fill)
   last = terms[terms.size - 1].take() else panic("the order leaves the last term")
-  answer = last.rearranged(@kept, fill)
+  answer = last.rearranged(@axes.kept, fill)
   proof if T.range().is_exact() {
     @finish(finished, originals)
-    merging.last_has_totals(finished, answer.table(none), originals, @summed)
+    merging.last_has_totals(finished, answer.table(none), originals, @axes.summed)
   }
 
   answer
@@ -120,11 +114,9 @@ fn Schedule.run<T: Factor>(self, arrays: [NamedArray<T>], fill: T?) -> Term<T> f
 fn Schedule.first_terms<T: Amount>(self, arrays: [NamedArray<T>], fill: T?) -> List<Term<T>?>
     fails Problem {
   spec originals = tables_of(arrays, fill)
-  proved require count_of(@matched()) > 0,
-    @is_for(arrays.map(array => array.axes)),
-    every array in arrays { @can_use(array, fill) }
+  proved require @can_run(arrays, fill)
   claim if fails {
-    (fails :too_large and count_of(@matched()) > max_entries)
+    (fails :too_large and count_of(@axes.matched()) > max_entries)
       or (fails :overflow and T.range() is not :unlimited)
   }
 
@@ -134,7 +126,7 @@ fn Schedule.first_terms<T: Amount>(self, arrays: [NamedArray<T>], fill: T?) -> L
   }
 
   prove identical(originals.map(table => table.axes), arrays.map(array => array.axes))
-  proof merging.originals_stand(originals, @kept, @summed)
+  proof merging.originals_stand(originals, @axes.kept, @axes.summed)
   var terms = List<Term<T>?>()
   for term, array in arrays {
     // The terms so far, with the arrays that are left, still give the same totals.
@@ -156,13 +148,13 @@ fn Schedule.first_terms<T: Amount>(self, arrays: [NamedArray<T>], fill: T?) -> L
 // Sums an array over the axes that nothing else needs.
 fn Schedule.first_term<T: Amount>(self, term: Int, array: NamedArray<T>, fill: T?) -> Term<T>
     fails Problem {
-  proved require count_of(@matched()) > 0, @can_use(array, fill)
+  proved require count_of(@axes.matched()) > 0, @axes.can_use(array, fill)
   proved require every name: Text {
     if @network.carries(term, name) { names_axis(array.axes, name) }
   }
 
   claim if fails {
-    (fails :too_large and count_of(@matched()) > max_entries)
+    (fails :too_large and count_of(@axes.matched()) > max_entries)
       or (fails :overflow and T.range() is not :unlimited)
   }
 
@@ -175,7 +167,7 @@ fn Schedule.first_term<T: Amount>(self, term: Int, array: NamedArray<T>, fill: T
 
   claim if succeeds and T.range().is_exact() {
     identical(result.table(fill), array.table(fill))
-      or is_merge(result.table(fill), [array.table(fill)], @matched())
+      or is_merge(result.table(fill), [array.table(fill)], @axes.matched())
   }
 
   unneeded = @axes_where(array.axes, name => not @network.has_axis(term, name))
@@ -184,8 +176,8 @@ fn Schedule.first_term<T: Amount>(self, term: Int, array: NamedArray<T>, fill: T
 
   needed = @axes_of(term)
   proof {
-    merging.both_selections(needed, unneeded, @matched())
-    merging.selection_fits(needed + unneeded, @matched())
+    merging.both_selections(needed, unneeded, @axes.matched())
+    merging.selection_fits(needed + unneeded, @axes.matched())
   }
 
   sums: Term<T> = :own(array.sum_then_fill(needed, unneeded, fill, total)) catch :overflow {
@@ -193,7 +185,7 @@ fn Schedule.first_term<T: Amount>(self, term: Int, array: NamedArray<T>, fill: T
   }
 
   proof if T.range().is_exact() {
-    merging.totals_are_merge(sums.table(fill), [array.table(fill)], unneeded, @matched())
+    merging.totals_are_merge(sums.table(fill), [array.table(fill)], unneeded, @axes.matched())
   }
 
   sums
@@ -208,9 +200,11 @@ fn Schedule.product_term<T: Factor>(
   fill: T?,
 ) -> Term<T> fails Problem {
   spec group = [left.table(fill), right.table(fill)]
-  proved require count_of(@matched()) > 0, @can_use_term(left, fill), @can_use_term(right, fill)
+  proved require count_of(@axes.matched()) > 0,
+    @can_use_term(left, fill),
+    @can_use_term(right, fill)
   claim if fails {
-    (fails :too_large and count_of(@matched()) > max_entries)
+    (fails :too_large and count_of(@axes.matched()) > max_entries)
       or (fails :overflow and T.range() is not :unlimited)
   }
 
@@ -226,7 +220,9 @@ fn Schedule.product_term<T: Factor>(
     }
   }
 
-  claim if succeeds and T.range().is_exact() { is_merge(result.table(fill), group, @matched()) }
+  claim if succeeds and T.range().is_exact() {
+    is_merge(result.table(fill), group, @axes.matched())
+  }
 
   shared = @axes_where(left.axes(), name => right.has_axis(name))
   batch = shared.filter(axis => @network.has_axis(term, axis.name))
@@ -257,25 +253,25 @@ fn Schedule.product_term<T: Factor>(
         == (names_axis(right.axes(), name) and not names_axis(left.axes(), name))
     }
 
-    prove is_selection(batch, @matched()) and is_selection(depth, @matched())
-    three_selections(batch, rows, columns, @matched())
-    three_selections(batch, rows, depth, @matched())
-    three_selections(batch, depth, columns, @matched())
+    prove is_selection(batch, @axes.matched()) and is_selection(depth, @axes.matched())
+    three_selections(batch, rows, columns, @axes.matched())
+    three_selections(batch, rows, depth, @axes.matched())
+    three_selections(batch, depth, columns, @axes.matched())
     prove left.covers(batch + rows + depth, fill) and right.covers(batch + depth + columns, fill)
   }
 
   product = matrix_product(left, right, fill, batch, rows, depth, columns)
   proof if T.range().is_exact() {
-    merging.totals_are_merge(product.table(fill), group, depth, @matched())
+    merging.totals_are_merge(product.table(fill), group, depth, @axes.matched())
   }
 
   product
 }
 
 fn Schedule.axes_of(self, term: Int) -> List<Axis> {
-  claim is_selection(result, @matched())
+  claim is_selection(result, @axes.matched())
   claim every name: Text {
-    names_axis(result, name) == (names_axis(@matched(), name) and @network.carries(term, name))
+    names_axis(result, name) == (names_axis(@axes.matched(), name) and @network.carries(term, name))
   }
 
   @axes_named(@network.axes_of(term))
@@ -283,10 +279,10 @@ fn Schedule.axes_of(self, term: Int) -> List<Axis> {
 
 // Some of a term's axes, with their matched labels.
 fn Schedule.axes_where(self, axes: [Axis], is_wanted: fn(Str) -> Bool) -> List<Axis> {
-  claim is_selection(result, @matched())
+  claim is_selection(result, @axes.matched())
   claim every name: Text {
     names_axis(result, name)
-      == (names_axis(@matched(), name) and names_axis(axes, name) and is_wanted(name))
+      == (names_axis(@axes.matched(), name) and names_axis(axes, name) and is_wanted(name))
   }
 
   @axes_named(Set.of(names_of(axes)).filter(name => is_wanted(name)))
@@ -294,11 +290,12 @@ fn Schedule.axes_where(self, axes: [Axis], is_wanted: fn(Str) -> Bool) -> List<A
 
 // Some of the matched axes. Those that are summed come in the order that their sums have to take.
 fn Schedule.axes_named(self, names: Set<Text>) -> List<Axis> {
-  claim is_selection(result, @matched())
+  claim is_selection(result, @axes.matched())
   claim every name: Text {
-    names_axis(result, name) == (names_axis(@matched(), name) and names.has(name))
+    names_axis(result, name) == (names_axis(@axes.matched(), name) and names.has(name))
   }
 
   places = names.keys().map(name => @places[name]).sorted()
-  places.map(at => if at < @kept.size { @kept[at] } else { @summed[at - @kept.size] })
+  (kept, summed) = (@axes.kept[..], @axes.summed[..])
+  places.map(at => if at < kept.size { kept[at] } else { summed[at - kept.size] })
 }

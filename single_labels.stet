@@ -1,6 +1,5 @@
-// An axis with a single label has no effect on where values are stored. A product of many arrays
-// may have thousands, so it sets them aside. Otherwise each partial product would carry along all
-// those of its arrays, and the time would go by the square of their number.
+// An axis with a single label has no effect on where values are stored, so it can be set aside and
+// put back without moving any.
 part of named_axes
 
 // Some axes that have one label each, by name.
@@ -47,11 +46,24 @@ fn NamedArray.under(self, singles: Singles) -> NamedArray<T> {
     }
   }
 
+  if not @axes.any(own => own.size() > 1 and singles.has(own.name)) {
+    prove every own in @axes {
+      singles.get(own.name) is not some(single) or (own.size() == 1 and own.is_within(single))
+    } by {
+      if singles.get(own.name) is some(single) {
+        single.size_within(own)
+        single.same_size_same_labels(own)
+      }
+    }
+
+    return @set_aside(singles)
+  }
+
   axes = @axes.map(own => singles.get(own.name) else own)
   proof same_beside_singles(axes, @axes, singles)
 
   // So the panic can't be reached.
-  prove count_of(axes) <= max_entries by { fewer_labels_fit(@axes, axes, @axes) }
+  prove count_of(axes) <= max_entries by { fewer_labels_fit(@axes, axes) }
   picked = @rearranged(axes) catch _ { panic("fewer labels make no more entries") }
   picked.set_aside(singles)
 }

@@ -3,9 +3,69 @@
 part of named_axes
 
 // Under a fill of zero, a label that some array lacks has only zeros under it, so it's left out
-// and no array is filled out for it. But zero times an infinity or a NaN is NaN, so if there's such
-// a value, every label stays.
-fn without_zero_terms<T: Amount>(axes: [Axis], arrays: [NamedArray<T>], fill: T?) -> List<Axis> {
+// and no array is filled out for it.
+fn ProductAxes.without_zero_terms<T: Amount>(
+  take self,
+  arrays: [NamedArray<T>],
+  fill: T?,
+) -> ProductAxes {
+  spec tables = tables_of(arrays, fill)
+  proved require @is_join_of(arrays, fill)
+  claim result.is_for(arrays, fill) and is_narrowed(result.kept, @kept)
+  claim labels_within(result.matched(), @matched())
+  claim count_of(result.matched()) <= count_of(@matched())
+
+  // Whichever labels are left out of the sums, the totals are those over all the matched ones.
+  claim if T.range().is_exact() {
+    every point: Point {
+      total_at(tables, result.summed, point) == total_at(tables, @summed, point)
+    }
+  }
+
+  // And a kept label is only left out if all of its totals are zero.
+  claim if T.range().is_exact() {
+    every point: Point {
+      if is_inside(@kept, point) and not is_inside(result.kept, point) {
+        total_at(tables, result.summed, point) == 0
+      }
+    }
+  }
+
+  // No array of integers has to be filled out with zeros.
+  claim if T.range().is_exact() and fill is some(value) and value.whole() == 0 {
+    every array in arrays { array.covers(result.matched(), none) }
+  }
+
+  proof totals.apart(@kept, @summed)
+  kept = labels_to_multiply(@kept, arrays, fill)
+  summed = labels_to_multiply(@summed, arrays, fill)
+  proof fewer_labels_fit(@matched(), kept + summed)
+
+  prove every point: Point {
+    if T.range().is_exact() {
+      total_at(tables, summed, point) == total_at(tables, @summed, point)
+    }
+  } by {
+    totals.total_without_zeros(tables, summed, @summed, point)
+  }
+
+  prove every point: Point {
+    if T.range().is_exact() and is_inside(@kept, point) and not is_inside(kept, point) {
+      total_at(tables, summed, point) == 0
+    }
+  } by {
+    totals.apart(kept, summed)
+    totals.total_under_zeros(tables, kept, @kept, summed, point)
+  }
+
+  fewer = ProductAxes { kept, summed }
+  proof fewer.suits(arrays, fill, @matched())
+  fewer
+}
+
+// Some axes, with the labels that all of the arrays have if the fill is zero. But zero times an
+// infinity or a NaN is NaN, so if there's such a value, every label stays.
+fn labels_to_multiply<T: Amount>(axes: [Axis], arrays: [NamedArray<T>], fill: T?) -> List<Axis> {
   spec tables = tables_of(arrays, fill)
   proved require has_distinct_names(axes)
   proved require every one in axes {

@@ -2,36 +2,28 @@
 // terms always gives the totals of the original arrays.
 part of named_axes
 
-spec fn Schedule.matched(self) -> [Axis] { @kept + @summed }
-
-// Whether an array can be laid out for the matched axes.
-spec fn Schedule.can_use<T: Copy + Owned>(self, array: NamedArray<T>, fill: T?) -> Bool {
-  names_within(array.axes, @matched()) and array.covers(@matched(), fill)
-}
-
 spec fn Schedule.can_use_term<T: Amount>(self, term: Term<T>, fill: T?) -> Bool {
-  names_within(term.axes(), @matched()) and term.covers(@matched(), fill) and term.suits_type()
+  names_within(term.axes(), @axes.matched())
+    and term.covers(@axes.matched(), fill)
+    and term.suits_type()
 }
 
 spec fn Schedule.can_use_all<T: Amount>(self, terms: [Term<T>?], fill: T?) -> Bool {
   every term in terms { term is not some(unused) or @can_use_term(unused, fill) }
 }
 
-// Whether this is a whole schedule for arrays with these axes.
-spec fn Schedule.is_for(self, operands: [List<Axis>]) -> Bool {
-  identical(@network.operands, operands)
-    and @network.order.size == operands.size - 1
-    and (every name: Text { @network.is_kept(name) == names_axis(@kept, name) })
-    and every axis in @summed {
-      any axes in operands { names_axis(axes, axis.name) }
-    }
+// Whether the schedule was made for these arrays, and has something to multiply.
+spec fn Schedule.can_run<T: Copy + Owned>(self, arrays: [NamedArray<T>], fill: T?) -> Bool {
+  identical(@network.operands, arrays.map(array => array.axes))
+    and @axes.is_for(arrays, fill)
+    and count_of(@axes.matched()) > 0
 }
 
 // Whether the first few arrays have been made into terms, and the totals are as they were.
 spec fn Schedule.has_begun(self, terms: [Table], originals: [Table]) -> Bool {
   terms.size <= originals.size
     and (every term, table in terms { @has_axes_of(term, table) })
-    and stand_for(terms + originals[terms.size..], originals, @kept, @summed)
+    and stand_for(terms + originals[terms.size..], originals, @axes.kept, @axes.summed)
 }
 
 // Whether these are the terms after some steps, and the totals are as they were.
@@ -44,7 +36,7 @@ spec fn Schedule.has_reached(self, steps: Int, terms: [Table], originals: [Table
         identical(table, merging.one())
       }
     })
-    and stand_for(terms, originals, @kept, @summed)
+    and stand_for(terms, originals, @axes.kept, @axes.summed)
 }
 
 spec fn Schedule.has_axes_of(self, term: Int, table: Table) -> Bool {
@@ -159,11 +151,11 @@ proof fn count_of_three(a: [Axis], b: [Axis], c: [Axis]) {
 proof fn Schedule.take_first_step(self, terms: [Table], merged: Table, originals: [Table]) {
   spec term = terms.size
 
-  require @is_for(originals.map(table => table.axes)),
+  require identical(@network.operands, originals.map(table => table.axes)),
     @has_begun(terms, originals),
     term < originals.size,
     @has_axes_of(term, merged)
-  require identical(merged, originals[term]) or is_merge(merged, [originals[term]], @matched())
+  require identical(merged, originals[term]) or is_merge(merged, [originals[term]], @axes.matched())
 
   claim @has_begun(terms + [merged], originals)
 
@@ -183,7 +175,7 @@ proof fn Schedule.take_first_step(self, terms: [Table], merged: Table, originals
 
     prove every name: Text {
       if is_held([originals[term]], name) and not names_axis(merged.axes, name) {
-        not names_axis(@kept, name) and not is_held(rest, name)
+        not names_axis(@axes.kept, name) and not is_held(rest, name)
       }
     }
 
@@ -194,15 +186,15 @@ proof fn Schedule.take_first_step(self, terms: [Table], merged: Table, originals
       [originals[term]],
       merged,
       originals,
-      @kept,
-      @summed,
+      @axes.kept,
+      @axes.summed,
     )
   }
 }
 
 // Two terms may be replaced by their product, since it only loses axes that nothing else needs.
 proof fn Schedule.take_step(self, step: Int, terms: [Table], merged: Table, originals: [Table]) {
-  require @is_for(originals.map(table => table.axes)),
+  require identical(@network.operands, originals.map(table => table.axes)),
     0 <= step < @network.order.size,
     @has_reached(step, terms, originals)
 
@@ -210,7 +202,7 @@ proof fn Schedule.take_step(self, step: Int, terms: [Table], merged: Table, orig
   spec group = [terms[left], terms[right]]
   spec rest = terms.with_item_at(left, merging.one()).with_item_at(right, merging.one())
 
-  require is_merge(merged, group, @matched())
+  require is_merge(merged, group, @axes.matched())
   require every name: Text {
     names_axis(merged.axes, name)
       == if names_axis(terms[left].axes, name) and names_axis(terms[right].axes, name) {
@@ -231,18 +223,18 @@ proof fn Schedule.take_step(self, step: Int, terms: [Table], merged: Table, orig
     group,
     merged,
     originals,
-    @kept,
-    @summed,
+    @axes.kept,
+    @axes.summed,
   )
 }
 
 // After the last step there's one term, with nothing left to sum.
 proof fn Schedule.finish(self, terms: [Table], originals: [Table]) {
-  require @is_for(originals.map(table => table.axes)),
+  require identical(@network.operands, originals.map(table => table.axes)),
     @has_reached(@network.order.size, terms, originals)
   claim every term in 0..terms.size - 1 { identical(terms[term], merging.one()) }
-  claim names_within(terms[terms.size - 1].axes, @kept)
-  claim every axis in @summed { not names_axis(terms[terms.size - 1].axes, axis.name) }
+  claim names_within(terms[terms.size - 1].axes, @axes.kept)
+  claim every axis in @axes.summed { not names_axis(terms[terms.size - 1].axes, axis.name) }
 
-  prove every axis in terms[terms.size - 1].axes { names_axis(@kept, axis.name) }
+  prove every axis in terms[terms.size - 1].axes { names_axis(@axes.kept, axis.name) }
 }

@@ -152,3 +152,17 @@ spec fn moved_under(point: Point, axes: [Axis], singles: Singles) -> Point {
     rest
   }
 }
+
+proof fn all_have_singles(operands: [List<Axis>], singles: Singles) {
+  spec all = operands.flat_map(axes => axes)
+
+  require have_singles(all, singles)
+
+  claim every axes in operands { have_singles(axes, singles) }
+
+  prove every axes in operands {
+    every own in axes {
+      any other in all { identical(other, own) }
+    }
+  }
+}
