@@ -23,6 +23,7 @@ part proofs/single_labels
 
 import big { Integer }
 import unicode { Align }
+import ./adders { total, total_as, unordered_total }
 import ./axis {
   are_distinct, are_places, are_same_axes, has_distinct_names, labels_within, names_axis,
   names_within, places_of,

@@ -1,4 +1,5 @@
-// The partial results of a product, and how two of them are multiplied.
+// The partial results of a product: how an array is summed into one, how two are multiplied, and
+// how their number type changes if they overflow.
 part of named_axes
 
 // A partial result is in the arrays' own type, unless it has overflowed that. Only then is it made
@@ -53,6 +54,73 @@ fn Term.into_array(self) -> NamedArray<T> fails Problem {
     :own(array) => array
     :wide(array) => narrowed<i128, T>(array, wide => T.from_wide_integer(wide))
   }
+}
+
+// Gives what `sum_into` does, but only fills in the kept labels after the sum. Filling them in
+// first would build a term for each of them under every summed label.
+//
+// This leaves out the labels that one array lacks, for any fill, and only until its own sum is
+// done. It has none to leave out once `without_zero_terms` has taken them out of the whole product,
+// which that only does for a fill of zero and finite values.
+fn NamedArray.sum_then_fill<T: Amount, S: Amount>(
+  self,
+  kept: [Axis],
+  summed: [Axis],
+  fill: T?,
+  add_up: fn([T]) -> S?,
+) -> NamedArray<S> fails Problem {
+  proved require has_distinct_names(kept + summed), count_of(kept + summed) > 0
+  proved require @covers(kept + summed, fill)
+  claim if fails {
+    (fails :too_large and count_of(kept + summed) > max_entries)
+      or (fails :overflow and S.range() is not :unlimited)
+  }
+
+  claim if succeeds { identical(result.axes, kept) }
+  claim if succeeds and T.range().is_exact() {
+    result.table(none).has_totals([@table(fill)], summed)
+  }
+
+  proof totals.apart(kept, summed)
+  proof positions.count_of_both(kept, summed)
+  value = fill else return @sum_into(kept, summed, fill, add_up)
+  present = @without_missing_labels(kept)
+  if present == kept { return @sum_into(kept, summed, fill, add_up) }
+
+  proof positions.count_within(present, kept)
+  sums = @sum_into(present, summed, fill, add_up)
+  missing_terms = List.filled(entry_count(summed), value)
+  missing_sum = add_up(missing_terms) else fail :overflow
+  filled = sums.rearranged(kept, missing_sum)
+  proof if T.range().is_exact() {
+    prove every point: Point {
+      if is_inside(kept, point) {
+        filled.table(none).at(point) == total_at([@table(fill)], summed, point)
+      }
+    } by {
+      if not is_inside(present, point) {
+        totals.total_of_fills(@table(fill), summed, point, missing_terms.map(term => term.whole()))
+      }
+    }
+  }
+
+  filled
+}
+
+// Some axes, without the labels that this array lacks on them.
+fn NamedArray.without_missing_labels(self, axes: [Axis]) -> List<Axis> {
+  claim result.size == axes.size and every at, axis in axes { result[at].is_within(axis) }
+  claim every point: Point {
+    if is_inside(axes, point) and not is_inside(result, point) {
+      any own in @axes { names_axis(axes, own.name) and not is_on(own, point) }
+    }
+  }
+
+  axes.map(axis => if find_axis(@axes, axis.name) is some(own) {
+    axis.intersection(own)
+  } else {
+    axis
+  })
 }
 
 // Lays two terms out as matrices and multiplies those, which sums over the `depth` axes.
@@ -143,6 +211,34 @@ fn Term.times<T: Factor>(self, other: Term<T>, sizes: matrices.Sizes, axes: [Axi
   :wide(NamedArray(axes, products))
 }
 
+// Whether a partial result overflows depends on the order of the work, and the answer mustn't. So
+// a product that outgrows an i128 is done again on unlimited integers.
+fn widened<T: Amount>(array: NamedArray<T>) -> NamedArray<Integer> fails Problem {
+  claim if fails { fails :overflow and not T.range().is_exact() }
+  claim if succeeds { identical(result.axes, array.axes) }
+  claim if succeeds and T.range().is_exact() { identical(result.table(none), array.table(none)) }
+
+  array.map(value => value.to_integer() else fail Problem.overflow)
+}
+
+// Takes an array of i128s or Integers back to the type `T`.
+fn narrowed<W: Amount, T: Amount>(array: NamedArray<W>, narrow: fn(W) -> T?) -> NamedArray<T>
+    fails Problem {
+  claim if fails { fails :overflow }
+  claim if fails and T.range().is_exact() { not fits<T>(array.table(none)) }
+  claim if succeeds { identical(result.axes, array.axes) }
+  claim if succeeds and T.range().is_exact() { identical(result.table(none), array.table(none)) }
+
+  prove every at, wide in array.values() {
+    is_inside(array.axes, point_at(array.axes, at))
+      and array.table(none).at(point_at(array.axes, at)) == wide.whole()
+  } by {
+    positions.point_at_is_there(array.axes, at)
+  }
+
+  array.map(wide => narrow(wide) else fail Problem.overflow)
+}
+
 spec fn Term.table(self, fill: T?) -> Table {
   match self {
     :own(array) => array.table(fill)
@@ -161,3 +257,9 @@ spec fn Term.covers(self, wanted: [Axis], fill: T?) -> Bool {
 
 // An unlimited type has no use for i128s, which could overflow.
 spec fn Term.suits_type(self) -> Bool { self is :own(_) or T.range() is not :unlimited }
+
+spec fn fits<T: Amount>(table: Table) -> Bool {
+  every point: Point {
+    if is_inside(table.axes, point) { T.range().has(table.at(point)) }
+  }
+}
