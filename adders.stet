@@ -1,16 +1,16 @@
 // Adds up a list of numbers. Every sum of an array's own values, of rows or of a group ends here.
 import big { Integer }
-import ./numbers { Amount, is_exactly, is_narrow_float }
+import ./numbers { Amount, is_exactly, is_f32 }
 import ./problem { Problem }
 
 // The sum of some terms, or none if it doesn't fit. It may overflow on the way.
 pub fn total<T: Amount>(terms: [T]) -> T? {
   claim is_exactly(result, terms.sum(term => term.whole()))
 
-  if is_narrow_float<T>() {
-    var wide = 0.0
-    for term in terms { wide += try term.to_wide_float() }
-    return T.from_wide_float(wide)
+  if is_f32<T>() {
+    var sum = 0.0
+    for term in terms { sum += try term.as_f64() }
+    return T.of_f64(sum)
   }
 
   running_total(terms) catch _ { return total_as<T, T>(terms) }
@@ -39,14 +39,14 @@ fn running_total<T: Amount>(terms: [T]) -> T fails Problem {
 pub fn total_as<T: Amount, S: Amount>(terms: [T]) -> S? {
   claim if T.range().is_exact() { is_exactly(result, terms.sum(term => term.whole())) }
 
-  if wide_total(terms) is some(wide) { return S.from_wide_integer(wide) }
+  if i128_total(terms) is some(sum) { return S.of_i128(sum) }
 
   var sum = Integer.from_int(0)
   for term in terms { sum = sum.add(try term.to_integer()) }
   S.from_integer(sum)
 }
 
-fn wide_total<T: Amount>(terms: [T]) -> i128? {
+fn i128_total<T: Amount>(terms: [T]) -> i128? {
   claim if result is some(sum) { sum == terms.sum(term => term.whole()) }
 
   // No list has enough terms of 64 bits to overflow this, and a test of each sum would be slow.
@@ -54,9 +54,9 @@ fn wide_total<T: Amount>(terms: [T]) -> i128? {
   for at, term in terms {
     invariant -at * (1 << 64) <= sum <= at * (1 << 64)
 
-    wide = try term.to_wide_integer()
-    if Int(wide >> 64) is not -1..=0 { return none }
-    sum = sum +% wide
+    number = try term.as_i128()
+    if Int(number >> 64) is not -1..=0 { return none }
+    sum = sum +% number
   }
 
   sum

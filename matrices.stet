@@ -2,7 +2,7 @@
 // products.
 part proofs/matrices
 
-import ./numbers { Amount, Factor, is_narrow_float, whole_at, wholes_of, wide_product }
+import ./numbers { Amount, Factor, is_f32, whole_at, wholes_of, i128_product }
 import ./positions { row_and_column }
 import ./problem { Problem }
 
@@ -30,7 +30,7 @@ pub fn multiply<T: Factor>(left: [T], right: [T], sizes: Sizes) -> List<T> fails
     are_products(wholes_of(result), wholes_of(left), wholes_of(right), sizes)
   }
 
-  if is_narrow_float<T>() and sizes.depth > run_terms {
+  if is_f32<T>() and sizes.depth > run_terms {
     multiply_in_runs(left, right, sizes)
   } else {
     multiply_in_bands(left, right, sizes, (a, b) => a.times(b))
@@ -38,7 +38,7 @@ pub fn multiply<T: Factor>(left: [T], right: [T], sizes: Sizes) -> List<T> fails
 }
 
 // Multiplies matrices of any integer types as i128s, converting each value only as it's read.
-pub fn multiply_wide<L: Amount, R: Amount>(left: [L], right: [R], sizes: Sizes) -> List<i128>
+pub fn multiply_as_i128<L: Amount, R: Amount>(left: [L], right: [R], sizes: Sizes) -> List<i128>
     fails Problem {
   claim if fails { fails :overflow }
   claim if succeeds { result.size == sizes.batch * sizes.rows * sizes.columns }
@@ -46,12 +46,7 @@ pub fn multiply_wide<L: Amount, R: Amount>(left: [L], right: [R], sizes: Sizes) 
     are_products(wholes_of(result), wholes_of(left), wholes_of(right), sizes)
   }
 
-  multiply_in_bands(
-    left,
-    right,
-    sizes,
-    (a, b) => wide_product(try a.to_wide_integer(), try b.to_wide_integer()),
-  )
+  multiply_in_bands(left, right, sizes, (a, b) => i128_product(try a.as_i128(), try b.as_i128()))
 }
 
 simd fn multiply_in_runs<T: Factor>(left: [T], right: [T], sizes: Sizes) -> List<T> fails Problem {
@@ -91,7 +86,7 @@ inline fn end_run<T: Factor>(edit run: [T], edit sums: [F64]) fails Problem {
   require run.size == sums.size
 
   for at in 0..run.size {
-    sums[at] += run[at].to_wide_float() else fail :overflow
+    sums[at] += run[at].as_f64() else fail :overflow
     run[at] = T.zero()
   }
 }
@@ -101,7 +96,7 @@ inline fn end_block<T: Factor>(edit sums: [F64], edit products: [T]) fails Probl
   require sums.size == products.size
 
   for at in 0..sums.size {
-    products[at] = T.from_wide_float(sums[at]) else fail :overflow
+    products[at] = T.of_f64(sums[at]) else fail :overflow
     sums[at] = 0.0
   }
 }

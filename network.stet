@@ -8,7 +8,7 @@ type Holders = Map<Text, Set<Int>>
 
 // The terms are numbered from 0. The arrays come first, and each product takes the next number.
 pub type Network {
-  terms: List<Term>,
+  terms: List<TermState>,
   holders: Holders,  // For each axis, the available terms that have it.
   sizes: Map<Text, Size>,
   kept: Set<Text>,
@@ -35,15 +35,15 @@ pub type Network {
 
   claim every step in 0..@order.size { is_sound_step(@terms, @kept, @order, step) }
 
-// A term is available until it's multiplied.
-type Term { axes: Set<Text>, is_available: Bool = true }
+// The names of a term's axes, and whether it's available, which it is until it's multiplied.
+type TermState { axes: Set<Text>, is_available: Bool = true }
 
 // `operands` has each array's axes. Once their labels are matched, those are `kept` or `summed`.
 pub fn Network.new(operands: [List<Axis>], kept: [Axis], summed: [Axis]) -> Network {
   claim identical(result.operands, operands) and result.order.is_empty()
   claim every name: Text { result.is_kept(name) == names_axis(kept, name) }
 
-  kept_names = names_of(kept)
+  kept_names = name_set(kept)
   var owners = Holders()
   for term, axes in operands {
     invariant every name: Text {
@@ -52,11 +52,11 @@ pub fn Network.new(operands: [List<Axis>], kept: [Axis], summed: [Axis]) -> Netw
       }
     }
 
-    add_holder(edit owners, term, names_of(axes))
+    add_holder(edit owners, term, name_set(axes))
   }
 
   // An axis that only one array has is summed before that array is multiplied.
-  var terms = List<Term>(), holders = Holders()
+  var terms = List<TermState>(), holders = Holders()
   for term, axes in operands {
     invariant terms.size == term and are_holders(holders, terms)
     invariant every known in terms { known.is_available }
@@ -69,9 +69,9 @@ pub fn Network.new(operands: [List<Axis>], kept: [Axis], summed: [Axis]) -> Netw
     }
 
     needed =
-      names_of(axes).filter(name => kept_names.has(name) or has_other(owners, name, term, term))
+      name_set(axes).filter(name => kept_names.has(name) or has_other(owners, name, term, term))
     add_holder(edit holders, term, needed)
-    terms.push(Term { axes: needed })
+    terms.push(TermState { axes: needed })
   }
 
   Network {
@@ -163,7 +163,7 @@ pub fn Network.multiply(edit self, left: Int, right: Int) -> ignorable Int {
   add_holder(edit @holders, product, axes)
   @terms[left].is_available = false
   @terms[right].is_available = false
-  @terms.push(Term { axes })
+  @terms.push(TermState { axes })
   @order.push((left, right))
 
   prove every term in 0..product {
@@ -203,7 +203,7 @@ pub fn check_order(order: [(Int, Int)], count: Size) fails Problem {
   }
 }
 
-fn names_of(axes: [Axis]) -> Set<Text> {
+fn name_set(axes: [Axis]) -> Set<Text> {
   claim every name: Text { result.has(name) == names_axis(axes, name) }
 
   Set.of(axes.map(axis => axis.name))
@@ -285,7 +285,7 @@ pub spec fn is_elsewhere(operands: [List<Axis>], term: Int, name: Str) -> Bool {
 // Like `has_axis`, for any number.
 pub spec fn Network.carries(self, term: Int, name: Str) -> Bool { has(@terms, term, name) }
 
-spec fn has(terms: [Term], term: Int, name: Str) -> Bool {
+spec fn has(terms: [TermState], term: Int, name: Str) -> Bool {
   0 <= term < terms.size and terms[term].axes.has(name)
 }
 
@@ -293,7 +293,7 @@ spec fn holds(holders: Holders, name: Str, term: Int) -> Bool {
   holders.get(name) is some(terms) and terms.has(term)
 }
 
-spec fn are_holders(holders: Holders, terms: [Term]) -> Bool {
+spec fn are_holders(holders: Holders, terms: [TermState]) -> Bool {
   every name: Text {
     every term: Int {
       holds(holders, name, term) == (has(terms, term, name) and terms[term].is_available)
@@ -302,7 +302,7 @@ spec fn are_holders(holders: Holders, terms: [Term]) -> Bool {
 }
 
 // An available term only has axes that the result or another available term needs.
-spec fn all_are_needed(terms: [Term], kept: Set<Text>) -> Bool {
+spec fn all_are_needed(terms: [TermState], kept: Set<Text>) -> Bool {
   every term in 0..terms.size {
     every name: Text {
       if terms[term].is_available and has(terms, term, name) and not kept.has(name) {
@@ -315,7 +315,7 @@ spec fn all_are_needed(terms: [Term], kept: Set<Text>) -> Bool {
 }
 
 // A product has its factors' axes, apart from some that they share and that nothing else needs.
-spec fn is_sound_step(terms: [Term], kept: Set<Text>, order: [(Int, Int)], step: Int) -> Bool {
+spec fn is_sound_step(terms: [TermState], kept: Set<Text>, order: [(Int, Int)], step: Int) -> Bool {
   if not (0 <= step < order.size) { return false }
   (left, right) = order[step]
   count = terms.size - order.size

@@ -30,27 +30,27 @@ pub trait Amount: Copy + Owned {
 
   // The built-in types of limited range give this too, since an i128 is far cheaper than an
   // Integer.
-  internal to_wide_integer(self) -> i128? uses nothing {
-    claim if result is some(wide) { wide == @whole() }
+  internal as_i128(self) -> i128? uses nothing {
+    claim if result is some(number) { number == @whole() }
 
     none
   }
 
-  internal from_wide_integer(wide: i128) -> Self? uses nothing {
-    claim is_exactly(result, wide)
+  internal of_i128(number: i128) -> Self? uses nothing {
+    claim is_exactly(result, number)
 
-    Self.from_integer(Integer.from_i128(wide))
+    Self.from_integer(Integer.from_i128(number))
   }
 
   // An F32 gives these two, so that its sums are kept in an F64. In its own type, a long sum would
   // lose most of each later term.
-  internal to_wide_float(self) -> F64? uses nothing {
+  internal as_f64(self) -> F64? uses nothing {
     claim if Self.range().is_exact() { result is none }
 
     none
   }
 
-  internal from_wide_float(_wide: F64) -> Self? uses nothing { none }
+  internal of_f64(_number: F64) -> Self? uses nothing { none }
 
   // A built-in float gives a number to sort it by, which puts those nearest to zero first. Two
   // floats only tie if all their bits are the same.
@@ -107,14 +107,14 @@ pub trait Comparable: Amount {
     claim if Self.range().is_exact() { result == (@whole() <= other.whole()) }
 }
 
-pub fn is_narrow_float<T: Amount>() -> Bool {
+pub fn is_f32<T: Amount>() -> Bool {
   claim if result { not T.range().is_exact() }
 
-  T.zero().to_wide_float() is not none
+  T.zero().as_f64() is not none
 }
 
 // Gives what `checked_mul` does, which is several times slower once a factor outgrows an Int.
-pub inline fn wide_product(a: i128, b: i128) -> i128? {
+pub inline fn i128_product(a: i128, b: i128) -> i128? {
   claim is_exactly(result, a * b)
 
   quick = if Int.of(a) is some(short) {
@@ -199,8 +199,8 @@ pub F32 is Amount, Factor, Divisible, Comparable {
   fn is_known_zero(self) -> Bool { self == 0.0 }
   fn is_infinite_or_nan(self) -> Bool { not @is_finite() }
   fn float_rank(self) -> u64? { u64(@bits().rotate_left(1)) }
-  fn to_wide_float(self) -> F64? { F64(self) }
-  fn from_wide_float(wide: F64) -> F32? { F32(wide) }
+  fn as_f64(self) -> F64? { F64(self) }
+  fn of_f64(number: F64) -> F32? { F32(number) }
 }
 
 pub Integer is Amount, Factor, Divisible, Comparable {
@@ -223,8 +223,8 @@ every Decimal is Amount {
   fn minus(self, other: Self) -> Self? { Self.units(try @units.checked_sub(other.units)) }
   fn to_integer(self) -> Integer? { Integer.from_int(@units) }
   fn from_integer(integer: Integer) -> Self? { Self.units(try integer.to_int()) }
-  fn to_wide_integer(self) -> i128? { i128(@units) }
-  fn from_wide_integer(wide: i128) -> Self? { Self.units(try Int.of(wide)) }
+  fn as_i128(self) -> i128? { i128(@units) }
+  fn of_i128(number: i128) -> Self? { Self.units(try Int.of(number)) }
   spec fn range() -> Range { signed(64) }
   spec fn whole(self) -> Int { @units }
 }
@@ -242,8 +242,8 @@ pub Int is Amount, Factor, Divisible, Comparable {
   fn is_at_most(self, other: Int) -> Bool { self <= other }
   fn to_integer(self) -> Integer? { Integer.from_int(self) }
   fn from_integer(integer: Integer) -> Int? { integer.to_int() }
-  fn to_wide_integer(self) -> i128? { i128(self) }
-  fn from_wide_integer(wide: i128) -> Int? { Int.of(wide) }
+  fn as_i128(self) -> i128? { i128(self) }
+  fn of_i128(number: i128) -> Int? { Int.of(number) }
   spec fn range() -> Range { signed(64) }
   spec fn whole(self) -> Int { self }
 }
@@ -257,8 +257,8 @@ pub i8 is Amount, Factor, Divisible, Comparable {
   fn is_at_most(self, other: i8) -> Bool { self <= other }
   fn to_integer(self) -> Integer? { Integer.from_i128(self) }
   fn from_integer(integer: Integer) -> i8? { i8.of(try integer.to_i128()) }
-  fn to_wide_integer(self) -> i128? { i128(self) }
-  fn from_wide_integer(wide: i128) -> i8? { i8.of(wide) }
+  fn as_i128(self) -> i128? { i128(self) }
+  fn of_i128(number: i128) -> i8? { i8.of(number) }
   spec fn range() -> Range { signed(8) }
   spec fn whole(self) -> Int { self }
 }
@@ -272,8 +272,8 @@ pub i16 is Amount, Factor, Divisible, Comparable {
   fn is_at_most(self, other: i16) -> Bool { self <= other }
   fn to_integer(self) -> Integer? { Integer.from_i128(self) }
   fn from_integer(integer: Integer) -> i16? { i16.of(try integer.to_i128()) }
-  fn to_wide_integer(self) -> i128? { i128(self) }
-  fn from_wide_integer(wide: i128) -> i16? { i16.of(wide) }
+  fn as_i128(self) -> i128? { i128(self) }
+  fn of_i128(number: i128) -> i16? { i16.of(number) }
   spec fn range() -> Range { signed(16) }
   spec fn whole(self) -> Int { self }
 }
@@ -287,8 +287,8 @@ pub i32 is Amount, Factor, Divisible, Comparable {
   fn is_at_most(self, other: i32) -> Bool { self <= other }
   fn to_integer(self) -> Integer? { Integer.from_i128(self) }
   fn from_integer(integer: Integer) -> i32? { i32.of(try integer.to_i128()) }
-  fn to_wide_integer(self) -> i128? { i128(self) }
-  fn from_wide_integer(wide: i128) -> i32? { i32.of(wide) }
+  fn as_i128(self) -> i128? { i128(self) }
+  fn of_i128(number: i128) -> i32? { i32.of(number) }
   spec fn range() -> Range { signed(32) }
   spec fn whole(self) -> Int { self }
 }
@@ -307,8 +307,8 @@ pub i128 is Amount, Factor, Divisible, Comparable {
   fn is_at_most(self, other: i128) -> Bool { self <= other }
   fn to_integer(self) -> Integer? { Integer.from_i128(self) }
   fn from_integer(integer: Integer) -> i128? { integer.to_i128() }
-  fn to_wide_integer(self) -> i128? { self }
-  fn from_wide_integer(wide: i128) -> i128? { wide }
+  fn as_i128(self) -> i128? { self }
+  fn of_i128(number: i128) -> i128? { number }
   spec fn range() -> Range { signed(128) }
   spec fn whole(self) -> Int { Int(self) }
 }
@@ -322,8 +322,8 @@ pub u8 is Amount, Factor, Divisible, Comparable {
   fn is_at_most(self, other: u8) -> Bool { self <= other }
   fn to_integer(self) -> Integer? { Integer.from_i128(self) }
   fn from_integer(integer: Integer) -> u8? { u8.of(try integer.to_i128()) }
-  fn to_wide_integer(self) -> i128? { i128(self) }
-  fn from_wide_integer(wide: i128) -> u8? { u8.of(wide) }
+  fn as_i128(self) -> i128? { i128(self) }
+  fn of_i128(number: i128) -> u8? { u8.of(number) }
   spec fn range() -> Range { unsigned(8) }
   spec fn whole(self) -> Int { self }
 }
@@ -337,8 +337,8 @@ pub u16 is Amount, Factor, Divisible, Comparable {
   fn is_at_most(self, other: u16) -> Bool { self <= other }
   fn to_integer(self) -> Integer? { Integer.from_i128(self) }
   fn from_integer(integer: Integer) -> u16? { u16.of(try integer.to_i128()) }
-  fn to_wide_integer(self) -> i128? { i128(self) }
-  fn from_wide_integer(wide: i128) -> u16? { u16.of(wide) }
+  fn as_i128(self) -> i128? { i128(self) }
+  fn of_i128(number: i128) -> u16? { u16.of(number) }
   spec fn range() -> Range { unsigned(16) }
   spec fn whole(self) -> Int { self }
 }
@@ -352,8 +352,8 @@ pub u32 is Amount, Factor, Divisible, Comparable {
   fn is_at_most(self, other: u32) -> Bool { self <= other }
   fn to_integer(self) -> Integer? { Integer.from_i128(self) }
   fn from_integer(integer: Integer) -> u32? { u32.of(try integer.to_i128()) }
-  fn to_wide_integer(self) -> i128? { i128(self) }
-  fn from_wide_integer(wide: i128) -> u32? { u32.of(wide) }
+  fn as_i128(self) -> i128? { i128(self) }
+  fn of_i128(number: i128) -> u32? { u32.of(number) }
   spec fn range() -> Range { unsigned(32) }
   spec fn whole(self) -> Int { self }
 }
@@ -367,8 +367,8 @@ pub u64 is Amount, Factor, Divisible, Comparable {
   fn is_at_most(self, other: u64) -> Bool { self <= other }
   fn to_integer(self) -> Integer? { Integer.from_i128(self) }
   fn from_integer(integer: Integer) -> u64? { u64.of(try integer.to_i128()) }
-  fn to_wide_integer(self) -> i128? { i128(self) }
-  fn from_wide_integer(wide: i128) -> u64? { u64.of(wide) }
+  fn as_i128(self) -> i128? { i128(self) }
+  fn of_i128(number: i128) -> u64? { u64.of(number) }
   spec fn range() -> Range { unsigned(64) }
   spec fn whole(self) -> Int { Int(self) }
 }

@@ -10,8 +10,8 @@ fn is_exact<T: Factor + Divisible + Equal>(a: T, b: T) -> Bool {
   quotient = if x.divided_by(y) is some(whole) { T.from_integer(whole) } else { none }
 
   round_trip(a) == a
-    and a.to_wide_integer() == x.to_i128()
-    and (x.add(y).to_i128() is not some(sum) or T.from_wide_integer(sum) == a.plus(b))
+    and a.as_i128() == x.to_i128()
+    and (x.add(y).to_i128() is not some(sum) or T.of_i128(sum) == a.plus(b))
     and exact(T.zero()).is_zero()
     and a.plus(b) == T.from_integer(x.add(y))
     and a.minus(b) == T.from_integer(x.sub(y))
@@ -33,19 +33,19 @@ test "an i128 is exact or refused at the ends of its range" {
   expect is_exact(each(ends), each(ends))
 }
 
-test "a wide product is exact or refused" (high: Int, low: u64, short: Int, shift: u8) {
+test "a product of i128s is exact or refused" (high: Int, low: u64, short: Int, shift: u8) {
   long = ((i128(high) << 64) + i128(low)) >> Int(shift % 128)
   expected = exact(long).mul(exact(short)).to_i128()
-  expect wide_product(long, i128(short)) == expected and wide_product(i128(short), long) == expected
+  expect i128_product(long, i128(short)) == expected and i128_product(i128(short), long) == expected
 }
 
-test "a wide product is exact or refused where its halves meet, and at the ends of its range" {
+test "a product of i128s is exact or refused where its halves meet, and at the ends of its range" {
   powers = [0, 1, 62, 63, 64, 65, 126].map(bits => i128(1) << bits)
   edges = powers.flat_map(power => [power - 1, power, power + 1, -power - 1, -power, -power + 1])
     + [i128.min_value(), i128.max_value()]
   for a in edges {
     for b in edges {
-      expect wide_product(a, b) == exact(a).mul(exact(b)).to_i128()
+      expect i128_product(a, b) == exact(a).mul(exact(b)).to_i128()
     }
   }
 }

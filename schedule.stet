@@ -45,21 +45,21 @@ fn Schedule.answer<T: Factor>(self, arrays: [NamedArray<T>], fill: T?) -> NamedA
   }
 
   last = @run(arrays, fill) catch :overflow {
-    wide_fill = if fill is some(value) {
+    unlimited_fill = if fill is some(value) {
       some(value.to_integer() else fail :overflow)
     } else {
       none
     }
 
-    wide = arrays.map(widened)
+    unlimited = arrays.map(to_unlimited)
 
     prove if T.range().is_exact() {
-      every at, array in wide { identical(array.table(wide_fill), originals[at]) }
+      every at, array in unlimited { identical(array.table(unlimited_fill), originals[at]) }
     }
 
-    prove if T.range().is_exact() { identical(tables_of(wide, wide_fill), originals) }
-    return narrowed<Integer, T>(
-      @run(wide, wide_fill).into_array(),
+    prove if T.range().is_exact() { identical(tables_of(unlimited, unlimited_fill), originals) }
+    return to_own_type<Integer, T>(
+      @run(unlimited, unlimited_fill).into_array(),
       integer => T.from_integer(integer),
     )
   }
@@ -181,7 +181,7 @@ fn Schedule.first_term<T: Amount>(self, term: Int, array: NamedArray<T>, fill: T
   }
 
   sums: Term<T> = :own(array.sum_then_fill(needed, unneeded, fill, total)) catch :overflow {
-    :wide(array.sum_then_fill(needed, unneeded, fill, terms => total_as<T, i128>(terms)))
+    :in_i128(array.sum_then_fill(needed, unneeded, fill, terms => total_as<T, i128>(terms)))
   }
 
   proof if T.range().is_exact() {

@@ -3,14 +3,14 @@
 part of named_axes
 
 // A partial result is in the arrays' own type, unless it has overflowed that. Only then is it made
-// of i128s, since converting a whole array can take ten times as long as multiplying by it. A wide
+// of i128s, since converting a whole array can take ten times as long as multiplying by it. Such a
 // term has all of its matched labels, so it needs no fill.
-type Term<T: Amount> = own(NamedArray<T>) | wide(NamedArray<i128>)
+type Term<T: Amount> = own(NamedArray<T>) | in_i128(NamedArray<i128>)
 
 fn Term.axes(self) -> [Axis] {
   match self {
     :own(array) => array.axes
-    :wide(array) => array.axes
+    :in_i128(array) => array.axes
   }
 }
 
@@ -35,24 +35,24 @@ fn Term.rearranged(self, axes: [Axis], fill: T?) -> Term<T> fails Problem {
       proof same_values_same_table(laid_out, array, fill)
       :own(laid_out)
     }
-    :wide(array) => {
+    :in_i128(array) => {
       laid_out = array.rearranged(axes)
       proof same_values_same_table(laid_out, array, none)
-      :wide(laid_out)
+      :in_i128(laid_out)
     }
   }
 }
 
 // The same values in the arrays' own type. It fails if one of them doesn't fit.
 fn Term.into_array(self) -> NamedArray<T> fails Problem {
-  claim if fails { fails :overflow and self is :wide(_) }
+  claim if fails { fails :overflow and self is :in_i128(_) }
   claim if fails and T.range().is_exact() { not fits<T>(@table(none)) }
   claim if succeeds { identical(result.axes, @axes()) }
   claim if succeeds and T.range().is_exact() { identical(result.table(none), @table(none)) }
 
   match self {
     :own(array) => array
-    :wide(array) => narrowed<i128, T>(array, wide => T.from_wide_integer(wide))
+    :in_i128(array) => to_own_type<i128, T>(array, number => T.of_i128(number))
   }
 }
 
@@ -198,22 +198,25 @@ fn Term.times<T: Factor>(self, other: Term<T>, sizes: matrices.Sizes, axes: [Axi
   products = match (self, other) {
     (:own(left), :own(right)) => {
       own = matrices.multiply(left.values(), right.values(), sizes) catch :overflow {
-        return :wide(NamedArray(axes, matrices.multiply_wide(left.values(), right.values(), sizes)))
+        return :in_i128(
+          NamedArray(axes, matrices.multiply_as_i128(left.values(), right.values(), sizes))
+        )
       }
 
       return :own(NamedArray(axes, own))
     }
-    (:own(left), :wide(right)) => matrices.multiply_wide(left.values(), right.values(), sizes)
-    (:wide(left), :own(right)) => matrices.multiply_wide(left.values(), right.values(), sizes)
-    (:wide(left), :wide(right)) => matrices.multiply_wide(left.values(), right.values(), sizes)
+    (:own(left), :in_i128(right)) => matrices.multiply_as_i128(left.values(), right.values(), sizes)
+    (:in_i128(left), :own(right)) => matrices.multiply_as_i128(left.values(), right.values(), sizes)
+    (:in_i128(left), :in_i128(right)) =>
+      matrices.multiply_as_i128(left.values(), right.values(), sizes)
   }
 
-  :wide(NamedArray(axes, products))
+  :in_i128(NamedArray(axes, products))
 }
 
 // Whether a partial result overflows depends on the order of the work, and the answer mustn't. So
 // a product that outgrows an i128 is done again on unlimited integers.
-fn widened<T: Amount>(array: NamedArray<T>) -> NamedArray<Integer> fails Problem {
+fn to_unlimited<T: Amount>(array: NamedArray<T>) -> NamedArray<Integer> fails Problem {
   claim if fails { fails :overflow and not T.range().is_exact() }
   claim if succeeds { identical(result.axes, array.axes) }
   claim if succeeds and T.range().is_exact() { identical(result.table(none), array.table(none)) }
@@ -222,27 +225,27 @@ fn widened<T: Amount>(array: NamedArray<T>) -> NamedArray<Integer> fails Problem
 }
 
 // Takes an array of i128s or Integers back to the type `T`.
-fn narrowed<W: Amount, T: Amount>(array: NamedArray<W>, narrow: fn(W) -> T?) -> NamedArray<T>
+fn to_own_type<S: Amount, T: Amount>(array: NamedArray<S>, convert: fn(S) -> T?) -> NamedArray<T>
     fails Problem {
   claim if fails { fails :overflow }
   claim if fails and T.range().is_exact() { not fits<T>(array.table(none)) }
   claim if succeeds { identical(result.axes, array.axes) }
   claim if succeeds and T.range().is_exact() { identical(result.table(none), array.table(none)) }
 
-  prove every at, wide in array.values() {
+  prove every at, number in array.values() {
     is_inside(array.axes, point_at(array.axes, at))
-      and array.table(none).at(point_at(array.axes, at)) == wide.whole()
+      and array.table(none).at(point_at(array.axes, at)) == number.whole()
   } by {
     positions.point_at_is_there(array.axes, at)
   }
 
-  array.map(wide => narrow(wide) else fail Problem.overflow)
+  array.map(number => convert(number) else fail Problem.overflow)
 }
 
 spec fn Term.table(self, fill: T?) -> Table {
   match self {
     :own(array) => array.table(fill)
-    :wide(array) => array.table(none)
+    :in_i128(array) => array.table(none)
   }
 }
 
@@ -251,7 +254,7 @@ spec fn Term.wholes(self) -> [Int] { @table(none).values }
 spec fn Term.covers(self, wanted: [Axis], fill: T?) -> Bool {
   match self {
     :own(array) => array.covers(wanted, fill)
-    :wide(array) => array.covers(wanted, none)
+    :in_i128(array) => array.covers(wanted, none)
   }
 }
 

@@ -12,7 +12,7 @@ fn ProductAxes.without_zero_terms<T: Amount>(
 ) -> ProductAxes {
   spec tables = tables_of(arrays, fill)
   proved require @is_join_of(arrays, fill)
-  claim result.is_for(arrays, fill) and is_narrowed(result.kept, @kept)
+  claim result.is_for(arrays, fill) and only_lacks_labels(result.kept, @kept)
   claim labels_within(result.matched(), @matched())
   claim count_of(result.matched()) <= count_of(@matched())
 
@@ -74,7 +74,7 @@ fn labels_to_multiply<T: Amount>(axes: [Axis], arrays: [NamedArray<T>], fill: T?
       and matching.has_joined_labels(one, all_axes(arrays), fill is not none)
   }
 
-  claim is_narrowed(result, axes)
+  claim only_lacks_labels(result, axes)
   claim if T.range().is_exact() { totals.only_lacks_zeros(result, axes, tables) }
   claim if T.range().is_exact() and fill is some(value) and value.whole() == 0 {
     every array in arrays { array.covers(result, none) }
@@ -96,7 +96,7 @@ fn labels_to_multiply<T: Amount>(axes: [Axis], arrays: [NamedArray<T>], fill: T?
 
 // The same axes with more labels, which have zeros under them.
 fn NamedArray.filled_out<T: Amount>(self, axes: [Axis]) -> NamedArray<T> fails Problem {
-  proved require is_narrowed(@axes, axes), count_of(@axes) > 0, count_of(axes) <= max_entries
+  proved require only_lacks_labels(@axes, axes), count_of(@axes) > 0, count_of(axes) <= max_entries
   claim succeeds and identical(result.axes, axes)
   claim if succeeds {
     every point: Point {
@@ -136,7 +136,7 @@ fn have_same_sizes(a: [Axis], b: [Axis]) -> Bool {
 }
 
 // Whether `fewer` is the same axes, apart from some labels that it may lack.
-spec fn is_narrowed(fewer: [Axis], axes: [Axis]) -> Bool {
+spec fn only_lacks_labels(fewer: [Axis], axes: [Axis]) -> Bool {
   fewer.size == axes.size
     and (every at, one in fewer { one.is_within(axes[at]) })
     and (identical(fewer, axes) or any at in 0..axes.size { fewer[at].size() != axes[at].size() })
