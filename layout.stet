@@ -1,7 +1,7 @@
 // Where an array's entries are in its list of values. They're in row-major order, so the last axis
 // changes fastest.
 import ./axis { Axis, are_distinct, has_distinct_names, names_within }
-import ./positions {
+import ./proofs/positions {
   Point, are_labels_of, are_on, count_of, count_of_parts, index_on, is_inside, is_on, is_stored,
   point_at, position_of, row_and_column, share_by_stride, share_of, shares_of, split_at_last,
   value_in,

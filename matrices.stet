@@ -3,7 +3,7 @@
 part proofs/matrices
 
 import ./numbers { Amount, Factor, is_f32, whole_at, wholes_of, i128_product }
-import ./positions { row_and_column }
+import ./proofs/positions { row_and_column }
 import ./problem { Problem }
 
 // A right matrix is taken in bands of about this many entries, which stay in the processor's cache

@@ -32,16 +32,16 @@ import ./grouping
 import ./layout { Lookup, check_distinct, entry_count, find_axis, max_entries, names_of, tabulate }
 import ./matching { join_axes }
 import ./matrices
-import ./merging { is_held, is_merge, is_selection, stand_for }
+import ./proofs/merging { is_held, is_merge, is_selection, stand_for }
 import ./network { Network, check_order, is_left, is_valid_order }
 import ./numbers
 import ./planner
-import ./positions {
+import ./proofs/positions {
   Point, are_labels_of, are_on, count_of, index_on, is_inside, is_on, point_at, position_of,
   value_in,
 }
 import ./problem
-import ./totals { Table, total_at }
+import ./proofs/true_totals { Table, total_at }
 
 // A name, and some different labels in order, as in `Axis("region", ["north", "south"])`.
 pub type Axis = axis.Axis

@@ -32,7 +32,7 @@ pub fn NamedArray.pick(self, name: Str, label: Str) -> NamedArray<T> fails Probl
     identical(value_in(picked.values(), others, point), @value_at(point.with_entry(name, label)))
   } by {
     spec under = point.with_entry(name, label)
-    totals.position_of_both(single, others, under)
+    true_totals.position_of_both(single, others, under)
     positions.same_labels_same_position(others, point, under)
     prove position_of(single, under) == 0
     prove is_inside(others, point) == is_inside(axes, under)

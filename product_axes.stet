@@ -47,7 +47,7 @@ fn ProductAxes.new<T: Amount>(
   prove every point: Point {
     total_at(tables, summed, point) == total_at(tables, named_in(over, axes), point)
   } by {
-    totals.total_in_any_order(tables, summed, named_in(over, axes), point)
+    true_totals.total_in_any_order(tables, summed, named_in(over, axes), point)
   }
 
   ProductAxes { kept, summed }

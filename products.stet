@@ -49,7 +49,7 @@ pub fn sum_product<T: Factor>(
 
   // Choosing an order can be slow if the result is too large or empty, so those come first.
   count = entry_count(result_axes)
-  proof totals.apart(axes.kept, axes.summed)
+  proof true_totals.apart(axes.kept, axes.summed)
   proof positions.count_of_both(axes.kept, axes.summed)
   if axes.is_empty() {
     proof if count_of(axes.summed) == 0 { merging.totals_of_nothing(tables, axes.summed) }

@@ -8,11 +8,11 @@ import ./named_axes {
 }
 import ./network { is_valid_order }
 import ./numbers { Amount, Comparable, Divisible, Factor, is_ordered }
-import ./positions {
+import ./proofs/positions {
   Point, are_labels_of, are_on, count_of, is_inside, point_at, point_at_is_there, position_of,
   same_position_same_labels,
 }
-import ./totals { Table }
+import ./proofs/true_totals { Table }
 
 pub type Money = Decimal(2)
 

@@ -82,7 +82,7 @@ fn Schedule.run<T: Factor>(self, arrays: [NamedArray<T>], fill: T?) -> Term<T> f
   }
 
   prove identical(originals.map(table => table.axes), arrays.map(array => array.axes))
-  proof totals.apart(@axes.kept, @axes.summed)
+  proof true_totals.apart(@axes.kept, @axes.summed)
 
   // A term is taken out as it's used, which frees it.
   var terms = @first_terms(arrays, fill)

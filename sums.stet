@@ -26,7 +26,7 @@ pub fn NamedArray.sum_over<T: Amount>(self, names: [Text]) -> NamedArray<T> fail
   prove every point: Point {
     total_at([@table(none)], summed, point) == total_at([@table(none)], named, point)
   } by {
-    totals.total_in_any_order([@table(none)], summed, named, point)
+    true_totals.total_in_any_order([@table(none)], summed, named, point)
   }
 
   @sum_into(kept, summed, none, total)
@@ -54,7 +54,7 @@ fn split_axes(axes: [Axis], names: [Text]) -> (List<Axis>, List<Axis>) fails Pro
     any axis in axes { axis.is_within(one) and one.is_within(axis) }
   }
 
-  proof totals.split_keeps_axes(axes, names, summed)
+  proof true_totals.split_keeps_axes(axes, names, summed)
   (kept, summed)
 }
 
@@ -85,7 +85,7 @@ fn NamedArray.sum_into<T: Amount, S: Amount>(
   proof if T.range().is_exact() and @covers(kept + summed, fill) {
     same_values_same_table(terms, self, fill)
     prove if count_of(kept) > 0 { terms.values().size / count_of(kept) == count_of(summed) }
-    totals.rows_are_totals(@table(fill), terms.table(none), kept, summed)
+    true_totals.rows_are_totals(@table(fill), terms.table(none), kept, summed)
 
     // Each row is the sum at some point, so one that doesn't fit is a total that doesn't.
     prove every row in 0..count_of(kept) {
@@ -108,14 +108,14 @@ fn row_totals<T: Amount, S: Amount>(terms: [T], rows: Size, add_up: fn([T]) -> S
   claim if fails { fails :overflow and S.range() is not :unlimited }
   claim if fails and T.range().is_exact() {
     any row in 0..rows {
-      not S.range().has(totals.row_sum(wholes, row, terms.size / rows))
+      not S.range().has(true_totals.row_sum(wholes, row, terms.size / rows))
     }
   }
 
   claim if succeeds { result.size == rows }
   claim if succeeds and T.range().is_exact() {
     every row in 0..rows {
-      result[row].whole() == totals.row_sum(wholes, row, terms.size / rows)
+      result[row].whole() == true_totals.row_sum(wholes, row, terms.size / rows)
     }
   }
 
@@ -123,7 +123,7 @@ fn row_totals<T: Amount, S: Amount>(terms: [T], rows: Size, add_up: fn([T]) -> S
   sums.reserve(rows)
   for row in 0..rows {
     row_terms = terms.chunk(row, terms.size / rows)
-    prove row_terms.sum(term => term.whole()) == totals.row_sum(wholes, row, terms.size / rows)
+    prove row_terms.sum(term => term.whole()) == true_totals.row_sum(wholes, row, terms.size / rows)
     sums.push(add_up(row_terms) else fail :overflow)
   }
 

@@ -81,7 +81,7 @@ fn NamedArray.sum_then_fill<T: Amount, S: Amount>(
     result.table(none).has_totals([@table(fill)], summed)
   }
 
-  proof totals.apart(kept, summed)
+  proof true_totals.apart(kept, summed)
   proof positions.count_of_both(kept, summed)
   value = fill else return @sum_into(kept, summed, fill, add_up)
   present = @without_missing_labels(kept)
@@ -99,7 +99,12 @@ fn NamedArray.sum_then_fill<T: Amount, S: Amount>(
       }
     } by {
       if not is_inside(present, point) {
-        totals.total_of_fills(@table(fill), summed, point, missing_terms.map(term => term.whole()))
+        true_totals.total_of_fills(
+          @table(fill),
+          summed,
+          point,
+          missing_terms.map(term => term.whole()),
+        )
       }
     }
   }

@@ -37,7 +37,7 @@ fn ProductAxes.without_zero_terms<T: Amount>(
     every array in arrays { array.covers(result.matched(), none) }
   }
 
-  proof totals.apart(@kept, @summed)
+  proof true_totals.apart(@kept, @summed)
   kept = labels_to_multiply(@kept, arrays, fill)
   summed = labels_to_multiply(@summed, arrays, fill)
   proof fewer_labels_fit(@matched(), kept + summed)
@@ -47,7 +47,7 @@ fn ProductAxes.without_zero_terms<T: Amount>(
       total_at(tables, summed, point) == total_at(tables, @summed, point)
     }
   } by {
-    totals.total_without_zeros(tables, summed, @summed, point)
+    true_totals.total_without_zeros(tables, summed, @summed, point)
   }
 
   prove every point: Point {
@@ -55,8 +55,8 @@ fn ProductAxes.without_zero_terms<T: Amount>(
       total_at(tables, summed, point) == 0
     }
   } by {
-    totals.apart(kept, summed)
-    totals.total_under_zeros(tables, kept, @kept, summed, point)
+    true_totals.apart(kept, summed)
+    true_totals.total_under_zeros(tables, kept, @kept, summed, point)
   }
 
   fewer = ProductAxes { kept, summed }
@@ -75,7 +75,7 @@ fn labels_to_multiply<T: Amount>(axes: [Axis], arrays: [NamedArray<T>], fill: T?
   }
 
   claim only_lacks_labels(result, axes)
-  claim if T.range().is_exact() { totals.only_lacks_zeros(result, axes, tables) }
+  claim if T.range().is_exact() { true_totals.only_lacks_zeros(result, axes, tables) }
   claim if T.range().is_exact() and fill is some(value) and value.whole() == 0 {
     every array in arrays { array.covers(result, none) }
   }

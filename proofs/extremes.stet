@@ -56,7 +56,7 @@ proof fn extreme_of_row<T: Comparable>(
   claim array.is_extreme_at(point, along.name, extreme, value, label)
 
   spec start = position_of(others, point) * along.size()
-  totals.apart(others, [along])
+  true_totals.apart(others, [along])
   prove every other: Text {
     if along.position(other) is some(column) {
       identical(

@@ -87,7 +87,7 @@ proof fn ProductAxes.rest_fits(self, singles: Singles) {
   claim can_set_aside(@kept, singles)
   claim count_of(kept) == count_of(@kept) and count_of(kept + summed) == count_of(@matched())
 
-  totals.apart(@kept, @summed)
+  true_totals.apart(@kept, @summed)
   singles_take_no_room(@kept, singles)
   singles_take_no_room(@matched(), singles)
 }

@@ -118,7 +118,7 @@ proof fn Group.has_total(
       == source.at(point.with_entry(own.name, own.labels()[column]))
   } by {
     spec under = point.with_entry(own.name, own.labels()[column])
-    totals.apart(others, [own])
+    true_totals.apart(others, [own])
     positions.same_labels_same_position(others, point, under)
     prove is_inside(table.axes, under)
     prove position_of(table.axes, under) == start + column

@@ -91,13 +91,13 @@ proof fn matrix_product_has_totals(
     spec terms = matrices.terms_of(left.values, right.values, sizes, matrix, row, column)
     matrices.sum_of_terms(left.values, right.values, sizes, matrix, row, column)
     prove every filled: Point {
-      if totals.extends(filled, point, depth) {
-        terms[position_of(depth, filled)] == totals.product_at(group, filled)
+      if true_totals.extends(filled, point, depth) {
+        terms[position_of(depth, filled)] == true_totals.product_at(group, filled)
       }
     } by {
-      totals.stays_in_place(filled, point, depth, batch)
-      totals.stays_in_place(filled, point, depth, rows)
-      totals.stays_in_place(filled, point, depth, columns)
+      true_totals.stays_in_place(filled, point, depth, batch)
+      true_totals.stays_in_place(filled, point, depth, rows)
+      true_totals.stays_in_place(filled, point, depth, columns)
       place_in_matrices(batch, rows, depth, filled)
       place_in_matrices(batch, depth, columns, filled)
       spec k = position_of(depth, filled)
@@ -106,10 +106,10 @@ proof fn matrix_product_has_totals(
         == matrices.number_at(left.values, (matrix * sizes.rows + row) * sizes.depth + k)
       prove group[1].at(filled)
         == matrices.number_at(right.values, (matrix * sizes.depth + k) * sizes.columns + column)
-      totals.product_of_two(group, filled)
+      true_totals.product_of_two(group, filled)
     }
 
-    totals.total_of_terms(group, depth, point, terms)
+    true_totals.total_of_terms(group, depth, point, terms)
   }
 }
 

@@ -78,7 +78,7 @@ proof fn rest_is_within(own: [Axis], matched: [Axis], singles: Singles) {
 proof fn same_values_same_product(a: [Table], b: [Table], point: Point) {
   require a.size == b.size, every at, table in a { table.at(point) == b[at].at(point) }
   decreases a.size
-  claim totals.product_at(a, point) == totals.product_at(b, point)
+  claim true_totals.product_at(a, point) == true_totals.product_at(b, point)
 
   if a.size > 0 {
     same_values_same_product(a[..a.size - 1], b[..b.size - 1], point)
@@ -128,7 +128,7 @@ proof fn total_beside_singles(
       }
     }
   } else {
-    totals.same_labels_same_product(factors, a, b)
+    true_totals.same_labels_same_product(factors, a, b)
     prove is_under(singles, b)
     same_values_same_product(factors, tables, b)
   }

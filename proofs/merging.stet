@@ -1,8 +1,8 @@
 // Why a total stays the same when some of its tables are merged into one, in whatever order that's
 // done. These definitions are only for claims.
-import ./axis { Axis, are_same_axes, has_distinct_names, labels_within, names_axis }
+import ../axis { Axis, are_same_axes, has_distinct_names, labels_within, names_axis }
 import ./positions { Point, count_of, count_within, is_inside, position_of }
-import ./totals {
+import ./true_totals {
   Table, apart, extends, product_at, same_labels_same_product, total_at, total_in_any_order,
   total_of_terms,
 }

@@ -1,5 +1,5 @@
 // What it means for a value to be under some labels. These definitions are only for claims.
-import ./axis { Axis, are_same_axes, has_distinct_names, labels_within, names_within }
+import ../axis { Axis, are_same_axes, has_distinct_names, labels_within, names_within }
 
 // Picks out an entry, by giving a label for each axis name. It may name other axes too.
 pub type Point = SpecMap<Text, Text>

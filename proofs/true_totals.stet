@@ -1,6 +1,6 @@
 // What a sum of products is, in whole numbers of any size, and why the order of its axes and labels
 // has no say. These definitions are only for claims.
-import ./axis { Axis, are_same_axes, has_distinct_names, labels_within, names_axis }
+import ../axis { Axis, are_same_axes, has_distinct_names, labels_within, names_axis }
 import ./positions {
   Point, count_of, count_of_both, index_on, is_inside, is_on, position_of,
   same_labels_same_position,
