@@ -16,30 +16,18 @@ pub fn NamedArray.pick(self, name: Str, label: Str) -> NamedArray<T> fails Probl
 
   if not @axis(name).has(label) { fail :unknown_label(name, label) }
 
-  // An axis with one label has no effect on where the values are.
-  others = @axes.filter(axis => axis.name != name)
-  first = [Axis(name, [label])].list()
-  spec single = first
-  spec axes = single + others
-  prove has_distinct_names(others)
-  prove has_distinct_names(axes), names_within(@axes, axes)
-  prove labels_within(axes, @axes)
-  proof positions.count_of_both(single, others)
-  proof if count_of(@axes) > 0 { positions.count_within(axes, @axes) }
-  prove count_of(axes) == count_of(others) <= max_entries
-  picked = @rearranged(first + others)
+  var singles = Singles()
+  singles[name] = Axis(name, [label])
+  picked = @set_aside(singles)
+  proof beside_one_single(@axes, singles, name)
   prove every point: Point {
-    identical(value_in(picked.values(), others, point), @value_at(point.with_entry(name, label)))
+    identical(picked.value_at(point), @value_at(point.with_entry(name, label)))
   } by {
-    spec under = point.with_entry(name, label)
-    true_totals.position_of_both(single, others, under)
-    positions.same_labels_same_position(others, point, under)
-    prove position_of(single, under) == 0
-    prove is_inside(others, point) == is_inside(axes, under)
-    prove is_inside(others, point) == is_inside(@axes, under)
+    prove is_under(singles, point.with_entry(name, label))
+    positions.same_labels_same_position(picked.axes, point, point.with_entry(name, label))
   }
 
-  NamedArray { axes: others, stored: picked.stored }
+  picked
 }
 
 // The array with just these labels on one axis, in this order. The policy is for those that the

@@ -82,7 +82,7 @@ fn ProductAxes.multiply<T: Factor>(
   factors: [NamedArray<T>] = if singles.is_empty() {
     arrays
   } else {
-    arrays.map(array => array.under(singles))
+    arrays.map(array => array.set_aside(singles))
   }
 
   schedule = Schedule(@without(singles), factors.map(factor => factor.axes), order)

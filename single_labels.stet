@@ -34,8 +34,9 @@ fn without_singles(axes: [Axis], singles: Singles) -> List<Axis> {
   axes.filter(axis => not singles.has(axis.name))
 }
 
-// The array under the single labels, without their axes.
-fn NamedArray.under(self, singles: Singles) -> NamedArray<T> {
+// The array under the single labels, without their axes. Its values are only copied if it has other
+// labels on those axes too.
+fn NamedArray.set_aside(self, singles: Singles) -> NamedArray<T> {
   proved require have_singles(@axes, singles)
   proved require every _, single in singles { single.size() == 1 }
   claim identical(result.axes, beside_singles(@axes, singles))
@@ -46,38 +47,33 @@ fn NamedArray.under(self, singles: Singles) -> NamedArray<T> {
     }
   }
 
-  if not @axes.any(own => own.size() > 1 and singles.has(own.name)) {
-    prove every own in @axes {
-      singles.get(own.name) is not some(single) or (own.size() == 1 and own.is_within(single))
-    } by {
-      if singles.get(own.name) is some(single) {
-        single.size_within(own)
-        single.same_size_same_labels(own)
-      }
-    }
+  var picked = List<Axis>(), rest = List<Axis>(), has_other_labels = false
+  picked.reserve(@axes.size)
+  for done, own in @axes {
+    invariant identical(picked, singles_for(@axes[..done], singles))
+    invariant identical(rest, beside_singles(@axes[..done], singles))
+    invariant has_other_labels or can_set_aside(@axes[..done], singles)
 
-    return @set_aside(singles)
+    if singles.get(own.name) is some(single) {
+      picked.push(single)
+      if own.size() != 1 { has_other_labels = true }
+    } else {
+      rest.push(own)
+    }
   }
 
-  axes = @axes.map(own => singles.get(own.name) else own)
-  proof same_beside_singles(axes, @axes, singles)
+  proof singles_go_first(@axes, singles)
+  if not has_other_labels {
+    proof singles_take_no_room(@axes, singles)
+    return NamedArray { axes: rest, stored: @stored }
+  }
 
   // So the panic can't be reached.
-  prove count_of(axes) <= max_entries by { fewer_labels_fit(@axes, axes) }
-  picked = @rearranged(axes) catch _ { panic("fewer labels make no more entries") }
-  picked.set_aside(singles)
-}
+  prove count_of(picked + rest) <= max_entries
 
-// The same values, without some axes that have one label.
-fn NamedArray.set_aside(self, singles: Singles) -> NamedArray<T> {
-  proved require can_set_aside(@axes, singles)
-  claim identical(result.axes, beside_singles(@axes, singles))
-  claim every point: Point {
-    if is_inside(@axes, point) { identical(result.value_at(point), @value_at(point)) }
-  }
-
-  proof singles_take_no_room(@axes, singles)
-  NamedArray { axes: without_singles(@axes, singles), stored: @stored }
+  // The singles go first, since a last axis with one label would need an offset for every entry.
+  moved = @rearranged(picked + rest) catch _ { panic("fewer labels make no more entries") }
+  NamedArray { axes: rest, stored: moved.stored }
 }
 
 // The same values, with the axes that were set aside.

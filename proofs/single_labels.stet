@@ -5,6 +5,11 @@ spec fn beside_singles(axes: [Axis], singles: Singles) -> [Axis] {
   axes.filter(axis => not singles.has(axis.name))
 }
 
+// The singles that have the names of these axes, in their order.
+spec fn singles_for(axes: [Axis], singles: Singles) -> [Axis] {
+  axes.filter(axis => singles.has(axis.name)).map(axis => singles.get(axis.name) else axis)
+}
+
 // Whether each of the singles is one of these axes, and has one label.
 spec fn are_singles_of(singles: Singles, axes: [Axis]) -> Bool {
   every name, single in singles {
@@ -54,19 +59,48 @@ proof fn singles_take_no_room(axes: [Axis], singles: Singles) {
   }
 }
 
-// Axes that only differ in their singles are the same without them.
-proof fn same_beside_singles(a: [Axis], b: [Axis], singles: Singles) {
-  require a.size == b.size,
-    every at, one in a {
-      one.name == b[at].name and (singles.has(one.name) or identical(one, b[at]))
-    }
+// An array can be laid out with its singles first, and its values are then where the rest has them.
+proof fn singles_go_first(axes: [Axis], singles: Singles) {
+  spec (picked, rest) = (singles_for(axes, singles), beside_singles(axes, singles))
 
-  decreases a.size
-  claim identical(beside_singles(a, singles), beside_singles(b, singles))
+  require has_distinct_names(axes), have_singles(axes, singles)
+  require every _, single in singles { single.size() == 1 }
 
-  if a.size > 0 {
-    same_beside_singles(a[..a.size - 1], b[..b.size - 1], singles)
+  claim has_distinct_names(rest) and has_distinct_names(picked + rest)
+  claim names_within(axes, picked + rest)
+  claim count_of(picked + rest) == count_of(rest) and count_of(rest) <= count_of(axes)
+  claim every point: Point {
+    position_of(picked + rest, point) == position_of(rest, point)
   }
+
+  claim every point: Point {
+    if is_under(singles, point) {
+      is_inside(rest, point) == is_inside(axes, point)
+        and is_inside(picked + rest, point) == is_inside(axes, point)
+    }
+  }
+
+  spec own = axes.filter(axis => singles.has(axis.name))
+  prove has_distinct_names(own), has_distinct_names(rest)
+  prove picked.size == own.size and every at, one in picked {
+    one.name == own[at].name and one.size() == 1 and identical(singles.get(one.name), some(one))
+  }
+
+  prove identical(beside_singles(picked, singles), [])
+  prove identical(beside_singles(rest, singles), rest)
+  prove identical(beside_singles(picked + rest, singles), rest)
+  singles_take_no_room(picked + rest, singles)
+
+  if count_of(axes) > 0 { positions.count_within(rest, axes) }
+}
+
+// With just one single, the rest are the axes that have another name.
+proof fn beside_one_single(axes: [Axis], singles: Singles, name: Str) {
+  require every other: Text { singles.has(other) == (other == name) }
+  decreases axes.size
+  claim identical(beside_singles(axes, singles), axes.filter(axis => axis.name != name))
+
+  if axes.size > 0 { beside_one_single(axes[..axes.size - 1], singles, name) }
 }
 
 // An array's names are still among the matched ones once both have lost their singles.
