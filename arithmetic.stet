@@ -106,14 +106,7 @@ pub fn NamedArray.combine<T: Copy + Owned, U: Copy + Owned, R: Copy + Owned, E>(
   operation: fn(T, U) -> R fails E,
   unmatched: Unmatched<(T, U)> = :refuse,
 ) -> NamedArray<R> fails Problem | E {
-  claim if succeeds {
-    matching.is_join(result.axes, @axes + other.axes, unmatched is :fill(_))
-  }
-
-  claim if succeeds {
-    unmatched is not :refuse or matching.labels_agree(@axes + other.axes)
-  }
-
+  claim if succeeds { is_lined_up(result.axes, @axes + other.axes, unmatched) }
   claim if succeeds {
     every point: Point {
       if result.value_at(point) is some(value) {

@@ -10,21 +10,12 @@ pub NamedArray<T: Copy + Owned + Shown> is Shown {
 
     down = @axes[..@axes.size - 1]
     var rows = [down.map(_ => Text()) + [across.name], names_of(down) + across.labels()].list()
-    for row, labels in label_combinations(down) {
-      rows.push(labels + @values().chunk(row, across.size()).map(value => "{value}"))
+    for row in 0..@values().size / across.size() {
+      cells = @values().chunk(row, across.size()).map(value => "{value}")
+      rows.push(layout.labels_at(down, row) + cells)
     }
 
     alignments = List.filled(down.size, Align.left) + List.filled(across.size(), Align.right)
     unicode.format_table(rows, alignments).trim_suffix("\n")
   }
-}
-
-// Each way to choose a label from every axis, in row-major order.
-fn label_combinations(axes: [Axis]) -> List<List<Text>> {
-  var combinations: List<List<Text>> = [[]]
-  for axis in axes {
-    combinations = combinations.flat_map(chosen => axis.labels().map(label => chosen + [label]))
-  }
-
-  combinations
 }
