@@ -336,46 +336,3 @@ spec fn is_sound_step(terms: [TermState], kept: Set<Text>, order: [(Int, Int)], 
     }
   }
 }
-
-// This says what `is_sound_step` does, in terms that other modules can use.
-pub proof fn Network.step_is_sound(self, step: Int) {
-  require 0 <= step < @order.size
-
-  spec (left, right) = (@order[step].0, @order[step].1)
-  spec product = @operands.size + step
-  claim left != right,
-    is_left(@order, @operands.size, step, left),
-    is_left(@order, @operands.size, step, right)
-  claim every name: Text {
-    if @carries(product, name) { @carries(left, name) or @carries(right, name) }
-  }
-
-  claim every name: Text {
-    if not @carries(product, name) and (@carries(left, name) or @carries(right, name)) {
-      @carries(left, name)
-        and @carries(right, name)
-        and not @is_kept(name)
-        and every other in 0..product {
-          if is_left(@order, @operands.size, step, other) and @carries(other, name) {
-            other == left or other == right
-          }
-        }
-    }
-  }
-}
-
-// A whole order leaves only its last term, which has nothing left to sum.
-pub proof fn Network.leaves_last_term(self) {
-  require @order.size == @operands.size - 1
-
-  spec last = @operands.size + @order.size - 1
-  claim every term in 0..last + 1 {
-    is_left(@order, @operands.size, @order.size, term) == (term == last)
-  }
-
-  claim every name: Text {
-    if @carries(last, name) { @is_kept(name) }
-  }
-
-  prove @terms[last].is_available
-}

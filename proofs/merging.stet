@@ -205,8 +205,6 @@ pub proof fn take_out_two(tables: [Table], left: Int, right: Int) {
   }
 }
 
-pub proof fn put_last(rest: [Table], last: Table) { claim is_split(rest + [last], rest, [last]) }
-
 // A group can be merged if the axes that it loses are to be summed, and no other table has them.
 pub proof fn merging_keeps_totals(
   before: [Table],

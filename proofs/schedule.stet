@@ -162,7 +162,7 @@ proof fn Schedule.take_first_step(self, terms: [Table], merged: Table, originals
   spec before = terms + originals[term..]
   spec after = (terms + [merged]) + originals[term + 1..]
   spec rest = before.with_item_at(term, merging.one())
-  if identical(merged, originals[term]) {} else {
+  if not identical(merged, originals[term]) {
     merging.take_out(after, term)
     prove identical(after.with_item_at(term, merging.one()), rest)
     prove every other in 0..originals.size {
