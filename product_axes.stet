@@ -22,6 +22,7 @@ fn ProductAxes.new<T: Amount>(
   }
 
   claim if succeeds { result.is_join_of(arrays, unmatched.filler()) }
+  claim if succeeds { result.is_for(arrays, unmatched.filler()) }
   claim if succeeds {
     matched_axes(arrays, unmatched) returns axes
       and identical(result.kept, others_than(over, axes))
@@ -50,7 +51,9 @@ fn ProductAxes.new<T: Amount>(
     true_totals.total_in_any_order(tables, summed, named_in(over, axes), point)
   }
 
-  ProductAxes { kept, summed }
+  whole = ProductAxes { kept, summed }
+  proof whole.suits(arrays, unmatched.filler(), axes)
+  whole
 }
 
 // Whether an axis with no labels leaves nothing to multiply.
@@ -78,6 +81,7 @@ fn ProductAxes.without(self, singles: Singles) -> ProductAxes {
   proved require are_singles_of(singles, @matched())
   claim identical(result.kept, beside_singles(@kept, singles))
   claim identical(result.summed, beside_singles(@summed, singles))
+  claim labels_within(result.matched(), @matched())
 
   proof @rest_fits(singles)
   ProductAxes { kept: without_singles(@kept, singles), summed: without_singles(@summed, singles) }

@@ -56,7 +56,11 @@ pub fn sum_product<T: Factor>(
     return NamedArray(result_axes, List.filled(count, T.zero()))
   }
 
-  axes.multiply(arrays, fill, order).filled_out(result_axes)
+  product = axes.multiply(arrays, fill, order)
+  answer = product.filled_out(result_axes)
+  proof if T.range().is_exact() { prove answer.table(none).has_totals(tables, axes.summed) }
+
+  answer
 }
 
 // The product under the labels of `kept`.
@@ -135,11 +139,13 @@ pub fn plan<T: Amount>(
   proof if count_of(matched) > 0 { positions.count_within(result_axes, matched) }
   result_size = entry_count(result_axes)
 
+  spec before = whole
   axes = whole.without_zero_terms(arrays, unmatched.filler())
   singles = axes.singles(arrays)
   operands = arrays.map(array => without_singles(array.axes, singles))
   schedule = Schedule(axes.without(singles), operands, order)
-  prove labels_within(schedule.axes.matched(), matched)
+  proof within_in_turn(axes.matched(), before.matched(), matched)
+  proof within_in_turn(schedule.axes.matched(), axes.matched(), matched)
 
   var steps = List<Step>()
   for at, (left, right) in schedule.network.order {

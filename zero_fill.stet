@@ -11,7 +11,7 @@ fn ProductAxes.without_zero_terms<T: Amount>(
   fill: T?,
 ) -> ProductAxes {
   spec tables = tables_of(arrays, fill)
-  proved require @is_join_of(arrays, fill)
+  proved require @is_join_of(arrays, fill), @is_for(arrays, fill)
   claim result.is_for(arrays, fill) and only_lacks_labels(result.kept, @kept)
   claim labels_within(result.matched(), @matched())
   claim count_of(result.matched()) <= count_of(@matched())
@@ -60,7 +60,7 @@ fn ProductAxes.without_zero_terms<T: Amount>(
   }
 
   fewer = ProductAxes { kept, summed }
-  proof fewer.suits(arrays, fill, @matched())
+  proof @fewer_still_suit(fewer, arrays, fill)
   fewer
 }
 

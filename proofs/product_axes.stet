@@ -12,6 +12,11 @@ proof fn still_joined(reordered: [Axis], joined: [Axis], axes: [Axis], is_filled
   }
 }
 
+proof fn within_in_turn(inner: [Axis], middle: [Axis], outer: [Axis]) {
+  require labels_within(inner, middle), labels_within(middle, outer)
+  claim labels_within(inner, outer)
+}
+
 // Leaving labels off some axes keeps every name, and makes no more entries.
 proof fn fewer_labels_fit(axes: [Axis], fewer: [Axis]) {
   require has_distinct_names(axes)
@@ -74,6 +79,25 @@ proof fn ProductAxes.suits<T: Copy + Owned>(
 
   matched_axes_fit(operands, joined, @matched(), fill is not none)
   prove every array in arrays { names_within(array.axes, @matched()) }
+}
+
+// And so are the same axes with fewer labels.
+proof fn ProductAxes.fewer_still_suit<T: Copy + Owned>(
+  self,
+  fewer: ProductAxes,
+  arrays: [NamedArray<T>],
+  fill: T?,
+) {
+  require @is_for(arrays, fill), only_lacks_labels(fewer.summed, @summed)
+  require labels_within(fewer.matched(), @matched()), names_within(@matched(), fewer.matched())
+  claim fewer.is_for(arrays, fill)
+
+  prove every array in arrays { names_within(array.axes, fewer.matched()) }
+  prove every array in arrays { array.covers(fewer.matched(), fill) } by {
+    prove array.covers(@matched(), fill)
+  }
+
+  prove every at, axis in fewer.summed { axis.name == @summed[at].name }
 }
 
 // What's left of the matched axes is no larger, and is just the axes that aren't set aside.
