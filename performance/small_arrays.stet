@@ -1,54 +1,76 @@
-// Times products of many small arrays in an optimized build. test/small_arrays.sh runs this.
+// Times products of many small arrays in an optimized build. test/performance.sh runs this.
 import named_axes { Axis, NamedArray, Problem, Unmatched, plan, sum_product }
 import random { Rng }
-import tasks
+import tasks { Limits }
+import ./checking { require_that, within_limits }
+import ./samples { starting_with }
 
-// Returns whether some work gets the right answer, within a limit on processor time.
-fn is_in_time(title: Str, limit: Duration, is_right: fn() -> Bool fails Problem) -> Bool {
-  limits = tasks.Limits { cpu: :total(limit) }
-  passed = tasks.isolated(limits: limits, () => is_right()) catch tasks.StopReport(_) {
-    Log.line("{title} took over {limit}")
-    return false
-  }
-
-  if not passed { Log.line("{title} is wrong") }
-  passed
+fn require_in_time(title: Str, limit: Duration, is_right: fn() -> Bool fails Problem) {
+  require_that(within_limits(title, Limits { cpu: :total(limit) }, is_right), "{title} is wrong")
 }
 
 fn by_product(labels: [Text], values: [Int]) -> NamedArray<Int> {
   NamedArray([Axis("product", labels)], values)
 }
 
-fn own_labels_are_in_time() -> Bool {
+fn check_own_labels() {
   own = List.filled_by(50_000, at => "own {at}")
   arrays = own.map(label => by_product(["tea", label], [1, 5]))
   kept = by_product(["tea"] + own, [1] + List.filled(50_000, 0))
-  [
-    is_in_time("a sum", 2s, () => sum_product(arrays, ["product"], :fill(0)).at([]) == 1),
-    is_in_time("a product", 2s, () => sum_product(arrays, [], :fill(0)) == kept),
-  ].all(is_so => is_so)
+  require_in_time("a sum", 2s, () => sum_product(arrays, ["product"], :fill(0)).at([]) == 1)
+  require_in_time("a product", 2s, () => sum_product(arrays, [], :fill(0)) == kept)
 }
 
-fn catalog_is_in_time() -> Bool {
+fn check_catalog() {
   catalog = by_product(List.filled_by(50_000, at => "{at}"), List.filled(50_000, 3))
   arrays = [catalog] + List.filled_by(2000, _ => by_product(["7", "49999"], [1, 1]))
-  is_in_time("a catalog", 1s, () => sum_product(arrays, ["product"], :fill(0)).at([]) == 6)
+  require_in_time("a catalog", 1s, () => sum_product(arrays, ["product"], :fill(0)).at([]) == 6)
 }
 
-fn own_versions_are_in_time() -> Bool {
+fn check_own_versions() {
   versions = List.filled_by(50_000, at => Axis("version {at}", ["v1"]))
   arrays = versions.map(version => NamedArray([Axis("product", ["tea", "rum"]), version], [1, 1]))
   expected = NamedArray(versions, [2])
-  is_in_time("kept versions", 5s, () => sum_product(arrays, ["product"]) == expected)
+  require_in_time("kept versions", 5s, () => sum_product(arrays, ["product"]) == expected)
+}
+
+// How the arrays are linked. A chain that starts with a vector is multiplied from that end.
+type Shape = apart | one_axis | star | chain | chain_from_vector | tree
+
+fn links_of(shape: Shape, at: Int) -> List<Int> {
+  match shape {
+    :apart => [at]
+    :one_axis => [0]
+    :star => [0, 1 + at / 2]
+    :chain => [at, at + 1]
+    :chain_from_vector => if at == 0 { [0] } else { [at - 1, at] }
+    :tree => [at / 2, at + 1]
+  }
+}
+
+fn axis_names(arrays: [NamedArray<Int>]) -> List<Text> {
+  Set.of(arrays.flat_map(array => array.axes.map(axis => axis.name))).keys()
+}
+
+// The work for 50,000 arrays should only grow with their number, so it takes about a second. If it
+// grew with its square, it would take minutes.
+fn check_linked(title: Str, links: fn(Int) -> List<Int>) {
+  total = within_limits(title, Limits { cpu: :total(15s), memory: 1 << 30 }, () => {
+    arrays = List.filled_by(50_000, at => {
+      axes = links(at).map(link => Axis("link {link}", ["a", "b"]))
+      starting_with(axes, if at < 10 { 2 } else { 1 })
+    })
+
+    sum_product(arrays, over: axis_names(arrays)).at([])
+  })
+
+  require_that(total == 1024, "{title} has the total {total}, and not 2 to the tenth")
 }
 
 // A drawn product has this many arrays, and takes up to a fifth of its limit. If the work grew with
 // the square of their number, it would take twice the limit or more.
 const count = 20_000
 const drawn_limit = 3s
-
-// How the arrays are linked. A chain that starts with a vector is multiplied from that end.
-type Shape = apart | one_axis | star | chain | chain_from_vector | tree
 
 // Which labels an array has on each link, after "a".
 type Labels = same | own | same_and_own | many_in_first_array
@@ -81,17 +103,6 @@ fn random_product(edit rng: Rng) -> Product {
   }
 }
 
-fn links_of(shape: Shape, at: Int) -> List<Int> {
-  match shape {
-    :apart => [at]
-    :one_axis => [0]
-    :star => [0, 1 + at / 2]
-    :chain => [at, at + 1]
-    :chain_from_vector => if at == 0 { [0] } else { [at - 1, at] }
-    :tree => [at / 2, at + 1]
-  }
-}
-
 fn labels_of(labels: Labels, at: Int, link: Int) -> List<Text> {
   match labels {
     :own => ["a", "own {at}"]
@@ -117,9 +128,7 @@ fn Product.version(self, at: Int) -> Axis? {
 fn Product.array(self, at: Int) -> NamedArray<Int> {
   var axes = links_of(@shape, at).map(link => Axis("link {link}", labels_of(@labels, at, link)))
   if @version(at) is some(version) { axes.push(version) }
-  var size = 1
-  for axis in axes { size *= axis.size() }
-  NamedArray(axes, List.filled_by(size, entry => if entry == 0 { 1 } else { 0 }))
+  starting_with(axes, 1)
 }
 
 fn Product.keeps(self, name: Str) -> Bool {
@@ -133,30 +142,32 @@ fn Product.is_too_large(self) -> Bool {
     and (@versions is :own or (@is_filled and @versions is not :absent))
 }
 
-fn Product.is_in_time(self) -> Bool {
+fn Product.check(self) {
   arrays = List.filled_by(count, at => @array(at))
-  names = Set.of(arrays.flat_map(array => array.axes.map(axis => axis.name))).keys()
-  over = names.filter(name => not @keeps(name))
+  over = axis_names(arrays).filter(name => not @keeps(name))
   unmatched: Unmatched<Int> = if @is_filled { :fill(0) } else { :drop }
   is_empty = @versions is not :absent and @version_size == 0
-  is_multiplied = is_in_time("{self}", drawn_limit, () => {
+  require_in_time("{self}", drawn_limit, () => {
     product = sum_product(arrays, over, unmatched) catch :too_large { return @is_too_large() }
     values = product.values()
     if is_empty { values.sum() == 0 } else { values.first() == 1 and values.sum() == 1 }
   })
 
   // README.md gives no limit for a plan that has an axis with no labels.
-  is_planned = is_empty or is_in_time("the plan of {self}", drawn_limit, () => {
+  if is_empty { return }
+  require_in_time("the plan of {self}", drawn_limit, () => {
     planned = plan(arrays, over, unmatched) catch :too_large { return @is_too_large() }
     planned.steps.size == count - 1 and not @is_too_large()
   })
-
-  is_multiplied and is_planned
 }
 
-fn main() -> u8 {
-  var outcomes = [own_labels_are_in_time(), catalog_is_in_time(), own_versions_are_in_time()].list()
+fn main() {
+  check_own_labels()
+  check_catalog()
+  check_own_versions()
+  for shape in Shape.all { check_linked(shape.name, at => links_of(shape, at)) }
+  check_linked("a chain with a common axis", at => [-1].list() + links_of(:chain, at))
+
   var rng = random.new(1)
-  for _ in 0..60 { outcomes.push(random_product(edit rng).is_in_time()) }
-  if outcomes.has(false) { 1 } else { 0 }
+  for _ in 0..60 { random_product(edit rng).check() }
 }

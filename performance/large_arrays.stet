@@ -1,18 +1,12 @@
-// Checks what only large arrays in an optimized build can show. test/large_arrays.sh runs this.
+// Checks what only large arrays in an optimized build can show. test/performance.sh runs this.
 import big { Integer }
 import named_axes { Amount, Axis, Comparable, Factor, NamedArray, Problem, sum_product }
 import random
-import tasks
+import tasks { Limits }
+import ./checking { require_that, within_limits }
+import ./samples { filled, numbered }
 
 type Usd = Decimal(2)
-
-fn numbered(name: Str, size: Size) -> Axis { Axis(name, List.filled_by(size, n => "{n}")) }
-
-fn filled<T: Copy + Owned>(axes: [Axis], value: T) -> NamedArray<T> {
-  var count = 1
-  for axis in axes { count *= axis.size() }
-  NamedArray(axes, List.filled(count, value))
-}
 
 // These have 52 million entries.
 fn sales_axes() -> List<Axis> {
@@ -20,12 +14,6 @@ fn sales_axes() -> List<Axis> {
 }
 
 const sales_names: List<Text> = ["store", "product", "week"]
-
-data Failure { message: Text }
-
-fn require_that(holds: Bool, otherwise: Str) {
-  if not holds { fail Failure { message: otherwise } }
-}
 
 fn expect_near(title: Str, total: NamedArray<F32>, expected: F64, tolerance: F64) {
   found = F64(total.at([]))
@@ -81,8 +69,9 @@ fn check_overflowing_matrices() {
 // A sum that fits needs the array and a copy in sorted order, which take 208 MB each.
 fn check_overflowing_sum() {
   totals = [i32(40), i32(50)].map(
-    value => tasks.isolated(
-      limits: tasks.Limits { memory: 2 * 416_000_000 },
+    value => within_limits(
+      "a sum of i32s",
+      Limits { memory: 2 * 416_000_000 },
       () => values_of(() => filled(sales_axes(), value).sum_over(sales_names)),
     )
   )
@@ -102,7 +91,8 @@ fn ending_with<T: Amount>(rows: Size, columns: Size, last: T) -> NamedArray<T> {
   NamedArray([sorted_axis("x", rows), sorted_axis("y", columns)], values)
 }
 
-type Shape =
+// Which arrays an overflowing product has.
+type Operands =
   | one_array
   | own_axis
   | vector_by_matrix
@@ -114,10 +104,10 @@ type Shape =
   | large_partial_vector
 
 // The arrays of a product, and the names to sum over. It overflows if `most` ends its type's range.
-fn product_of<T: Factor>(shape: Shape, most: T, two: T) -> (List<NamedArray<T>>, List<Text>) {
+fn product_of<T: Factor>(operands: Operands, most: T, two: T) -> (List<NamedArray<T>>, List<Text>) {
   (x, y, z) = (sorted_axis("x", 2000), sorted_axis("y", 2000), sorted_axis("z", 2000))
   large = ending_with(2000, 2000, most)
-  match shape {
+  match operands {
     :one_array => ([large], ["x", "y"])
     :own_axis => ([large, filled([x], T.zero())], ["x", "y"])
     :vector_by_matrix => ([filled([x], two), large], ["x"])
@@ -145,12 +135,12 @@ fn check_overflowing_sums<T: Amount>(type_name: Str, most: T) {
 
 fn check_overflowing_products<T: Factor>(type_name: Str, most: T, two: T) {
   check_overflowing_sums(type_name, most)
-  for shape in Shape.all {
-    ((ints, over), (arrays, _)) = (product_of(shape, 1, 2), product_of(shape, most, two))
+  for operands in Operands.all {
+    ((ints, over), (arrays, _)) = (product_of(operands, 1, 2), product_of(operands, most, two))
     order = if arrays.size == 3 { some([(0, 1), (3, 2)].list()) } else { none }
-    title = "{shape.name} of {type_name}"
+    title = "{operands.name} of {type_name}"
     is_refused = values_of(() => sum_product(arrays, over, :drop, order)) is none
-    require_that(is_refused == (shape != :own_axis), "{title} has the wrong outcome")
+    require_that(is_refused == (operands != :own_axis), "{title} has the wrong outcome")
     expect_in_time(
       title,
       () => sum_product(ints, over, :drop, order),
@@ -159,10 +149,9 @@ fn check_overflowing_products<T: Factor>(type_name: Str, most: T, two: T) {
   }
 }
 
-// Each of these takes a second at most. Work that went by labels times groups would take minutes.
-fn within_limits<T: Copy + Owned>(memory: Int, work: fn() -> T fails Problem) -> T {
-  tasks.isolated(limits: tasks.Limits { cpu: :total(10s), memory }, () => work())
-}
+// Each use of these takes a second at most. Work that went by labels times groups would take
+// minutes.
+fn ten_seconds_and(memory: Int) -> Limits { Limits { cpu: :total(10s), memory } }
 
 fn weekly_sales() -> NamedArray<Int> {
   filled([numbered("product", 50_000), numbered("week", 52)], 1)
@@ -176,18 +165,27 @@ fn family_pairs(products: Size, families: Size) -> List<(Text, Text)> {
 fn check_many_rows() {
   sales = weekly_sales()
   rows = sales.rows()
-  built = within_limits(300_000_000, () => NamedArray.from_rows(rows, :names(["product", "week"])))
+  built = within_limits(
+    "building from rows",
+    ten_seconds_and(300_000_000),
+    () => NamedArray.from_rows(rows, :names(["product", "week"])),
+  )
   require_that(built == sales, "the array wasn't built again from its rows")
 
   twice = rows + rows.reversed()
-  summed = within_limits(800_000_000, () => NamedArray.sum_rows(twice, :whole(sales.axes)))
+  summed = within_limits(
+    "adding up rows",
+    ten_seconds_and(800_000_000),
+    () => NamedArray.sum_rows(twice, :whole(sales.axes)),
+  )
   require_that(summed == sales.add(sales), "the rows weren't added up")
 }
 
 fn check_many_groups() {
   for families in [1, 2000, 50_000] {
     rolled = within_limits(
-      150_000_000,
+      "a roll-up into {families} families",
+      ten_seconds_and(150_000_000),
       () => weekly_sales().roll_up("product", "family", family_pairs(50_000, families)),
     )
 
@@ -198,7 +196,7 @@ fn check_many_groups() {
 
 // All but the first of 200,001 products are filled in, for each of a million receipts.
 fn check_many_fills<T: Amount + Equal>(stored: T, fill: T, expected: T) {
-  rolled = within_limits(400_000_000, () => {
+  rolled = within_limits("a roll-up with fills", ten_seconds_and(400_000_000), () => {
     sales = filled([numbered("product", 1), numbered("receipt", 1_000_000)], stored)
     sales.roll_up("product", "family", family_pairs(200_001, 1), unmatched: :fill(fill))
   })
@@ -266,8 +264,9 @@ fn check_many_scalars() {
   ].map(axes => filled(axes, 1.0))
 
   arrays = matrices + List.filled(6, NamedArray.scalar(1.0))
-  totals = tasks.isolated(
-    limits: tasks.Limits { cpu: :total(5s) },
+  totals = within_limits(
+    "the product with scalars",
+    Limits { cpu: :total(5s) },
     () => sum_product(arrays, over: ["scenario", "product"]),
   )
 

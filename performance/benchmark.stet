@@ -1,20 +1,13 @@
 // Times the package on large arrays, and checks an entry of each answer.
 import named_axes { Axis, NamedArray, sum_product }
+import ./checking { require_that }
+import ./samples { filled, numbered }
 
-fn numbered(name: Str, size: Size) -> Axis { Axis(name, List.filled_by(size, n => "{n}")) }
-
-fn filled<T: Copy + Owned>(axes: [Axis], value: T) -> NamedArray<T> {
-  var count = 1
-  for axis in axes { count *= axis.size() }
-  NamedArray(axes, List.filled(count, value))
-}
-
-fn time<T: Copy + Owned + Equal, E>(title: Str, expected: T, work: fn() -> NamedArray<T> fails E)
-    fails E {
+fn time<T: Copy + Owned + Equal, E>(title: Str, expected: T, work: fn() -> NamedArray<T> fails E) {
   start = Clock.monotonic()
   answer = work()
   elapsed = Clock.monotonic() - start
-  if not answer.values().all(value => value == expected) { panic("wrong answer") }
+  require_that(answer.values().all(value => value == expected), "wrong answer: {title}")
   Console.print("{"{elapsed.ms()}".pad_start(6)} ms  {title}")
 }
 

@@ -1,7 +1,0 @@
-#!/bin/sh
-# A script in Stet is built without optimizing, so its times aren't those that a user would see.
-set -e
-folder=$(mktemp -d)
-trap 'rm -r "$folder"' EXIT
-stet build bench/large_arrays.stet -o "$folder/large_arrays"
-"$folder/large_arrays"
