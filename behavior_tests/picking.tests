@@ -1,6 +1,7 @@
 import named_axes { Axis, Factor, NamedArray, Unmatched, sum_product }
 import random
-import ./model { model_of, random_array, shuffled, small_int, value_under, with_int_fill }
+import ./generators { random_array, shuffled, small_int, with_int_fill }
+import ./model { model_of, value_under }
 import ./samples { Usd, by_product, numbered, takings, vector }
 
 test "picking one label leaves its axis out" {

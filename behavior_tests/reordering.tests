@@ -1,6 +1,7 @@
 import named_axes { NamedArray }
 import random
-import ./model { model_of, random_array, scrambled, small_int }
+import ./generators { random_array, scrambled, small_int }
+import ./model { model_of }
 import ./samples { numbered, sales }
 
 test "reordering the axes moves the values with them" {

@@ -1,7 +1,7 @@
 // Past ten arrays, those with the same axes count as one, and scalars don't count.
 import named_axes { Axis, NamedArray, plan, sum_product }
 import random
-import ./model { permutations }
+import ./generators { permutations }
 import ./samples { numbered }
 
 // Matrices that link each month to the next, and back to the first if it's a ring. They share their

@@ -2,9 +2,8 @@ import big { Integer }
 import named_axes { Amount, Axis, NamedArray, Problem, Row, RowAxes, UnknownLabel }
 import random { Rng }
 import tasks
-import ./model {
-  awkward_float, from_rows_of, model_of, permutations, random_array, scrambled, small_int,
-}
+import ./generators { awkward_float, permutations, random_array, scrambled, small_int }
+import ./model { from_rows_of, model_of }
 import ./samples { Usd, numbered, takings }
 
 fn by_name() -> RowAxes { :names(["store", "product"]) }

@@ -4,7 +4,7 @@ import big { Integer }
 import named_axes { Axis, Factor, NamedArray, Unmatched, plan, sum_product }
 import random { Rng }
 import tasks
-import ./model { permutations, random_array, random_names, random_order, small_int }
+import ./generators { permutations, random_array, random_names, random_order, small_int }
 import ./samples { numbered, vector }
 
 fn receipt_totals<T: Factor>(one: T, three: T) -> List<T> {

@@ -1,9 +1,9 @@
 import named_axes { Amount, Axis, NamedArray, Problem, Unmatched, Unpaired }
 import random { Rng }
-import ./model {
-  awkward_float, model_of, permutations, random_array, roll_up_of, scrambled, settled_pairs,
-  small_int, with_int_fill,
+import ./generators {
+  awkward_float, permutations, random_array, scrambled, small_int, with_int_fill,
 }
+import ./model { model_of, roll_up_of, settled_pairs }
 import ./samples { Usd, by_product, numbered, takings, vector }
 
 type Pairs = List<(Text, Text)>

@@ -1,7 +1,8 @@
 import big { Integer }
 import named_axes { Axis, Comparable, NamedArray, Problem }
 import random { Rng }
-import ./model { extreme_labels, model_of, random_array, scrambled, small_int }
+import ./generators { random_array, scrambled, small_int }
+import ./model { extreme_labels, model_of }
 import ./samples { Usd, numbered, vector }
 
 type Rate = Decimal(4)

@@ -2,9 +2,8 @@ import named_axes { Amount, NamedArray }
 import random
 import sim
 import tasks
-import ./model {
-  awkward_float, model_of, random_array, random_names, scrambled, shuffled, small_int, sum_of,
-}
+import ./generators { awkward_float, random_array, random_names, scrambled, shuffled, small_int }
+import ./model { model_of, sum_of }
 import ./samples { numbered, sales, vector }
 
 type Usd = Decimal(2)

@@ -1,6 +1,6 @@
 import named_axes { Axis, NamedArray, Step, Unmatched, plan, sum_product }
 import random { Rng }
-import ./model {
+import ./generators {
   all_orders, random_array, random_names, random_order, shuffled, small_int, with_int_fill,
 }
 import ./samples { numbered }

@@ -2,10 +2,11 @@ import big { Integer }
 import named_axes { Amount, Axis, Factor, NamedArray, Row, Unmatched, plan, sum_product }
 import random
 import tasks
-import ./model {
-  all_orders, awkward_float, model_of, random_array, random_names, random_order, scrambled,
-  shuffled, small_int, sum_product_of, with_int_fill,
+import ./generators {
+  all_orders, awkward_float, random_array, random_names, random_order, scrambled, shuffled,
+  small_int, with_int_fill,
 }
+import ./model { model_of, sum_product_of }
 import ./samples { numbered, sales, vector }
 
 test "prices times sales, summed over product, is the revenue of each region" {

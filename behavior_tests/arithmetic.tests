@@ -1,9 +1,7 @@
 import named_axes { Axis, NamedArray, Unmatched }
 import random
-import ./model {
-  Key, Model, keys_of, matched_labels, model_of, random_array, small_int, value_under,
-  with_int_fill,
-}
+import ./generators { random_array, small_int, with_int_fill }
+import ./model { Key, Model, keys_of, matched_labels, model_of, value_under }
 import ./samples { numbered, sales, vector }
 
 type Usd = Decimal(2)

@@ -1,7 +1,7 @@
 // An F32 total is within one part in 100,000 of the sum of its terms' absolute values.
 import named_axes { Axis, NamedArray, Row, sum_product }
 import random { Rng }
-import ./model { random_names, random_order, scrambled, shuffled }
+import ./generators { random_names, random_order, scrambled, shuffled }
 import ./samples { numbered }
 
 test "a million tenths come to 100,000 as F32s" {

@@ -2,7 +2,7 @@
 // that, since they give the same result in every order, so these tests use numbers that can.
 import named_axes { Amount, Factor, NamedArray, plan, sum_product }
 import random { Rng }
-import ./model { random_array, random_names, random_order }
+import ./generators { random_array, random_names, random_order }
 
 // A number that records how it was multiplied, as in "((0 2) 1)". Every term of a sum was
 // multiplied in the same way, so a sum keeps just one of them.
