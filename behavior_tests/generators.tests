@@ -1,6 +1,7 @@
 // Makes the arrays, orders and policies that the tests try.
 import named_axes { Axis, NamedArray, Unmatched }
 import random { Rng }
+import ./samples { numbered, ones }
 
 // Every order in which some arrays can be multiplied, two at a time.
 pub fn all_orders(count: Size) -> List<List<(Int, Int)>> {
@@ -99,4 +100,12 @@ pub fn scrambled<T: Copy + Owned>(edit rng: Rng, array: NamedArray<T>) -> NamedA
   }
 
   moved
+}
+
+// Some arrays with axes of many sizes, and the names to sum over.
+pub fn random_product(edit rng: Rng, count: Size) -> (List<NamedArray<Int>>, List<Text>) {
+  axes = List.filled_by(7, n => numbered("axis {n}", 1 + rng.below(5)))
+  arrays = List.filled_by(count, _ => ones(axes.filter(_ => rng.below(3) == 0)))
+  names = axes.map(axis => axis.name).filter(name => arrays.any(array => array.has_axis(name)))
+  (arrays, names.filter(_ => rng.below(4) > 0))
 }

@@ -3,6 +3,7 @@
 import named_axes { Amount, Factor, NamedArray, plan, sum_product }
 import random { Rng }
 import ./generators { random_array, random_names, random_order }
+import ./samples { numbered, ones }
 
 // A number that records how it was multiplied, as in "((0 2) 1)". Every term of a sum was
 // multiplied in the same way, so a sum keeps just one of them.
@@ -46,4 +47,11 @@ test "the order decides how floats are rounded" {
   arrays = [1e300, 1e300, 0.0].map(value => NamedArray.scalar(value))
   expect sum_product(arrays, over: [], order: [(0, 1), (3, 2)]).at([]).is_nan()
   expect sum_product(arrays, over: [], order: [(1, 2), (0, 3)]).at([]) == 0.0
+}
+
+test "a product follows its plan" {
+  // From left to right, all 50 axes would be multiplied out before any could be summed.
+  blocks = List.filled_by(5, block => ones(List.filled_by(10, n => numbered("bit {block}.{n}", 2))))
+  names = blocks.flat_map(array => array.axes.map(axis => axis.name))
+  expect sum_product(blocks + blocks, over: names).values() == [1 << 50]
 }

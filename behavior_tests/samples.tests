@@ -10,6 +10,12 @@ pub fn vector<T: Copy + Owned>(name: Str, labels: [Text], values: [T]) -> NamedA
 // An axis whose labels are "0", "1" and so on.
 pub fn numbered(name: Str, size: Size) -> Axis { Axis(name, List.filled_by(size, n => "{n}")) }
 
+pub fn ones(axes: [Axis]) -> NamedArray<Int> {
+  var count = 1
+  for axis in axes { count *= axis.size() }
+  NamedArray(axes, List.filled(count, 1))
+}
+
 pub fn sales() -> NamedArray<Int> {
   axes = [Axis("region", ["north", "south"]), Axis("product", ["tea", "coffee", "cocoa"])]
   NamedArray(axes, [1, 2, 3, 4, 5, 6])
