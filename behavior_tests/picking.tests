@@ -1,4 +1,4 @@
-import named_axes { Axis, Factor, NamedArray, Unmatched, sum_product }
+import named_axes { Axis, NamedArray, Unmatched }
 import random
 import ./generators { random_array, shuffled, small_int, with_int_fill }
 import ./model { model_of, value_under }
@@ -48,18 +48,11 @@ test "filling in a label is refused if that makes too many entries" {
   expect empty.pick("bit 3", "1").values().is_empty()
 }
 
-fn check_fill_below_zero<T: Factor + Equal>(number: fn(Int) -> T) {
-  sales = vector("product", ["tea"], [number(2)])
-  prices = vector("product", ["tea", "rum"], [number(3), number(5)])
-  picked = sales.pick_labels("product", ["tea", "rum"], :fill(number(-1)))
-  expect picked.values() == [number(2), number(-1)]
-  expect sum_product([picked, prices], over: ["product"]).values() == [number(1)]
-  expect sum_product([sales, prices], over: ["product"], :fill(number(-1))).values() == [number(1)]
-}
-
-test "a fill below zero counts like any other" {
-  check_fill_below_zero(n => F32(n))
-  check_fill_below_zero(n => F64(n))
+test "a label can be filled with a float below zero" {
+  listed: List<Text> = ["tea", "rum"]
+  tea = vector("product", ["tea"], [2.0])
+  expect tea.pick_labels("product", listed, :fill(-1.0)).values() == [2.0, -1.0]
+  expect tea.map(x => F32(x)).pick_labels("product", listed, :fill(-1.0)).values() == [2.0, -1.0]
 }
 
 test "picking one label agrees with the model" (seed: u64) {

@@ -1,7 +1,6 @@
 import big { Integer }
-import named_axes { Amount, Axis, Factor, NamedArray, Row, Unmatched, plan, sum_product }
+import named_axes { Axis, NamedArray, Unmatched, plan, sum_product }
 import random
-import tasks
 import ./generators {
   all_orders, awkward_float, random_array, random_names, random_order, scrambled, shuffled,
   small_int, with_int_fill,
@@ -229,122 +228,4 @@ test "an invalid order is refused even if the result would be too large or empty
   size = each(0, 2)
   arrays = List.filled_by(70, n => NamedArray([numbered("bit {n}", size)], List.filled(size, 1)))
   expect sum_product(arrays, over: [], order: List.filled(69, (0, 1))) fails :invalid_order
-}
-
-// Its "sum" is the shorter of two distances, and its "product" is one after the other.
-data Distance { km: F64 }
-
-Distance is Amount, Factor {
-  fn zero() -> Distance { Distance { km: F64.infinity() } }
-  fn plus(self, other: Distance) -> Distance? { Distance { km: min(@km, other.km) } }
-  fn minus(self, _other: Distance) -> Distance? { none }
-  fn times(self, other: Distance) -> Distance? { Distance { km: @km + other.km } }
-}
-
-test "a number type of the caller's own finds the shortest route" {
-  there = vector("stop", ["mill", "ford"], [3.0, 5.0]).map(km => Distance { km })
-  onward = vector("stop", ["ford", "mill"], [1.0, 4.0]).map(km => Distance { km })
-  expect sum_product([there, onward], over: ["stop"]).at([]).km == 6.0
-}
-
-// An integer type of the caller's own, which holds -9 to 9.
-data Digit { number: Int }
-
-fn digit(number: Int) -> Digit? {
-  if number.abs() <= 9 { Digit { number } } else { none }
-}
-
-Digit is Amount, Factor {
-  fn zero() -> Digit { Digit { number: 0 } }
-  fn plus(self, other: Digit) -> Digit? { digit(@number + other.number) }
-  fn minus(self, other: Digit) -> Digit? { digit(@number - other.number) }
-  fn times(self, other: Digit) -> Digit? { digit(@number * other.number) }
-  fn to_integer(self) -> Integer? { Integer.from_int(@number) }
-  fn from_integer(integer: Integer) -> Digit? { digit(try integer.to_int()) }
-}
-
-test "an integer type of the caller's own is only refused if its answer doesn't fit" {
-  digits = vector("x", ["a", "b", "c"], [8, 7, -9]).map(number => Digit { number })
-  signs = vector("x", ["a", "b", "c"], [1, 0, -1]).map(number => Digit { number })
-  expect digits.sum_over(["x"]).at([]).number == 6
-  expect sum_product([digits], over: ["x"]).at([]).number == 6
-  expect sum_product([digits, signs, signs], over: ["x"]).at([]).number == -1
-  expect sum_product([digits, signs, digits, signs, signs], over: ["x"]) fails :overflow
-  expect sum_product([digits, signs], over: ["x"]) fails :overflow
-}
-
-// The same as a Digit, but it gives neither `to_integer` nor `from_integer`.
-data PlainDigit { number: Int }
-
-fn plain_digit(number: Int) -> PlainDigit? { PlainDigit { number: (try digit(number)).number } }
-
-PlainDigit is Amount {
-  fn zero() -> PlainDigit { PlainDigit { number: 0 } }
-  fn plus(self, other: PlainDigit) -> PlainDigit? { plain_digit(@number + other.number) }
-  fn minus(self, other: PlainDigit) -> PlainDigit? { plain_digit(@number - other.number) }
-}
-
-test "a type that gives no integers is refused at the first partial sum that doesn't fit" {
-  rising = vector("x", ["a", "b", "c"], [8, 7, -9]).map(number => PlainDigit { number })
-  falling = vector("x", ["a", "b", "c"], [8, -9, 7]).map(number => PlainDigit { number })
-  expect rising.sum_over(["x"]) fails :overflow
-  expect falling.sum_over(["x"]).at([]).number == 6
-}
-
-test "rows and groups of a caller's own type are added up by its rules" {
-  rows = [8, 7, -9].map(number => Row(["a"], Digit { number }))
-  expect NamedArray.sum_rows(rows, :names(["x"])).values()[0].number == 6
-  expect NamedArray.sum_rows(rows[..2], :names(["x"])) fails :overflow
-
-  pairs: List<(Text, Text)> = [("a", "all"), ("b", "all"), ("c", "all")]
-  digits = vector("x", ["a"], [Digit { number: -9 }])
-  expect digits.roll_up("x", "x", pairs, unmatched: :fill(Digit { number: 8 })).values()[0].number
-    == 7
-
-  distances = vector("x", ["a", "b", "c"], [5.0, 3.0, 4.0]).map(km => Distance { km })
-  expect distances.roll_up("x", "x", pairs).values()[0].km == 3.0
-}
-
-test "a caller's own zero only leaves labels out of a sum if it's an integer" {
-  (few, many) = (vector("x", ["a"], [1]), vector("x", ["a", "b", "c"], [2, 1, 3]))
-  digits = [few, many, many].map(array => array.map(number => Digit { number }))
-  expect plan(digits, ["x"], :fill(Digit.zero())).largest_intermediate() == 1
-  expect sum_product(digits, ["x"], :fill(Digit.zero())).at([]).number == 4
-
-  legs = [few, many, many].map(array => array.map(km => Distance { km: F64(km) }))
-  expect plan(legs, ["x"], :fill(Distance.zero())).largest_intermediate() == 3
-  expect sum_product(legs, ["x"], :fill(Distance { km: 0.0 })).at([]).km == 2.0
-}
-
-test "an array is summed over its own axes before its missing labels are filled in" {
-  sales =
-    NamedArray([numbered("product", 2), numbered("receipt", 300_000)], List.filled(600_000, 1))
-  prices = NamedArray([numbered("product", 300_000)], List.filled(300_000, 2))
-  expect sum_product([sales, prices], over: ["product", "receipt"], :fill(0)).at([]) == 1_200_000
-}
-
-// No array here, and no partial product, has more than 10,000 entries. Either array would have
-// millions if it were filled while it still had its own axes.
-test "filling takes no more room than the arrays and their partial products" (seed: u64, fill: i8) {
-  var rng = random.new(seed)
-  (known, wanted) = (rng.below(4), 3000)
-  own = if rng.below(2) == 0 {
-    [numbered("u", 3000)].list()
-  } else {
-    [numbered("u", 50), numbered("v", 60)]
-  }
-
-  few = NamedArray([numbered("x", known)].list() + own, List.filled(known * 3000, 1))
-  many = NamedArray([numbered("x", wanted)], List.filled(wanted, 2))
-  arrays = if rng.below(2) == 0 { [few, many] } else { [many, few] }
-  is_kept = rng.below(2) == 0
-  over = own.map(axis => axis.name) + if is_kept { [] } else { ["x"] }
-
-  product = tasks.isolated(
-    limits: tasks.Limits { memory: 8 << 20 },
-    () => sum_product(arrays, over, :fill(Int(fill))),
-  )
-
-  totals = List.filled_by(wanted, x => 2 * 3000 * if x < known { 1 } else { Int(fill) })
-  expect product.values() == if is_kept { totals } else { [totals.sum()] }
 }

@@ -16,7 +16,7 @@ fn receipt_totals<T: Factor>(one: T, three: T) -> List<T> {
   })
 }
 
-test "receipts for a few products aren't filled out for the whole catalog" {
+test "receipts for a few products aren't filled out for the whole catalog when it's summed over" {
   expect receipt_totals(1, 3) == List.filled(20_000, 30)
   expect receipt_totals(1.0, 3.0) == List.filled(20_000, 30.0)
 }
@@ -31,7 +31,7 @@ fn product_totals<T: Factor>(one: T, two: T, three: T) -> NamedArray<T> {
   })
 }
 
-test "nor are they if the product is kept" {
+test "receipts aren't filled out for the whole catalog when the product axis is kept" {
   totals = List.filled(10, 120_000) + List.filled(19_990, 0)
   expected = NamedArray([numbered("product", 20_000)], totals)
   expect product_totals(1, 2, 3) == expected
@@ -148,11 +148,17 @@ fn matched_on<T: Factor>(
   })
 }
 
-test "a plan under a fill of zero only counts the summed labels that add something" (seed: u64) {
+test "dropping the summed labels first doesn't change a plan under a fill of zero" (seed: u64) {
   var rng = random.new(seed)
   arrays = List.filled_by(1 + rng.below(6), _ => random_array(edit rng, true, small_int))
   over = random_names(edit rng, arrays)
   expect plan(arrays, over, :fill(0)) == plan(matched_on(arrays, over, :drop), over, :fill(0))
+}
+
+test "a plan under a fill of one counts every label, as if the ones were written out" (seed: u64) {
+  var rng = random.new(seed)
+  arrays = List.filled_by(1 + rng.below(6), _ => random_array(edit rng, true, small_int))
+  over = random_names(edit rng, arrays)
   expect plan(arrays, over, :fill(1))
     == plan(matched_on(arrays, ["w", "x", "y", "z"], :fill(1)), over, :fill(0))
 }
