@@ -1,4 +1,4 @@
-type Usd = Decimal(2)
+import ./behavior_tests/samples { Usd }
 
 fn exact<T: Amount>(number: T) -> Integer { number.to_integer() else panic("not an integer") }
 

@@ -2,9 +2,7 @@ import named_axes { Axis, NamedArray, Unmatched }
 import random
 import ./generators { random_array, small_int, with_int_fill }
 import ./model { Key, Model, keys_of, matched_labels, model_of, value_under }
-import ./samples { numbered, sales, vector }
-
-type Usd = Decimal(2)
+import ./samples { Usd, bit_axes, numbered, sales, vector }
 
 test "prices meet sales by product, whichever comes first and however the labels are ordered" {
   prices = vector("product", ["cocoa", "tea", "coffee"], [100, 1, 10])
@@ -120,7 +118,6 @@ test "an operation's own failure reaches the caller" {
 }
 
 test "a result with too many entries is refused before anything is built" {
-  empty =
-    NamedArray<Int>.new(List.filled_by(70, n => numbered("bit {n}", 2)) + [numbered("x", 0)], [])
+  empty = NamedArray<Int>.new(bit_axes() + [numbered("x", 0)], [])
   expect empty.add(vector("x", ["a"], [1]), :fill(0)) fails :too_large
 }

@@ -1,5 +1,5 @@
 import named_axes { Axis, NamedArray }
-import ./samples { numbered, sales }
+import ./samples { bit_axes, numbered, sales }
 
 test "a value is found by its labels, whichever axis is named first" {
   expect sales().at([("region", "south"), ("product", "tea")]) == 4
@@ -31,7 +31,7 @@ test "an array with no axes has one value" {
 }
 
 test "too many entries to count are refused, unless an empty axis leaves none" {
-  axes = List.filled_by(70, n => numbered("bit {n}", 2))
+  axes = bit_axes()
   expect NamedArray<Int>.new(axes, []) fails :too_large
   expect NamedArray<Int>.new(axes + [numbered("nothing", 0)], []).values().is_empty()
 }

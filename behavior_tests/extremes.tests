@@ -3,7 +3,7 @@ import named_axes { Axis, Comparable, NamedArray, Problem }
 import random { Rng }
 import ./generators { random_array, scrambled, small_int }
 import ./model { extreme_labels, model_of }
-import ./samples { Usd, numbered, vector }
+import ./samples { Usd, bit_axes, numbered, vector }
 
 type Rate = Decimal(4)
 
@@ -145,9 +145,8 @@ test "if only another axis has no labels, both results have no entries" {
   expect no_products.smallest_along("region") == along<Int>(product, [], [])
 
   // The other axes have more combinations than a list could hold.
-  bits = List.filled_by(70, n => numbered("bit {n}", 2))
-  (values, labels) = NamedArray<Int>.new(bits + [product], []).largest_along("bit 0")
-  expect values.axes == bits[1..] + [product] and labels.axes == values.axes
+  (values, labels) = NamedArray<Int>.new(bit_axes() + [product], []).largest_along("bit 0")
+  expect values.axes == bit_axes()[1..] + [product] and labels.axes == values.axes
 }
 
 test "an axis's only label has both the largest and the smallest" {

@@ -2,7 +2,7 @@ import named_axes { Axis, NamedArray, Unmatched }
 import random
 import ./generators { random_array, shuffled, small_int, with_int_fill }
 import ./model { model_of, value_under }
-import ./samples { Usd, by_product, numbered, takings, vector }
+import ./samples { Usd, bit_axes, by_product, numbered, takings, vector }
 
 test "picking one label leaves its axis out" {
   york = takings().pick("store", "york")
@@ -41,8 +41,7 @@ test "the list may be empty, and the values needn't be numbers" {
 }
 
 test "filling in a label is refused if that makes too many entries" {
-  bits = List.filled_by(70, n => numbered("bit {n}", 2))
-  empty = NamedArray<Int>.new(bits + [numbered("x", 0)], [])
+  empty = NamedArray<Int>.new(bit_axes() + [numbered("x", 0)], [])
   expect empty.pick_labels("x", ["a"], :fill(0)) fails :too_large
   expect empty.pick_labels("x", ["a"], :drop) == empty
   expect empty.pick("bit 3", "1").values().is_empty()

@@ -5,7 +5,7 @@ import ./generators {
   all_orders, random_array, random_names, random_order, random_product, small_int, with_int_fill,
 }
 import ./order_model { cost_of, least_cost, planned_cost }
-import ./samples { numbered, ones }
+import ./samples { bit_axes, numbered, ones }
 
 test "a vector is multiplied first, so that no matrix is built" {
   (a, b, c) = (numbered("a", 20), numbered("b", 30), numbered("c", 40))
@@ -59,9 +59,8 @@ test "a plan is refused just when its product is, and for the same reason" (
 }
 
 test "a plan can't list a step that's too large, even if an empty axis means it's never taken" {
-  bits = List.filled_by(70, n => numbered("bit {n}", 2))
-  arrays = List.filled_by(3, n => NamedArray<Int>.new(bits + [numbered("empty {n}", 0)], []))
-  over = bits.map(axis => axis.name) + List.filled_by(3, n => "empty {n}")
+  arrays = List.filled_by(3, n => NamedArray<Int>.new(bit_axes() + [numbered("empty {n}", 0)], []))
+  over = bit_axes().map(axis => axis.name) + List.filled_by(3, n => "empty {n}")
   expect sum_product(arrays, over).values() == [0]
   expect plan(arrays, over) fails :too_large
 }

@@ -6,7 +6,7 @@ import ./generators {
   small_int, with_int_fill,
 }
 import ./model { model_of, sum_product_of }
-import ./samples { numbered, sales, vector }
+import ./samples { bit_axes, numbered, ones, sales, vector }
 
 test "prices times sales, summed over product, is the revenue of each region" {
   prices = vector("product", ["cocoa", "tea", "coffee"], [100, 1, 10])
@@ -220,12 +220,12 @@ test "reordering doesn't change a product of floats, even in its last bit" (seed
 }
 
 test "a result with too many entries is refused before anything is built" {
-  arrays = List.filled_by(70, n => NamedArray([numbered("bit {n}", 2)], [1, 1]))
+  arrays = bit_axes().map(axis => ones([axis]))
   expect sum_product(arrays, over: []) fails :too_large
 }
 
 test "an invalid order is refused even if the result would be too large or empty" {
   size = each(0, 2)
-  arrays = List.filled_by(70, n => NamedArray([numbered("bit {n}", size)], List.filled(size, 1)))
+  arrays = bit_axes().map(axis => ones([numbered(axis.name, size)]))
   expect sum_product(arrays, over: [], order: List.filled(69, (0, 1))) fails :invalid_order
 }

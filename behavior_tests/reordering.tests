@@ -2,7 +2,7 @@ import named_axes { NamedArray }
 import random
 import ./generators { random_array, scrambled, small_int }
 import ./model { model_of }
-import ./samples { numbered, sales }
+import ./samples { bit_axes, numbered, sales }
 
 test "reordering the axes moves the values with them" {
   turned = sales().reorder_axes(["product", "region"])
@@ -36,7 +36,7 @@ test "a new order can't add, lose or repeat a label" {
 }
 
 test "an empty array is reordered at once, however many labels its other axes have" {
-  axes = [numbered("nothing", 0)].list() + List.filled_by(70, n => numbered("bit {n}", 2))
+  axes = [numbered("nothing", 0)].list() + bit_axes()
   empty = NamedArray<Int>.new(axes, [])
   expect empty.reorder_axes(axes.reversed().map(axis => axis.name)).values().is_empty()
 }

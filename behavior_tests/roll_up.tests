@@ -4,7 +4,7 @@ import ./generators {
   awkward_float, permutations, random_array, scrambled, small_int, with_int_fill,
 }
 import ./model { model_of, roll_up_of, settled_pairs }
-import ./samples { Usd, by_product, numbered, takings, vector }
+import ./samples { Usd, bit_axes, by_product, numbered, takings, vector }
 
 type Pairs = List<(Text, Text)>
 
@@ -72,8 +72,7 @@ test "a refusal says which label is at fault" {
 test "there may be no groups, and too many entries are refused" {
   expect by_region([], :drop) == by_product("region", [], [])
 
-  bits = List.filled_by(70, n => numbered("bit {n}", 2))
-  empty = NamedArray<Int>.new(bits + [numbered("x", 0)], [])
+  empty = NamedArray<Int>.new(bit_axes() + [numbered("x", 0)], [])
   expect empty.roll_up("x", "x", [("a", "all")], unmatched: :drop) == empty
   expect empty.roll_up("x", "x", [("a", "all")], unmatched: :fill(0)) fails :too_large
 }

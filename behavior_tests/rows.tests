@@ -4,7 +4,7 @@ import random { Rng }
 import tasks
 import ./generators { awkward_float, permutations, random_array, scrambled, small_int }
 import ./model { from_rows_of, model_of }
-import ./samples { Usd, numbered, takings }
+import ./samples { Usd, bit_axes, numbered, takings }
 
 fn by_name() -> RowAxes { :names(["store", "product"]) }
 
@@ -99,7 +99,7 @@ test "a missing entry is refused without making room for the array" {
 test "too many entries are refused, unless an empty axis leaves none" {
   expect diagonal(each(5, 70), each(none, some(0))) fails :too_large
 
-  axes = List.filled_by(70, n => numbered("bit {n}", 2)) + [numbered("nothing", 0)]
+  axes = bit_axes() + [numbered("nothing", 0)]
   rows = [Row(List.filled(71, "1"), 1)]
   expect NamedArray.from_rows(rows, :whole(axes)) fails :unknown_label("nothing", "1")
   expect NamedArray.from_rows(rows, :whole(axes), unknown: :drop).rows().is_empty()

@@ -10,6 +10,9 @@ pub fn vector<T: Copy + Owned>(name: Str, labels: [Text], values: [T]) -> NamedA
 // An axis whose labels are "0", "1" and so on.
 pub fn numbered(name: Str, size: Size) -> Axis { Axis(name, List.filled_by(size, n => "{n}")) }
 
+// Seventy axes of two labels each, which have more combinations than an Int can count.
+pub fn bit_axes() -> List<Axis> { List.filled_by(70, n => numbered("bit {n}", 2)) }
+
 pub fn ones(axes: [Axis]) -> NamedArray<Int> {
   var count = 1
   for axis in axes { count *= axis.size() }

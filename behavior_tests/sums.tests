@@ -4,9 +4,7 @@ import sim
 import tasks
 import ./generators { awkward_float, random_array, random_names, scrambled, shuffled, small_int }
 import ./model { model_of, sum_of }
-import ./samples { numbered, sales, vector }
-
-type Usd = Decimal(2)
+import ./samples { Usd, numbered, sales, vector }
 
 test "a sum removes the named axes and keeps the others" {
   expect sales().sum_over(["product"]) == vector("region", ["north", "south"], [6, 15])
