@@ -1,4 +1,4 @@
-import named_axes { Axis, NamedArray, Unmatched }
+import named_axes { Axis, NamedArray, Problem, Unmatched }
 import random
 import ./generators { random_array, small_int, with_int_fill }
 import ./model { Key, Model, keys_of, matched_labels, model_of, value_under }
@@ -108,6 +108,20 @@ test "arrays of different types are combined, each with its own fill" {
   costs = prices.combine(counts, (price, count) => price * count, :fill((Usd(1), 0)))
   expect costs == vector<Usd>("product", ["tea", "rum", "cocoa"], [3.00, 0.00, 3.00])
   expect costs.add(costs).map(cost => cost.units).values() == [600, 0, 600]
+}
+
+// This is README.md's recipe for money.
+fn costs_of(prices: NamedArray<Usd>, counts: NamedArray<Int>) -> NamedArray<Usd> fails Problem {
+  prices.combine(counts, (price, count) => {
+    Usd.units(price.units.checked_mul(count) else fail Problem.overflow)
+  })
+}
+
+test "money times a count is exact, or is refused as an overflow" {
+  products: List<Text> = ["tea", "rum"]
+  prices = vector<Usd>("product", products, [2.50, 1000.00])
+  expect costs_of(prices, vector("product", products, [4, 3])).values() == [10.00, 3000.00]
+  expect costs_of(prices, vector("product", products, [4, 100_000_000_000_000])) fails :overflow
 }
 
 data TooMany {}
