@@ -1,4 +1,4 @@
-import ./behavior_tests/samples { Usd }
+import ./tests/behavior/samples { Usd }
 
 fn exact<T: Amount>(number: T) -> Integer { number.to_integer() else panic("not an integer") }
 
