@@ -56,6 +56,17 @@ fn ProductAxes.new<T: Amount>(
   whole
 }
 
+// One axis for each name that the arrays have, with the labels that the policy calls for.
+fn matched_axes<T: Copy + Owned>(arrays: [NamedArray<T>], unmatched: Unmatched<T>) -> List<Axis>
+    fails Problem {
+  claim fails == (unmatched is :refuse and not matching.labels_agree(all_axes(arrays)))
+  claim if succeeds {
+    matching.is_join(result, all_axes(arrays), unmatched is :fill(_))
+  }
+
+  join_axes(arrays.map(array => array.axes).flatten(), unmatched)
+}
+
 // Whether an axis with no labels leaves nothing to multiply.
 fn ProductAxes.is_empty(self) -> Bool {
   claim result == (count_of(@matched()) == 0)

@@ -168,17 +168,6 @@ pub fn Plan.largest_intermediate(self) -> Size {
   @steps.first_items(max(@steps.size - 1, 0)).map(step => step.size).max() else 0
 }
 
-// One axis for each name that the arrays have, with the labels that the policy calls for.
-fn matched_axes<T: Copy + Owned>(arrays: [NamedArray<T>], unmatched: Unmatched<T>) -> List<Axis>
-    fails Problem {
-  claim fails == (unmatched is :refuse and not matching.labels_agree(all_axes(arrays)))
-  claim if succeeds {
-    matching.is_join(result, all_axes(arrays), unmatched is :fill(_))
-  }
-
-  join_axes(arrays.map(array => array.axes).flatten(), unmatched)
-}
-
 pub spec fn Plan.order(self) -> [(Int, Int)] { @steps.map(step => (step.left, step.right)) }
 
 internal spec fn tables_of<T: Amount>(arrays: [NamedArray<T>], fill: T?) -> [Table] {

@@ -5,6 +5,8 @@ part of named_axes
 // Under a fill of zero, a label that some array lacks has only zeros under it, so it's left out
 // and no array is filled out for it. This is done once, for the whole product, before its order is
 // chosen. Under any other fill the labels stay, and `sum_then_fill` only puts off filling them in.
+//
+// It takes `self`, so that a product with thousands of summed axes doesn't hold them twice.
 fn ProductAxes.without_zero_terms<T: Amount>(
   take self,
   arrays: [NamedArray<T>],
