@@ -40,7 +40,6 @@ fn NamedArray.extremes_along<T: Comparable>(
 
   // With the axis last, the values to be compared are in one row.
   others = @axes.filter(axis => axis.name != name)
-  prove has_distinct_names(others)
   proof positions.same_axes_same_count(others + [along], @axes)
   table = @rearranged(others + [along])
   (values, labels) = row_extremes(table.values(), entry_count(others), along.labels(), extreme)
@@ -82,8 +81,6 @@ fn row_extremes<T: Comparable>(
   values.reserve(rows)
   labels.reserve(rows)
   for row in 0..rows {
-    invariant values.size == row and labels.size == row
-
     candidates = table.chunk(row, columns.size)
     column = first_extreme(candidates, extreme)
     values.push(candidates[column])
@@ -102,6 +99,8 @@ fn first_extreme<T: Comparable>(values: [T], extreme: Extreme) -> Int {
   var best = 0, record = values[0]
   for at, value in values {
     invariant 0 <= best < max(at, 1) and identical(record, values[best])
+
+    // The record is the first extreme of the values so far.
     invariant at == 0 or is_first_extreme(values[..at], best, extreme)
 
     if is_nan(value) { return at }

@@ -6,10 +6,6 @@ part of named_axes
 proof fn still_joined(reordered: [Axis], joined: [Axis], axes: [Axis], is_filled: Bool) {
   require matching.is_join(joined, axes, is_filled), are_same_axes(reordered, joined)
   claim matching.is_join(reordered, axes, is_filled)
-
-  prove every one in reordered {
-    any other in joined { one.is_within(other) and other.is_within(one) }
-  }
 }
 
 proof fn within_in_turn(inner: [Axis], middle: [Axis], outer: [Axis]) {
@@ -78,7 +74,6 @@ proof fn ProductAxes.suits<T: Copy + Owned>(
   claim @is_for(arrays, fill)
 
   matched_axes_fit(operands, joined, @matched(), fill is not none)
-  prove every array in arrays { names_within(array.axes, @matched()) }
 }
 
 // And so are the same axes with fewer labels.
@@ -92,12 +87,9 @@ proof fn ProductAxes.fewer_still_suit<T: Copy + Owned>(
   require labels_within(fewer.matched(), @matched()), names_within(@matched(), fewer.matched())
   claim fewer.is_for(arrays, fill)
 
-  prove every array in arrays { names_within(array.axes, fewer.matched()) }
   prove every array in arrays { array.covers(fewer.matched(), fill) } by {
     prove array.covers(@matched(), fill)
   }
-
-  prove every at, axis in fewer.summed { axis.name == @summed[at].name }
 }
 
 // What's left of the matched axes is no larger, and is just the axes that aren't set aside.

@@ -95,9 +95,13 @@ proof fn matrix_product_has_totals(
         terms[position_of(depth, filled)] == true_totals.product_at(group, filled)
       }
     } by {
-      true_totals.stays_in_place(filled, point, depth, batch)
-      true_totals.stays_in_place(filled, point, depth, rows)
-      true_totals.stays_in_place(filled, point, depth, columns)
+      // Giving the point a depth doesn't move it along the batch, the rows or the columns.
+      proof {
+        true_totals.stays_in_place(filled, point, depth, batch)
+        true_totals.stays_in_place(filled, point, depth, rows)
+        true_totals.stays_in_place(filled, point, depth, columns)
+      }
+
       place_in_matrices(batch, rows, depth, filled)
       place_in_matrices(batch, depth, columns, filled)
       spec k = position_of(depth, filled)

@@ -193,10 +193,4 @@ proof fn all_have_singles(operands: [List<Axis>], singles: Singles) {
   require have_singles(all, singles)
 
   claim every axes in operands { have_singles(axes, singles) }
-
-  prove every axes in operands {
-    every own in axes {
-      any other in all { identical(other, own) }
-    }
-  }
 }
