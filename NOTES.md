@@ -19,7 +19,8 @@ None.
    is refused if it doesn't, whatever happened on the way. It's never wrapped or clamped, so every order
    of multiplication gives exactly the same result.
 6. When I add up rows or roll up an axis, nothing is lost or counted twice. Each total is of just the
-   rows or labels that belong to it, with any fill I chose, so an infinity or a NaN reaches only its own.
+   rows or labels that belong to it, with any fill I chose. In any sum, an infinity or a NaN spreads to
+   each total that it's a term of, and to no other.
 7. An F32 total of `sum_over`, of rows, of a roll-up or of a product of up to ten arrays is off by at
    most one part in 100,000 of the sum of its terms' absolute values, however many they are. That takes
    finite values, and partial results that stay in the range of normal F32s.
